@@ -1,0 +1,25 @@
+# Notes
+
+## Open questions
+SPEC.md is a short brief. These are the readings that were chosen, and the owner may want others.
+
+1. **Is the bottleneck chosen from the whole factory, or only from the stations that others wait
+   on?** From the whole factory, as in the usual active period method. So a station that has been
+   broken all day is the bottleneck even if nobody waits on it. Its idle time caused is then zero.
+2. **Is a spell measured up to the moment, or to its eventual end?** Up to the moment. So what a
+   planner reads live is what the shift's report says later.
+3. **Is a circle of blocked stations a gridlock if one of them has another exit?** Yes, unless that
+   station says that it's waiting for the other exit, as in `BLOCKED etch-2`.
+4. **When does silence become lost contact?** When the contact timeout runs out, and not back at
+   the last report. A closed connection is lost contact at once.
+
+## Rules that must always hold
+1. Each station's busy, broken, starved, blocked and unknown times add up exactly to the shift.
+2. Time when a station is out of contact counts as unknown, and never as what it last said.
+3. A starved or blocked station is never named as the bottleneck.
+4. The bottleneck is the station that has been busy or broken for longest without a break.
+5. Every circle of blocked stations is reported as gridlock, and nothing else is.
+6. Each moment that a station is idle is charged to exactly one cause, which its waits lead to.
+7. A report that was answered with OK is counted once, even if the server crashes.
+
+## Other rules
