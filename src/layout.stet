@@ -1,0 +1,74 @@
+// The factory's stations, and which of them pass boxes to which.
+import json { Json }
+
+// These are generous sizes for one server. A large factory has a couple of thousand stations.
+pub const max_stations = 5_000
+pub const max_exits = 50_000
+
+pub type Name = Text
+  where is_name(it), "must be 1 to 64 letters, digits, dots, dashes or underscores"
+
+// A station's position in the layout.
+pub type StationId = Size
+
+// A station as the factory file gives it. Its exits are the stations that it passes boxes to.
+pub data Entry is Json { name: Name, exits: List<Name> = [] }
+
+// A station's feeders are the stations that have it as an exit.
+pub data Station { name: Name, exits: List<StationId> = [], feeders: List<StationId> = [] }
+
+pub type Layout { pub readonly stations: List<Station>, ids: Map<Text, StationId> }
+
+pub type LayoutError =
+  | no_stations
+  | too_large
+  | repeated_station(Name)
+  | missing_exit(station: Name, exit: Name)
+  | repeated_exit(station: Name, exit: Name)
+  | own_exit(Name)
+
+pub LayoutError is Shown {
+  fn text(self) -> LogLine {
+    match self {
+      :no_stations => "the factory has no stations"
+      :too_large => "a factory may have {max_stations} stations and {max_exits} exits at most"
+      :repeated_station(name) => "the station {name} is listed twice"
+      :missing_exit(station, exit) => "{station} has the exit {exit}, which isn't a station"
+      :repeated_exit(station, exit) => "{station} has the exit {exit} twice"
+      :own_exit(name) => "{name} has itself as an exit"
+    }
+  }
+}
+
+pub fn Layout.new(entries: [Entry]) -> Layout {
+  if entries.is_empty() { fail LayoutError.no_stations }
+  if entries.size > max_stations or entries.sum(entry => entry.exits.size) > max_exits {
+    fail LayoutError.too_large
+  }
+
+  var ids = Map<Text, StationId>()
+  for id, entry in entries {
+    if ids.has(entry.name) { fail LayoutError.repeated_station(entry.name) }
+    ids[entry.name] = id
+  }
+
+  var stations = entries.map(entry => Station { name: entry.name })
+  for id, entry in entries {
+    for name in entry.exits {
+      exit = ids.get(name) else fail LayoutError.missing_exit(entry.name, name)
+      if exit == id { fail LayoutError.own_exit(name) }
+      if stations[id].exits.has(exit) { fail LayoutError.repeated_exit(entry.name, name) }
+      stations[id].exits.push(exit)
+      stations[exit].feeders.push(id)
+    }
+  }
+
+  Layout { stations, ids }
+}
+
+pub fn Layout.find(self, name: Str) -> StationId? { @ids.get(name) }
+
+fn is_name(text: Str) -> Bool {
+  1 <= text.size <= 64
+    and text.bytes.all(c => c is 'a'..='z' | 'A'..='Z' | '0'..='9' | '.' | '-' | '_')
+}

@@ -1,0 +1,45 @@
+// bottlenecks --listen HOST:PORT --factory FILE [--data DIR]
+//
+// Collects the stations' reports, and tells planners what is holding up the factory. README.md
+// describes the protocol.
+import cli
+import net
+import system
+import tasks
+import server/listener
+import server/saved_state
+import ./factory { Factory }
+import ./state { database }
+import ./talk
+
+data Options {
+  listen: net.Address,  // where stations and planners connect
+  factory: cli.File,    // the file that describes the factory
+  data: cli.File?,      // the folder that holds the history (data by default)
+}
+
+Options is cli.Cli { factory as "--factory" }
+
+fn listen(address: net.Address, factory: Factory) {
+  has_listened = listener.serve(
+    address.host,
+    address.port,
+    talk.options,
+    port => Console.line("listening on {address.line_with_port(port)}"),
+    connection => talk.handle_connection(edit connection, factory),
+    talk.send_goodbye,
+  )
+  if not has_listened { tasks.quit(1) }
+}
+
+// The exit code is 2 for a bad setting, 3 if the data is in use, 4 if it's damaged, and 1 for any
+// other failure.
+fn main() {
+  system.private_file_modes()  // so that this machine's other users can't read what it saves
+  options = cli.read<Options>("bottlenecks")
+  loaded = factory.load(options.factory.path())
+  data: Path = options.data?.path() else "data"
+  with saved_state.Store = database.open_in(data) {
+    database.upkeep().run(() => listen(options.listen, loaded))
+  }
+}

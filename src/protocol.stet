@@ -1,0 +1,43 @@
+// Parses the lines that clients send. README.md describes them.
+import ./floor { Report }
+import ./layout { Layout, StationId }
+
+// Why a line was refused. The client gets "ERR" and the case's name.
+pub type Refusal = bad_command | no_such_station | not_a_feeder | not_an_exit
+
+// Parses a connection's first line, in which a station says who it is.
+pub fn parse_greeting(line: [u8], layout: Layout) -> StationId {
+  match words_of(line) {
+    ["STATION", name] => layout.find(name) else fail Refusal.no_such_station
+    else => fail Refusal.bad_command
+  }
+}
+
+pub fn parse_report(line: [u8], layout: Layout, id: StationId) -> Report {
+  station = layout.stations[id]
+  match words_of(line) {
+    ["BUSY"] => Report { condition: :busy }
+    ["BROKEN"] => Report { condition: :broken }
+    ["STARVED"] => Report { condition: :starved }
+    ["BLOCKED"] => Report { condition: :blocked }
+    ["STARVED", name] => {
+      feeder = find_among(layout, station.feeders, name) else fail Refusal.not_a_feeder
+      Report { condition: :starved, waits_on: feeder }
+    }
+    ["BLOCKED", name] => {
+      exit = find_among(layout, station.exits, name) else fail Refusal.not_an_exit
+      Report { condition: :blocked, waits_on: exit }
+    }
+    else => fail Refusal.bad_command
+  }
+}
+
+fn find_among(layout: Layout, neighbors: [StationId], name: Str) -> StationId? {
+  id = try layout.find(name)
+  if neighbors.has(id) { id } else { none }
+}
+
+fn words_of(line: [u8]) -> List<Str> {
+  text = line.utf8() else fail Refusal.bad_command
+  text.words().list()
+}

@@ -1,0 +1,60 @@
+// Handles one connection. A report gets its OK only once it's on disk.
+import error
+import net
+import tasks
+import server/listener
+import server/rules
+import ./factory { Factory }
+import ./layout { StationId }
+import ./protocol { Refusal }
+import ./state { database }
+
+const max_line_size = 512
+
+pub const options: listener.Options = listener.Options {
+  shutdown_timeout: 4s,
+  request_read_timeout: 30s,
+  files_per_connection: 0,
+  limits: tasks.Limits { cpu: :per_slice(10s), memory: 32 << 20 },
+}
+
+// Any error closes the connection. So a client that speaks another protocol gets no second line,
+// and a station whose report wasn't taken doesn't go on being counted by its previous one.
+pub fn handle_connection(edit connection: listener.Connection, factory: Factory) {
+  serve(edit connection, factory) catch e {
+    match e {
+      Refusal(reason) => connection.send("ERR {reason.name}\n")
+      error.Error(failure) => {
+        Log.line("the store failed: {failure}")
+        connection.send("ERR down\n")
+      }
+      listener.EndReason(reason) => fail reason
+    }
+  }
+}
+
+pub fn send_goodbye(socket: net.Conn, reason: listener.EndReason) {
+  match reason {
+    :full => _ = Net.write(socket, "ERR full\n")
+    :too_long => _ = Net.write(socket, "ERR too_long\n")
+    :draining | :idle | :stopped(_) | :closed | :aborted => {}
+  }
+}
+
+fn serve(edit connection: listener.Connection, factory: Factory) {
+  station = protocol.parse_greeting(next_line(edit connection), factory.layout)
+  serve_station(edit connection, factory, station)
+}
+
+fn serve_station(edit connection: listener.Connection, factory: Factory, station: StationId) {
+  loop {
+    connection.send("OK\n")
+    report = protocol.parse_report(next_line(edit connection), factory.layout, station)
+    database.change(rules.no_caller(), (state, tx) => state.report(station, report, tx.now))
+  }
+}
+
+fn next_line(edit connection: listener.Connection) -> List<u8> {
+  connection.mark_idle()  // A shutdown doesn't wait for a connection that is between requests.
+  connection.read_line(max_line_size)
+}
