@@ -23,3 +23,7 @@ SPEC.md is a short brief. These are the readings that were chosen, and the owner
 7. A report that was answered with OK is counted once, even if the server crashes.
 
 ## Other rules
+- Busy and broken are both active, so a breakdown doesn't end a spell. Any wait or loss of contact
+  does, even one that lasts less than a millisecond.
+- Of spells that began in the same millisecond, the station that's first in the factory file wins.
+- If the machine's clock is set back, the server's time stands still until that has caught up.

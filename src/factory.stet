@@ -3,12 +3,14 @@ import json { Json }
 import settings
 import ./layout { Entry, Layout }
 
-data FactoryFile is Json { stations: List<Entry> }
+type TimeoutSeconds = Int where 1 <= it <= 86_400
 
-pub data Factory { layout: Layout }
+data FactoryFile is Json { stations: List<Entry>, contact_timeout_seconds: TimeoutSeconds = 30 }
+
+pub data Factory { layout: Layout, contact_timeout: Duration }
 
 pub fn load(path: Path) -> Factory {
   file = settings.json_file<FactoryFile>(path)
   layout = Layout(file.stations) catch e { fail settings.invalid("--factory", "{e}") }
-  Factory { layout }
+  Factory { layout, contact_timeout: Duration.from_seconds(file.contact_timeout_seconds) }
 }

@@ -1,5 +1,5 @@
 // These tests run the real main on a simulated network, disk and clock.
-import server/scenarios { checkpoint, send_sigterm, set_disk_fault, write_bytes }
+import server/scenarios { checkpoint, send_sigterm, set_disk_fault, wait, write_bytes }
 
 with scenarios
 
@@ -19,7 +19,8 @@ fn with_server(scenario: fn()) {
   scenarios.run(main, settings: flags, files: [("factory.json", factory_file)], scenario)
 }
 
-// Sends a line on the named connection, which stays open, and returns the reply. It takes 100 ms.
+// Sends a line on the named connection, which stays open, and returns the reply. It takes about
+// 110 ms.
 fn send(connection: Str, line: Str) -> Text {
   write_bytes(connection, "{line}\n", 10s).bytes().utf8_lossy().trim_end()
 }
@@ -28,6 +29,22 @@ fn send(connection: Str, line: Str) -> Text {
 fn connect(station: Str) { expect send(station, "STATION {station}") == "OK" }
 
 fn report(station: Str, line: Str) { expect send(station, line) == "OK" }
+
+// Asks a planner's question on a new connection, and returns the lines before the closing OK.
+fn ask(query: Str) -> List<Text> {
+  lines = send("planner", "PLANNER\n{query}").lines().map(line => Text(line))
+  scenarios.close("planner")
+  expect lines.size >= 2 and lines.first() == "OK" and lines.last() == "OK"
+  copy lines[1..lines.size - 1]
+}
+
+// Drops the fraction from each duration, since that only shows how long the test's sends took.
+fn in_whole_seconds(line: Str) -> Text {
+  line.split(' ').map(word => if word.has('=') { word.cut('.').0 } else { word }).join(" ")
+}
+
+// The live view, without its first line, which is the time.
+fn live_lines() -> List<Text> { ask("NOW")[1..].map(line => in_whole_seconds(line)) }
 
 test "a station reports each condition, and may name the neighbor that it waits on" {
   with_server(() => {
@@ -42,6 +59,7 @@ test "a line that's refused closes the connection, and the lines after it aren't
   with_server(() => {
     for (lines, expected) in [
       ("BUSY", "ERR bad_command"),
+      ("PLANNER", "OK\nERR bad_command"),
       ("STATION oven", "ERR no_such_station"),
       ("STATION robot\nUNKNOWN", "OK\nERR bad_command"),
       ("STATION robot\nBUSY etch", "OK\nERR bad_command"),
@@ -73,5 +91,44 @@ test "a shutdown doesn't wait for an idle station" {
     send_sigterm()
     expect since.exit_codes() == [0]
     expect checkpoint().at - since.at < 1000
+  })
+}
+
+test "a planner sees each station's condition, and which has the longest spell" {
+  with_server(() => {
+    for station in ["robot", "etch", "wash"] { connect(station) }
+    report("etch", "BUSY")
+    wait(5s)
+    report("wash", "BUSY")
+    report("robot", "BLOCKED etch")
+    report("etch", "BROKEN")
+    wait(2s)
+    expect live_lines() == [
+      "bottleneck etch",
+      "station stocker unknown",
+      "station robot blocked",
+      "station etch broken spell=7",
+      "station wash busy spell=2",
+    ]
+
+    report("etch", "STARVED")
+    expect live_lines().has("bottleneck wash")
+  })
+}
+
+test "a station that's silent for 30 s is unknown, and one that repeats its report isn't" {
+  with_server(() => {
+    for station in ["etch", "wash"] {
+      connect(station)
+      report(station, "BUSY")
+    }
+
+    wait(29s)
+    report("wash", "BUSY")
+    expect live_lines().has("bottleneck etch")
+
+    wait(1s)
+    lines = live_lines()
+    expect lines.has("station etch unknown") and lines.has("bottleneck wash")
   })
 }

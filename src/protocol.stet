@@ -5,10 +5,14 @@ import ./layout { Layout, StationId }
 // Why a line was refused. The client gets "ERR" and the case's name.
 pub type Refusal = bad_command | no_such_station | not_a_feeder | not_an_exit
 
-// Parses a connection's first line, in which a station says who it is.
-pub fn parse_greeting(line: [u8], layout: Layout) -> StationId {
+pub type Caller = station(StationId) | planner
+pub type Query = now
+
+// Parses a connection's first line, in which the client says who it is.
+pub fn parse_greeting(line: [u8], layout: Layout) -> Caller {
   match words_of(line) {
-    ["STATION", name] => layout.find(name) else fail Refusal.no_such_station
+    ["STATION", name] => :station(layout.find(name) else fail Refusal.no_such_station)
+    ["PLANNER"] => :planner
     else => fail Refusal.bad_command
   }
 }
@@ -28,6 +32,13 @@ pub fn parse_report(line: [u8], layout: Layout, id: StationId) -> Report {
       exit = find_among(layout, station.exits, name) else fail Refusal.not_an_exit
       Report { condition: :blocked, waits_on: exit }
     }
+    else => fail Refusal.bad_command
+  }
+}
+
+pub fn parse_query(line: [u8]) -> Query {
+  match words_of(line) {
+    ["NOW"] => :now
     else => fail Refusal.bad_command
   }
 }

@@ -1,7 +1,7 @@
 // The stored data.
 import server/saved_state
 import server/store
-import ./floor { Event, Report }
+import ./floor { Event, Floor, Report }
 import ./layout { StationId }
 
 const max_waiting_events = 1_000_000
@@ -29,8 +29,19 @@ pub fn State.time_at(self, machine_time: Moment) -> Moment {
   max(@clock, machine_time.round_down(1ms))
 }
 
-pub fn State.report(edit self, station: StationId, report: Report, now: Moment) {
-  @clock = @time_at(now)
+pub fn State.report(edit self, station: StationId, report: Report, now: Moment, timeout: Duration) {
+  at = @time_at(now)
+  @add_event(Event { at, station, report, expires: at + timeout })
+}
+
+fn State.add_event(edit self, event: Event) {
+  @clock = event.at
   @last_event_number += 1
-  @events.insert(@last_event_number, Event { at: @clock, station, report })
+  @events.insert(@last_event_number, event)
+}
+
+pub fn State.latest_floor(self, station_count: Size) -> Floor {
+  var floor = Floor(station_count)
+  for row in @events.all() { floor.apply(row.value()) }
+  floor
 }

@@ -7,9 +7,11 @@ import server/rules
 import ./factory { Factory }
 import ./layout { StationId }
 import ./protocol { Refusal }
+import ./replies
 import ./state { database }
 
 const max_line_size = 512
+const planner_idle_timeout = 1h
 
 pub const options: listener.Options = listener.Options {
   shutdown_timeout: 4s,
@@ -42,16 +44,37 @@ pub fn send_goodbye(socket: net.Conn, reason: listener.EndReason) {
 }
 
 fn serve(edit connection: listener.Connection, factory: Factory) {
-  station = protocol.parse_greeting(next_line(edit connection), factory.layout)
-  serve_station(edit connection, factory, station)
+  match protocol.parse_greeting(next_line(edit connection), factory.layout) {
+    :station(id) => serve_station(edit connection, factory, id)
+    :planner => serve_planner(edit connection, factory)
+  }
 }
 
 fn serve_station(edit connection: listener.Connection, factory: Factory, station: StationId) {
+  connection.idle_timeout = factory.contact_timeout
   loop {
     connection.send("OK\n")
     report = protocol.parse_report(next_line(edit connection), factory.layout, station)
-    database.change(rules.no_caller(), (state, tx) => state.report(station, report, tx.now))
+    database.change(rules.no_caller(), (state, tx) => {
+      state.report(station, report, tx.now, factory.contact_timeout)
+    })
   }
+}
+
+fn serve_planner(edit connection: listener.Connection, factory: Factory) {
+  connection.idle_timeout = planner_idle_timeout
+  loop {
+    connection.send("OK\n")
+    match protocol.parse_query(next_line(edit connection)) {
+      :now => connection.send(live_view(factory))
+    }
+  }
+}
+
+fn live_view(factory: Factory) -> Text {
+  state = database.state()
+  floor = state.latest_floor(factory.layout.stations.size)
+  replies.live_view(factory.layout, floor, state.time_at(Clock.now()))
 }
 
 fn next_line(edit connection: listener.Connection) -> List<u8> {
