@@ -27,3 +27,6 @@ SPEC.md is a short brief. These are the readings that were chosen, and the owner
   does, even one that lasts less than a millisecond.
 - Of spells that began in the same millisecond, the station that's first in the factory file wins.
 - If the machine's clock is set back, the server's time stands still until that has caught up.
+- A station's newest connection is the only one that's heard. The station is unknown from when it
+  connects until it reports.
+- If the end of a connection can't be saved, the station's last report stands until it times out.

@@ -1,4 +1,5 @@
 // These tests run the real main on a simulated network, disk and clock.
+import tasks
 import server/scenarios { checkpoint, send_sigterm, set_disk_fault, wait, write_bytes }
 
 with scenarios
@@ -130,5 +131,43 @@ test "a station that's silent for 30 s is unknown, and one that repeats its repo
     wait(1s)
     lines = live_lines()
     expect lines.has("station etch unknown") and lines.has("bottleneck wash")
+  })
+}
+
+test "a station is unknown as soon as its connection ends" {
+  with_server(() => {
+    for station in ["etch", "wash"] {
+      connect(station)
+      report(station, "BUSY")
+    }
+
+    scenarios.close("etch")
+    expect send("wash", "BLOCKED etch") == "ERR not_an_exit"
+    expect live_lines().all(line => line.ends_with(" unknown"))
+  })
+}
+
+test "a station's new connection replaces its old one, whose end then changes nothing" {
+  with_server(() => {
+    connect("etch")
+    report("etch", "BUSY")
+    expect send("rebooted", "STATION etch") == "OK"
+    expect live_lines().has("station etch unknown")
+
+    report("rebooted", "STARVED")
+    expect send("etch", "BUSY") == "ERR replaced"
+    expect live_lines().has("station etch starved")
+  })
+}
+
+test "of several connections that claim one station at once, exactly one is heard" {
+  with_server(() => {
+    replies = simulate(only: [], () => {
+      _ = tasks.map_index(3, i => send("etch-{i}", "STATION etch"))
+      tasks.map_index(3, i => send("etch-{i}", "BLOCKED"))
+    })
+
+    expect replies.sorted() == ["ERR replaced", "ERR replaced", "OK"]
+    expect live_lines().has("station etch blocked")
   })
 }

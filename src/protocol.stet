@@ -3,7 +3,7 @@ import ./floor { Report }
 import ./layout { Layout, StationId }
 
 // Why a line was refused. The client gets "ERR" and the case's name.
-pub type Refusal = bad_command | no_such_station | not_a_feeder | not_an_exit
+pub type Refusal = bad_command | no_such_station | not_a_feeder | not_an_exit | replaced
 
 pub type Caller = station(StationId) | planner
 pub type Query = now

@@ -3,14 +3,19 @@ import server/saved_state
 import server/store
 import ./floor { Event, Floor, Report }
 import ./layout { StationId }
+import ./protocol { Refusal }
 
 const max_waiting_events = 1_000_000
+
+// One connection of a station. Its number is that of the event that began it.
+pub data Session { station: StationId, number: Int }
 
 pub type State {
   // The latest time that the server is known to have been running. No event is later.
   pub readonly clock: Moment = Moment.epoch(),
   last_event_number: Int = 0,
   events: store.Table<Int, Event> = store.Table(max_rows: max_waiting_events),
+  sessions: store.Table<StationId, Session> = store.Table(),  // each station's newest
 }
 
 pub State is store.Tables
@@ -29,10 +34,27 @@ pub fn State.time_at(self, machine_time: Moment) -> Moment {
   max(@clock, machine_time.round_down(1ms))
 }
 
-pub fn State.report(edit self, station: StationId, report: Report, now: Moment, timeout: Duration) {
-  at = @time_at(now)
-  @add_event(Event { at, station, report, expires: at + timeout })
+// A station that connects again has lost its earlier connection, even if that still looks open.
+pub fn State.begin_session(edit self, station: StationId, now: Moment) -> Session {
+  @add_event(Event.lost_contact(@time_at(now), station))
+  session = Session { station, number: @last_event_number }
+  @sessions.put(station, session)
+  session
 }
+
+pub fn State.report(edit self, session: Session, report: Report, now: Moment, timeout: Duration) {
+  if not @is_current(session) { fail Refusal.replaced }
+  at = @time_at(now)
+  @add_event(Event { at, station: session.station, report, expires: at + timeout })
+}
+
+pub fn State.end_session(edit self, session: Session, now: Moment) {
+  if not @is_current(session) { return }
+  @sessions.remove(session.station)
+  @add_event(Event.lost_contact(@time_at(now), session.station))
+}
+
+fn State.is_current(self, session: Session) -> Bool { @sessions.get(session.station) == session }
 
 fn State.add_event(edit self, event: Event) {
   @clock = event.at

@@ -8,7 +8,7 @@ import ./factory { Factory }
 import ./layout { StationId }
 import ./protocol { Refusal }
 import ./replies
-import ./state { database }
+import ./state { database, Session }
 
 const max_line_size = 512
 const planner_idle_timeout = 1h
@@ -50,13 +50,28 @@ fn serve(edit connection: listener.Connection, factory: Factory) {
   }
 }
 
+// However a station's connection ends, even in a panic, its Contact is dropped.
+unique type Contact { session: Session } cleanup end_session(session)
+
+// If this can't be saved, the station's last report still expires at the contact timeout.
+fn end_session(session: Session) {
+  database.change(rules.no_caller(), (state, tx) => {
+    tx.allow_when_full()
+    state.end_session(session, tx.now)
+  }) catch e {
+    Log.line("can't save the end of a station's connection: {e}")
+  }
+}
+
 fn serve_station(edit connection: listener.Connection, factory: Factory, station: StationId) {
+  session = database.change(rules.no_caller(), (state, tx) => state.begin_session(station, tx.now))
+  contact = Contact { session }
   connection.idle_timeout = factory.contact_timeout
   loop {
     connection.send("OK\n")
     report = protocol.parse_report(next_line(edit connection), factory.layout, station)
     database.change(rules.no_caller(), (state, tx) => {
-      state.report(station, report, tx.now, factory.contact_timeout)
+      state.report(contact.session, report, tx.now, factory.contact_timeout)
     })
   }
 }
