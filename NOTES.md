@@ -30,3 +30,5 @@ SPEC.md is a short brief. These are the readings that were chosen, and the owner
 - A station's newest connection is the only one that's heard. The station is unknown from when it
   connects until it reports.
 - If the end of a connection can't be saved, the station's last report stands until it times out.
+- A gridlock has only the stations on its circles, and circles that share a station are one
+  gridlock. A loop of starved stations isn't a gridlock.

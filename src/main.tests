@@ -107,7 +107,7 @@ test "a planner sees each station's condition, and which has the longest spell" 
     expect live_lines() == [
       "bottleneck etch",
       "station stocker unknown",
-      "station robot blocked",
+      "station robot blocked cause=station:etch",
       "station etch broken spell=7",
       "station wash busy spell=2",
     ]
@@ -156,7 +156,7 @@ test "a station's new connection replaces its old one, whose end then changes no
 
     report("rebooted", "STARVED")
     expect send("etch", "BUSY") == "ERR replaced"
-    expect live_lines().has("station etch starved")
+    expect live_lines().has("station etch starved cause=unknown")
   })
 }
 
@@ -168,6 +168,26 @@ test "of several connections that claim one station at once, exactly one is hear
     })
 
     expect replies.sorted() == ["ERR replaced", "ERR replaced", "OK"]
-    expect live_lines().has("station etch blocked")
+    expect live_lines().has("station etch blocked cause=unknown")
+  })
+}
+
+test "a circle of blocked stations is shown as gridlock" {
+  with_server(() => {
+    for station in ["stocker", "robot", "etch"] {
+      connect(station)
+      report(station, "BLOCKED")
+    }
+
+    expect live_lines() == [
+      "gridlock robot etch",
+      "station stocker blocked cause=gridlock",
+      "station robot blocked cause=gridlock",
+      "station etch blocked cause=gridlock",
+      "station wash unknown",
+    ]
+
+    report("robot", "BLOCKED wash")
+    expect live_lines().all(line => not line.contains("gridlock"))
   })
 }

@@ -1,19 +1,43 @@
 // The lines that planners read. README.md describes them.
 import ./floor { Floor }
 import ./layout { Layout }
+import ./waits { Activity, Cause }
 
 pub fn live_view(layout: Layout, floor: Floor, now: Moment) -> Text {
+  diagnosis = waits.diagnose(layout, floor, now)
   var out = "now {now}\n"
-  if floor.bottleneck(now) is some(id) { out.add("bottleneck {layout.stations[id].name}\n") }
+  if diagnosis.bottleneck is some(id) { out.add("bottleneck {layout.stations[id].name}\n") }
+  for stations in diagnosis.gridlocks {
+    out.add("gridlock {stations.map(id => layout.stations[id].name).join(" ")}\n")
+  }
 
-  for id, status in floor.statuses {
-    condition = status.condition_at(now)
-    out.add("station {layout.stations[id].name} {condition.name}")
-    if condition.is_active() { out.add(" spell={seconds((now - status.spell_start).ms())}") }
-    out.add("\n")
+  for id, activity in diagnosis.activities {
+    spell = now - floor.statuses[id].spell_start
+    out.add("station {layout.stations[id].name} {describe_activity(layout, activity, spell)}\n")
   }
 
   out
+}
+
+fn describe_activity(layout: Layout, activity: Activity, spell: Duration) -> Text {
+  match activity {
+    :busy => "busy spell={seconds(spell.ms())}"
+    :broken => "broken spell={seconds(spell.ms())}"
+    :starved(cause) => "starved cause={describe_cause(layout, cause)}"
+    :blocked(cause) => "blocked cause={describe_cause(layout, cause)}"
+    :unknown => "unknown"
+  }
+}
+
+// A station's name has a prefix, since it could be any of the other words.
+fn describe_cause(layout: Layout, cause: Cause) -> Text {
+  match cause {
+    :station(id) => "station:{layout.stations[id].name}"
+    :gridlock => "gridlock"
+    :unknown => "unknown"
+    :outside => "outside"
+    :circle => "circle"
+  }
 }
 
 fn seconds(ms: Int) -> Text { "{ms / 1000}.{(ms % 1000).zero_pad(3)}" }
