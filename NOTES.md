@@ -32,3 +32,5 @@ SPEC.md is a short brief. These are the readings that were chosen, and the owner
 - If the end of a connection can't be saved, the station's last report stands until it times out.
 - A gridlock has only the stations on its circles, and circles that share a station are one
   gridlock. A loop of starved stations isn't a gridlock.
+- Shifts follow the local clocks, so one can be an hour longer or shorter. A change at a time that
+  the clocks skip comes that much later, and one at a time that they repeat comes the first time.

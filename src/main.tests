@@ -4,9 +4,10 @@ import server/scenarios { checkpoint, send_sigterm, set_disk_fault, wait, write_
 
 with scenarios
 
-// A robot takes boxes from the stocker to the etcher, and from there to the washer.
+// A robot takes boxes from the stocker to the etcher, and from there to the washer. A test begins
+// at 17:00 on 1 March 2027, by this factory's clocks.
 const factory_file = """
-  \{"stations": [
+  \{"time_zone": "Asia/Taipei", "shift_changes": ["06:00", "14:00", "22:00"], "stations": [
     \{"name": "stocker", "exits": ["robot"]},
     \{"name": "robot", "exits": ["etch", "wash"]},
     \{"name": "etch", "exits": ["robot"]},
@@ -189,5 +190,27 @@ test "a circle of blocked stations is shown as gridlock" {
 
     report("robot", "BLOCKED wash")
     expect live_lines().all(line => not line.contains("gridlock"))
+  })
+}
+
+test "times are shown by the factory's clocks" {
+  with_server(() => {
+    expect ask("NOW")[0].cut('.').0 == "now 2027-03-01T17:00:00"
+    expect ask("NOW")[0].ends_with("+08:00")
+  })
+}
+
+test "a factory file that makes no sense stops the start, and the log says why" {
+  (right, wrong, why) = each(
+    ("Asia/Taipei", "Asia/Hsinchu", "no time zone"),
+    (`"06:00", "14:00", "22:00"`, "", "shift_changes is empty"),
+    ("22:00", "25:00", "shift_changes must be a time of day"),
+    (`"name": "wash"`, `"name": "dry"`, "isn't a station"),
+    (`"name": "wash"`, `"name": "wash 2"`, "must be 1 to 64 letters"),
+  )
+  files: [(Str, [u8])] = [("factory.json", factory_file.replace(right, wrong))]
+  scenarios.run(main, autostart: false, files: files, () => {
+    outcome = scenarios.run_command(flags.join(" "))
+    expect outcome.exit_code == 2 and outcome.stderr.contains(why)
   })
 }

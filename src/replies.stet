@@ -1,11 +1,12 @@
 // The lines that planners read. README.md describes them.
+import zone { Zone }
 import ./floor { Floor }
 import ./layout { Layout }
 import ./waits { Activity, Cause }
 
-pub fn live_view(layout: Layout, floor: Floor, now: Moment) -> Text {
+pub fn live_view(layout: Layout, floor: Floor, now: Moment, time_zone: Zone) -> Text {
   diagnosis = waits.diagnose(layout, floor, now)
-  var out = "now {now}\n"
+  var out = "now {local(time_zone, now)}\n"
   if diagnosis.bottleneck is some(id) { out.add("bottleneck {layout.stations[id].name}\n") }
   for stations in diagnosis.gridlocks {
     out.add("gridlock {stations.map(id => layout.stations[id].name).join(" ")}\n")
@@ -39,5 +40,7 @@ fn describe_cause(layout: Layout, cause: Cause) -> Text {
     :circle => "circle"
   }
 }
+
+fn local(time_zone: Zone, moment: Moment) -> Text { time_zone.format("%FT%T%.3f%:z", moment) }
 
 fn seconds(ms: Int) -> Text { "{ms / 1000}.{(ms % 1000).zero_pad(3)}" }

@@ -89,7 +89,7 @@ fn serve_planner(edit connection: listener.Connection, factory: Factory) {
 fn live_view(factory: Factory) -> Text {
   state = database.state()
   floor = state.latest_floor(factory.layout.stations.size)
-  replies.live_view(factory.layout, floor, state.time_at(Clock.now()))
+  replies.live_view(factory.layout, floor, state.time_at(Clock.now()), factory.schedule.zone)
 }
 
 fn next_line(edit connection: listener.Connection) -> List<u8> {
