@@ -1,0 +1,187 @@
+// One shift's totals, which are all in milliseconds.
+import server/store
+import ./layout { Layout, Name, StationId }
+import ./waits { Activity, Cause, Diagnosis }
+
+pub data StationTotals {
+  name: Name,
+  busy: Size = 0,
+  broken: Size = 0,
+  starved: Size = 0,
+  blocked: Size = 0,
+  unknown: Size = 0,
+  as_bottleneck: Size = 0,
+  // The other stations' starved and blocked time that was traced to this one.
+  idle_caused: Size = 0,
+}
+
+// The idle time that wasn't traced to an active station, by its cause.
+pub data OtherIdle { gridlock: Size = 0, unknown: Size = 0, outside: Size = 0, circle: Size = 0 }
+
+// The stations are in the order of the layout.
+pub type Tally {
+  pub readonly start: Moment,
+  pub readonly end: Moment,
+  pub readonly counted_until: Moment,
+  pub readonly stations: List<StationTotals>,
+  pub readonly other_idle: OtherIdle = OtherIdle {},
+}
+  claim @start <= @counted_until <= @end
+
+  // **Each station's times add up exactly to the shift,** or to as much of it as has been counted.
+  claim every it in @stations {
+    it.busy + it.broken + it.starved + it.blocked + it.unknown == @counted_until.ms() - @start.ms()
+  }
+
+  // **All idle time is charged to a cause, and none of it twice.**
+  claim @stations.sum(it => it.starved + it.blocked)
+    == @stations.sum(it => it.idle_caused)
+      + @other_idle.gridlock
+      + @other_idle.unknown
+      + @other_idle.outside
+      + @other_idle.circle
+
+  // No station is the bottleneck for longer than it's active.
+  claim every it in @stations { it.as_bottleneck <= it.busy + it.broken }
+
+pub Tally is store.Row
+
+pub fn Tally.new(layout: Layout, start: Moment, end: Moment) -> Tally {
+  require start < end
+  claim result.start == start and result.counted_until == start and result.end == end
+
+  stations = layout.stations.map(station => StationTotals { name: station.name })
+  Tally { start, end, counted_until: start, stations }
+}
+
+pub fn Tally.is_finished(self) -> Bool {
+  claim result == (@counted_until == @end)
+
+  @counted_until >= @end
+}
+
+// Counts the time up to `until`, throughout which the factory was as the diagnosis says.
+pub fn Tally.count(edit self, diagnosis: Diagnosis, until: Moment) {
+  require @counted_until <= until <= @end
+  require diagnosis.activities.size == @stations.size
+  claim @counted_until == until and @start == old @start and @end == old @end
+  claim @stations.size == old @stations.size
+
+  // Each station's time goes to what it was doing.
+  spec ms = until.ms() - (old @counted_until).ms()
+
+  claim every id, activity in diagnosis.activities {
+    time_spent(@stations[id], activity) == time_spent((old @stations)[id], activity) + ms
+  }
+
+  elapsed = until.ms() - @counted_until.ms()
+  add_times(edit @stations, diagnosis, elapsed)
+  charge_idle_time(edit @stations, edit @other_idle, diagnosis.activities, elapsed)
+  @counted_until = until
+}
+
+fn add_times(edit stations: [StationTotals], diagnosis: Diagnosis, elapsed: Size) {
+  require stations.size == diagnosis.activities.size
+  claim every id, activity in diagnosis.activities {
+    has_gained(stations[id], (old stations)[id], activity, elapsed)
+  }
+
+  claim stations.sum(it => it.idle_caused) == (old stations).sum(it => it.idle_caused)
+  claim stations.sum(it => it.starved + it.blocked)
+    == (old stations).sum(it => it.starved + it.blocked)
+      + elapsed * idle_count(diagnosis.activities)
+
+  for id, activity in diagnosis.activities {
+    invariant every done in 0..id {
+      has_gained(stations[done], (old stations)[done], diagnosis.activities[done], elapsed)
+    }
+
+    invariant every later in id..stations.size { stations[later] == (old stations)[later] }
+    invariant stations.sum(it => it.idle_caused) == (old stations).sum(it => it.idle_caused)
+    invariant stations.sum(it => it.starved + it.blocked)
+      == (old stations).sum(it => it.starved + it.blocked)
+        + elapsed * idle_count(diagnosis.activities[..id])
+
+    stations[id].add(activity, elapsed, is_bottleneck: diagnosis.bottleneck == id)
+  }
+}
+
+fn charge_idle_time(
+  edit stations: [StationTotals],
+  edit other: OtherIdle,
+  activities: [Activity],
+  elapsed: Size,
+) {
+  claim every id, it in stations {
+    it == StationTotals { ..(old stations)[id], idle_caused: it.idle_caused }
+  }
+
+  claim stations.sum(it => it.starved + it.blocked)
+    == (old stations).sum(it => it.starved + it.blocked)
+  claim charged(stations, other)
+    == charged(old stations, old other) + elapsed * idle_count(activities)
+
+  for at, activity in activities {
+    invariant every id, it in stations {
+      it == StationTotals { ..(old stations)[id], idle_caused: it.idle_caused }
+    }
+
+    invariant stations.sum(it => it.starved + it.blocked)
+      == (old stations).sum(it => it.starved + it.blocked)
+    invariant charged(stations, other)
+      == charged(old stations, old other) + elapsed * idle_count(activities[..at])
+
+    match activity.cause() else continue {
+      :station(culprit) => stations[culprit].idle_caused += elapsed
+      :gridlock => other.gridlock += elapsed
+      :unknown => other.unknown += elapsed
+      :outside => other.outside += elapsed
+      :circle => other.circle += elapsed
+    }
+  }
+}
+
+spec fn idle_count(activities: [Activity]) -> Int {
+  activities.count(activity => activity is :starved(_) | :blocked(_))
+}
+
+spec fn charged(stations: [StationTotals], other: OtherIdle) -> Int {
+  stations.sum(it => it.idle_caused) + other.gridlock + other.unknown + other.outside + other.circle
+}
+
+spec fn total_time(it: StationTotals) -> Int {
+  it.busy + it.broken + it.starved + it.blocked + it.unknown
+}
+
+spec fn has_gained(
+  after: StationTotals,
+  before: StationTotals,
+  activity: Activity,
+  ms: Int,
+) -> Bool {
+  time_spent(after, activity) == time_spent(before, activity) + ms
+    and total_time(after) == total_time(before) + ms
+    and after.as_bottleneck - before.as_bottleneck
+      <= after.busy + after.broken - before.busy - before.broken
+}
+
+spec fn time_spent(totals: StationTotals, activity: Activity) -> Int {
+  match activity {
+    :busy => totals.busy
+    :broken => totals.broken
+    :starved(_) => totals.starved
+    :blocked(_) => totals.blocked
+    :unknown => totals.unknown
+  }
+}
+
+fn StationTotals.add(edit self, activity: Activity, elapsed: Size, is_bottleneck: Bool) {
+  if is_bottleneck { @as_bottleneck += elapsed }
+  match activity {
+    :busy => @busy += elapsed
+    :broken => @broken += elapsed
+    :starved(_) => @starved += elapsed
+    :blocked(_) => @blocked += elapsed
+    :unknown => @unknown += elapsed
+  }
+}

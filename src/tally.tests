@@ -1,0 +1,46 @@
+import ./floor { Condition, Event, Floor, Report }
+import ./layout { Entry }
+
+const start = Moment.from_seconds(1_000)
+
+// A line in which a feeds b, and b feeds c.
+fn line() -> Layout {
+  Layout([
+    Entry { name: "a", exits: ["b"] },
+    Entry { name: "b", exits: ["c"] },
+    Entry { name: "c" },
+  ])
+}
+
+fn diagnosis_of(conditions: [Condition]) -> Diagnosis {
+  var floor = Floor(conditions.size)
+  for station, condition in conditions {
+    floor.apply(Event { at: start, station, report: Report { condition }, expires: start + 1h })
+  }
+
+  waits.diagnose(line(), floor, start)
+}
+
+test "time goes to each station's condition, and idle time to its cause as well" {
+  var tally = Tally(line(), start, start + 10s)
+  tally.count(diagnosis_of([:blocked, :broken, :starved]), start + 1s)
+  tally.count(diagnosis_of([:busy, :blocked, :busy]), start + 3s)
+  tally.count(diagnosis_of([:starved, :blocked, :unknown]), start + 6s)
+  expect not tally.is_finished()
+
+  tally.count(diagnosis_of([:blocked, :starved, :unknown]), start + 10s)
+  expect tally.is_finished()
+  expect tally.stations == [
+    StationTotals { name: "a", busy: 2000, starved: 3000, blocked: 5000, as_bottleneck: 2000 },
+    StationTotals {
+      name: "b",
+      broken: 1000,
+      starved: 4000,
+      blocked: 5000,
+      as_bottleneck: 1000,
+      idle_caused: 2000,
+    },
+    StationTotals { name: "c", busy: 2000, starved: 1000, unknown: 7000, idle_caused: 2000 },
+  ]
+  expect tally.other_idle == OtherIdle { unknown: 3000, outside: 3000, circle: 8000 }
+}
