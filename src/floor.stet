@@ -67,6 +67,20 @@ pub fn Floor.apply(edit self, event: Event) {
   status.expires = event.expires
 }
 
+// Returns when the next report expires after `now`, or `limit` if that's sooner.
+pub fn Floor.steady_until(self, now: Moment, limit: Moment) -> Moment {
+  require now < limit
+  claim now < result <= limit
+  claim every status in @statuses { not now < status.expires < result }
+
+  var until = limit
+  for status in @statuses {
+    if now < status.expires < until { until = status.expires }
+  }
+
+  until
+}
+
 // Of spells that began in the same millisecond, the first in the layout wins.
 pub fn Floor.bottleneck(self, now: Moment) -> StationId? {
   // **The bottleneck is never starved, blocked or out of contact.**

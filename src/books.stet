@@ -1,0 +1,166 @@
+// Turns events into each shift's totals, its succession of bottlenecks and its gridlocks.
+import server/store
+import ./floor { Event, Floor }
+import ./layout { Layout, Name }
+import ./schedule { Schedule }
+import ./tally { Tally }
+import ./waits { Diagnosis }
+
+// A batch is saved as one change, so it stops once its gridlocks name this many stations.
+const max_names_per_batch = 50_000
+
+// A stretch of one shift that had one bottleneck throughout, or had none. `idle_caused` is the
+// milliseconds of idle time that were traced to it meanwhile.
+pub data Period { from: Moment, to: Moment, bottleneck: Name?, idle_caused: Size = 0 }
+
+// A stretch of one shift in which just these stations made up a gridlock.
+pub data Gridlock { from: Moment, to: Moment, stations: List<Name> }
+
+// The running shift. The floor, the period and the gridlocks are as of `tally.counted_until`.
+pub type Books {
+  pub readonly floor: Floor,
+  pub readonly tally: Tally,
+  period: Period? = none,
+  gridlocks: Map<Text, Gridlock> = Map(),  // by their first stations
+}
+
+pub Books is store.Row
+
+// What `Books.count` adds to the history. The periods and gridlocks include those that are still
+// going on, which a later batch gives again with the same `from`.
+pub data Batch {
+  events_used: Size = 0,
+  periods: List<Period> = [],
+  gridlocks: List<Gridlock> = [],
+  finished_shift: Tally? = none,
+}
+
+// Opens the books at the start of the shift that includes `now`.
+pub fn Books.new(layout: Layout, schedule: Schedule, now: Moment) -> Books {
+  Books {
+    floor: Floor(layout.stations.size),
+    tally: Tally(layout, schedule.shift_start(now), schedule.shift_end(now)),
+  }
+}
+
+// Counts toward `until`, which no later event may precede. It stops early at the end of a shift or
+// if the batch is full, and then has to be called again with the events that it didn't use.
+pub fn Books.count(
+  edit self,
+  layout: Layout,
+  schedule: Schedule,
+  events: [Event],
+  until: Moment,
+) -> Batch {
+  var batch = Batch {}, names = 0
+  while names < max_names_per_batch {
+    next = events.get(batch.events_used)
+    if next is some(event) and event.at <= @tally.counted_until {
+      @floor.apply(event)
+      batch.events_used += 1
+      continue
+    }
+
+    limit = min(next?.at else until, @tally.end)
+    if limit <= @tally.counted_until { break }
+    ended = @step(layout, limit)
+    names += ended.gridlocks.sum(gridlock => gridlock.stations.size)
+    if ended.period is some(period) { batch.periods.push(period) }
+    batch.gridlocks.append(ended.gridlocks)
+  }
+
+  if @period is some(period) { batch.periods.push(period) }
+  batch.gridlocks.append(@gridlocks.values())
+  if @tally.is_finished() { batch.finished_shift = @begin_next_shift(layout, schedule) }
+  batch
+}
+
+data Ended { period: Period?, gridlocks: List<Gridlock> }
+
+// Counts up to `limit`, or to the next loss of contact if that's sooner.
+fn Books.step(edit self, layout: Layout, limit: Moment) -> Ended {
+  require @tally.counted_until < limit <= @tally.end
+  claim old @tally.counted_until < @tally.counted_until <= limit
+
+  // **No part of the time after a report expires is counted as anything but unknown.**
+  claim every id, status in @floor.statuses {
+    if status.expires < @tally.counted_until {
+      @tally.stations[id].unknown - (old @tally).stations[id].unknown
+        == @tally.counted_until.ms() - (old @tally).counted_until.ms()
+    }
+  }
+
+  // **The succession only ever names a station that is reporting busy or broken.**
+  claim @period is some(period)
+    and period.to == @tally.counted_until
+    and period.bottleneck
+      == @floor.bottleneck(old @tally.counted_until).map(id => layout.stations[id].name)
+
+  from = @tally.counted_until
+  to = @floor.steady_until(from, limit)
+  diagnosis = waits.diagnose(layout, @floor, from)
+  caused_before = idle_caused(@tally, diagnosis)
+  @tally.count(diagnosis, to)
+
+  latest = Period {
+    from,
+    to,
+    bottleneck: diagnosis.bottleneck.map(id => layout.stations[id].name),
+    idle_caused: idle_caused(@tally, diagnosis) - caused_before,
+  }
+
+  circles = diagnosis.gridlocks.map(ids => ids.map(id => layout.stations[id].name))
+  Ended {
+    period: extend_period(edit @period, latest),
+    gridlocks: extend_gridlocks(edit @gridlocks, circles, from, to),
+  }
+}
+
+// The idle time that the bottleneck has caused so far in this shift.
+fn idle_caused(tally: Tally, diagnosis: Diagnosis) -> Size {
+  tally.stations[diagnosis.bottleneck else return 0].idle_caused
+}
+
+// Returns the period that `latest` ends, if it has a different bottleneck.
+fn extend_period(edit current: Period?, take latest: Period) -> Period? {
+  if edit current is some(period) and period.bottleneck == latest.bottleneck {
+    period.to = latest.to
+    period.idle_caused += latest.idle_caused
+    return none
+  }
+
+  replace(edit current, latest)
+}
+
+// Returns the gridlocks that have ended, which are those that aren't among `circles`.
+fn extend_gridlocks(
+  edit current: Map<Text, Gridlock>,
+  take circles: List<List<Name>>,
+  from: Moment,
+  to: Moment,
+) -> List<Gridlock> {
+  var earlier = replace(edit current, Map())
+  for stations in take circles {
+    first = copy stations[0]
+    var since = from
+    if earlier.get(first) is some(gridlock) and gridlock.stations == stations {
+      since = gridlock.from
+      earlier.swap_remove(first)
+    }
+
+    current[first] = Gridlock { from: since, to, stations }
+  }
+
+  earlier.values()
+}
+
+// Returns the finished shift. Spells carry on into the next, but its periods and gridlocks are its
+// own. It starts where this one ends even if the schedule has changed.
+fn Books.begin_next_shift(edit self, layout: Layout, schedule: Schedule) -> Tally {
+  claim @tally.start == result.end
+
+  @period = none
+  @gridlocks = Map()
+  change = @tally.end
+  replace(edit @tally, Tally(layout, change, schedule.shift_end(change)))
+}

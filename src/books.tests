@@ -1,0 +1,97 @@
+import time
+import zone { Zone }
+import ./floor { Condition, Report }
+import ./layout { Entry, StationId }
+
+// The tests run in the first minutes of 1970, whose shifts change every 20 s.
+fn second(n: Int) -> Moment { Moment.from_seconds(n) }
+
+fn short_shifts() -> Schedule {
+  changes = List.filled_by(20, i => time.TimeOfDay.from_ms_since_midnight(20_000 * i))
+  Schedule { zone: Zone.new_utc(), changes }
+}
+
+// s0 and s1 pass boxes to each other, and so do s2 and s3. s1 also feeds s2.
+fn two_loops() -> Layout {
+  Layout([
+    Entry { name: "s0", exits: ["s1"] },
+    Entry { name: "s1", exits: ["s0", "s2"] },
+    Entry { name: "s2", exits: ["s3"] },
+    Entry { name: "s3", exits: ["s2"] },
+  ])
+}
+
+fn event(at: Int, station: StationId, condition: Condition, lasts: Int = 30) -> Event {
+  Event { at: second(at), station, report: Report { condition }, expires: second(at + lasts) }
+}
+
+fn period(from: Int, to: Int, bottleneck: Name?, idle_seconds: Size = 0) -> Period {
+  Period { from: second(from), to: second(to), bottleneck, idle_caused: 1000 * idle_seconds }
+}
+
+fn gridlock(from: Int, to: Int, stations: List<Name>) -> Gridlock {
+  Gridlock { from: second(from), to: second(to), stations }
+}
+
+fn new_books() -> Books { Books(two_loops(), short_shifts(), second(1)) }
+
+fn Books.count_until(edit self, until: Int, events: [Event]) -> Batch {
+  @count(two_loops(), short_shifts(), events, second(until))
+}
+
+test "the bottleneck moves when its spell ends, or its report expires" {
+  var books = new_books()
+  batch = books.count_until(19, [
+    event(2, 1, :busy),
+    event(3, 2, :busy, lasts: 12),
+    event(4, 0, :blocked),
+    event(5, 1, :broken),
+    event(9, 1, :blocked),
+    event(9, 0, :starved),
+  ])
+  expect batch.periods
+    == [period(0, 2, none), period(2, 9, "s1", 5), period(9, 15, "s2", 12), period(15, 19, none)]
+  expect batch.events_used == 6 and batch.finished_shift is none
+}
+
+test "a spell goes on into the next shift, whose periods and gridlocks start afresh" {
+  var books = new_books()
+  events = [event(1, 1, :busy), event(5, 2, :blocked), event(6, 3, :blocked), event(21, 0, :busy)]
+  first = books.count_until(25, events)
+  expect first.finished_shift?.counted_until == second(20) and first.events_used == 3
+  expect first.periods == [period(0, 1, none), period(1, 20, "s1")]
+  expect first.gridlocks == [gridlock(6, 20, ["s2", "s3"])]
+
+  next = books.count_until(25, events[3..])
+  expect next.periods == [period(20, 25, "s1")]
+  expect next.gridlocks == [gridlock(20, 25, ["s2", "s3"])]
+}
+
+test "each gridlock is timed apart from the others" {
+  var books = new_books()
+  batch = books.count_until(10, [
+    event(1, 0, :blocked),
+    event(2, 1, :blocked),
+    event(3, 2, :blocked),
+    event(4, 3, :blocked),
+    event(7, 0, :busy),
+  ])
+  expect batch.gridlocks == [gridlock(2, 7, ["s0", "s1"]), gridlock(4, 10, ["s2", "s3"])]
+}
+
+test "a batch stops when a large gridlock has come and gone too often, and the next goes on" {
+  ring = Layout(List.filled_by(1_000, i => Entry { name: "s{i}", exits: ["s{(i + 1) % 1_000}"] }))
+  var events = List.filled_by(1_000, id => event(0, id, :blocked))
+  for n in 1..=120 {
+    events.push(Event {
+      ..event(0, 0, if n % 2 == 0 { :blocked } else { :busy }),
+      at: second(0) + 1ms * n,
+    })
+  }
+
+  var books = Books(ring, short_shifts(), second(0))
+  first = books.count(ring, short_shifts(), events, second(1))
+  rest = books.count(ring, short_shifts(), events[first.events_used..], second(1))
+  expect first.gridlocks.size == 50 and rest.gridlocks.size == 11
+  expect books.tally.counted_until == second(1)
+}
