@@ -1,7 +1,9 @@
+import random
 import time
 import zone { Zone }
 import ./floor { Condition, Report }
 import ./layout { Entry, StationId }
+import ./model { Machine, Message, Mode }
 
 // The tests run in the first minutes of 1970, whose shifts change every 20 s.
 fn second(n: Int) -> Moment { Moment.from_seconds(n) }
@@ -94,4 +96,109 @@ test "a batch stops when a large gridlock has come and gone too often, and the n
   rest = books.count(ring, short_shifts(), events[first.events_used..], second(1))
   expect first.gridlocks.size == 50 and rest.gridlocks.size == 11
   expect books.tally.counted_until == second(1)
+}
+
+// ## Against the model
+
+// Everything that's been counted, with a later row replacing an earlier one as in the store.
+type History {
+  shifts: List<Tally> = [],
+  periods: Map<Moment, Period> = Map(),
+  gridlocks: Map<(Moment, Text), Gridlock> = Map(),
+}
+
+// Counts the first minute, in batches that end at random seconds.
+fn history_of(events: [Event], edit rng: random.Rng) -> History {
+  var books = new_books(), history = History {}, used = 0, clock = 0
+  while history.shifts.size < 3 {
+    clock = min(clock + rng.below(15), 60)
+    batch = books.count_until(clock, events[used..].filter(event => event.at <= second(clock)))
+    used += batch.events_used
+    if batch.finished_shift is some(shift) { history.shifts.push(shift) }
+    for row in batch.periods { history.periods[row.from] = row }
+    for row in batch.gridlocks { history.gridlocks[(row.from, row.stations[0])] = row }
+  }
+
+  history
+}
+
+fn expect_totals(tally: Tally, frames: [List<Machine>]) {
+  causes = frames.flat_map(frame => model.causes(frame))
+  for id, totals in tally.stations {
+    expect [totals.busy, totals.broken, totals.starved, totals.blocked, totals.unknown]
+      == Mode.all.map(mode => 1000 * frames.count(frame => frame[id].mode == mode))
+    expect totals.as_bottleneck == 1000 * frames.count(frame => model.bottleneck(frame) == id)
+    expect totals.idle_caused == 1000 * causes.count(cause => cause == "s{id}")
+  }
+
+  other = tally.other_idle
+  expect [other.gridlock, other.unknown, other.outside, other.circle]
+    == ["gridlock", "unknown", "outside", "circle"].map(
+      word => 1000 * causes.count(it => it == word)
+    )
+}
+
+fn expected_periods(frames: [List<Machine>]) -> List<Period> {
+  var periods = List<Period>()
+  for at, frame in frames {
+    name: Name? = model.bottleneck(frame).map(id => "s{id}")
+    if at % 20 == 0 or periods[periods.size - 1].bottleneck != name {
+      periods.push(period(at, at, name))
+    }
+
+    edit last = periods[periods.size - 1]
+    last.to += 1s
+    if name is some(culprit) {
+      last.idle_caused += 1000 * model.causes(frame).count(it => it == culprit)
+    }
+  }
+
+  periods
+}
+
+fn expected_gridlocks(frames: [List<Machine>]) -> List<Gridlock> {
+  var gridlocks = List<Gridlock>()
+  for at, frame in frames {
+    for circle in model.gridlocks(frame) {
+      names: List<Name> = circle.map(id => "s{id}")
+      going_on = gridlocks.find_where(it => it.stations == names and it.to == second(at))
+      if going_on is some(index) and at % 20 != 0 {
+        gridlocks[index].to += 1s
+      } else {
+        gridlocks.push(gridlock(at, at + 1, names))
+      }
+    }
+  }
+
+  gridlocks
+}
+
+test "three shifts of random reports agree with a model that goes a second at a time" (seed: u32) {
+  var rng = random.new(u64(seed))
+  timeout = 1 + rng.below(20)
+  modes: [Mode] = [:busy, :busy, :broken, :starved, :blocked, :blocked, :blocked, :unknown]
+  var messages = List<Message>()
+  for _ in 0..rng.below(80) {
+    mode = modes[rng.below(modes.size)]
+    messages.push(Message { second: rng.below(60), station: rng.below(4), mode })
+  }
+
+  messages.sort_by(message => message.second)
+  events = messages.map(message => {
+    condition = Condition.from_name(message.mode.name) else panic("the modes are the conditions")
+    if condition is :unknown {
+      return Event.lost_contact(second(message.second), message.station)
+    }
+
+    event(message.second, message.station, condition, lasts: timeout)
+  })
+
+  history = history_of(events, edit rng)
+
+  exits: [List<Int>] = [[1], [0, 2], [3], [2]]
+  frames = model.run(exits.map(it => Machine { exits: it }), messages, timeout, 60)
+  for n, shift in history.shifts { expect_totals(shift, frames[20 * n..20 * n + 20]) }
+  expect history.periods.values() == expected_periods(frames)
+  expect history.gridlocks.values().sorted_by(it => (it.from, it.stations[0][..]))
+    == expected_gridlocks(frames)
 }

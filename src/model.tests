@@ -50,11 +50,50 @@ pub fn gridlocks(machines: [Machine]) -> List<List<Int>> {
 }
 
 // What an idle station's time is charged to: "s" and a station's number, or a word.
-pub fn cause(machines: [Machine], id: Int) -> Text {
+fn cause(machines: [Machine], id: Int) -> Text {
   seen = reach(machines, id, [:starved, :blocked]) + [id]
   if gridlocks(machines).any(circle => circle.any(member => seen.has(member))) { return "gridlock" }
   if longest_spell(machines, seen) is some(culprit) { return "s{culprit}" }
   if seen.any(a => machines[a].mode is :unknown) { return "unknown" }
   if seen.any(a => ids(machines).all(b => not waits_on(machines, a, b))) { return "outside" }
   "circle"
+}
+
+// ## A run of the factory, a second at a time
+
+// A report at a whole second. `:unknown` stands for a closed connection.
+pub data Message { second: Int, station: Int, mode: Mode }
+
+// Returns the machines as they are during each second of the run.
+pub fn run(
+  start: [Machine],
+  messages: [Message],
+  timeout: Int,
+  seconds: Int,
+) -> List<List<Machine>> {
+  var machines = copy start, silence = List.filled(start.size, 0), frames = List<List<Machine>>()
+  for second in 0..seconds {
+    for message in messages.filter(message => message.second == second) {
+      machines[message.station].mode = message.mode
+      silence[message.station] = 0
+      if not is_active(machines[message.station]) { machines[message.station].spell = 0 }
+    }
+
+    for id in ids(machines) {
+      if silence[id] >= timeout { machines[id] = Machine { exits: machines[id].exits } }
+    }
+
+    frames.push(copy machines)
+    for id in ids(machines) {
+      silence[id] += 1
+      if is_active(machines[id]) { machines[id].spell += 1 }
+    }
+  }
+
+  frames
+}
+
+// The causes of all the idle stations.
+pub fn causes(machines: [Machine]) -> List<Text> {
+  ids(machines).filter(id => is_idle(machines[id])).map(id => cause(machines, id))
 }

@@ -79,10 +79,9 @@ test "waits can end at the factory's edge, or at a station that's out of contact
 
 fn expect_agreement(machines: [Machine]) {
   diagnosis = diagnosis_of(machines)
-  idle = List.filled_by(machines.size, id => id).filter(id => model.is_idle(machines[id]))
   expect diagnosis.bottleneck == model.bottleneck(machines)
   expect diagnosis.gridlocks.map(ids => ids.map(id => Int(id))) == model.gridlocks(machines)
-  expect causes(diagnosis) == idle.map(id => model.cause(machines, id))
+  expect causes(diagnosis) == model.causes(machines)
 }
 
 // The stations other than `id` whose bits are set.
