@@ -38,3 +38,5 @@ SPEC.md is a short brief. These are the readings that were chosen, and the owner
   listed in both shifts, each with its own part.
 - A gridlock that gains or loses a station is listed again from that moment. One that lasts less
   than a millisecond isn't listed.
+- After a crash, the stations are unknown from the server's last save, which is normally at most
+  five seconds earlier. The first shift is unknown up to the server's first start.

@@ -43,6 +43,8 @@ pub fn Books.new(layout: Layout, schedule: Schedule, now: Moment) -> Books {
   }
 }
 
+pub fn Books.restart(edit self, layout: Layout) { @floor = Floor(layout.stations.size) }
+
 // Counts toward `until`, which no later event may precede. It stops early at the end of a shift or
 // if the batch is full, and then has to be called again with the events that it didn't use.
 pub fn Books.count(

@@ -8,6 +8,8 @@ import system
 import tasks
 import server/listener
 import server/saved_state
+import server/saved_state_disk
+import ./counting
 import ./factory { Factory }
 import ./state { database }
 import ./talk
@@ -20,7 +22,8 @@ data Options {
 
 Options is cli.Cli { factory as "--factory" }
 
-fn listen(address: net.Address, factory: Factory) {
+fn serve(address: net.Address, factory: Factory) {
+  counting.start(factory)
   has_listened = listener.serve(
     address.host,
     address.port,
@@ -28,6 +31,7 @@ fn listen(address: net.Address, factory: Factory) {
     port => Console.line("listening on {address.line_with_port(port)}"),
     connection => talk.handle_connection(edit connection, factory),
     talk.send_goodbye,
+    background: () => counting.keep_counting(factory),
   )
   if not has_listened { tasks.quit(1) }
 }
@@ -39,7 +43,7 @@ fn main() {
   options = cli.read<Options>("bottlenecks")
   loaded = factory.load(options.factory.path())
   data: Path = options.data?.path() else "data"
-  with saved_state.Store = database.open_in(data) {
-    database.upkeep().run(() => listen(options.listen, loaded))
+  with saved_state.Store = saved_state_disk.open_in(database, data) {
+    database.upkeep().run(() => serve(options.listen, loaded))
   }
 }

@@ -1,6 +1,8 @@
 // These tests run the real main on a simulated network, disk and clock.
 import tasks
-import server/scenarios { checkpoint, send_sigterm, set_disk_fault, wait, write_bytes }
+import server/scenarios {
+  checkpoint, kill, move_clock, power_loss, send_sigterm, set_disk_fault, start, wait, write_bytes,
+}
 
 with scenarios
 
@@ -212,5 +214,131 @@ test "a factory file that makes no sense stops the start, and the log says why" 
   scenarios.run(main, autostart: false, files: files, () => {
     outcome = scenarios.run_command(flags.join(" "))
     expect outcome.exit_code == 2 and outcome.stderr.contains(why)
+  })
+}
+
+// ## Shifts
+
+const first_shift = "SHIFT 2027-03-01T17:00:00+08:00"
+
+// Moves to just after 22:00, when the first shift has been counted to its end.
+fn finish_first_shift() {
+  move_clock(5h)
+  wait(6s)
+}
+
+// The milliseconds in one field of the line that begins with `prefix`.
+fn field(lines: [Text], prefix: Str, name: Str) -> Int {
+  line = lines.first_where(it => it.starts_with("{prefix} ")) else panic("no line for {prefix}")
+  value = line.words().filter_map(word => word.strip_prefix("{name}=")).first()
+  value?.replace(".", "").to_int() else panic("no {name} in {line}")
+}
+
+fn expect_whole_shift(lines: [Text]) {
+  expect lines[0].ends_with(" finished")
+  for station in ["stocker", "robot", "etch", "wash"] {
+    times = ["busy", "broken", "starved", "blocked", "unknown"]
+    expect times.sum(name => field(lines, "station {station}", name)) == 8h.ms()
+  }
+}
+
+fn etch_seconds(name: Str) -> Int { field(ask(first_shift), "station etch", name) / 1000 }
+
+test "a finished shift has each station's times, and the idle time that it caused" {
+  with_server(() => {
+    for station in ["robot", "etch"] { connect(station) }
+    report("etch", "BUSY")
+    report("robot", "BLOCKED etch")
+    wait(10s)
+    report("etch", "BROKEN")
+    wait(4s)
+    report("etch", "BLOCKED")
+    wait(2s)
+    report("etch", "STARVED")
+    wait(1s)
+    scenarios.close("etch")
+    wait(3s)
+    scenarios.close("robot")
+    finish_first_shift()
+
+    lines = ask(first_shift)
+    expect_whole_shift(lines)
+    expect lines.map(line => in_whole_seconds(line)) == [
+      "shift 2027-03-01T14:00:00.000+08:00 2027-03-01T22:00:00.000+08:00 finished",
+      "station stocker busy=0 broken=0 starved=0 blocked=0 unknown=28800 as_bottleneck=0 idle_caused=0",
+      "station robot busy=0 broken=0 starved=0 blocked=20 unknown=28779 as_bottleneck=0 idle_caused=0",
+      "station etch busy=10 broken=4 starved=1 blocked=2 unknown=28782 as_bottleneck=14 idle_caused=14",
+      "station wash busy=0 broken=0 starved=0 blocked=0 unknown=28800 as_bottleneck=0 idle_caused=0",
+      "other_idle gridlock=4 unknown=3 outside=0 circle=2",
+    ]
+  })
+}
+
+test "a shift is found by any moment in it, and the running one says how far it's counted" {
+  with_server(() => {
+    finish_first_shift()
+    expect ask("SHIFT 2027-03-01T06:00:00Z") == ask("SHIFT 2027-03-01T21:59:59.999+08:00")
+    for query in ["SHIFT", "SHIFT 2027-03-01T22:00:00+08:00"] {
+      expect ask(query)[0].starts_with(
+        "shift 2027-03-01T22:00:00.000+08:00 2027-03-02T06:00:00.000+08:00 counted_until=2027-03-01T22:00:05."
+      )
+    }
+
+    for moment in ["2027-03-01T05:59:59Z", "2027-03-02T06:00:00+08:00", "0000-01-01T00:00:00Z"] {
+      expect send(moment, "PLANNER\nSHIFT {moment}") == "OK\nERR no_such_shift"
+    }
+
+    expect send("other", "PLANNER\nSHIFT yesterday") == "OK\nERR bad_time"
+  })
+}
+
+test "the time that the server is down is unknown, and confirmed reports are kept" {
+  with_server(() => {
+    connect("etch")
+    report("etch", "BUSY")
+    wait(7s)
+    report("etch", "BROKEN")
+    match each(0..3) {
+      0 => kill()
+      1 => power_loss()
+      else => send_sigterm()
+    }
+
+    wait(10s)
+    start([])
+    expect live_lines().has("station etch unknown")
+    finish_first_shift()
+    expect_whole_shift(ask(first_shift))
+    expect etch_seconds("busy") == 7 and etch_seconds("broken") == 0
+  })
+}
+
+test "the shifts that the server missed are unknown throughout" {
+  with_server(() => {
+    send_sigterm()
+    move_clock(24h * 10)
+    start([])
+    wait(6s)
+    lines = ask("SHIFT 2027-03-06T12:00:00+08:00")
+    expect_whole_shift(lines)
+    expect field(lines, "station etch", "unknown") == 8h.ms()
+    expect ask("SHIFT")[0].starts_with("shift 2027-03-11T14:00")
+  })
+}
+
+test "no time is counted twice if the clock is set back" {
+  with_server(() => {
+    connect("etch")
+    report("etch", "BUSY")
+    wait(8s)
+    report("etch", "STARVED")
+    move_clock(-5s)
+    report("etch", "BROKEN")
+    wait(8s)
+    scenarios.close("etch")
+    wait(6s)
+    finish_first_shift()
+    expect_whole_shift(ask(first_shift))
+    expect ["busy", "starved", "broken"].map(name => etch_seconds(name)) == [8, 0, 3]
   })
 }

@@ -1,12 +1,20 @@
 // Parses the lines that clients send. README.md describes them.
+import time
 import ./floor { Report }
 import ./layout { Layout, StationId }
 
 // Why a line was refused. The client gets "ERR" and the case's name.
-pub type Refusal = bad_command | no_such_station | not_a_feeder | not_an_exit | replaced
+pub type Refusal =
+  | bad_command
+  | no_such_station
+  | not_a_feeder
+  | not_an_exit
+  | replaced
+  | bad_time
+  | no_such_shift
 
 pub type Caller = station(StationId) | planner
-pub type Query = now
+pub type Query = now | shift(including: Moment?)
 
 // Parses a connection's first line, in which the client says who it is.
 pub fn parse_greeting(line: [u8], layout: Layout) -> Caller {
@@ -39,6 +47,8 @@ pub fn parse_report(line: [u8], layout: Layout, id: StationId) -> Report {
 pub fn parse_query(line: [u8]) -> Query {
   match words_of(line) {
     ["NOW"] => :now
+    ["SHIFT"] => :shift(none)
+    ["SHIFT", word] => :shift(time.parse(word) else fail Refusal.bad_time)
     else => fail Refusal.bad_command
   }
 }

@@ -2,6 +2,7 @@
 import zone { Zone }
 import ./floor { Floor }
 import ./layout { Layout }
+import ./tally { Tally }
 import ./waits { Activity, Cause }
 
 pub fn live_view(layout: Layout, floor: Floor, now: Moment, time_zone: Zone) -> Text {
@@ -39,6 +40,27 @@ fn describe_cause(layout: Layout, cause: Cause) -> Text {
     :outside => "outside"
     :circle => "circle"
   }
+}
+
+pub fn shift_heading(tally: Tally, time_zone: Zone) -> Text {
+  span = "{local(time_zone, tally.start)} {local(time_zone, tally.end)}"
+  if tally.is_finished() { return "shift {span} finished\n" }
+  "shift {span} counted_until={local(time_zone, tally.counted_until)}\n"
+}
+
+pub fn shift_totals(tally: Tally) -> Text {
+  var out = ""
+  for it in tally.stations {
+    out.add("station {it.name} busy={seconds(it.busy)} broken={seconds(it.broken)}")
+    out.add(" starved={seconds(it.starved)} blocked={seconds(it.blocked)}")
+    out.add(" unknown={seconds(it.unknown)} as_bottleneck={seconds(it.as_bottleneck)}")
+    out.add(" idle_caused={seconds(it.idle_caused)}\n")
+  }
+
+  other = tally.other_idle
+  out.add("other_idle gridlock={seconds(other.gridlock)} unknown={seconds(other.unknown)}")
+  out.add(" outside={seconds(other.outside)} circle={seconds(other.circle)}\n")
+  out
 }
 
 fn local(time_zone: Zone, moment: Moment) -> Text { time_zone.format("%FT%T%.3f%:z", moment) }

@@ -1,11 +1,17 @@
-// The stored data.
+// The stored data: the events that are waiting to be counted, the running shift, and the history.
 import server/saved_state
 import server/store
+import ./books { Batch, Books }
 import ./floor { Event, Floor, Report }
-import ./layout { StationId }
+import ./layout { Layout, StationId }
 import ./protocol { Refusal }
+import ./schedule { Schedule }
+import ./tally { Tally }
 
 const max_waiting_events = 1_000_000
+
+// A large value is the only row of a table, since each change copies the State's other fields.
+const only_row = 0
 
 // One connection of a station. Its number is that of the event that began it.
 pub data Session { station: StationId, number: Int }
@@ -16,6 +22,8 @@ pub type State {
   last_event_number: Int = 0,
   events: store.Table<Int, Event> = store.Table(max_rows: max_waiting_events),
   sessions: store.Table<StationId, Session> = store.Table(),  // each station's newest
+  running: store.Table<Int, Books> = store.Table(),
+  shifts: store.Table<Moment, Tally, store.OnDisk> = store.Table(),  // the finished ones, by start
 }
 
 pub State is store.Tables
@@ -25,6 +33,9 @@ pub const database = saved_state.Database<State>.new()
 pub State is saved_state.Stored {
   fn rules(before: State, after: State, edit tx: saved_state.Tx) {
     tx.guard_rule("time never goes back", after.clock >= before.clock)
+
+    shifts_are_fixed = after.shifts.all_old_rows(before.shifts, _ => false)
+    tx.guard_rule("a finished shift is never changed or removed", shifts_are_fixed)
   }
 }
 
@@ -33,6 +44,10 @@ pub State is saved_state.Stored {
 pub fn State.time_at(self, machine_time: Moment) -> Moment {
   max(@clock, machine_time.round_down(1ms))
 }
+
+pub fn State.advance_clock(edit self, now: Moment) { @clock = @time_at(now) }
+
+// ## Events
 
 // A station that connects again has lost its earlier connection, even if that still looks open.
 pub fn State.begin_session(edit self, station: StationId, now: Moment) -> Session {
@@ -62,8 +77,47 @@ fn State.add_event(edit self, event: Event) {
   @events.insert(@last_event_number, event)
 }
 
-pub fn State.latest_floor(self, station_count: Size) -> Floor {
-  var floor = Floor(station_count)
+pub fn State.waiting_events(self, until: Moment, limit: Size) -> List<Event> {
+  @events.all().limit(limit).values().filter(event => event.at <= until)
+}
+
+// ## The books
+
+pub fn State.has_books(self) -> Bool { @running.has(only_row) }
+
+pub fn State.books(self) -> Books { @running.get(only_row) else panic("a start opens the books") }
+
+// No station is in contact at a start, and none has been since the saved clock.
+pub fn State.restart(edit self, layout: Layout, schedule: Schedule, now: Moment) {
+  require @events.size() == 0
+
+  @advance_clock(now)
+  @sessions.clear()
+  var books = @running.get(only_row) else Books(layout, schedule, @clock)
+  books.restart(layout)
+  @running.put(only_row, books)
+}
+
+// The events go in the same change that counts them, so none is counted twice or lost.
+pub fn State.save_count(edit self, books: Books, batch: Batch) {
+  for number in @events.all().limit(batch.events_used).keys() { @events.remove(number) }
+  @running.put(only_row, books)
+  if batch.finished_shift is some(shift) { @shifts.insert(shift.start, shift) }
+}
+
+// ## Reading
+
+pub fn State.latest_floor(self) -> Floor {
+  var floor = copy @books().floor
   for row in @events.all() { floor.apply(row.value()) }
   floor
+}
+
+// Returns the shift that includes a moment, or with none, the running shift.
+pub fn State.shift(self, including: Moment?) -> Tally? {
+  running = @books().tally
+  moment = including else return running
+  if moment >= running.end { return none }
+  if moment >= running.start { return running }
+  @shifts.all().through(moment).reversed().limit(1).values().first()
 }

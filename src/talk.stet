@@ -4,6 +4,7 @@ import net
 import tasks
 import server/listener
 import server/rules
+import server/store
 import ./factory { Factory }
 import ./layout { StationId }
 import ./protocol { Refusal }
@@ -82,14 +83,22 @@ fn serve_planner(edit connection: listener.Connection, factory: Factory) {
     connection.send("OK\n")
     match protocol.parse_query(next_line(edit connection)) {
       :now => connection.send(live_view(factory))
+      :shift(including) => send_shift(edit connection, factory, including)
     }
   }
 }
 
 fn live_view(factory: Factory) -> Text {
   state = database.state()
-  floor = state.latest_floor(factory.layout.stations.size)
+  floor = state.latest_floor()
   replies.live_view(factory.layout, floor, state.time_at(Clock.now()), factory.schedule.zone)
+}
+
+fn send_shift(edit connection: listener.Connection, factory: Factory, including: Moment?) {
+  tally = store.read_state(database.state(), state => state.shift(including))
+    else fail Refusal.no_such_shift
+  connection.send(replies.shift_heading(tally, factory.schedule.zone))
+  connection.send(replies.shift_totals(tally))
 }
 
 fn next_line(edit connection: listener.Connection) -> List<u8> {

@@ -1,0 +1,54 @@
+// Counts the saved events into the books, in the background. A report only has to save one small
+// row, and the large ones are rewritten every few seconds.
+import cores
+import tasks
+import server/rules
+import ./books { Books }
+import ./factory { Factory }
+import ./state { database }
+
+const interval = 5s
+const max_events_per_batch = 10_000
+
+// Runs before any client connects. It counts what the last run left, and ends all its contacts.
+pub fn start(factory: Factory) {
+  if database.state().has_books() { catch_up(factory) }
+  database.change(rules.no_caller(), (state, tx) => {
+    tx.allow_when_full()
+    state.restart(factory.layout, factory.schedule, tx.now)
+  })
+}
+
+pub fn keep_counting(factory: Factory) {
+  loop {
+    count_until_now(factory) catch e {
+      if not tasks.is_canceled() { Log.line("can't count the latest reports yet: {e}") }
+    }
+
+    if tasks.sleep(interval) is not :woke { return }
+  }
+}
+
+fn count_until_now(factory: Factory) {
+  database.change(rules.no_caller(), (state, tx) => state.advance_clock(tx.now))
+  catch_up(factory)
+}
+
+// Counts up to the saved clock. Every event that's saved after this begins is at least that late.
+fn catch_up(factory: Factory) {
+  goal = database.state().clock
+  loop {
+    books = database.state().books()
+    events = database.state().waiting_events(goal, max_events_per_batch)
+    if events.is_empty() and books.tally.counted_until >= goal { return }
+
+    until = if events.size == max_events_per_batch { events[events.size - 1].at } else { goal }
+    (counted, batch) = cores.compute(() => {
+      var draft: Books = copy books
+      added = draft.count(factory.layout, factory.schedule, events, until)
+      (draft, added)
+    }) else fail NoAnswer {}
+
+    database.change(rules.no_caller(), (state, _) => state.save_count(counted, batch))
+  }
+}
