@@ -42,10 +42,9 @@ fn ask(query: Str) -> List<Text> {
   copy lines[1..lines.size - 1]
 }
 
-// Drops the fraction from each duration, since that only shows how long the test's sends took.
-fn in_whole_seconds(line: Str) -> Text {
-  line.split(' ').map(word => if word.has('=') { word.cut('.').0 } else { word }).join(" ")
-}
+// Drops the fraction from each duration and time, since that only shows how long the test's sends
+// took.
+fn in_whole_seconds(line: Str) -> Text { line.split(' ').map(word => word.cut('.').0).join(" ") }
 
 // The live view, without its first line, which is the time.
 fn live_lines() -> List<Text> { ask("NOW")[1..].map(line => in_whole_seconds(line)) }
@@ -236,6 +235,18 @@ fn field(lines: [Text], prefix: Str, name: Str) -> Int {
 
 fn expect_whole_shift(lines: [Text]) {
   expect lines[0].ends_with(" finished")
+
+  // The periods follow each other from the shift's start to its end.
+  heading = lines[0].words().list()
+  var reached = heading[1]
+  for line in lines {
+    words = line.words().list()
+    if words[0] is not "bottleneck" | "no_bottleneck" { continue }
+    expect words[1] == reached
+    reached = words[2]
+  }
+
+  expect reached == heading[2]
   for station in ["stocker", "robot", "etch", "wash"] {
     times = ["busy", "broken", "starved", "blocked", "unknown"]
     expect times.sum(name => field(lines, "station {station}", name)) == 8h.ms()
@@ -244,7 +255,7 @@ fn expect_whole_shift(lines: [Text]) {
 
 fn etch_seconds(name: Str) -> Int { field(ask(first_shift), "station etch", name) / 1000 }
 
-test "a finished shift has each station's times, and the idle time that it caused" {
+test "a finished shift has its bottlenecks, its gridlocks and each station's times" {
   with_server(() => {
     for station in ["robot", "etch"] { connect(station) }
     report("etch", "BUSY")
@@ -264,7 +275,11 @@ test "a finished shift has each station's times, and the idle time that it cause
     lines = ask(first_shift)
     expect_whole_shift(lines)
     expect lines.map(line => in_whole_seconds(line)) == [
-      "shift 2027-03-01T14:00:00.000+08:00 2027-03-01T22:00:00.000+08:00 finished",
+      "shift 2027-03-01T14:00:00 2027-03-01T22:00:00 finished",
+      "no_bottleneck 2027-03-01T14:00:00 2027-03-01T17:00:00",
+      "bottleneck 2027-03-01T17:00:00 2027-03-01T17:00:14 etch idle_caused=14",
+      "no_bottleneck 2027-03-01T17:00:14 2027-03-01T22:00:00",
+      "gridlock 2027-03-01T17:00:14 2027-03-01T17:00:16 robot etch",
       "station stocker busy=0 broken=0 starved=0 blocked=0 unknown=28800 as_bottleneck=0 idle_caused=0",
       "station robot busy=0 broken=0 starved=0 blocked=20 unknown=28779 as_bottleneck=0 idle_caused=0",
       "station etch busy=10 broken=4 starved=1 blocked=2 unknown=28782 as_bottleneck=14 idle_caused=14",
@@ -340,5 +355,58 @@ test "no time is counted twice if the clock is set back" {
     finish_first_shift()
     expect_whole_shift(ask(first_shift))
     expect ["busy", "starved", "broken"].map(name => etch_seconds(name)) == [8, 0, 3]
+  })
+}
+
+test "a report with several pages of gridlocks lists each once" {
+  with_server(() => {
+    for station in ["robot", "etch"] { connect(station) }
+    report("robot", "BLOCKED")
+    for _ in 0..40 {
+      report("etch", "BLOCKED")
+      report("etch", "BUSY")
+    }
+
+    finish_first_shift()
+    lines = ask(first_shift)
+    expect_whole_shift(lines)
+    expect lines.count(line => line.starts_with("gridlock ")) == 40
+    expect lines.count(line => line.starts_with("bottleneck ")) == 40
+    expect ask("SHIFT").count(line => line.contains("bottleneck ") or line.starts_with("gridlock "))
+      == 1
+  })
+}
+
+// This runs many times, each with a different fault inside `simulate`: a crash, a power loss, a
+// full disk or a failed sync, at each write and sync in turn.
+test "whatever fails while a shift is being finished, its confirmed reports are counted once" {
+  with_server(() => {
+    move_clock(5h - 4s)
+    connect("etch")
+    report("etch", "BUSY")
+    wait(2s)
+    report("etch", "STARVED")
+    simulate(() => wait(4s))
+
+    wait(6s)
+    lines = ask(first_shift)
+    expect_whole_shift(lines)
+    expect field(lines, "station etch", "busy") / 1000 == 2
+    expect lines.count(line => line.starts_with("bottleneck ")) == 1
+  })
+}
+
+test "whatever fails while a report is being saved, a confirmed one is kept" {
+  with_server(() => {
+    connect("etch")
+    report("etch", "BUSY")
+    wait(2s)
+    reply = simulate(() => send("etch", "STARVED"))
+
+    scenarios.close("etch")
+    finish_first_shift()
+    expect_whole_shift(ask(first_shift))
+    if reply == "OK" { expect etch_seconds("busy") >= 2 }
+    expect etch_seconds("busy") <= 30
   })
 }

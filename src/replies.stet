@@ -1,5 +1,6 @@
 // The lines that planners read. README.md describes them.
 import zone { Zone }
+import ./books { Gridlock, Period }
 import ./floor { Floor }
 import ./layout { Layout }
 import ./tally { Tally }
@@ -43,9 +44,19 @@ fn describe_cause(layout: Layout, cause: Cause) -> Text {
 }
 
 pub fn shift_heading(tally: Tally, time_zone: Zone) -> Text {
-  span = "{local(time_zone, tally.start)} {local(time_zone, tally.end)}"
+  span = describe_span(time_zone, tally.start, tally.end)
   if tally.is_finished() { return "shift {span} finished\n" }
   "shift {span} counted_until={local(time_zone, tally.counted_until)}\n"
+}
+
+pub fn period_line(period: Period, time_zone: Zone) -> Text {
+  span = describe_span(time_zone, period.from, period.to)
+  name = period.bottleneck else return "no_bottleneck {span}\n"
+  "bottleneck {span} {name} idle_caused={seconds(period.idle_caused)}\n"
+}
+
+pub fn gridlock_line(gridlock: Gridlock, time_zone: Zone) -> Text {
+  "gridlock {describe_span(time_zone, gridlock.from, gridlock.to)} {gridlock.stations.join(" ")}\n"
 }
 
 pub fn shift_totals(tally: Tally) -> Text {
@@ -61,6 +72,10 @@ pub fn shift_totals(tally: Tally) -> Text {
   out.add("other_idle gridlock={seconds(other.gridlock)} unknown={seconds(other.unknown)}")
   out.add(" outside={seconds(other.outside)} circle={seconds(other.circle)}\n")
   out
+}
+
+fn describe_span(time_zone: Zone, from: Moment, to: Moment) -> Text {
+  "{local(time_zone, from)} {local(time_zone, to)}"
 }
 
 fn local(time_zone: Zone, moment: Moment) -> Text { time_zone.format("%FT%T%.3f%:z", moment) }

@@ -1,7 +1,7 @@
 // The stored data: the events that are waiting to be counted, the running shift, and the history.
 import server/saved_state
 import server/store
-import ./books { Batch, Books }
+import ./books { Batch, Books, Gridlock, Period }
 import ./floor { Event, Floor, Report }
 import ./layout { Layout, StationId }
 import ./protocol { Refusal }
@@ -16,6 +16,9 @@ const only_row = 0
 // One connection of a station. Its number is that of the event that began it.
 pub data Session { station: StationId, number: Int }
 
+// When a gridlock began, and its first station.
+pub type GridlockKey = (Moment, Text)
+
 pub type State {
   // The latest time that the server is known to have been running. No event is later.
   pub readonly clock: Moment = Moment.epoch(),
@@ -24,6 +27,8 @@ pub type State {
   sessions: store.Table<StationId, Session> = store.Table(),  // each station's newest
   running: store.Table<Int, Books> = store.Table(),
   shifts: store.Table<Moment, Tally, store.OnDisk> = store.Table(),  // the finished ones, by start
+  periods: store.Table<Moment, Period, store.OnDisk> = store.Table(),
+  gridlocks: store.Table<GridlockKey, Gridlock, store.OnDisk> = store.Table(),
 }
 
 pub State is store.Tables
@@ -102,6 +107,8 @@ pub fn State.restart(edit self, layout: Layout, schedule: Schedule, now: Moment)
 pub fn State.save_count(edit self, books: Books, batch: Batch) {
   for number in @events.all().limit(batch.events_used).keys() { @events.remove(number) }
   @running.put(only_row, books)
+  for period in batch.periods { @periods.put(period.from, period) }
+  for gridlock in batch.gridlocks { @gridlocks.put(key_of(gridlock), gridlock) }
   if batch.finished_shift is some(shift) { @shifts.insert(shift.start, shift) }
 }
 
@@ -121,3 +128,15 @@ pub fn State.shift(self, including: Moment?) -> Tally? {
   if moment >= running.start { return running }
   @shifts.all().through(moment).reversed().limit(1).values().first()
 }
+
+// Returns the first few periods that begin in `from..to`.
+pub fn State.periods_between(self, from: Moment, to: Moment, limit: Size) -> List<Period> {
+  @periods.all().from(from).before(to).limit(limit).values()
+}
+
+// Returns the first few gridlocks after a key that begin before `to`.
+pub fn State.gridlocks_after(self, key: GridlockKey, to: Moment, limit: Size) -> List<Gridlock> {
+  @gridlocks.all().after(key).before(to).limit(limit).values()
+}
+
+pub fn key_of(gridlock: Gridlock) -> GridlockKey { (gridlock.from, gridlock.stations[0]) }

@@ -2,6 +2,7 @@
 import error
 import net
 import tasks
+import zone { Zone }
 import server/listener
 import server/rules
 import server/store
@@ -9,10 +10,12 @@ import ./factory { Factory }
 import ./layout { StationId }
 import ./protocol { Refusal }
 import ./replies
-import ./state { database, Session }
+import ./state { database, GridlockKey, Session }
 
 const max_line_size = 512
 const planner_idle_timeout = 1h
+const periods_per_page = 1_000
+const gridlocks_per_page = 16  // One can name every station.
 
 pub const options: listener.Options = listener.Options {
   shutdown_timeout: 4s,
@@ -83,7 +86,7 @@ fn serve_planner(edit connection: listener.Connection, factory: Factory) {
     connection.send("OK\n")
     match protocol.parse_query(next_line(edit connection)) {
       :now => connection.send(live_view(factory))
-      :shift(including) => send_shift(edit connection, factory, including)
+      :shift(including) => send_shift(edit connection, factory.schedule.zone, including)
     }
   }
 }
@@ -94,10 +97,29 @@ fn live_view(factory: Factory) -> Text {
   replies.live_view(factory.layout, floor, state.time_at(Clock.now()), factory.schedule.zone)
 }
 
-fn send_shift(edit connection: listener.Connection, factory: Factory, including: Moment?) {
-  tally = store.read_state(database.state(), state => state.shift(including))
-    else fail Refusal.no_such_shift
-  connection.send(replies.shift_heading(tally, factory.schedule.zone))
+// A shift's report can be of any length, so it's read and sent in pages. They all come from one
+// version of the state, so that they agree with the totals.
+fn send_shift(edit connection: listener.Connection, time_zone: Zone, including: Moment?) {
+  snapshot = database.state()
+  tally = store.read_state(snapshot, it => it.shift(including)) else fail Refusal.no_such_shift
+  connection.send(replies.shift_heading(tally, time_zone))
+
+  var from = tally.start
+  loop {
+    periods =
+      store.read_state(snapshot, it => it.periods_between(from, tally.end, periods_per_page))
+    for period in periods { connection.send(replies.period_line(period, time_zone)) }
+    from = periods.last()?.to else break
+  }
+
+  var after: GridlockKey = (tally.start, "")
+  loop {
+    gridlocks =
+      store.read_state(snapshot, it => it.gridlocks_after(after, tally.end, gridlocks_per_page))
+    for gridlock in gridlocks { connection.send(replies.gridlock_line(gridlock, time_zone)) }
+    after = state.key_of(gridlocks.last() else break)
+  }
+
   connection.send(replies.shift_totals(tally))
 }
 
