@@ -43,7 +43,11 @@ pub fn Books.new(layout: Layout, schedule: Schedule, now: Moment) -> Books {
   }
 }
 
-pub fn Books.restart(edit self, layout: Layout) { @floor = Floor(layout.stations.size) }
+// Ends every station's contact, and takes up a layout that may be a different one.
+pub fn Books.restart(edit self, layout: Layout) {
+  @floor = Floor(layout.stations.size)
+  @tally.change_layout(layout)
+}
 
 // Counts toward `until`, which no later event may precede. It stops early at the end of a shift or
 // if the batch is full, and then has to be called again with the events that it didn't use.

@@ -5,14 +5,17 @@ import tasks
 import server/rules
 import ./books { Books }
 import ./factory { Factory }
+import ./layout { Layout }
+import ./schedule { Schedule }
 import ./state { database }
 
 const interval = 5s
 const max_events_per_batch = 10_000
 
-// Runs before any client connects. It counts what the last run left, and ends all its contacts.
+// Runs before any client connects. It counts what the last run left, by that run's layout, since
+// the factory file may have changed.
 pub fn start(factory: Factory) {
-  if database.state().has_books() { catch_up(factory) }
+  if database.state().saved_layout() is some(earlier) { catch_up(earlier, factory.schedule) }
   database.change(rules.no_caller(), (state, tx) => {
     tx.allow_when_full()
     state.restart(factory.layout, factory.schedule, tx.now)
@@ -31,11 +34,11 @@ pub fn keep_counting(factory: Factory) {
 
 fn count_until_now(factory: Factory) {
   database.change(rules.no_caller(), (state, tx) => state.advance_clock(tx.now))
-  catch_up(factory)
+  catch_up(factory.layout, factory.schedule)
 }
 
 // Counts up to the saved clock. Every event that's saved after this begins is at least that late.
-fn catch_up(factory: Factory) {
+fn catch_up(layout: Layout, schedule: Schedule) {
   goal = database.state().clock
   loop {
     books = database.state().books()
@@ -45,7 +48,7 @@ fn catch_up(factory: Factory) {
     until = if events.size == max_events_per_batch { events[events.size - 1].at } else { goal }
     (counted, batch) = cores.compute(() => {
       var draft: Books = copy books
-      added = draft.count(factory.layout, factory.schedule, events, until)
+      added = draft.count(layout, schedule, events, until)
       (draft, added)
     }) else fail NoAnswer {}
 

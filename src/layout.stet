@@ -1,5 +1,6 @@
 // The factory's stations, and which of them pass boxes to which.
 import json { Json }
+import server/store
 
 // These are generous sizes for one server. A large factory has a couple of thousand stations.
 pub const max_stations = 5_000
@@ -18,6 +19,8 @@ pub data Entry is Json { name: Name, exits: List<Name> = [] }
 pub data Station { name: Name, exits: List<StationId> = [], feeders: List<StationId> = [] }
 
 pub type Layout { pub readonly stations: List<Station>, ids: Map<Text, StationId> }
+
+pub Layout is store.Row
 
 pub type LayoutError =
   | no_stations

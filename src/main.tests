@@ -410,3 +410,56 @@ test "whatever fails while a report is being saved, a confirmed one is kept" {
     expect etch_seconds("busy") <= 30
   })
 }
+
+// ## A changed factory file
+
+fn restart_with(file: Str) {
+  send_sigterm()
+  scenarios.write_file("factory.json", file)
+  start([])
+}
+
+test "stations keep their times when others are added, removed or moved in mid-shift" {
+  with_server(() => {
+    for station in ["etch", "wash"] { connect(station) }
+    report("wash", "BROKEN")
+    report("etch", "BUSY")
+    wait(3s)
+    restart_with("""
+      \{"time_zone": "Asia/Taipei", "shift_changes": ["06:00", "14:00", "22:00"], "stations": [
+        \{"name": "etch", "exits": ["oven"]},
+        \{"name": "oven"}
+      ]}
+      """)
+
+    expect send("washer", "STATION wash") == "ERR no_such_station"
+    expect send("etcher", "STATION etch") == "OK"
+    connect("oven")
+    report("oven", "BUSY")
+    report("etcher", "BLOCKED oven")
+    wait(2s)
+    for connection in ["etcher", "oven"] { scenarios.close(connection) }
+    finish_first_shift()
+
+    lines = ask(first_shift)
+    expect_whole_shift(lines)
+    expect lines.filter(it => it.starts_with("station ")).map(it => in_whole_seconds(it)) == [
+      "station etch busy=3 broken=0 starved=0 blocked=2 unknown=28794 as_bottleneck=0 idle_caused=0",
+      "station oven busy=2 broken=0 starved=0 blocked=0 unknown=28797 as_bottleneck=2 idle_caused=2",
+      "station stocker busy=0 broken=0 starved=0 blocked=0 unknown=28800 as_bottleneck=0 idle_caused=0",
+      "station robot busy=0 broken=0 starved=0 blocked=0 unknown=28800 as_bottleneck=0 idle_caused=0",
+      "station wash busy=0 broken=3 starved=0 blocked=0 unknown=28796 as_bottleneck=3 idle_caused=0",
+    ]
+    expect ask("SHIFT").count(line => line.starts_with("station ")) == 2
+  })
+}
+
+test "a new schedule begins when the running shift ends" {
+  with_server(() => {
+    restart_with(factory_file.replace(`"06:00", "14:00", "22:00"`, `"07:00", "19:00"`))
+    finish_first_shift()
+    expect_whole_shift(ask(first_shift))
+    expect in_whole_seconds(ask("SHIFT")[0])
+      .starts_with("shift 2027-03-01T22:00:00 2027-03-02T07:00:00")
+  })
+}

@@ -25,6 +25,7 @@ pub type State {
   last_event_number: Int = 0,
   events: store.Table<Int, Event> = store.Table(max_rows: max_waiting_events),
   sessions: store.Table<StationId, Session> = store.Table(),  // each station's newest
+  layout: store.Table<Int, Layout> = store.Table(),  // the one that the events and books refer to
   running: store.Table<Int, Books> = store.Table(),
   shifts: store.Table<Moment, Tally, store.OnDisk> = store.Table(),  // the finished ones, by start
   periods: store.Table<Moment, Period, store.OnDisk> = store.Table(),
@@ -88,7 +89,8 @@ pub fn State.waiting_events(self, until: Moment, limit: Size) -> List<Event> {
 
 // ## The books
 
-pub fn State.has_books(self) -> Bool { @running.has(only_row) }
+// This is none until the first start.
+pub fn State.saved_layout(self) -> Layout? { @layout.get(only_row) }
 
 pub fn State.books(self) -> Books { @running.get(only_row) else panic("a start opens the books") }
 
@@ -100,6 +102,7 @@ pub fn State.restart(edit self, layout: Layout, schedule: Schedule, now: Moment)
   @sessions.clear()
   var books = @running.get(only_row) else Books(layout, schedule, @clock)
   books.restart(layout)
+  @layout.put(only_row, layout)
   @running.put(only_row, books)
 }
 

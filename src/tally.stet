@@ -18,7 +18,8 @@ pub data StationTotals {
 // The idle time that wasn't traced to an active station, by its cause.
 pub data OtherIdle { gridlock: Size = 0, unknown: Size = 0, outside: Size = 0, circle: Size = 0 }
 
-// The stations are in the order of the layout.
+// The stations are in the order of the layout. After those come any that were taken out of the
+// layout during this shift.
 pub type Tally {
   pub readonly start: Moment,
   pub readonly end: Moment,
@@ -60,10 +61,28 @@ pub fn Tally.is_finished(self) -> Bool {
   @counted_until >= @end
 }
 
+// Takes up a layout in the middle of the shift. A new station has been unknown until now.
+pub fn Tally.change_layout(edit self, layout: Layout) {
+  claim @counted_until == old @counted_until and @start == old @start and @end == old @end
+
+  // No station's totals are lost or altered.
+  claim every totals in old @stations { @stations.has(totals) }
+
+  known = Set.of(@stations.map(totals => totals.name))
+  unknown = @counted_until.ms() - @start.ms()
+  for station in layout.stations {
+    if not known.has(station.name) {
+      @stations.push(StationTotals { name: station.name, unknown })
+    }
+  }
+
+  @stations.sort_by_int(totals => layout.find(totals.name) else layout.stations.size)
+}
+
 // Counts the time up to `until`, throughout which the factory was as the diagnosis says.
 pub fn Tally.count(edit self, diagnosis: Diagnosis, until: Moment) {
   require @counted_until <= until <= @end
-  require diagnosis.activities.size == @stations.size
+  require diagnosis.activities.size <= @stations.size
   claim @counted_until == until and @start == old @start and @end == old @end
   claim @stations.size == old @stations.size
 
@@ -75,34 +94,43 @@ pub fn Tally.count(edit self, diagnosis: Diagnosis, until: Moment) {
   }
 
   elapsed = until.ms() - @counted_until.ms()
-  add_times(edit @stations, diagnosis, elapsed)
-  charge_idle_time(edit @stations, edit @other_idle, diagnosis.activities, elapsed)
+  removed_count = @stations.size - diagnosis.activities.size
+  activities = diagnosis.activities + List.filled(removed_count, Activity.unknown)
+  add_times(edit @stations, activities, diagnosis.bottleneck, elapsed)
+  charge_idle_time(edit @stations, edit @other_idle, activities, elapsed)
   @counted_until = until
 }
 
-fn add_times(edit stations: [StationTotals], diagnosis: Diagnosis, elapsed: Size) {
-  require stations.size == diagnosis.activities.size
-  claim every id, activity in diagnosis.activities {
+fn add_times(
+  edit stations: [StationTotals],
+  activities: [Activity],
+  bottleneck: StationId?,
+  elapsed: Size,
+) {
+  require stations.size == activities.size
+  proved require if bottleneck is some(id) {
+    id < activities.size and activities[id] is :busy | :broken
+  }
+
+  claim every id, activity in activities {
     has_gained(stations[id], (old stations)[id], activity, elapsed)
   }
 
   claim stations.sum(it => it.idle_caused) == (old stations).sum(it => it.idle_caused)
   claim stations.sum(it => it.starved + it.blocked)
-    == (old stations).sum(it => it.starved + it.blocked)
-      + elapsed * idle_count(diagnosis.activities)
+    == (old stations).sum(it => it.starved + it.blocked) + elapsed * idle_count(activities)
 
-  for id, activity in diagnosis.activities {
+  for id, activity in activities {
     invariant every done in 0..id {
-      has_gained(stations[done], (old stations)[done], diagnosis.activities[done], elapsed)
+      has_gained(stations[done], (old stations)[done], activities[done], elapsed)
     }
 
     invariant every later in id..stations.size { stations[later] == (old stations)[later] }
     invariant stations.sum(it => it.idle_caused) == (old stations).sum(it => it.idle_caused)
     invariant stations.sum(it => it.starved + it.blocked)
-      == (old stations).sum(it => it.starved + it.blocked)
-        + elapsed * idle_count(diagnosis.activities[..id])
+      == (old stations).sum(it => it.starved + it.blocked) + elapsed * idle_count(activities[..id])
 
-    stations[id].add(activity, elapsed, is_bottleneck: diagnosis.bottleneck == id)
+    stations[id].add(activity, elapsed, is_bottleneck: bottleneck == id)
   }
 }
 
