@@ -43,3 +43,4 @@ SPEC.md is a short brief. These are the readings that were chosen, and the owner
 - A station that's added in mid-shift is unknown until then. One that's removed stays in that
   shift's report, and is unknown from then on. A renamed station counts as both.
 - If the schedule is changed, the running shift keeps its end, and the next starts there.
+- Any station token lets a client report as any station.

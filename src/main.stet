@@ -1,18 +1,19 @@
 // bottlenecks --listen HOST:PORT --factory FILE [--data DIR]
 //
 // Collects the stations' reports, and tells planners what is holding up the factory. README.md
-// describes the protocol.
+// describes the protocol. STATION_TOKENS and PLANNER_TOKENS say who may connect.
 import cli
 import net
 import system
 import tasks
+import server/config
 import server/listener
 import server/saved_state
 import server/saved_state_disk
 import ./counting
 import ./factory { Factory }
 import ./state { database }
-import ./talk
+import ./talk { Access }
 
 data Options {
   listen: net.Address,  // where stations and planners connect
@@ -22,14 +23,14 @@ data Options {
 
 Options is cli.Cli { factory as "--factory" }
 
-fn serve(address: net.Address, factory: Factory) {
+fn serve(address: net.Address, factory: Factory, access: Access) {
   counting.start(factory)
   has_listened = listener.serve(
     address.host,
     address.port,
     talk.options,
     port => Console.line("listening on {address.line_with_port(port)}"),
-    connection => talk.handle_connection(edit connection, factory),
+    connection => talk.handle_connection(edit connection, factory, access),
     talk.send_goodbye,
     background: () => counting.keep_counting(factory),
   )
@@ -42,8 +43,13 @@ fn main() {
   system.private_file_modes()  // so that this machine's other users can't read what it saves
   options = cli.read<Options>("bottlenecks")
   loaded = factory.load(options.factory.path())
+  access = Access {
+    stations: config.tokens_from_env("STATION_TOKENS"),
+    planners: config.tokens_from_env("PLANNER_TOKENS"),
+  }
+
   data: Path = options.data?.path() else "data"
   with saved_state.Store = saved_state_disk.open_in(database, data) {
-    database.upkeep().run(() => serve(options.listen, loaded))
+    database.upkeep().run(() => serve(options.listen, loaded, access))
   }
 }

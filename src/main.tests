@@ -17,10 +17,17 @@ const factory_file = """
   ]}
   """
 
+const station_token = "test-token-for-stations"
+const planner_token = "test-token-for-planners"
 const flags: [Str] = ["--listen", "127.0.0.1:8090", "--factory", "factory.json"]
 
+const tokens: [Str] = [
+  "STATION_TOKENS=floor:test-token-for-stations",
+  "PLANNER_TOKENS=ann:test-token-for-planners",
+]
+
 fn with_server(scenario: fn()) {
-  scenarios.run(main, settings: flags, files: [("factory.json", factory_file)], scenario)
+  scenarios.run(main, settings: flags + tokens, files: [("factory.json", factory_file)], scenario)
 }
 
 // Sends a line on the named connection, which stays open, and returns the reply. It takes about
@@ -30,13 +37,15 @@ fn send(connection: Str, line: Str) -> Text {
 }
 
 // Connects a station, on a connection of the same name.
-fn connect(station: Str) { expect send(station, "STATION {station}") == "OK" }
+fn connect(station: Str) {
+  expect send(station, "STATION {station} {station_token}") == "OK"
+}
 
 fn report(station: Str, line: Str) { expect send(station, line) == "OK" }
 
 // Asks a planner's question on a new connection, and returns the lines before the closing OK.
 fn ask(query: Str) -> List<Text> {
-  lines = send("planner", "PLANNER\n{query}").lines().map(line => Text(line))
+  lines = send("planner", "PLANNER {planner_token}\n{query}").lines().map(line => Text(line))
   scenarios.close("planner")
   expect lines.size >= 2 and lines.first() == "OK" and lines.last() == "OK"
   copy lines[1..lines.size - 1]
@@ -62,13 +71,13 @@ test "a line that's refused closes the connection, and the lines after it aren't
   with_server(() => {
     for (lines, expected) in [
       ("BUSY", "ERR bad_command"),
-      ("PLANNER", "OK\nERR bad_command"),
-      ("STATION oven", "ERR no_such_station"),
-      ("STATION robot\nUNKNOWN", "OK\nERR bad_command"),
-      ("STATION robot\nBUSY etch", "OK\nERR bad_command"),
-      ("STATION robot\nSTARVED wash", "OK\nERR not_a_feeder"),
-      ("STATION robot\nBLOCKED stocker", "OK\nERR not_an_exit"),
-      ("STATION robot\nBLOCKED oven", "OK\nERR not_an_exit"),
+      ("PLANNER {planner_token}", "OK\nERR bad_command"),
+      ("STATION oven {station_token}", "ERR no_such_station"),
+      ("STATION robot {station_token}\nUNKNOWN", "OK\nERR bad_command"),
+      ("STATION robot {station_token}\nBUSY etch", "OK\nERR bad_command"),
+      ("STATION robot {station_token}\nSTARVED wash", "OK\nERR not_a_feeder"),
+      ("STATION robot {station_token}\nBLOCKED stocker", "OK\nERR not_an_exit"),
+      ("STATION robot {station_token}\nBLOCKED oven", "OK\nERR not_an_exit"),
     ] {
       reply = write_bytes(lines, "{lines}\nBUSY\n", 1s)
       expect reply.bytes().utf8_lossy() == "{expected}\n"
@@ -76,6 +85,23 @@ test "a line that's refused closes the connection, and the lines after it aren't
     }
 
     expect send("long", "x".repeat(513)) == "ERR too_long"
+  })
+}
+
+test "a client needs a token of its own kind, and without one can't displace a station" {
+  with_server(() => {
+    connect("etch")
+    for greeting in [
+      "STATION etch guess",
+      "STATION oven guess",
+      "STATION etch {planner_token}",
+      "PLANNER {station_token}",
+    ] {
+      expect send(greeting, "{greeting}\nNOW") == "ERR bad_token"
+    }
+
+    report("etch", "BUSY")
+    expect send("etch", "NOW") == "ERR bad_command"
   })
 }
 
@@ -153,7 +179,7 @@ test "a station's new connection replaces its old one, whose end then changes no
   with_server(() => {
     connect("etch")
     report("etch", "BUSY")
-    expect send("rebooted", "STATION etch") == "OK"
+    expect send("rebooted", "STATION etch {station_token}") == "OK"
     expect live_lines().has("station etch unknown")
 
     report("rebooted", "STARVED")
@@ -165,7 +191,7 @@ test "a station's new connection replaces its old one, whose end then changes no
 test "of several connections that claim one station at once, exactly one is heard" {
   with_server(() => {
     replies = simulate(only: [], () => {
-      _ = tasks.map_index(3, i => send("etch-{i}", "STATION etch"))
+      _ = tasks.map_index(3, i => send("etch-{i}", "STATION etch {station_token}"))
       tasks.map_index(3, i => send("etch-{i}", "BLOCKED"))
     })
 
@@ -210,7 +236,7 @@ test "a factory file that makes no sense stops the start, and the log says why" 
     (`"name": "wash"`, `"name": "wash 2"`, "must be 1 to 64 letters"),
   )
   files: [(Str, [u8])] = [("factory.json", factory_file.replace(right, wrong))]
-  scenarios.run(main, autostart: false, files: files, () => {
+  scenarios.run(main, autostart: false, settings: tokens, files: files, () => {
     outcome = scenarios.run_command(flags.join(" "))
     expect outcome.exit_code == 2 and outcome.stderr.contains(why)
   })
@@ -300,10 +326,10 @@ test "a shift is found by any moment in it, and the running one says how far it'
     }
 
     for moment in ["2027-03-01T05:59:59Z", "2027-03-02T06:00:00+08:00", "0000-01-01T00:00:00Z"] {
-      expect send(moment, "PLANNER\nSHIFT {moment}") == "OK\nERR no_such_shift"
+      expect send(moment, "PLANNER {planner_token}\nSHIFT {moment}") == "OK\nERR no_such_shift"
     }
 
-    expect send("other", "PLANNER\nSHIFT yesterday") == "OK\nERR bad_time"
+    expect send("other", "PLANNER {planner_token}\nSHIFT yesterday") == "OK\nERR bad_time"
   })
 }
 
@@ -432,8 +458,8 @@ test "stations keep their times when others are added, removed or moved in mid-s
       ]}
       """)
 
-    expect send("washer", "STATION wash") == "ERR no_such_station"
-    expect send("etcher", "STATION etch") == "OK"
+    expect send("washer", "STATION wash {station_token}") == "ERR no_such_station"
+    expect send("etcher", "STATION etch {station_token}") == "OK"
     connect("oven")
     report("oven", "BUSY")
     report("etcher", "BLOCKED oven")

@@ -6,6 +6,8 @@ import ./layout { Layout, StationId }
 // Why a line was refused. The client gets "ERR" and the case's name.
 pub type Refusal =
   | bad_command
+  | bad_token
+  | try_later
   | no_such_station
   | not_a_feeder
   | not_an_exit
@@ -13,14 +15,14 @@ pub type Refusal =
   | bad_time
   | no_such_shift
 
-pub type Caller = station(StationId) | planner
+pub type Greeting = station(name: Text, token: Text) | planner(token: Text)
 pub type Query = now | shift(including: Moment?)
 
 // Parses a connection's first line, in which the client says who it is.
-pub fn parse_greeting(line: [u8], layout: Layout) -> Caller {
+pub fn parse_greeting(line: [u8]) -> Greeting {
   match words_of(line) {
-    ["STATION", name] => :station(layout.find(name) else fail Refusal.no_such_station)
-    ["PLANNER"] => :planner
+    ["STATION", name, token] => :station(name, token)
+    ["PLANNER", token] => :planner(token)
     else => fail Refusal.bad_command
   }
 }

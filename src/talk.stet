@@ -3,6 +3,8 @@ import error
 import net
 import tasks
 import zone { Zone }
+import server/auth_throttle
+import server/config
 import server/listener
 import server/rules
 import server/store
@@ -24,10 +26,13 @@ pub const options: listener.Options = listener.Options {
   limits: tasks.Limits { cpu: :per_slice(10s), memory: 32 << 20 },
 }
 
+// Stations may only report, and planners may only read.
+pub data Access { stations: config.Tokens, planners: config.Tokens }
+
 // Any error closes the connection. So a client that speaks another protocol gets no second line,
 // and a station whose report wasn't taken doesn't go on being counted by its previous one.
-pub fn handle_connection(edit connection: listener.Connection, factory: Factory) {
-  serve(edit connection, factory) catch e {
+pub fn handle_connection(edit connection: listener.Connection, factory: Factory, access: Access) {
+  serve(edit connection, factory, access) catch e {
     match e {
       Refusal(reason) => connection.send("ERR {reason.name}\n")
       error.Error(failure) => {
@@ -47,10 +52,25 @@ pub fn send_goodbye(socket: net.Conn, reason: listener.EndReason) {
   }
 }
 
-fn serve(edit connection: listener.Connection, factory: Factory) {
-  match protocol.parse_greeting(next_line(edit connection), factory.layout) {
-    :station(id) => serve_station(edit connection, factory, id)
-    :planner => serve_planner(edit connection, factory)
+fn serve(edit connection: listener.Connection, factory: Factory, access: Access) {
+  match protocol.parse_greeting(next_line(edit connection)) {
+    :station(name, token) => {
+      check_token(connection.socket, token, access.stations)
+      station = factory.layout.find(name) else fail Refusal.no_such_station
+      serve_station(edit connection, factory, station)
+    }
+    :planner(token) => {
+      check_token(connection.socket, token, access.planners)
+      serve_planner(edit connection, factory)
+    }
+  }
+}
+
+fn check_token(socket: net.Conn, token: Str, tokens: config.Tokens) {
+  match auth_throttle.verify_token_text(socket, token, tokens) {
+    :valid(_) => {}
+    :invalid => fail Refusal.bad_token
+    :try_later => fail Refusal.try_later
   }
 }
 
