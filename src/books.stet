@@ -3,25 +3,26 @@ import server/store
 import ./floor { Event, Floor }
 import ./layout { Layout, Name }
 import ./schedule { Schedule }
-import ./tally { Tally }
+import ./tally { StationNumber, Tally }
 import ./waits { Diagnosis }
 
-// A batch is saved as one change, so it stops once its gridlocks name this many stations.
-const max_names_per_batch = 50_000
+// A batch is saved as one change, so it stops once its gridlocks list this many stations.
+const max_listed_per_batch = 500_000
 
 // A stretch of one shift that had one bottleneck throughout, or had none. `idle_caused` is the
 // milliseconds of idle time that were traced to it meanwhile.
 pub data Period { from: Moment, to: Moment, bottleneck: Name?, idle_caused: Size = 0 }
 
-// A stretch of one shift in which just these stations made up a gridlock.
-pub data Gridlock { from: Moment, to: Moment, stations: List<Name> }
+// A stretch of one shift in which just these stations made up a gridlock. They aren't given by
+// name, since a gridlock of thousands may change at every report.
+pub data Gridlock { from: Moment, to: Moment, stations: List<StationNumber> }
 
 // The running shift. The floor, the period and the gridlocks are as of `tally.counted_until`.
 pub type Books {
   pub readonly floor: Floor,
   pub readonly tally: Tally,
   period: Period? = none,
-  gridlocks: Map<Text, Gridlock> = Map(),  // by their first stations
+  gridlocks: Map<StationNumber, Gridlock> = Map(),  // by their first stations
 }
 
 pub Books is store.Row
@@ -58,8 +59,8 @@ pub fn Books.count(
   events: [Event],
   until: Moment,
 ) -> Batch {
-  var batch = Batch {}, names = 0
-  while names < max_names_per_batch {
+  var batch = Batch {}, listed = 0
+  while listed < max_listed_per_batch {
     next = events.get(batch.events_used)
     if next is some(event) and event.at <= @tally.counted_until {
       @floor.apply(event)
@@ -70,7 +71,7 @@ pub fn Books.count(
     limit = min(next?.at else until, @tally.end)
     if limit <= @tally.counted_until { break }
     ended = @step(layout, limit)
-    names += ended.gridlocks.sum(gridlock => gridlock.stations.size)
+    listed += ended.gridlocks.sum(gridlock => gridlock.stations.size)
     if ended.period is some(period) { batch.periods.push(period) }
     batch.gridlocks.append(ended.gridlocks)
   }
@@ -115,7 +116,7 @@ fn Books.step(edit self, layout: Layout, limit: Moment) -> Ended {
     idle_caused: idle_caused(@tally, diagnosis) - caused_before,
   }
 
-  circles = diagnosis.gridlocks.map(ids => ids.map(id => layout.stations[id].name))
+  circles = diagnosis.gridlocks.map(ids => ids.map(id => @tally.stations[id].number))
   Ended {
     period: extend_period(edit @period, latest),
     gridlocks: extend_gridlocks(edit @gridlocks, circles, from, to),
@@ -140,14 +141,14 @@ fn extend_period(edit current: Period?, take latest: Period) -> Period? {
 
 // Returns the gridlocks that have ended, which are those that aren't among `circles`.
 fn extend_gridlocks(
-  edit current: Map<Text, Gridlock>,
-  take circles: List<List<Name>>,
+  edit current: Map<StationNumber, Gridlock>,
+  take circles: List<List<StationNumber>>,
   from: Moment,
   to: Moment,
 ) -> List<Gridlock> {
   var earlier = replace(edit current, Map())
   for stations in take circles {
-    first = copy stations[0]
+    first = stations[0]
     var since = from
     if earlier.get(first) is some(gridlock) and gridlock.stations == stations {
       since = gridlock.from

@@ -31,7 +31,7 @@ fn period(from: Int, to: Int, bottleneck: Name?, idle_seconds: Size = 0) -> Peri
   Period { from: second(from), to: second(to), bottleneck, idle_caused: 1000 * idle_seconds }
 }
 
-fn gridlock(from: Int, to: Int, stations: List<Name>) -> Gridlock {
+fn gridlock(from: Int, to: Int, stations: List<StationNumber>) -> Gridlock {
   Gridlock { from: second(from), to: second(to), stations }
 }
 
@@ -62,11 +62,11 @@ test "a spell goes on into the next shift, whose periods and gridlocks start afr
   first = books.count_until(25, events)
   expect first.finished_shift?.counted_until == second(20) and first.events_used == 3
   expect first.periods == [period(0, 1, none), period(1, 20, "s1")]
-  expect first.gridlocks == [gridlock(6, 20, ["s2", "s3"])]
+  expect first.gridlocks == [gridlock(6, 20, [2, 3])]
 
   next = books.count_until(25, events[3..])
   expect next.periods == [period(20, 25, "s1")]
-  expect next.gridlocks == [gridlock(20, 25, ["s2", "s3"])]
+  expect next.gridlocks == [gridlock(20, 25, [2, 3])]
 }
 
 test "each gridlock is timed apart from the others" {
@@ -78,13 +78,13 @@ test "each gridlock is timed apart from the others" {
     event(4, 3, :blocked),
     event(7, 0, :busy),
   ])
-  expect batch.gridlocks == [gridlock(2, 7, ["s0", "s1"]), gridlock(4, 10, ["s2", "s3"])]
+  expect batch.gridlocks == [gridlock(2, 7, [0, 1]), gridlock(4, 10, [2, 3])]
 }
 
 test "a batch stops when a large gridlock has come and gone too often, and the next goes on" {
   ring = Layout(List.filled_by(1_000, i => Entry { name: "s{i}", exits: ["s{(i + 1) % 1_000}"] }))
   var events = List.filled_by(1_000, id => event(0, id, :blocked))
-  for n in 1..=120 {
+  for n in 1..=1_200 {
     events.push(Event {
       ..event(0, 0, if n % 2 == 0 { :blocked } else { :busy }),
       at: second(0) + 1ms * n,
@@ -92,10 +92,10 @@ test "a batch stops when a large gridlock has come and gone too often, and the n
   }
 
   var books = Books(ring, short_shifts(), second(0))
-  first = books.count(ring, short_shifts(), events, second(1))
-  rest = books.count(ring, short_shifts(), events[first.events_used..], second(1))
-  expect first.gridlocks.size == 50 and rest.gridlocks.size == 11
-  expect books.tally.counted_until == second(1)
+  first = books.count(ring, short_shifts(), events, second(2))
+  rest = books.count(ring, short_shifts(), events[first.events_used..], second(2))
+  expect first.gridlocks.size == 500 and rest.gridlocks.size == 101
+  expect books.tally.counted_until == second(2)
 }
 
 // ## Against the model
@@ -104,7 +104,7 @@ test "a batch stops when a large gridlock has come and gone too often, and the n
 type History {
   shifts: List<Tally> = [],
   periods: Map<Moment, Period> = Map(),
-  gridlocks: Map<(Moment, Text), Gridlock> = Map(),
+  gridlocks: Map<(Moment, StationNumber), Gridlock> = Map(),
 }
 
 // Counts the first minute, in batches that end at random seconds.
@@ -160,12 +160,12 @@ fn expected_gridlocks(frames: [List<Machine>]) -> List<Gridlock> {
   var gridlocks = List<Gridlock>()
   for at, frame in frames {
     for circle in model.gridlocks(frame) {
-      names: List<Name> = circle.map(id => "s{id}")
-      going_on = gridlocks.find_where(it => it.stations == names and it.to == second(at))
+      stations: List<StationNumber> = circle.map(id => Size(id))
+      going_on = gridlocks.find_where(it => it.stations == stations and it.to == second(at))
       if going_on is some(index) and at % 20 != 0 {
         gridlocks[index].to += 1s
       } else {
-        gridlocks.push(gridlock(at, at + 1, names))
+        gridlocks.push(gridlock(at, at + 1, stations))
       }
     }
   }
@@ -199,6 +199,6 @@ test "three shifts of random reports agree with a model that goes a second at a 
   frames = model.run(exits.map(it => Machine { exits: it }), messages, timeout, 60)
   for n, shift in history.shifts { expect_totals(shift, frames[20 * n..20 * n + 20]) }
   expect history.periods.values() == expected_periods(frames)
-  expect history.gridlocks.values().sorted_by(it => (it.from, it.stations[0][..]))
+  expect history.gridlocks.values().sorted_by(it => (it.from, it.stations[0]))
     == expected_gridlocks(frames)
 }

@@ -2,7 +2,7 @@
 import zone { Zone }
 import ./books { Gridlock, Period }
 import ./floor { Floor }
-import ./layout { Layout }
+import ./layout { Layout, Name }
 import ./tally { Tally }
 import ./waits { Activity, Cause }
 
@@ -55,8 +55,9 @@ pub fn period_line(period: Period, time_zone: Zone) -> Text {
   "bottleneck {span} {name} idle_caused={seconds(period.idle_caused)}\n"
 }
 
-pub fn gridlock_line(gridlock: Gridlock, time_zone: Zone) -> Text {
-  "gridlock {describe_span(time_zone, gridlock.from, gridlock.to)} {gridlock.stations.join(" ")}\n"
+pub fn gridlock_line(gridlock: Gridlock, names_by_number: [Name], time_zone: Zone) -> Text {
+  names = gridlock.stations.map(number => names_by_number[number])
+  "gridlock {describe_span(time_zone, gridlock.from, gridlock.to)} {names.join(" ")}\n"
 }
 
 pub fn shift_totals(tally: Tally) -> Text {

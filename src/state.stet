@@ -6,7 +6,7 @@ import ./floor { Event, Floor, Report }
 import ./layout { Layout, StationId }
 import ./protocol { Refusal }
 import ./schedule { Schedule }
-import ./tally { Tally }
+import ./tally { StationNumber, Tally }
 
 const max_waiting_events = 1_000_000
 
@@ -17,7 +17,7 @@ const only_row = 0
 pub data Session { station: StationId, number: Int }
 
 // When a gridlock began, and its first station.
-pub type GridlockKey = (Moment, Text)
+pub type GridlockKey = (Moment, StationNumber)
 
 pub type State {
   // The latest time that the server is known to have been running. No event is later.
@@ -28,6 +28,7 @@ pub type State {
   layout: store.Table<Int, Layout> = store.Table(),  // the one that the events and books refer to
   running: store.Table<Int, Books> = store.Table(),
   shifts: store.Table<Moment, Tally, store.OnDisk> = store.Table(),  // the finished ones, by start
+  shift_ends: store.Table<Moment, Moment, store.OnDisk> = store.Table(),  // also by start
   periods: store.Table<Moment, Period, store.OnDisk> = store.Table(),
   gridlocks: store.Table<GridlockKey, Gridlock, store.OnDisk> = store.Table(),
 }
@@ -112,7 +113,10 @@ pub fn State.save_count(edit self, books: Books, batch: Batch) {
   @running.put(only_row, books)
   for period in batch.periods { @periods.put(period.from, period) }
   for gridlock in batch.gridlocks { @gridlocks.put(key_of(gridlock), gridlock) }
-  if batch.finished_shift is some(shift) { @shifts.insert(shift.start, shift) }
+  if batch.finished_shift is some(shift) {
+    @shifts.insert(shift.start, shift)
+    @shift_ends.insert(shift.start, shift.end)
+  }
 }
 
 // ## Reading
@@ -129,7 +133,10 @@ pub fn State.shift(self, including: Moment?) -> Tally? {
   moment = including else return running
   if moment >= running.end { return none }
   if moment >= running.start { return running }
-  @shifts.all().through(moment).reversed().limit(1).values().first()
+
+  // A walk on disk reads many rows ahead, and those of `shifts` are too large for that.
+  start = try @shift_ends.all().through(moment).reversed().limit(1).keys().first()
+  @shifts.get(start) else panic("a shift is saved along with its end")
 }
 
 // Returns the first few periods that begin in `from..to`.
@@ -137,9 +144,15 @@ pub fn State.periods_between(self, from: Moment, to: Moment, limit: Size) -> Lis
   @periods.all().from(from).before(to).limit(limit).values()
 }
 
-// Returns the first few gridlocks after a key that begin before `to`.
-pub fn State.gridlocks_after(self, key: GridlockKey, to: Moment, limit: Size) -> List<Gridlock> {
-  @gridlocks.all().after(key).before(to).limit(limit).values()
+// Returns the first few gridlocks that begin in `from..to`, and come after a key.
+pub fn State.gridlocks_between(
+  self,
+  from: Moment,
+  to: Moment,
+  after: GridlockKey?,
+  limit: Size,
+) -> List<Gridlock> {
+  @gridlocks.all().from(from).after(after).before(to).limit(limit).values()
 }
 
 pub fn key_of(gridlock: Gridlock) -> GridlockKey { (gridlock.from, gridlock.stations[0]) }

@@ -17,7 +17,7 @@ import ./state { database, GridlockKey, Session }
 const max_line_size = 512
 const planner_idle_timeout = 1h
 const periods_per_page = 1_000
-const gridlocks_per_page = 16  // One can name every station.
+const gridlocks_per_page = 16  // One can list every station.
 
 pub const options: listener.Options = listener.Options {
   shutdown_timeout: 4s,
@@ -132,11 +132,17 @@ fn send_shift(edit connection: listener.Connection, time_zone: Zone, including: 
     from = periods.last()?.to else break
   }
 
-  var after: GridlockKey = (tally.start, "")
+  names = tally.names_by_number()
+  var after: GridlockKey? = none
   loop {
-    gridlocks =
-      store.read_state(snapshot, it => it.gridlocks_after(after, tally.end, gridlocks_per_page))
-    for gridlock in gridlocks { connection.send(replies.gridlock_line(gridlock, time_zone)) }
+    gridlocks = store.read_state(
+      snapshot,
+      it => it.gridlocks_between(tally.start, tally.end, after, gridlocks_per_page),
+    )
+    for gridlock in gridlocks {
+      connection.send(replies.gridlock_line(gridlock, names, time_zone))
+    }
+
     after = state.key_of(gridlocks.last() else break)
   }
 

@@ -3,8 +3,13 @@ import server/store
 import ./layout { Layout, Name, StationId }
 import ./waits { Activity, Cause, Diagnosis }
 
+// Stands for a station within one shift. Unlike a StationId, it stays the same if the layout is
+// changed. The numbers count from 0.
+pub type StationNumber = Size
+
 pub data StationTotals {
   name: Name,
+  number: StationNumber,
   busy: Size = 0,
   broken: Size = 0,
   starved: Size = 0,
@@ -51,7 +56,10 @@ pub fn Tally.new(layout: Layout, start: Moment, end: Moment) -> Tally {
   require start < end
   claim result.start == start and result.counted_until == start and result.end == end
 
-  stations = layout.stations.map(station => StationTotals { name: station.name })
+  stations = List.filled_by(layout.stations.size, id => {
+    StationTotals { name: layout.stations[id].name, number: id }
+  })
+
   Tally { start, end, counted_until: start, stations }
 }
 
@@ -59,6 +67,10 @@ pub fn Tally.is_finished(self) -> Bool {
   claim result == (@counted_until == @end)
 
   @counted_until >= @end
+}
+
+pub fn Tally.names_by_number(self) -> List<Name> {
+  @stations.sorted_by(totals => totals.number).map(totals => totals.name)
 }
 
 // Takes up a layout in the middle of the shift. A new station has been unknown until now.
@@ -72,7 +84,7 @@ pub fn Tally.change_layout(edit self, layout: Layout) {
   unknown = @counted_until.ms() - @start.ms()
   for station in layout.stations {
     if not known.has(station.name) {
-      @stations.push(StationTotals { name: station.name, unknown })
+      @stations.push(StationTotals { name: station.name, number: @stations.size, unknown })
     }
   }
 

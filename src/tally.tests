@@ -31,16 +31,38 @@ test "time goes to each station's condition, and idle time to its cause as well"
   tally.count(diagnosis_of([:blocked, :starved, :unknown]), start + 10s)
   expect tally.is_finished()
   expect tally.stations == [
-    StationTotals { name: "a", busy: 2000, starved: 3000, blocked: 5000, as_bottleneck: 2000 },
+    StationTotals {
+      name: "a",
+      number: 0,
+      busy: 2000,
+      starved: 3000,
+      blocked: 5000,
+      as_bottleneck: 2000,
+    },
     StationTotals {
       name: "b",
+      number: 1,
       broken: 1000,
       starved: 4000,
       blocked: 5000,
       as_bottleneck: 1000,
       idle_caused: 2000,
     },
-    StationTotals { name: "c", busy: 2000, starved: 1000, unknown: 7000, idle_caused: 2000 },
+    StationTotals {
+      name: "c",
+      number: 2,
+      busy: 2000,
+      starved: 1000,
+      unknown: 7000,
+      idle_caused: 2000,
+    },
   ]
   expect tally.other_idle == OtherIdle { unknown: 3000, outside: 3000, circle: 8000 }
+}
+
+test "a station keeps its number when the layout changes" {
+  var tally = Tally(line(), start, start + 10s)
+  tally.change_layout(Layout([Entry { name: "d" }, Entry { name: "c" }, Entry { name: "a" }]))
+  expect tally.stations.map(totals => totals.name) == ["d", "c", "a", "b"]
+  expect tally.names_by_number() == ["a", "b", "c", "d"]
 }
