@@ -10,7 +10,7 @@ import ./schedule { Schedule }
 import ./state { database }
 
 const interval = 5s
-const max_events_per_batch = 10_000
+const max_events_per_batch = 8_000  // The store wants a change to edit under 10,000 rows.
 
 // Runs before any client connects. It counts what the last run left, by that run's layout, since
 // the factory file may have changed.
@@ -18,6 +18,8 @@ pub fn start(factory: Factory) {
   if database.state().saved_layout() is some(earlier) { catch_up(earlier, factory.schedule) }
   database.change(rules.no_caller(), (state, tx) => {
     tx.allow_when_full()
+
+    // allow(slow-guard): this runs once.
     state.restart(factory.layout, factory.schedule, tx.now)
   })
 }

@@ -58,6 +58,8 @@ pub fn diagnose(layout: Layout, floor: Floor, now: Moment) -> Diagnosis {
 
   gridlocks = find_gridlocks(waits, conditions)
   ends = ranked_ends(waits, conditions, floor.statuses, gridlocks)
+
+  // allow(slow-guard): the check is one pass over the ends, which is less than the search takes.
   reached = waits.first_goal(ends.map(end => end.station))
   activities = List.filled_by(conditions.size, id => {
     activity_of(conditions[id], if reached[id] is some(rank) { ends[rank].cause } else { :circle })

@@ -1,0 +1,152 @@
+#!/usr/bin/env python3
+"""Runs the built server on the largest factory that it allows.
+
+Every station connects and reports as fast as it can, across a change of shift, and then the server
+is killed and started again. The runner sets PROGRAM and PORT. LOAD_SECONDS makes a longer run.
+"""
+import asyncio
+import json
+import os
+import random
+import resource
+import subprocess
+import time
+from datetime import datetime, timedelta, timezone
+
+STATIONS, EXITS_EACH = 5_000, 10
+PORT = int(os.environ["PORT"])
+LOAD_SECONDS = int(os.environ.get("LOAD_SECONDS", 8))
+STATION_TOKEN, PLANNER_TOKEN = os.urandom(16).hex(), os.urandom(16).hex()
+NAMES = [f"station-{number}-".ljust(64, "x") for number in range(STATIONS)]
+CONDITIONS = ["busy", "broken", "starved", "blocked", "unknown"]
+
+
+def write_factory(shift_change):
+    stations = []
+    for name in NAMES:
+        exits = [other for other in random.sample(NAMES, EXITS_EACH + 1) if other != name]
+        stations.append({"name": name, "exits": exits[:EXITS_EACH]})
+    changes = [f"{shift_change:%H:%M:%S}"]
+    with open("factory.json", "w") as file:
+        json.dump({"time_zone": "UTC", "shift_changes": changes, "stations": stations}, file)
+
+
+def start_server():
+    server = subprocess.Popen(
+        [os.environ["PROGRAM"], "--listen", f"127.0.0.1:{PORT}", "--factory", "factory.json"],
+        env={
+            **os.environ,
+            "STATION_TOKENS": f"floor:{STATION_TOKEN}",
+            "PLANNER_TOKENS": f"ann:{PLANNER_TOKEN}",
+        },
+        stdout=subprocess.PIPE,
+    )
+    assert server.stdout.readline().startswith(b"listening"), "the server didn't start"
+    return server
+
+
+async def request(client, line):
+    """Returns the words of each line before the closing OK."""
+    reader, writer = client
+    writer.write(f"{line}\n".encode())
+    lines = []
+    while (words := (await reader.readline()).decode().split()) != ["OK"]:
+        assert words and words[0] != "ERR", f"{line.split()[0]} got {words}"
+        lines.append(words)
+    return lines
+
+
+async def connect(greeting):
+    client = await asyncio.open_connection("127.0.0.1", PORT, limit=1 << 20)
+    await request(client, greeting)
+    return client
+
+
+async def report_until(client, deadline):
+    count = 0
+    while time.time() < deadline:
+        await request(client, random.choice(["BUSY", "BROKEN", "STARVED", "BLOCKED", "BLOCKED"]))
+        count += 1
+    await request(client, "BLOCKED")
+    return count + 1
+
+
+async def wait_until_counted(planner, moment):
+    while True:
+        heading = (await request(planner, "SHIFT"))[0]
+        if datetime.fromisoformat(heading[3].removeprefix("counted_until=")) >= moment:
+            return
+        await asyncio.sleep(1)
+
+
+def milliseconds(words):
+    pairs = (word.split("=") for word in words if "=" in word)
+    return {name: int(value.replace(".", "")) for name, value in pairs}
+
+
+def check_finished_shift(lines):
+    _, start, end, status = lines[0]
+    assert status == "finished"
+    stations = [milliseconds(words) for words in lines if words[0] == "station"]
+    assert len(stations) == STATIONS
+    for times in stations:
+        assert sum(times[condition] for condition in CONDITIONS) == 24 * 3_600_000, times
+
+    idle = sum(times["starved"] + times["blocked"] for times in stations)
+    charged = sum(times["idle_caused"] for times in stations)
+    assert 0 < idle == charged + sum(milliseconds(lines[-1]).values())
+
+    periods = [words for words in lines if words[0] in ("bottleneck", "no_bottleneck")]
+    assert [start] + [words[2] for words in periods] == [words[1] for words in periods] + [end]
+
+
+async def run_stations(server):
+    stations = []
+    for first in range(0, STATIONS, 250):
+        greetings = [f"STATION {name} {STATION_TOKEN}" for name in NAMES[first : first + 250]]
+        stations += await asyncio.gather(*map(connect, greetings))
+
+    # The load goes on until after the change of shift.
+    await asyncio.gather(*(request(client, "STARVED") for client in stations))
+    began = time.time()
+    deadline = max(began + LOAD_SECONDS, SHIFT_CHANGE.timestamp() + 1)
+    reports = sum(await asyncio.gather(*(report_until(client, deadline) for client in stations)))
+    ended = datetime.now(timezone.utc)
+
+    planner = await connect(f"PLANNER {PLANNER_TOKEN}")
+    live = await request(planner, "NOW")
+    assert any(words[0] == "gridlock" for words in live)
+    assert not any(words[0] == "bottleneck" for words in live)
+
+    await wait_until_counted(planner, ended)
+    lag = time.time() - ended.timestamp()
+    print(f"{reports / (ended.timestamp() - began):.0f} reports a second, counted {lag:.1f} s later")
+    shift = await request(planner, FINISHED_SHIFT)
+    check_finished_shift(shift)
+    server.kill()
+    return shift
+
+
+async def read_after_restart(shift):
+    planner = await connect(f"PLANNER {PLANNER_TOKEN}")
+    assert await request(planner, FINISHED_SHIFT) == shift
+    assert all(words[2] == "unknown" for words in (await request(planner, "NOW"))[1:])
+
+
+_, most_files = resource.getrlimit(resource.RLIMIT_NOFILE)
+resource.setrlimit(resource.RLIMIT_NOFILE, (most_files, most_files))
+random.seed(1)
+SHIFT_CHANGE = datetime.now(timezone.utc).replace(microsecond=0) + timedelta(seconds=10)
+FINISHED_SHIFT = f"SHIFT {(SHIFT_CHANGE - timedelta(seconds=1)).isoformat()}"
+write_factory(SHIFT_CHANGE)
+
+server = start_server()
+try:
+    shift = asyncio.run(asyncio.wait_for(run_stations(server), 10 * LOAD_SECONDS + 100))
+    server.wait()
+    server = start_server()
+    asyncio.run(asyncio.wait_for(read_after_restart(shift), 60))
+    server.terminate()
+    assert server.wait(30) == 0, "the server didn't stop cleanly"
+finally:
+    server.kill()
