@@ -62,7 +62,9 @@ pub fn Books.count(
   var batch = Batch {}, listed = 0
   while listed < max_listed_per_batch {
     next = events.get(batch.events_used)
-    if next is some(event) and event.at <= @tally.counted_until {
+
+    // A renewal changes nothing before its time, so it can be applied early, which saves a step.
+    if next is some(event) and (event.at <= @tally.counted_until or @floor.is_renewed_by(event)) {
       @floor.apply(event)
       batch.events_used += 1
       continue

@@ -69,6 +69,13 @@ test "a spell goes on into the next shift, whose periods and gridlocks start afr
   expect next.gridlocks == [gridlock(20, 25, [2, 3])]
 }
 
+test "a repeated report keeps a spell going, but doesn't fill a gap in contact" {
+  var books = new_books()
+  batch = books.count_until(19, [0, 4, 9].map(at => event(at, 1, :busy, lasts: 4)))
+  expect batch.periods
+    == [period(0, 8, "s1"), period(8, 9, none), period(9, 13, "s1"), period(13, 19, none)]
+}
+
 test "each gridlock is timed apart from the others" {
   var books = new_books()
   batch = books.count_until(10, [

@@ -67,6 +67,12 @@ pub fn Floor.apply(edit self, event: Event) {
   status.expires = event.expires
 }
 
+// Whether an event only keeps its station's report from expiring, as a heartbeat does.
+pub fn Floor.is_renewed_by(self, event: Event) -> Bool {
+  status = @statuses[event.station]
+  event.report == status.report and event.at <= status.expires <= event.expires
+}
+
 // Returns when the next report expires after `now`, or `limit` if that's sooner.
 pub fn Floor.steady_until(self, now: Moment, limit: Moment) -> Moment {
   require now < limit
