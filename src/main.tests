@@ -273,9 +273,19 @@ fn expect_whole_shift(lines: [Text]) {
   }
 
   expect reached == heading[2]
-  for station in ["stocker", "robot", "etch", "wash"] {
-    times = ["busy", "broken", "starved", "blocked", "unknown"]
-    expect times.sum(name => field(lines, "station {station}", name)) == 8h.ms()
+  expect_equal_totals(lines)
+  expect total_time(lines, "etch") == 8h.ms()
+}
+
+fn total_time(lines: [Text], station: Str) -> Int {
+  ["busy", "broken", "starved", "blocked", "unknown"].sum(
+    name => field(lines, "station {station}", name)
+  )
+}
+
+fn expect_equal_totals(lines: [Text]) {
+  for station in ["stocker", "robot", "wash"] {
+    expect total_time(lines, station) == total_time(lines, "etch")
   }
 }
 
@@ -400,6 +410,40 @@ test "a report with several pages of gridlocks lists each once" {
     expect lines.count(line => line.starts_with("bottleneck ")) == 40
     expect ask("SHIFT").count(line => line.contains("bottleneck ") or line.starts_with("gridlock "))
       == 1
+  })
+}
+
+test "a report with several pages of bottlenecks lists each once" {
+  with_server(() => {
+    connect("etch")
+    for _ in 0..520 {
+      report("etch", "BUSY")
+      report("etch", "STARVED")
+    }
+
+    finish_first_shift()
+    lines = ask(first_shift)
+    expect_whole_shift(lines)
+    expect lines.count(line => line.starts_with("bottleneck ")) == 520
+  })
+}
+
+test "a planner's reports add up while several stations are reporting at once" {
+  with_server(() => {
+    stations = ["stocker", "robot", "etch", "wash"]
+    for station in stations { connect(station) }
+    simulate(only: [], () => {
+      _ = tasks.map(stations[..] + ["planner"], client => {
+        for line in ["BUSY", "BLOCKED", "BROKEN", "STARVED"] {
+          if client == "planner" { expect_equal_totals(ask("SHIFT")) } else { report(client, line) }
+          wait(2s)
+        }
+      })
+    })
+
+    finish_first_shift()
+    expect_whole_shift(ask(first_shift))
+    expect ["busy", "blocked", "broken"].map(name => etch_seconds(name)) == [2, 2, 2]
   })
 }
 
