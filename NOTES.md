@@ -27,6 +27,7 @@ SPEC.md is a short brief. These are the readings that were chosen, and the owner
   does, even one that lasts less than a millisecond.
 - Of spells that began in the same millisecond, the station that's first in the factory file wins.
 - If the machine's clock is set back, the server's time stands still until that has caught up.
+  If it jumps ahead, the gap is counted as lost contact, and that can't be undone.
 - A station's newest connection is the only one that's heard. The station is unknown from when it
   connects until it reports.
 - If the end of a connection can't be saved, the station's last report stands until it times out.
@@ -44,3 +45,5 @@ SPEC.md is a short brief. These are the readings that were chosen, and the owner
   shift's report, and is unknown from then on. A renamed station counts as both.
 - If the schedule is changed, the running shift keeps its end, and the next starts there.
 - Any station token lets a client report as any station.
+- A station's connection is closed when it has been silent for the contact timeout, and a planner's
+  after an hour.
