@@ -133,12 +133,6 @@ fn add_times(
     == (old stations).sum(it => it.starved + it.blocked) + elapsed * idle_count(activities)
 
   for id, activity in activities {
-    invariant every done in 0..id {
-      has_gained(stations[done], (old stations)[done], activities[done], elapsed)
-    }
-
-    invariant every later in id..stations.size { stations[later] == (old stations)[later] }
-    invariant stations.sum(it => it.idle_caused) == (old stations).sum(it => it.idle_caused)
     invariant stations.sum(it => it.starved + it.blocked)
       == (old stations).sum(it => it.starved + it.blocked) + elapsed * idle_count(activities[..id])
 
@@ -162,12 +156,6 @@ fn charge_idle_time(
     == charged(old stations, old other) + elapsed * idle_count(activities)
 
   for at, activity in activities {
-    invariant every id, it in stations {
-      it == StationTotals { ..(old stations)[id], idle_caused: it.idle_caused }
-    }
-
-    invariant stations.sum(it => it.starved + it.blocked)
-      == (old stations).sum(it => it.starved + it.blocked)
     invariant charged(stations, other)
       == charged(old stations, old other) + elapsed * idle_count(activities[..at])
 
