@@ -55,6 +55,7 @@ pub Tally is store.Row
 pub fn Tally.new(layout: Layout, start: Moment, end: Moment) -> Tally {
   require start < end
   claim result.start == start and result.counted_until == start and result.end == end
+  claim result.stations.size == layout.stations.size
 
   stations = List.filled_by(layout.stations.size, id => {
     StationTotals { name: layout.stations[id].name, number: id }
@@ -105,6 +106,11 @@ pub fn Tally.count(edit self, diagnosis: Diagnosis, until: Moment) {
     time_spent(@stations[id], activity) == time_spent((old @stations)[id], activity) + ms
   }
 
+  // A station that's waiting or unknown is charged with no idle time.
+  claim every id, activity in diagnosis.activities {
+    activity is :busy | :broken or @stations[id].idle_caused == (old @stations)[id].idle_caused
+  }
+
   elapsed = until.ms() - @counted_until.ms()
   removed_count = @stations.size - diagnosis.activities.size
   activities = diagnosis.activities + List.filled(removed_count, Activity.unknown)
@@ -152,6 +158,10 @@ fn charge_idle_time(
 
   claim stations.sum(it => it.starved + it.blocked)
     == (old stations).sum(it => it.starved + it.blocked)
+  claim every id, it in stations {
+    is_blamed(activities, id) or it.idle_caused == (old stations)[id].idle_caused
+  }
+
   claim charged(stations, other)
     == charged(old stations, old other) + elapsed * idle_count(activities)
 
@@ -166,6 +176,12 @@ fn charge_idle_time(
       :outside => other.outside += elapsed
       :circle => other.circle += elapsed
     }
+  }
+}
+
+spec fn is_blamed(activities: [Activity], id: Int) -> Bool {
+  any activity in activities {
+    activity.cause() is some(:station(culprit)) and culprit == id
   }
 }
 
