@@ -104,10 +104,11 @@ async def run_stations(server):
     stations = []
     for first in range(0, STATIONS, 250):
         greetings = [f"STATION {name} {STATION_TOKEN}" for name in NAMES[first : first + 250]]
-        stations += await asyncio.gather(*map(connect, greetings))
+        group = await asyncio.gather(*map(connect, greetings))
+        await asyncio.gather(*(request(client, "STARVED") for client in group))
+        stations += group
 
     # The load goes on until after the change of shift.
-    await asyncio.gather(*(request(client, "STARVED") for client in stations))
     began = time.time()
     deadline = max(began + LOAD_SECONDS, SHIFT_CHANGE.timestamp() + 1)
     reports = sum(await asyncio.gather(*(report_until(client, deadline) for client in stations)))
