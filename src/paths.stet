@@ -47,6 +47,33 @@ pub spec fn are_the_circles(groups: [List<Size>], count: Int, links: [Link]) -> 
     }
 }
 
+pub spec fn links_from(links: [Link], is_chosen: [Bool]) -> [Link] {
+  links.filter(link => is_chosen.get(link.0) == true)
+}
+
+// The links from some of the nodes make no new path, and follow each old one as far as the first
+// node that's left out.
+pub proof fn fewer_links(links: [Link], is_chosen: [Bool], from: Int, to: Int) {
+  require every link in links { 0 <= link.0 < is_chosen.size }
+
+  spec kept = links_from(links, is_chosen)
+
+  claim if leads_to(kept, from, to) { leads_to(links, from, to) }
+  claim if leads_to(links, from, to) { leads_to_or_out(kept, is_chosen, from, to) }
+
+  prove every steps: Steps {
+    (if leads_in(kept, from, to, steps.count) { leads_to(links, from, to) })
+      and (if leads_in(links, from, to, steps.count) { leads_to_or_out(kept, is_chosen, from, to) })
+  } by {
+    fewer_links_in(links, kept, is_chosen, from, to, steps.count)
+  }
+}
+
+spec fn leads_to_or_out(links: [Link], is_chosen: [Bool], from: Int, to: Int) -> Bool {
+  leads_to(links, from, to)
+    or any node in 0..is_chosen.size { not is_chosen[node] and leads_to(links, from, node) }
+}
+
 fn graph_of(count: Size, links: [Link]) -> Graph {
   claim result.node_count == count and has_links(result, links)
 
@@ -215,7 +242,16 @@ fn label_components(network: Graph, links: [Link]) -> List<Int> {
     }
   }
 
-  var search = Search { marks: List.filled(network.node_count, Mark.unseen) }
+  // Most nodes usually have no links, and so are components by themselves.
+  marks = List.filled_by(network.node_count, node => {
+    if network.successors(node).is_empty() { Mark.closed(node) } else { :unseen }
+  })
+
+  prove every node in 0..marks.size { leads_to(links, node, node) } by {
+    leads_to_itself(links, node)
+  }
+
+  var search = Search { marks }
   for root in 0..network.node_count {
     invariant search.is_sound(links)
       and search.open.is_empty()

@@ -1,7 +1,9 @@
 // Follows the idle stations' waits through the layout, to find what is holding each of them up.
-import graph { Graph }
-import ./floor { Condition, Floor, Status }
+part proofs/waits
+
+import ./floor { Condition, Floor, Report }
 import ./layout { Layout, Station, StationId }
+import ./paths { are_the_circles, leads_to, Link, links_from, share_circle }
 
 // Where an idle station's waits end. If they end in several places, the first case here is taken,
 // and of several active stations, the one with the longest spell.
@@ -38,6 +40,13 @@ pub type Diagnosis {
     }
   }
 
+  // **Only blocked stations are ever listed in a gridlock,** which gets their idle time.
+  claim every stations in @gridlocks {
+    stations.size > 0 and every id in stations {
+      id < @activities.size and @activities[id] is :blocked(:gridlock)
+    }
+  }
+
 pub fn diagnose(layout: Layout, floor: Floor, now: Moment) -> Diagnosis {
   require floor.statuses.size == layout.stations.size
   claim result.activities.size == floor.statuses.size
@@ -51,19 +60,30 @@ pub fn diagnose(layout: Layout, floor: Floor, now: Moment) -> Diagnosis {
     )
   }
 
+  // **Every circle of blocked stations is a gridlock, and nothing else is.**
+  claim are_the_circles(result.gridlocks, floor.statuses.size, blockages_at(layout, floor, now))
+
+  // **An idle station's cause is one that its waits lead to, and they lead to none that's
+  // preferred.**
+  claim every id, activity in result.activities {
+    if activity.cause() is some(cause) { is_cause_of(layout, floor, now, id, cause) }
+  }
+
   conditions = floor.statuses.map(status => status.condition_at(now))
-  waits = Graph.filled_by(conditions.size, (edges, id) => {
-    add_waits(edit edges, layout.stations[id], conditions[id], floor.statuses[id].report.waits_on)
-  })
-
-  gridlocks = find_gridlocks(waits, conditions)
-  ends = ranked_ends(waits, conditions, floor.statuses, gridlocks)
-
-  // allow(slow-guard): the check is one pass over the ends, which is less than the search takes.
-  reached = waits.first_goal(ends.map(end => end.station))
-  activities = List.filled_by(conditions.size, id => {
-    activity_of(conditions[id], if reached[id] is some(rank) { ends[rank].cause } else { :circle })
-  })
+  blockages = list_waits(layout, floor, now, conditions.map(condition => condition is :blocked))
+  proof waits_begin_at_idle_stations(layout, floor, now)
+  prove blockages == blockages_at(layout, floor, now)
+  gridlocks = paths.circles(conditions.size, blockages)
+  ends = ranked_ends(layout, floor, now, gridlocks)
+  causes = trace_causes(layout, floor, now, ends)
+  activities = List.filled_by(conditions.size, id => activity_of(conditions[id], causes[id]))
+  prove every stations in gridlocks {
+    every id in stations {
+      id < activities.size and activities[id] is :blocked(:gridlock)
+    }
+  } by {
+    gridlock_is_own_cause(layout, floor, now, id, causes[id])
+  }
 
   Diagnosis { activities, bottleneck: floor.bottleneck(now), gridlocks }
 }
@@ -86,63 +106,250 @@ fn activity_of(condition: Condition, cause: Cause) -> Activity {
   }
 }
 
-// An idle station that didn't name a neighbor waits on all of its feeders, or all of its exits.
-fn add_waits(edit edges: Graph, station: Station, condition: Condition, named: StationId?) {
-  if condition is not :starved | :blocked { return }
-  if named is some(neighbor) { return edges.add(neighbor) }
-  for neighbor in if condition is :starved { station.feeders } else { station.exits } {
-    edges.add(neighbor)
+// Returns a cause for each station, which only has a meaning if it's idle.
+fn trace_causes(layout: Layout, floor: Floor, now: Moment, ends: [End]) -> List<Cause> {
+  require floor.statuses.size == layout.stations.size
+  proved require are_the_ends(layout, floor, now, ends) and is_ranked(ends, floor)
+  claim result.size == floor.statuses.size
+  claim every id, cause in result { is_cause_of(layout, floor, now, id, cause) }
+
+  // No cause is preferred to a gridlock, so the waits that lead on from one needn't be followed.
+  // In a large jam, that's most of them.
+  var is_followed = List.filled(floor.statuses.size, true)
+  for end in ends {
+    invariant every id, flag in is_followed {
+      flag or end_at(layout, floor, now, id) is some(:gridlock)
+    }
+
+    if end.cause is not :gridlock { break }
+    is_followed[end.station] = false
   }
+
+  waits = list_waits(layout, floor, now, is_followed)
+  goals = ends.map(end => end.station)
+  firsts = paths.first_goals(floor.statuses.size, waits, goals)
+  causes = firsts.map(first => ends.get(first)?.cause else Cause.circle)
+  prove every id, cause in causes { is_cause_of(layout, floor, now, id, cause) } by {
+    prove every earlier in 0..firsts[id] { goals[earlier] == ends[earlier].station }
+    first_end_is_cause(layout, floor, now, ends, is_followed, waits, id, firsts[id])
+  }
+
+  causes
 }
 
-fn find_gridlocks(waits: Graph, conditions: [Condition]) -> List<List<StationId>> {
-  blockages = waits.filter_edges((id, _) => conditions[id] is :blocked)
-  var gridlocks = Map<Int, List<StationId>>()
-  for id, circle in blockages.cycles() {
-    gridlocks.get_or_insert(circle else continue, []).push(id)
+// Lists the waits of the chosen stations.
+fn list_waits(layout: Layout, floor: Floor, now: Moment, is_chosen: [Bool]) -> List<Link> {
+  require floor.statuses.size == layout.stations.size and is_chosen.size == layout.stations.size
+  claim result == links_from(waits_at(layout, floor, now), is_chosen)
+
+  var waits = List<Link>()
+  for id, status in floor.statuses {
+    invariant waits
+      == links_from(range_list(0, id).flat_map(it => waits_of(layout, floor, now, it)), is_chosen)
+
+    spec own = waits_of(layout, floor, now, id)
+    spec before = waits
+    prove links_from(own, is_chosen) == if is_chosen[id] { own } else { [] }
+    if not is_chosen[id] { continue }
+    condition = status.condition_at(now)
+    if condition is not :starved | :blocked { continue }
+    if status.report.waits_on is some(neighbor) {
+      waits.push((id, neighbor))
+    } else {
+      station = layout.stations[id]
+      neighbors = if condition is :starved { station.feeders } else { station.exits }
+      for done, neighbor in neighbors {
+        invariant waits == before + own[..done]
+
+        waits.push((id, neighbor))
+      }
+    }
   }
 
-  gridlocks.values()
+  waits
 }
 
 // A station at which waits can end, and the cause that they then get.
 data End { station: StationId, cause: Cause }
 
-spec fn blames_only_active(cause: Cause, conditions: [Condition]) -> Bool {
-  if cause is :station(id) {
-    id < conditions.size and conditions[id] is :busy | :broken
-  } else {
-    true
-  }
-}
-
 // Lists the ends in the order that `Cause` prefers them.
 fn ranked_ends(
-  waits: Graph,
-  conditions: [Condition],
-  statuses: [Status],
+  layout: Layout,
+  floor: Floor,
+  now: Moment,
   gridlocks: [List<StationId>],
 ) -> List<End> {
-  claim every end in result { blames_only_active(end.cause, conditions) }
+  require floor.statuses.size == layout.stations.size
+  proved require are_the_circles(gridlocks, floor.statuses.size, blockages_at(layout, floor, now))
+  claim are_the_ends(layout, floor, now, result)
+  claim is_ranked(result, floor)
 
   var active = List<End>(), unknown = List<End>(), outside = List<End>()
-  for station, condition in conditions {
-    invariant every end in active { blames_only_active(end.cause, conditions) }
-    invariant every end in unknown { end.cause is :unknown }
-    invariant every end in outside { end.cause is :outside }
+  for station, status in floor.statuses {
+    invariant every at, end in active {
+      end.station < station
+        and condition_of(floor, now, end.station) is :busy | :broken
+        and end.cause == :station(end.station)
+        and every earlier in 0..at { active[earlier].station < end.station }
+    }
 
-    match condition {
+    invariant every end in unknown {
+      end.station < station
+        and end.cause is :unknown
+        and end_at(layout, floor, now, end.station) == end.cause
+    }
+
+    invariant every end in outside {
+      end.station < station
+        and end.cause is :outside
+        and end_at(layout, floor, now, end.station) == end.cause
+    }
+
+    invariant every id in 0..station {
+      match end_at(layout, floor, now, id) {
+        some(:station(_)) => has_end_at(active, id)
+        some(:unknown) => has_end_at(unknown, id)
+        some(:outside) => has_end_at(outside, id)
+        else => true
+      }
+    }
+
+    proof circles_are_blocked(layout, floor, now, station)
+    match status.condition_at(now) {
       :busy | :broken => active.push(End { station, cause: :station(station) })
       :unknown => unknown.push(End { station, cause: :unknown })
-      :starved | :blocked => if waits.successors(station).is_empty() {
+      :starved | :blocked => if is_at_edge(layout.stations[station], status.report) {
         outside.push(End { station, cause: :outside })
       }
     }
   }
 
   // The sort is stable, so a tie goes the same way as for the bottleneck.
-  active.sort_by_int(end => statuses[end.station].spell_start.micros())
-  gridlocked =
-    gridlocks.flat_map(stations => stations.map(station => End { station, cause: :gridlock }))
+  active.sort_by_int(end => floor.statuses[end.station].spell_start.micros())
+  prove is_ranked(active, floor)
+  prove every end in active {
+    end.station < floor.statuses.size
+      and end.cause is :station(_)
+      and end_at(layout, floor, now, end.station) == end.cause
+  }
+
+  prove every id in 0..floor.statuses.size {
+    if end_at(layout, floor, now, id) is some(:station(_)) { has_end_at(active, id) }
+  }
+
+  gridlocked = gridlock_ends(gridlocks)
+  prove every end in gridlocked {
+    end.station < floor.statuses.size and end_at(layout, floor, now, end.station) == end.cause
+  } by {
+    circles_are_blocked(layout, floor, now, end.station)
+  }
+
+  prove every id in 0..floor.statuses.size {
+    if end_at(layout, floor, now, id) is some(:gridlock) { has_end_at(gridlocked, id) }
+  }
+
   gridlocked + active + unknown + outside
+}
+
+fn gridlock_ends(gridlocks: [List<StationId>]) -> List<End> {
+  claim every end in result {
+    end.cause is :gridlock and any stations in gridlocks { stations.has(end.station) }
+  }
+
+  claim every stations in gridlocks {
+    every id in stations { has_end_at(result, id) }
+  }
+
+  gridlocks.flat_map(stations => stations.map(station => End { station, cause: :gridlock }))
+}
+
+// Whether an idle station has no neighbor to wait on.
+fn is_at_edge(station: Station, report: Report) -> Bool {
+  report.waits_on is none
+    and if report.condition is :starved {
+      station.feeders.is_empty()
+    } else {
+      station.exits.is_empty()
+    }
+}
+
+// ## The rules, as README.md gives them
+
+spec fn condition_of(floor: Floor, now: Moment, id: Int) -> Condition {
+  if floor.statuses.get(id) is some(status) and now < status.expires {
+    status.report.condition
+  } else {
+    :unknown
+  }
+}
+
+// An idle station that didn't name a neighbor waits on all of its feeders, or all of its exits.
+spec fn waits_of(layout: Layout, floor: Floor, now: Moment, id: Int) -> [Link] {
+  claim every wait in result { wait.0 == id }
+
+  station = layout.stations.get(id) else return []
+  match (condition_of(floor, now, id), floor.statuses.get(id)?.report.waits_on) {
+    (:starved | :blocked, some(named)) => [(id, named)]
+    (:starved, none) => station.feeders.map(feeder => (id, feeder))
+    (:blocked, none) => station.exits.map(exit => (id, exit))
+    (:busy | :broken | :unknown, _) => []
+  }
+}
+
+spec fn waits_at(layout: Layout, floor: Floor, now: Moment) -> [Link] {
+  opaque
+  range_list(0, floor.statuses.size).flat_map(id => waits_of(layout, floor, now, id))
+}
+
+// The waits of the blocked stations.
+pub spec fn blockages_at(layout: Layout, floor: Floor, now: Moment) -> [Link] {
+  opaque
+  waits_at(layout, floor, now).filter(wait => condition_of(floor, now, wait.0) is :blocked)
+}
+
+// The cause that waits get if they end at this station. It's none if they only pass through.
+spec fn end_at(layout: Layout, floor: Floor, now: Moment, id: StationId) -> Cause? {
+  match condition_of(floor, now, id) {
+    :busy | :broken => :station(id)
+    :unknown => :unknown
+    :blocked if share_circle(blockages_at(layout, floor, now), id, id) => :gridlock
+    :starved | :blocked => if waits_of(layout, floor, now, id).is_empty() { :outside } else { none }
+  }
+}
+
+spec fn is_cause_of(layout: Layout, floor: Floor, now: Moment, id: Int, cause: Cause) -> Bool {
+  opaque
+  waits = waits_at(layout, floor, now)
+  is_reached = any end in 0..floor.statuses.size {
+    leads_to(waits, id, end) and end_at(layout, floor, now, end) == cause
+  }
+
+  is_passed_over = any end in 0..floor.statuses.size {
+    leads_to(waits, id, end)
+      and end_at(layout, floor, now, end) is some(other)
+      and is_preferred(floor, other, cause)
+  }
+
+  (is_reached or cause is :circle) and not is_passed_over
+}
+
+spec fn is_preferred(floor: Floor, cause: Cause, other: Cause) -> Bool {
+  if (cause, other) is (:station(a), :station(b))
+      and floor.statuses.get(a) is some(first)
+      and floor.statuses.get(b) is some(second) {
+    return first.spell_start < second.spell_start
+      or (first.spell_start == second.spell_start and a < b)
+  }
+
+  precedence(cause) < precedence(other)
+}
+
+spec fn precedence(cause: Cause) -> Int {
+  match cause {
+    :gridlock => 1
+    :station(_) => 2
+    :unknown => 3
+    :outside => 4
+    :circle => 5
+  }
 }

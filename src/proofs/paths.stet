@@ -7,7 +7,7 @@ proof fn has_steps(links: [Link], from: Int, to: Int, steps: Steps) {
   claim if leads_in(links, from, to, steps.count) { leads_to(links, from, to) }
 }
 
-proof fn leads_to_itself(links: [Link], node: Int) {
+pub proof fn leads_to_itself(links: [Link], node: Int) {
   claim leads_to(links, node, node)
 
   has_steps(links, node, node, Steps { count: 0 })
@@ -56,6 +56,48 @@ proof fn path_then_link(links: [Link], from: Int, via: Int, to: Int) {
   leads_to_itself(links, to)
   link_then_path(links, via, to, to)
   path_then_path(links, from, via, to)
+}
+
+proof fn fewer_links_in(
+  links: [Link],
+  kept: [Link],
+  is_chosen: [Bool],
+  from: Int,
+  to: Int,
+  steps: Int,
+) {
+  require every link in links {
+    0 <= link.0 < is_chosen.size and (kept.has(link) or not is_chosen[link.0])
+  }
+
+  require every link in kept { links.has(link) }
+  claim if leads_in(kept, from, to, steps) { leads_to(links, from, to) }
+  claim if leads_in(links, from, to, steps) { leads_to_or_out(kept, is_chosen, from, to) }
+
+  leads_to_itself(links, from)
+  leads_to_itself(kept, from)
+  if steps > 0 {
+    prove every link in kept {
+      if link.0 == from and leads_in(kept, link.1, to, steps - 1) { leads_to(links, from, to) }
+    } by {
+      fewer_links_in(links, kept, is_chosen, link.1, to, steps - 1)
+      link_then_path(links, from, link.1, to)
+    }
+
+    prove every link in links {
+      if link.0 == from and is_chosen[from] and leads_in(links, link.1, to, steps - 1) {
+        leads_to_or_out(kept, is_chosen, from, to)
+      }
+    } by {
+      fewer_links_in(links, kept, is_chosen, link.1, to, steps - 1)
+      if leads_to(kept, link.1, to) { link_then_path(kept, from, link.1, to) }
+      prove every node in 0..is_chosen.size {
+        if leads_to(kept, link.1, node) { leads_to(kept, from, node) }
+      } by {
+        link_then_path(kept, from, link.1, node)
+      }
+    }
+  }
 }
 
 // Each node has a number, and no link leads to a lower one. That's how to show that there's no

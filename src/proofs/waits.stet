@@ -1,0 +1,96 @@
+// Why `diagnose` keeps the rules at the end of waits.stet.
+part of waits
+
+proof fn waits_begin_at_idle_stations(layout: Layout, floor: Floor, now: Moment) {
+  claim every wait in waits_at(layout, floor, now) {
+    0 <= wait.0 < floor.statuses.size and not waits_of(layout, floor, now, wait.0).is_empty()
+  }
+}
+
+proof fn circles_are_blocked(layout: Layout, floor: Floor, now: Moment, id: Int) {
+  claim if share_circle(blockages_at(layout, floor, now), id, id) {
+    condition_of(floor, now, id) is :blocked and not waits_of(layout, floor, now, id).is_empty()
+  }
+
+  waits_begin_at_idle_stations(layout, floor, now)
+}
+
+proof fn gridlock_is_own_cause(
+  layout: Layout,
+  floor: Floor,
+  now: Moment,
+  id: StationId,
+  cause: Cause,
+) {
+  require share_circle(blockages_at(layout, floor, now), id, id),
+    is_cause_of(layout, floor, now, id, cause)
+  claim condition_of(floor, now, id) is :blocked and cause is :gridlock
+
+  circles_are_blocked(layout, floor, now, id)
+  paths.leads_to_itself(waits_at(layout, floor, now), id)
+  prove end_at(layout, floor, now, id) is some(:gridlock)
+}
+
+spec fn has_end_at(ends: [End], id: Int) -> Bool {
+  any end in ends { end.station == id }
+}
+
+spec fn are_the_ends(layout: Layout, floor: Floor, now: Moment, ends: [End]) -> Bool {
+  (every end in ends {
+    end.station < floor.statuses.size and end_at(layout, floor, now, end.station) == end.cause
+  })
+    and every id in 0..floor.statuses.size {
+      end_at(layout, floor, now, id) is none or has_end_at(ends, id)
+    }
+}
+
+spec fn is_ranked(ends: [End], floor: Floor) -> Bool {
+  every j, end in ends {
+    every i in 0..j { not is_preferred(floor, end.cause, ends[i].cause) }
+  }
+}
+
+proof fn first_end_is_cause(
+  layout: Layout,
+  floor: Floor,
+  now: Moment,
+  ends: [End],
+  is_followed: [Bool],
+  followed: [Link],
+  id: Int,
+  first: Int,
+) {
+  require are_the_ends(layout, floor, now, ends), is_ranked(ends, floor)
+  require is_followed.size == floor.statuses.size
+  require every other, flag in is_followed {
+    flag or end_at(layout, floor, now, other) is some(:gridlock)
+  }
+
+  require followed == links_from(waits_at(layout, floor, now), is_followed)
+  require 0 <= first <= ends.size, first == ends.size or leads_to(followed, id, ends[first].station)
+  require every earlier in 0..first { not leads_to(followed, id, ends[earlier].station) }
+
+  spec cause = ends.get(first)?.cause else Cause.circle
+
+  claim is_cause_of(layout, floor, now, id, cause)
+
+  waits = waits_at(layout, floor, now)
+  waits_begin_at_idle_stations(layout, floor, now)
+  if first < ends.size {
+    paths.fewer_links(waits, is_followed, id, ends[first].station)
+  }
+
+  prove every end in 0..floor.statuses.size {
+    if leads_to(followed, id, end) and end_at(layout, floor, now, end) is some(other) {
+      not is_preferred(floor, other, cause)
+    }
+  }
+
+  prove every end in 0..floor.statuses.size {
+    if leads_to(waits, id, end) and end_at(layout, floor, now, end) is some(other) {
+      not is_preferred(floor, other, cause)
+    }
+  } by {
+    paths.fewer_links(waits, is_followed, id, end)
+  }
+}
