@@ -111,12 +111,36 @@ pub fn Tally.count(edit self, diagnosis: Diagnosis, until: Moment) {
     activity is :busy | :broken or @stations[id].idle_caused == (old @stations)[id].idle_caused
   }
 
+  // **Each idle station's time goes to its diagnosed cause, and only the bottleneck gains time as
+  // the bottleneck.** A station that was taken out of the layout is unknown.
+  claim @has_gained_from(old self, diagnosis, ms)
+
   elapsed = until.ms() - @counted_until.ms()
   removed_count = @stations.size - diagnosis.activities.size
   activities = diagnosis.activities + List.filled(removed_count, Activity.unknown)
+  prove every cause: Cause {
+    waiting_for(activities, cause) == waiting_for(diagnosis.activities, cause)
+  }
+
   add_times(edit @stations, activities, diagnosis.bottleneck, elapsed)
   charge_idle_time(edit @stations, edit @other_idle, activities, elapsed)
   @counted_until = until
+}
+
+pub spec fn Tally.has_gained_from(self, before: Tally, diagnosis: Diagnosis, ms: Int) -> Bool {
+  @stations.size == before.stations.size
+    and has_other_idle(@other_idle, before.other_idle, diagnosis.activities, ms)
+    and every id, it in @stations {
+      has_gained(
+        it,
+        before.stations[id],
+        diagnosis.activities.get(id) else :unknown,
+        diagnosis.bottleneck == id,
+        ms,
+      )
+        and it.idle_caused
+          == before.stations[id].idle_caused + ms * waiting_for(diagnosis.activities, :station(id))
+    }
 }
 
 fn add_times(
@@ -131,7 +155,8 @@ fn add_times(
   }
 
   claim every id, activity in activities {
-    has_gained(stations[id], (old stations)[id], activity, elapsed)
+    has_gained(stations[id], (old stations)[id], activity, bottleneck == id, elapsed)
+      and stations[id].idle_caused == (old stations)[id].idle_caused
   }
 
   claim stations.sum(it => it.idle_caused) == (old stations).sum(it => it.idle_caused)
@@ -159,13 +184,22 @@ fn charge_idle_time(
   claim stations.sum(it => it.starved + it.blocked)
     == (old stations).sum(it => it.starved + it.blocked)
   claim every id, it in stations {
-    is_blamed(activities, id) or it.idle_caused == (old stations)[id].idle_caused
+    it.idle_caused
+      == (old stations)[id].idle_caused + elapsed * waiting_for(activities, :station(id))
   }
+
+  claim has_other_idle(other, old other, activities, elapsed)
 
   claim charged(stations, other)
     == charged(old stations, old other) + elapsed * idle_count(activities)
 
   for at, activity in activities {
+    invariant has_other_idle(other, old other, activities[..at], elapsed)
+    invariant every id, it in stations {
+      it.idle_caused
+        == (old stations)[id].idle_caused + elapsed * waiting_for(activities[..at], :station(id))
+    }
+
     invariant charged(stations, other)
       == charged(old stations, old other) + elapsed * idle_count(activities[..at])
 
@@ -179,10 +213,21 @@ fn charge_idle_time(
   }
 }
 
-spec fn is_blamed(activities: [Activity], id: Int) -> Bool {
-  any activity in activities {
-    activity.cause() is some(:station(culprit)) and culprit == id
-  }
+// How many stations are idle for this cause.
+pub spec fn waiting_for(activities: [Activity], cause: Cause) -> Int {
+  activities.count(activity => activity is :starved(it) | :blocked(it) and it == cause)
+}
+
+spec fn has_other_idle(
+  after: OtherIdle,
+  before: OtherIdle,
+  activities: [Activity],
+  ms: Int,
+) -> Bool {
+  after.gridlock == before.gridlock + ms * waiting_for(activities, :gridlock)
+    and after.unknown == before.unknown + ms * waiting_for(activities, :unknown)
+    and after.outside == before.outside + ms * waiting_for(activities, :outside)
+    and after.circle == before.circle + ms * waiting_for(activities, :circle)
 }
 
 spec fn idle_count(activities: [Activity]) -> Int {
@@ -193,20 +238,25 @@ spec fn charged(stations: [StationTotals], other: OtherIdle) -> Int {
   stations.sum(it => it.idle_caused) + other.gridlock + other.unknown + other.outside + other.circle
 }
 
-spec fn total_time(it: StationTotals) -> Int {
-  it.busy + it.broken + it.starved + it.blocked + it.unknown
-}
-
 spec fn has_gained(
   after: StationTotals,
   before: StationTotals,
   activity: Activity,
+  is_bottleneck: Bool,
   ms: Int,
 ) -> Bool {
-  time_spent(after, activity) == time_spent(before, activity) + ms
-    and total_time(after) == total_time(before) + ms
-    and after.as_bottleneck - before.as_bottleneck
-      <= after.busy + after.broken - before.busy - before.broken
+  after.name == before.name
+    and after.number == before.number
+    and after.busy == before.busy + time_if(activity is :busy, ms)
+    and after.broken == before.broken + time_if(activity is :broken, ms)
+    and after.starved == before.starved + time_if(activity is :starved(_), ms)
+    and after.blocked == before.blocked + time_if(activity is :blocked(_), ms)
+    and after.unknown == before.unknown + time_if(activity is :unknown, ms)
+    and after.as_bottleneck == before.as_bottleneck + time_if(is_bottleneck, ms)
+}
+
+spec fn time_if(condition: Bool, ms: Int) -> Int {
+  if condition { ms } else { 0 }
 }
 
 spec fn time_spent(totals: StationTotals, activity: Activity) -> Int {
