@@ -24,6 +24,15 @@ pub type Books {
   period: Period? = none,
   gridlocks: Map<StationNumber, Gridlock> = Map(),  // by their first stations
 }
+  // What's still going on began in this shift, and has been counted as far as the totals have.
+  claim match @period {
+    some(period) => @tally.start <= period.from < period.to and period.to == @tally.counted_until
+    none => @tally.counted_until == @tally.start
+  }
+
+  claim every _, gridlock in @gridlocks {
+    @tally.start <= gridlock.from < gridlock.to and gridlock.to == @tally.counted_until
+  }
 
 pub Books is store.Row
 
@@ -59,8 +68,27 @@ pub fn Books.count(
   events: [Event],
   until: Moment,
 ) -> Batch {
+  // A shift is only finished at its end, and the next starts there.
+  claim @counted_in(result).start == old @tally.start and @counted_in(result).end == old @tally.end
+  claim @counted_in(result).counted_until == @tally.counted_until
+  claim if result.finished_shift is some(shift) {
+    shift.counted_until == shift.end and @tally.start == shift.end
+  }
+
+  claim old @tally.counted_until <= @tally.counted_until < @tally.end
+
+  // **The periods follow each other with no gap or overlap,** from the shift's start, or from the
+  // last one that an earlier batch gave, to as far as has been counted.
+  claim is_succession(result.periods, (old self).open_since(), @tally.counted_until)
+  claim result.finished_shift is not none or @period == result.periods.last()
+
   var batch = Batch {}, listed = 0
   while listed < max_listed_per_batch {
+    invariant batch.finished_shift is none
+    invariant @tally.start == old @tally.start and @tally.end == old @tally.end
+    invariant @tally.counted_until >= old @tally.counted_until
+    invariant is_succession(batch.periods, (old self).open_since(), @open_since())
+
     next = events.get(batch.events_used)
 
     // A renewal changes nothing before its time, so it can be applied early, which saves a step.
@@ -84,6 +112,19 @@ pub fn Books.count(
   batch
 }
 
+// The shift that the latest batch was counted in.
+pub spec fn Books.counted_in(self, batch: Batch) -> Tally { batch.finished_shift else @tally }
+
+// Where the periods that have ended reach to.
+pub spec fn Books.open_since(self) -> Moment { @period?.from else @tally.start }
+
+pub spec fn is_succession(periods: [Period], from: Moment, to: Moment) -> Bool {
+  (periods.last()?.to else from) == to and every at, period in periods {
+    from <= period.from < period.to <= to
+      and period.from == if at == 0 { from } else { periods[at - 1].to }
+  }
+}
+
 data Ended { period: Period?, gridlocks: List<Gridlock> }
 
 // Counts up to `limit`, or to the next loss of contact if that's sooner.
@@ -104,6 +145,12 @@ fn Books.step(edit self, layout: Layout, limit: Moment) -> Ended {
     and period.to == @tally.counted_until
     and period.bottleneck
       == @floor.bottleneck(old @tally.counted_until).map(id => layout.stations[id].name)
+
+  claim @tally.start == old @tally.start and @tally.end == old @tally.end
+  claim match result.period {
+    some(ended) => ended == old @period and @open_since() == ended.to
+    none => @open_since() == (old self).open_since()
+  }
 
   from = @tally.counted_until
   to = @floor.steady_until(from, limit)
@@ -148,8 +195,19 @@ fn extend_gridlocks(
   from: Moment,
   to: Moment,
 ) -> List<Gridlock> {
+  claim every _, gridlock in current {
+    gridlock.to == to
+      and (gridlock.from == from or any _, it in old current { it.from == gridlock.from })
+  }
+
   var earlier = replace(edit current, Map())
   for stations in take circles {
+    invariant every key, gridlock in earlier { (old current).get(key) == gridlock }
+    invariant every _, gridlock in current {
+      gridlock.to == to
+        and (gridlock.from == from or any _, it in old current { it.from == gridlock.from })
+    }
+
     first = stations[0]
     var since = from
     if earlier.get(first) is some(gridlock) and gridlock.stations == stations {
