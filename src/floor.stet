@@ -60,6 +60,8 @@ pub fn Floor.apply(edit self, event: Event) {
   claim @statuses.size == old @statuses.size
   claim every id in 0..@statuses.size { id == event.station or @statuses[id] == old @statuses[id] }
 
+  claim self == (old self).after(event)
+
   edit status = @statuses[event.station]
   was_active = status.report.condition.is_active() and event.at <= status.expires
   if not was_active { status.spell_start = event.at }
@@ -69,6 +71,13 @@ pub fn Floor.apply(edit self, event: Event) {
 
 // Whether an event only keeps its station's report from expiring, as a heartbeat does.
 pub fn Floor.is_renewed_by(self, event: Event) -> Bool {
+  // Until its time comes, such an event makes no difference to anything that's counted.
+  claim if result {
+    every now: Moment {
+      now >= event.at or looks_alike(@after(event), now, self, now)
+    }
+  }
+
   status = @statuses[event.station]
   event.report == status.report and event.at <= status.expires <= event.expires
 }
@@ -78,6 +87,9 @@ pub fn Floor.steady_until(self, now: Moment, limit: Moment) -> Moment {
   require now < limit
   claim now < result <= limit
   claim every status in @statuses { not now < status.expires < result }
+  claim every later: Moment {
+    if now <= later < result { looks_alike(self, now, self, later) }
+  }
 
   var until = limit
   for status in @statuses {
@@ -87,7 +99,6 @@ pub fn Floor.steady_until(self, now: Moment, limit: Moment) -> Moment {
   until
 }
 
-// Of spells that began in the same millisecond, the first in the layout wins.
 pub fn Floor.bottleneck(self, now: Moment) -> StationId? {
   // **The bottleneck is never starved, blocked or out of contact.**
   claim if result is some(id) {
@@ -101,6 +112,9 @@ pub fn Floor.bottleneck(self, now: Moment) -> StationId? {
     }
   }
 
+  // Of spells that began in the same millisecond, the first in the layout wins.
+  claim @has_bottleneck(now, result)
+
   var longest: StationId? = none
   for id, status in @statuses {
     if not status.condition_at(now).is_active() { continue }
@@ -113,4 +127,56 @@ pub fn Floor.bottleneck(self, now: Moment) -> StationId? {
 
 spec fn is_working_or_broken(status: Status, now: Moment) -> Bool {
   status.report.condition is :busy | :broken and now < status.expires
+}
+
+pub spec fn Floor.has_bottleneck(self, now: Moment, bottleneck: StationId?) -> Bool {
+  id = bottleneck else return every status in @statuses { not is_working_or_broken(status, now) }
+  longest = @statuses.get(id) else return false
+  is_working_or_broken(longest, now) and every other, status in @statuses {
+    if is_working_or_broken(status, now) {
+      longest.spell_start < status.spell_start
+        or (longest.spell_start == status.spell_start and id <= other)
+    }
+  }
+}
+
+// ## What a list of events says about each moment
+
+pub spec fn Floor.after(self, event: Event) -> Floor {
+  before = @statuses.get(event.station) else return self
+  is_unbroken = before.report.condition is :busy | :broken and event.at <= before.expires
+  spell_start = if is_unbroken { before.spell_start } else { event.at }
+  status = Status { report: event.report, expires: event.expires, spell_start }
+  Floor { statuses: @statuses.with_item_at(event.station, status) }
+}
+
+pub spec fn Floor.after_all(self, events: [Event]) -> Floor {
+  claim result.statuses.size == @statuses.size
+
+  last = events.last() else return self
+  @after_all(events[..events.size - 1]).after(last)
+}
+
+// The floor after the events that have happened by `now`, and no others.
+pub spec fn Floor.as_of(self, events: [Event], now: Moment) -> Floor {
+  opaque
+  @after_all(events.filter(event => event.at <= now))
+}
+
+pub spec fn Floor.condition_of(self, now: Moment, id: Int) -> Condition {
+  status = @statuses.get(id) else return :unknown
+  if now < status.expires { status.report.condition } else { :unknown }
+}
+
+// Whether two floors, each at its own moment, have the same conditions, waits and spells.
+pub spec fn looks_alike(floor: Floor, now: Moment, other: Floor, then: Moment) -> Bool {
+  opaque
+  floor.statuses.size == other.statuses.size and every id, status in floor.statuses {
+    floor.condition_of(now, id) == other.condition_of(then, id)
+      and match floor.condition_of(now, id) {
+        :busy | :broken => status.spell_start == other.statuses[id].spell_start
+        :starved | :blocked => status.report.waits_on == other.statuses[id].report.waits_on
+        :unknown => true
+      }
+  }
 }

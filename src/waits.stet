@@ -1,7 +1,7 @@
 // Follows the idle stations' waits through the layout, to find what is holding each of them up.
 part proofs/waits
 
-import ./floor { Condition, Floor, Report }
+import ./floor { Condition, Floor, looks_alike, Report }
 import ./layout { Layout, Station, StationId }
 import ./paths { are_the_circles, leads_to, Link, links_from, share_circle }
 
@@ -68,6 +68,8 @@ pub fn diagnose(layout: Layout, floor: Floor, now: Moment) -> Diagnosis {
   claim every id, activity in result.activities {
     if activity.cause() is some(cause) { is_cause_of(layout, floor, now, id, cause) }
   }
+
+  claim result.describes(layout, floor, now)
 
   conditions = floor.statuses.map(status => status.condition_at(now))
   blockages = list_waits(layout, floor, now, conditions.map(condition => condition is :blocked))
@@ -188,7 +190,7 @@ fn ranked_ends(
   for station, status in floor.statuses {
     invariant every at, end in active {
       end.station < station
-        and condition_of(floor, now, end.station) is :busy | :broken
+        and floor.condition_of(now, end.station) is :busy | :broken
         and end.cause == :station(end.station)
         and every earlier in 0..at { active[earlier].station < end.station }
     }
@@ -275,12 +277,20 @@ fn is_at_edge(station: Station, report: Report) -> Bool {
 
 // ## The rules, as README.md gives them
 
-spec fn condition_of(floor: Floor, now: Moment, id: Int) -> Condition {
-  if floor.statuses.get(id) is some(status) and now < status.expires {
-    status.report.condition
-  } else {
-    :unknown
-  }
+// All that `diagnose` claims, in one term.
+pub spec fn Diagnosis.describes(self, layout: Layout, floor: Floor, now: Moment) -> Bool {
+  opaque
+  @activities.size == floor.statuses.size
+    and floor.has_bottleneck(now, @bottleneck)
+    and are_the_circles(@gridlocks, floor.statuses.size, blockages_at(layout, floor, now))
+    and every id, activity in @activities {
+      shown_as(activity, floor.condition_of(now, id))
+        and if activity.cause() is some(cause) {
+          is_cause_of(layout, floor, now, id, cause)
+        } else {
+          true
+        }
+    }
 }
 
 // An idle station that didn't name a neighbor waits on all of its feeders, or all of its exits.
@@ -288,7 +298,7 @@ spec fn waits_of(layout: Layout, floor: Floor, now: Moment, id: Int) -> [Link] {
   claim every wait in result { wait.0 == id }
 
   station = layout.stations.get(id) else return []
-  match (condition_of(floor, now, id), floor.statuses.get(id)?.report.waits_on) {
+  match (floor.condition_of(now, id), floor.statuses.get(id)?.report.waits_on) {
     (:starved | :blocked, some(named)) => [(id, named)]
     (:starved, none) => station.feeders.map(feeder => (id, feeder))
     (:blocked, none) => station.exits.map(exit => (id, exit))
@@ -302,14 +312,14 @@ spec fn waits_at(layout: Layout, floor: Floor, now: Moment) -> [Link] {
 }
 
 // The waits of the blocked stations.
-pub spec fn blockages_at(layout: Layout, floor: Floor, now: Moment) -> [Link] {
+spec fn blockages_at(layout: Layout, floor: Floor, now: Moment) -> [Link] {
   opaque
-  waits_at(layout, floor, now).filter(wait => condition_of(floor, now, wait.0) is :blocked)
+  waits_at(layout, floor, now).filter(wait => floor.condition_of(now, wait.0) is :blocked)
 }
 
 // The cause that waits get if they end at this station. It's none if they only pass through.
 spec fn end_at(layout: Layout, floor: Floor, now: Moment, id: StationId) -> Cause? {
-  match condition_of(floor, now, id) {
+  match floor.condition_of(now, id) {
     :busy | :broken => :station(id)
     :unknown => :unknown
     :blocked if share_circle(blockages_at(layout, floor, now), id, id) => :gridlock

@@ -9,7 +9,7 @@ proof fn waits_begin_at_idle_stations(layout: Layout, floor: Floor, now: Moment)
 
 proof fn circles_are_blocked(layout: Layout, floor: Floor, now: Moment, id: Int) {
   claim if share_circle(blockages_at(layout, floor, now), id, id) {
-    condition_of(floor, now, id) is :blocked and not waits_of(layout, floor, now, id).is_empty()
+    floor.condition_of(now, id) is :blocked and not waits_of(layout, floor, now, id).is_empty()
   }
 
   waits_begin_at_idle_stations(layout, floor, now)
@@ -24,7 +24,7 @@ proof fn gridlock_is_own_cause(
 ) {
   require share_circle(blockages_at(layout, floor, now), id, id),
     is_cause_of(layout, floor, now, id, cause)
-  claim condition_of(floor, now, id) is :blocked and cause is :gridlock
+  claim floor.condition_of(now, id) is :blocked and cause is :gridlock
 
   circles_are_blocked(layout, floor, now, id)
   paths.leads_to_itself(waits_at(layout, floor, now), id)
@@ -92,5 +92,41 @@ proof fn first_end_is_cause(
     }
   } by {
     paths.fewer_links(waits, is_followed, id, end)
+  }
+}
+
+// A diagnosis only depends on what `looks_alike` compares.
+pub proof fn describes_alike(
+  diagnosis: Diagnosis,
+  layout: Layout,
+  floor: Floor,
+  now: Moment,
+  other: Floor,
+  then: Moment,
+) {
+  require diagnosis.describes(layout, floor, now), looks_alike(floor, now, other, then)
+  claim diagnosis.describes(layout, other, then)
+
+  prove other.has_bottleneck(then, diagnosis.bottleneck)
+  prove every id in 0..floor.statuses.size {
+    waits_of(layout, floor, now, id) == waits_of(layout, other, then, id)
+  }
+
+  prove waits_at(layout, floor, now) == waits_at(layout, other, then)
+  prove every wait in waits_at(layout, floor, now) {
+    floor.condition_of(now, wait.0) == other.condition_of(then, wait.0)
+  }
+
+  prove blockages_at(layout, floor, now) == blockages_at(layout, other, then) by {
+    unfold blockages_at(layout, floor, now)
+    unfold blockages_at(layout, other, then)
+  }
+
+  prove every id in 0..floor.statuses.size {
+    end_at(layout, floor, now, id) == end_at(layout, other, then, id)
+  }
+
+  prove every id, activity in diagnosis.activities {
+    if activity.cause() is some(cause) { is_cause_of(layout, other, then, id, cause) }
   }
 }
