@@ -1,9 +1,11 @@
 // Turns events into each shift's totals, its succession of bottlenecks and its gridlocks.
+part proofs/books
+
 import server/store
-import ./floor { Event, Floor }
+import ./floor { are_in_order, Event, Floor, looks_alike }
 import ./layout { Layout, Name }
 import ./schedule { Schedule }
-import ./tally { StationNumber, Tally }
+import ./tally { StationNumber, Stretch, Tally }
 import ./waits { Diagnosis }
 
 // A batch is saved as one change, so it stops once its gridlocks list this many stations.
@@ -43,6 +45,7 @@ pub data Batch {
   periods: List<Period> = [],
   gridlocks: List<Gridlock> = [],
   finished_shift: Tally? = none,
+  stretches: ProofOnly<List<Stretch>> = proof_only([]),
 }
 
 // Opens the books at the start of the shift that includes `now`.
@@ -68,6 +71,9 @@ pub fn Books.count(
   events: [Event],
   until: Moment,
 ) -> Batch {
+  require every at in 1..events.size { events[at - 1].at <= events[at].at }
+  require every event in events { event.at <= until }
+
   // A shift is only finished at its end, and the next starts there.
   claim @counted_in(result).start == old @tally.start and @counted_in(result).end == old @tally.end
   claim @counted_in(result).counted_until == @tally.counted_until
@@ -82,17 +88,56 @@ pub fn Books.count(
   claim is_succession(result.periods, (old self).open_since(), @tally.counted_until)
   claim result.finished_shift is not none or @period == result.periods.last()
 
+  // **Each moment is counted once, by a diagnosis that's right for the events up to that moment.**
+  // So time after a report has expired is unknown, and idle time goes to where the waits led then.
+  claim covers(result.stretches, old @tally.counted_until, @tally.counted_until)
+  claim every stretch in result.stretches { is_true_to(stretch, layout, old @floor, events) }
+  claim @counted_in(result).has_added(old @tally, result.stretches)
+
+  // **Each period names the bottleneck of every moment in it.**
+  claim every period in result.periods { names_bottleneck(period, layout, result.stretches) }
+
+  // The next batch can go on from here: the events that were used have been applied once each, any
+  // that were early make no difference yet, and the count hasn't passed any of the rest.
+  claim result.events_used <= events.size
+    and has_applied(@floor, old @floor, events[..result.events_used], @tally.counted_until)
+  claim every at in result.events_used..events.size {
+    @tally.counted_until <= max(events[at].at, old @tally.counted_until)
+  }
+
+  claim @tally.counted_until <= max(until, old @tally.counted_until)
+
+  // It only stops early for the reasons given.
+  claim (result.events_used == events.size and @tally.counted_until >= until)
+    or result.finished_shift is not none
+    or result.gridlocks.sum(gridlock => gridlock.stations.size) >= max_listed_per_batch
+
+  prove are_in_order(events)
   var batch = Batch {}, listed = 0
   while listed < max_listed_per_batch {
     invariant batch.finished_shift is none
     invariant @tally.start == old @tally.start and @tally.end == old @tally.end
     invariant @tally.counted_until >= old @tally.counted_until
     invariant is_succession(batch.periods, (old self).open_since(), @open_since())
+    invariant listed == batch.gridlocks.sum(gridlock => gridlock.stations.size)
+    invariant covers(batch.stretches, old @tally.counted_until, @tally.counted_until)
+    invariant every stretch in batch.stretches { is_true_to(stretch, layout, old @floor, events) }
+    invariant @tally.has_added(old @tally, batch.stretches)
+    invariant every period in batch.periods { names_bottleneck(period, layout, batch.stretches) }
+    invariant if @period is some(period) { names_bottleneck(period, layout, batch.stretches) }
+    invariant batch.events_used <= events.size
+      and has_applied(@floor, old @floor, events[..batch.events_used], @tally.counted_until)
+    invariant every at in batch.events_used..events.size {
+      @tally.counted_until <= max(events[at].at, old @tally.counted_until)
+    }
+
+    invariant @tally.counted_until <= max(until, old @tally.counted_until)
 
     next = events.get(batch.events_used)
 
     // A renewal changes nothing before its time, so it can be applied early, which saves a step.
     if next is some(event) and (event.at <= @tally.counted_until or @floor.is_renewed_by(event)) {
+      proof applies_one_more(@floor, old @floor, events, batch.events_used, @tally.counted_until)
       @floor.apply(event)
       batch.events_used += 1
       continue
@@ -100,7 +145,11 @@ pub fn Books.count(
 
     limit = min(next?.at else until, @tally.end)
     if limit <= @tally.counted_until { break }
+    spec before = @tally
     ended = @step(layout, limit)
+    proof tally.adds_one_more(old @tally, batch.stretches, before, ended.stretch, @tally)
+    proof later_events_wait(ended.stretch, layout, @floor, old @floor, events, batch.events_used)
+    batch.stretches = proof_only(batch.stretches + [ended.stretch])
     listed += ended.gridlocks.sum(gridlock => gridlock.stations.size)
     if ended.period is some(period) { batch.periods.push(period) }
     batch.gridlocks.append(ended.gridlocks)
@@ -125,7 +174,35 @@ pub spec fn is_succession(periods: [Period], from: Moment, to: Moment) -> Bool {
   }
 }
 
-data Ended { period: Period?, gridlocks: List<Gridlock> }
+spec fn covers(stretches: [Stretch], from: Moment, to: Moment) -> Bool {
+  (stretches.last()?.to else from) == to and every at, stretch in stretches {
+    from <= stretch.from < stretch.to <= to
+      and stretch.from == if at == 0 { from } else { stretches[at - 1].to }
+  }
+}
+
+spec fn is_true_to(stretch: Stretch, layout: Layout, first: Floor, events: [Event]) -> Bool {
+  opaque
+  every now: Moment {
+    if stretch.from <= now < stretch.to {
+      stretch.diagnosis.describes(layout, first.as_of(events, now), now)
+    }
+  }
+}
+
+spec fn names_bottleneck(period: Period, layout: Layout, stretches: [Stretch]) -> Bool {
+  every stretch in stretches {
+    if stretch.from < period.to and period.from < stretch.to {
+      period.bottleneck == bottleneck_name(layout, stretch)
+    }
+  }
+}
+
+spec fn bottleneck_name(layout: Layout, stretch: Stretch) -> Name? {
+  layout.stations.get(try stretch.diagnosis.bottleneck)?.name
+}
+
+data Ended { period: Period?, gridlocks: List<Gridlock>, stretch: ProofOnly<Stretch> }
 
 // Counts up to `limit`, or to the next loss of contact if that's sooner.
 fn Books.step(edit self, layout: Layout, limit: Moment) -> Ended {
@@ -152,6 +229,18 @@ fn Books.step(edit self, layout: Layout, limit: Moment) -> Ended {
     none => @open_since() == (old self).open_since()
   }
 
+  claim @floor == old @floor
+  claim result.stretch.from == old @tally.counted_until
+    and result.stretch.to == @tally.counted_until
+  claim is_steady(result.stretch, layout, @floor)
+  claim @tally.has_gained_from(old @tally, result.stretch.diagnosis, result.stretch.ms())
+  claim @period is some(period)
+    and period.bottleneck == bottleneck_name(layout, result.stretch)
+    and (period.from == result.stretch.from
+      or (old @period is some(earlier)
+        and earlier.bottleneck == period.bottleneck
+        and result.period is none))
+
   from = @tally.counted_until
   to = @floor.steady_until(from, limit)
   diagnosis = waits.diagnose(layout, @floor, from)
@@ -169,6 +258,7 @@ fn Books.step(edit self, layout: Layout, limit: Moment) -> Ended {
   Ended {
     period: extend_period(edit @period, latest),
     gridlocks: extend_gridlocks(edit @gridlocks, circles, from, to),
+    stretch: proof_only(Stretch { from, to, diagnosis }),
   }
 }
 

@@ -180,3 +180,9 @@ pub spec fn looks_alike(floor: Floor, now: Moment, other: Floor, then: Moment) -
       }
   }
 }
+
+pub spec fn are_in_order(events: [Event]) -> Bool {
+  every j, event in events {
+    every i in 0..j { events[i].at <= event.at }
+  }
+}

@@ -143,6 +143,64 @@ pub spec fn Tally.has_gained_from(self, before: Tally, diagnosis: Diagnosis, ms:
     }
 }
 
+// A stretch of time throughout which the factory had one diagnosis. Only proofs keep these.
+pub data Stretch { from: Moment, to: Moment, diagnosis: Diagnosis }
+
+pub spec fn Stretch.ms(self) -> Int { @to.ms() - @from.ms() }
+
+// A station that was taken out of the layout is unknown.
+spec fn Stretch.activity(self, id: Int) -> Activity { @diagnosis.activities.get(id) else :unknown }
+
+// The idle time that all the stations together had for this cause.
+pub spec fn Stretch.idle_time(self, cause: Cause) -> Int {
+  @ms() * waiting_for(@diagnosis.activities, cause)
+}
+
+// Whether these are the earlier totals, plus each of the stretches once.
+pub spec fn Tally.has_added(self, before: Tally, stretches: [Stretch]) -> Bool {
+  opaque
+  other = before.other_idle
+  @stations.size == before.stations.size
+    and @other_idle.gridlock == other.gridlock + stretches.sum(it => it.idle_time(:gridlock))
+    and @other_idle.unknown == other.unknown + stretches.sum(it => it.idle_time(:unknown))
+    and @other_idle.outside == other.outside + stretches.sum(it => it.idle_time(:outside))
+    and @other_idle.circle == other.circle + stretches.sum(it => it.idle_time(:circle))
+    and every id, totals in @stations { totals.has_added(before.stations[id], id, stretches) }
+}
+
+spec fn StationTotals.has_added(
+  self,
+  before: StationTotals,
+  id: StationId,
+  stretches: [Stretch],
+) -> Bool {
+  @name == before.name
+    and @number == before.number
+    and @busy == before.busy + stretches.sum(it => time_if(it.activity(id) is :busy, it.ms()))
+    and @broken == before.broken + stretches.sum(it => time_if(it.activity(id) is :broken, it.ms()))
+    and @starved
+      == before.starved + stretches.sum(it => time_if(it.activity(id) is :starved(_), it.ms()))
+    and @blocked
+      == before.blocked + stretches.sum(it => time_if(it.activity(id) is :blocked(_), it.ms()))
+    and @unknown
+      == before.unknown + stretches.sum(it => time_if(it.activity(id) is :unknown, it.ms()))
+    and @as_bottleneck
+      == before.as_bottleneck + stretches.sum(it => time_if(it.diagnosis.bottleneck == id, it.ms()))
+    and @idle_caused == before.idle_caused + stretches.sum(it => it.idle_time(:station(id)))
+}
+
+pub proof fn adds_one_more(
+  first: Tally,
+  earlier: [Stretch],
+  before: Tally,
+  latest: Stretch,
+  after: Tally,
+) {
+  require before.has_added(first, earlier),
+    after.has_gained_from(before, latest.diagnosis, latest.ms())
+  claim after.has_added(first, earlier + [latest])
+}
+
 fn add_times(
   edit stations: [StationTotals],
   activities: [Activity],
