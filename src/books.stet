@@ -50,6 +50,9 @@ pub data Batch {
 
 // Opens the books at the start of the shift that includes `now`.
 pub fn Books.new(layout: Layout, schedule: Schedule, now: Moment) -> Books {
+  claim result.tally.is_numbered() and result.tally.counted_until == result.tally.start
+  claim result.tally.start <= now < result.tally.end
+
   Books {
     floor: Floor(layout.stations.size),
     tally: Tally(layout, schedule.shift_start(now), schedule.shift_end(now)),
@@ -58,6 +61,12 @@ pub fn Books.new(layout: Layout, schedule: Schedule, now: Moment) -> Books {
 
 // Ends every station's contact, and takes up a layout that may be a different one.
 pub fn Books.restart(edit self, layout: Layout) {
+  claim every status in @floor.statuses { status.report.condition is :unknown }
+  claim if (old @tally).is_numbered() { @tally.is_numbered() }
+  claim @tally.start == old @tally.start and @tally.end == old @tally.end
+  claim @tally.counted_until == old @tally.counted_until
+    and @open_since() == (old self).open_since()
+
   @floor = Floor(layout.stations.size)
   @tally.change_layout(layout)
 }
@@ -94,8 +103,23 @@ pub fn Books.count(
   claim every stretch in result.stretches { is_true_to(stretch, layout, old @floor, events) }
   claim @counted_in(result).has_added(old @tally, result.stretches)
 
-  // **Each period names the bottleneck of every moment in it.**
-  claim every period in result.periods { names_bottleneck(period, layout, result.stretches) }
+  // **Each period names the bottleneck of every moment in it,** and has the idle time that it
+  // caused.
+  claim every period in result.periods {
+    names_bottleneck(period, layout, result.stretches)
+      and has_idle_time(period, old @period, result.stretches)
+  }
+
+  // **A listed gridlock was one at every moment of it, and each moment's gridlocks are all
+  // listed.**
+  claim every gridlock in result.gridlocks { lasted(gridlock, old @tally, result.stretches) }
+  claim if (old @tally).is_numbered() {
+    @tally.is_numbered() and lists_all(result.gridlocks, old @tally, result.stretches)
+  }
+
+  claim every gridlock in result.gridlocks {
+    old @tally.start <= gridlock.from < gridlock.to <= @tally.counted_until
+  }
 
   // The next batch can go on from here: the events that were used have been applied once each, any
   // that were early make no difference yet, and the count hasn't passed any of the rest.
@@ -132,6 +156,14 @@ pub fn Books.count(
     }
 
     invariant @tally.counted_until <= max(until, old @tally.counted_until)
+    invariant every period in batch.periods { has_idle_time(period, old @period, batch.stretches) }
+    invariant if @period is some(period) { has_idle_time(period, old @period, batch.stretches) }
+    invariant every gridlock in batch.gridlocks {
+      old @tally.start <= gridlock.from < gridlock.to <= @tally.counted_until
+    }
+
+    invariant have_same_numbers(@tally, old @tally)
+    invariant are_the_gridlocks(batch.gridlocks + @gridlocks.values(), old @tally, batch.stretches)
 
     next = events.get(batch.events_used)
 
@@ -145,10 +177,20 @@ pub fn Books.count(
 
     limit = min(next?.at else until, @tally.end)
     if limit <= @tally.counted_until { break }
-    spec before = @tally
+    spec before = self
     ended = @step(layout, limit)
-    proof tally.adds_one_more(old @tally, batch.stretches, before, ended.stretch, @tally)
+    proof tally.adds_one_more(old @tally, batch.stretches, before.tally, ended.stretch, @tally)
     proof later_events_wait(ended.stretch, layout, @floor, old @floor, events, batch.events_used)
+    proof lists_one_more(
+      batch.gridlocks,
+      before.gridlocks.values(),
+      ended.gridlocks,
+      @gridlocks.values(),
+      old @tally,
+      @tally,
+      batch.stretches,
+      ended.stretch,
+    )
     batch.stretches = proof_only(batch.stretches + [ended.stretch])
     listed += ended.gridlocks.sum(gridlock => gridlock.stations.size)
     if ended.period is some(period) { batch.periods.push(period) }
@@ -202,6 +244,45 @@ spec fn bottleneck_name(layout: Layout, stretch: Stretch) -> Name? {
   layout.stations.get(try stretch.diagnosis.bottleneck)?.name
 }
 
+// `open` is the period that was going on before these stretches, with the idle time that it had
+// then.
+spec fn has_idle_time(period: Period, open: Period?, stretches: [Stretch]) -> Bool {
+  earlier = if open is some(it) and it.from == period.from { it.idle_caused } else { 0 }
+  period.idle_caused
+    == earlier + stretches.sum(stretch => {
+      if period.from <= stretch.from < period.to { caused_by_bottleneck(stretch) } else { 0 }
+    })
+}
+
+spec fn caused_by_bottleneck(stretch: Stretch) -> Int {
+  opaque
+  id = stretch.diagnosis.bottleneck else return 0
+  stretch.idle_time(:station(id))
+}
+
+spec fn lasted(gridlock: Gridlock, tally: Tally, stretches: [Stretch]) -> Bool {
+  every stretch in stretches {
+    if stretch.from < gridlock.to and gridlock.from < stretch.to {
+      circles_in(stretch, tally).has(gridlock.stations)
+    }
+  }
+}
+
+spec fn lists_all(gridlocks: [Gridlock], tally: Tally, stretches: [Stretch]) -> Bool {
+  every stretch in stretches {
+    every circle in circles_in(stretch, tally) {
+      any it in gridlocks {
+        it.stations == circle and it.from <= stretch.from and stretch.to <= it.to
+      }
+    }
+  }
+}
+
+spec fn circles_in(stretch: Stretch, tally: Tally) -> [List<StationNumber>] {
+  opaque
+  stretch.diagnosis.gridlocks.map(ids => tally.numbers_of(ids))
+}
+
 data Ended { period: Period?, gridlocks: List<Gridlock>, stretch: ProofOnly<Stretch> }
 
 // Counts up to `limit`, or to the next loss of contact if that's sooner.
@@ -241,6 +322,20 @@ fn Books.step(edit self, layout: Layout, limit: Moment) -> Ended {
         and earlier.bottleneck == period.bottleneck
         and result.period is none))
 
+  claim @period is some(period)
+    and period.idle_caused
+      == caused_by_bottleneck(result.stretch)
+        + if period.from == result.stretch.from { 0 } else { (old @period)?.idle_caused else 0 }
+  claim carries_on(
+    (old @gridlocks).values(),
+    result.gridlocks,
+    @gridlocks.values(),
+    circles_in(result.stretch, @tally),
+    result.stretch.from,
+    result.stretch.to,
+  )
+  claim if @tally.is_numbered() { begin_apart(circles_in(result.stretch, @tally)) }
+
   from = @tally.counted_until
   to = @floor.steady_until(from, limit)
   diagnosis = waits.diagnose(layout, @floor, from)
@@ -255,6 +350,8 @@ fn Books.step(edit self, layout: Layout, limit: Moment) -> Ended {
   }
 
   circles = diagnosis.gridlocks.map(ids => ids.map(id => @tally.stations[id].number))
+  prove circles == circles_in(Stretch { from, to, diagnosis }, @tally)
+  proof waits.gridlocks_begin_apart(diagnosis, layout, @floor, from)
   Ended {
     period: extend_period(edit @period, latest),
     gridlocks: extend_gridlocks(edit @gridlocks, circles, from, to),
@@ -290,8 +387,32 @@ fn extend_gridlocks(
       and (gridlock.from == from or any _, it in old current { it.from == gridlock.from })
   }
 
+  claim carries_on((old current).values(), result, current.values(), old circles, from, to)
+
   var earlier = replace(edit current, Map())
-  for stations in take circles {
+  for done, stations in take circles {
+    invariant every key, gridlock in current {
+      (any at in 0..done {
+        (old circles)[at] == gridlock.stations and gridlock.stations.first() == key
+      })
+        and (gridlock.from == from
+          or ((old current).get(key) is some(it) and continues(gridlock, it)))
+    }
+
+    invariant if begin_apart(old circles) {
+      every at in 0..done {
+        (old circles)[at].first() is some(key)
+          and current.get(key) is some(it)
+          and it.stations == (old circles)[at]
+      }
+    }
+
+    invariant if begin_apart(old circles) {
+      every key, it in old current {
+        earlier.has(key) or (current.get(key) is some(gridlock) and continues(gridlock, it))
+      }
+    }
+
     invariant every key, gridlock in earlier { (old current).get(key) == gridlock }
     invariant every _, gridlock in current {
       gridlock.to == to

@@ -50,12 +50,18 @@ pub type Tally {
   // No station is the bottleneck for longer than it's active.
   claim every it in @stations { it.as_bottleneck <= it.busy + it.broken }
 
+  // No two stations ever get the same number. As a plain claim, it would be slow to test at each
+  // read.
+  claim every method {
+    if (old self).is_numbered() { @is_numbered() }
+  }
+
 pub Tally is store.Row
 
 pub fn Tally.new(layout: Layout, start: Moment, end: Moment) -> Tally {
   require start < end
   claim result.start == start and result.counted_until == start and result.end == end
-  claim result.stations.size == layout.stations.size
+  claim result.stations.size == layout.stations.size and result.is_numbered()
 
   stations = List.filled_by(layout.stations.size, id => {
     StationTotals { name: layout.stations[id].name, number: id }
@@ -68,6 +74,17 @@ pub fn Tally.is_finished(self) -> Bool {
   claim result == (@counted_until == @end)
 
   @counted_until >= @end
+}
+
+pub spec fn Tally.is_numbered(self) -> Bool {
+  every id, it in @stations {
+    it.number < @stations.size
+      and every other in 0..@stations.size { other == id or @stations[other].number != it.number }
+  }
+}
+
+pub spec fn Tally.numbers_of(self, ids: [StationId]) -> [StationNumber] {
+  ids.map(id => @stations.get(id)?.number else 0)
 }
 
 pub fn Tally.names_by_number(self) -> List<Name> {

@@ -130,3 +130,15 @@ pub proof fn describes_alike(
     if activity.cause() is some(cause) { is_cause_of(layout, other, then, id, cause) }
   }
 }
+
+pub proof fn gridlocks_begin_apart(
+  diagnosis: Diagnosis,
+  layout: Layout,
+  floor: Floor,
+  now: Moment,
+) {
+  require diagnosis.describes(layout, floor, now)
+  claim every j, stations in diagnosis.gridlocks {
+    every i in 0..j { diagnosis.gridlocks[i][0] != stations[0] }
+  }
+}
