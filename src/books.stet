@@ -48,6 +48,15 @@ pub data Batch {
   stretches: ProofOnly<List<Stretch>> = proof_only([]),
 }
 
+// Whether the batch has nothing from before this shift, and no two periods that begin together.
+pub spec fn Batch.is_in_shift(self, start: Moment) -> Bool {
+  (@finished_shift?.start else start) == start
+    and (every gridlock in @gridlocks { gridlock.from >= start })
+    and every j, period in @periods {
+      period.from >= start and every i in 0..j { @periods[i].from < period.from }
+    }
+}
+
 // Opens the books at the start of the shift that includes `now`.
 pub fn Books.new(layout: Layout, schedule: Schedule, now: Moment) -> Books {
   claim result.tally.is_numbered() and result.tally.counted_until == result.tally.start
@@ -96,6 +105,7 @@ pub fn Books.count(
   // last one that an earlier batch gave, to as far as has been counted.
   claim is_succession(result.periods, (old self).open_since(), @tally.counted_until)
   claim result.finished_shift is not none or @period == result.periods.last()
+  claim result.is_in_shift(old @tally.start)
 
   // **Each moment is counted once, by a diagnosis that's right for the events up to that moment.**
   // So time after a report has expired is unknown, and idle time goes to where the waits led then.
@@ -143,6 +153,7 @@ pub fn Books.count(
     invariant @tally.start == old @tally.start and @tally.end == old @tally.end
     invariant @tally.counted_until >= old @tally.counted_until
     invariant is_succession(batch.periods, (old self).open_since(), @open_since())
+    invariant batch.is_in_shift(old @tally.start)
     invariant listed == batch.gridlocks.sum(gridlock => gridlock.stations.size)
     invariant covers(batch.stretches, old @tally.counted_until, @tally.counted_until)
     invariant every stretch in batch.stretches { is_true_to(stretch, layout, old @floor, events) }

@@ -3,7 +3,6 @@
 import cores
 import tasks
 import server/rules
-import ./books { Books }
 import ./factory { Factory }
 import ./layout { Layout }
 import ./schedule { Schedule }
@@ -40,20 +39,11 @@ fn count_until_now(factory: Factory) {
 }
 
 // Counts up to the saved clock. Every event that's saved after this begins is at least that late.
-fn catch_up(layout: Layout, schedule: Schedule) {
+fn catch_up(layout: Layout, schedule: Schedule, max_events: Size = max_events_per_batch) {
   goal = database.state().clock
   loop {
-    books = database.state().books()
-    events = database.state().waiting_events(goal, max_events_per_batch)
-    if events.is_empty() and books.tally.counted_until >= goal { return }
-
-    until = if events.size == max_events_per_batch { events[events.size - 1].at } else { goal }
-    (counted, batch) = cores.compute(() => {
-      var draft: Books = copy books
-      added = draft.count(layout, schedule, events, until)
-      (draft, added)
-    }) else fail NoAnswer {}
-
-    database.change(rules.no_caller(), (state, _) => state.save_count(counted, batch))
+    backlog = database.state().backlog(goal, max_events) else return
+    count = cores.compute(() => backlog.count(layout, schedule)) else fail NoAnswer {}
+    database.change(rules.no_caller(), (state, _) => state.save_count(count))
   }
 }

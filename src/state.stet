@@ -1,8 +1,10 @@
 // The stored data: the events that are waiting to be counted, the running shift, and the history.
+import error
 import server/saved_state
 import server/store
-import ./books { Batch, Books, Gridlock, Period }
-import ./floor { Event, Floor, Report }
+import ./backlog { Backlog, Count, Progress }
+import ./books { Books, Gridlock, Period }
+import ./floor { are_in_order, Event, Floor, Report }
 import ./layout { Layout, StationId }
 import ./protocol { Refusal }
 import ./schedule { Schedule }
@@ -39,11 +41,66 @@ pub const database = saved_state.Database<State>.new()
 
 pub State is saved_state.Stored {
   fn rules(before: State, after: State, edit tx: saved_state.Tx) {
-    tx.guard_rule("time never goes back", after.clock >= before.clock)
+    kept_clock = tx.keeps_rule("time never goes back", after.clock >= before.clock)
+    proved require kept_clock
 
-    shifts_are_fixed = after.shifts.all_old_rows(before.shifts, _ => false)
-    tx.guard_rule("a finished shift is never changed or removed", shifts_are_fixed)
+    kept_history =
+      tx.keeps_rule("a finished shift is never changed or removed", after.keeps_history_of(before))
+    proved require kept_history
+
+    kept_order = tx.keeps_rule("events wait in order of time", after.keeps_order_of(before))
+    proved require kept_order
+    if not tx.skips_proof {
+      proved require if before.is_queue_in_order() { after.is_queue_in_order() }
+    }
+
+    // This depends on what `catch_up` read before its change began, which a proof can't see.
+    tx.guard_rule("the count never passes a waiting event, or the clock", after.is_count_behind())
   }
+}
+
+// Nothing is written under a time before the running shift, whose start never moves back.
+fn State.keeps_history_of(self, before: State) -> Bool {
+  start = before.progress()?.shift_start
+  @shifts.all_changes(before.shifts, (key, was, _) => was is none and is_from(start, key))
+    and @shift_ends.all_changes(
+      before.shift_ends,
+      (key, was, _) => was is none and is_from(start, key),
+    )
+    and @periods.all_changes(before.periods, (key, _, _) => is_from(start, key))
+    and @gridlocks.all_changes(before.gridlocks, (key, _, _) => is_from(start, key.0))
+    and (start is none or (@progress() is some(now) and is_from(start, now.shift_start)))
+}
+
+fn is_from(start: Moment?, moment: Moment) -> Bool { start is some(first) and moment >= first }
+
+// An event is never edited, and a new one goes last, with the clock's time.
+fn State.keeps_order_of(self, before: State) -> Bool {
+  @last_event_number >= before.last_event_number
+    and @events.all_changes(before.events, (number, was, now) => {
+      event = now else return true
+      was is none and before.last_event_number < number <= @last_event_number and event.at == @clock
+    })
+}
+
+// The waiting events are the latest ones, with no number missing, and are in order of time.
+spec fn State.is_queue_in_order(self) -> Bool {
+  every number: Int {
+    is_waiting = @last_event_number - @events.size() < number <= @last_event_number
+    match @events.row(number) {
+      none => not is_waiting
+      some(event) => is_waiting and event.at <= @clock and every earlier: Int {
+        if earlier < number and @events.row(earlier) is some(other) { other.at <= event.at }
+      }
+    }
+  }
+}
+
+pub proof fn first_queue_is_in_order() { claim State {}.is_queue_in_order() }
+
+fn State.is_count_behind(self) -> Bool {
+  progress = @progress() else return true
+  progress.counted_until <= min(@events.all().limit(1).values().first()?.at else @clock, @clock)
 }
 
 // The time in whole milliseconds. If the machine's clock is set back, it stands still until that
@@ -65,6 +122,14 @@ pub fn State.begin_session(edit self, station: StationId, now: Moment) -> Sessio
 }
 
 pub fn State.report(edit self, session: Session, report: Report, now: Moment, timeout: Duration) {
+  // A report that's taken joins the end of the queue, once.
+  claim if succeeds {
+    @last_event_number == old @last_event_number + 1
+      and @events.differs_only_at(old @events, @last_event_number)
+      and @events.row(@last_event_number)
+        == Event { at: @clock, station: session.station, report, expires: @clock + timeout }
+  }
+
   if not @is_current(session) { fail Refusal.replaced }
   at = @time_at(now)
   @add_event(Event { at, station: session.station, report, expires: at + timeout })
@@ -84,8 +149,47 @@ fn State.add_event(edit self, event: Event) {
   @events.insert(@last_event_number, event)
 }
 
-pub fn State.waiting_events(self, until: Moment, limit: Size) -> List<Event> {
-  @events.all().limit(limit).values().filter(event => event.at <= until)
+fn State.events_counted(self) -> Int { @last_event_number - @events.size() }
+
+// Returns none once everything up to `goal` has been counted.
+pub fn State.backlog(self, goal: Moment, max_events: Size) -> Backlog? {
+  require max_events > 0
+
+  // It has the oldest events, in order and with none skipped, and **no other is before `until`.**
+  claim if result is some(it) {
+    it.events_counted == @events_counted()
+      and @running.row(only_row) == it.books
+      and it.until <= goal
+      and every at, event in it.events { @events.row(it.events_counted + 1 + at) == event }
+  }
+
+  claim if result is some(it) and @is_queue_in_order() {
+    are_in_order(it.events)
+      and (every event in it.events { event.at <= it.until })
+      and every number: Int {
+        if number > it.events_counted + it.events.size and @events.row(number) is some(event) {
+          event.at >= it.until
+        }
+      }
+  }
+
+  events_counted = @events_counted()
+  var events = List<Event>(), until = goal
+  while @events.get(events_counted + 1 + events.size) is some(event) and event.at <= goal {
+    invariant until == goal
+      and every at, it in events { @events.row(events_counted + 1 + at) == it and it.at <= goal }
+
+    if events.size == max_events {
+      until = event.at
+      break
+    }
+
+    events.push(event)
+  }
+
+  books = @books()
+  if events.is_empty() and books.tally.counted_until >= goal { return none }
+  Backlog { books, events_counted, events, until }
 }
 
 // ## The books
@@ -94,6 +198,11 @@ pub fn State.waiting_events(self, until: Moment, limit: Size) -> List<Event> {
 pub fn State.saved_layout(self) -> Layout? { @layout.get(only_row) }
 
 pub fn State.books(self) -> Books { @running.get(only_row) else panic("a start opens the books") }
+
+// This is none until the first start.
+fn State.progress(self) -> Progress? {
+  @running.read(only_row, books => Progress.of(books, @events_counted()))
+}
 
 // No station is in contact at a start, and none has been since the saved clock.
 pub fn State.restart(edit self, layout: Layout, schedule: Schedule, now: Moment) {
@@ -108,14 +217,55 @@ pub fn State.restart(edit self, layout: Layout, schedule: Schedule, now: Moment)
 }
 
 // The events go in the same change that counts them, so none is counted twice or lost.
-pub fn State.save_count(edit self, books: Books, batch: Batch) {
-  for number in @events.all().limit(batch.events_used).keys() { @events.remove(number) }
-  @running.put(only_row, books)
-  for period in batch.periods { @periods.put(period.from, period) }
-  for gridlock in batch.gridlocks { @gridlocks.put(key_of(gridlock), gridlock) }
-  if batch.finished_shift is some(shift) {
+pub fn State.save_count(edit self, count: Count) {
+  // **A count is only saved where it began, and just the events that it used are removed.**
+  claim if succeeds {
+    (old self).progress() == count.since and @running.row(only_row) == count.books
+  }
+
+  claim if succeeds {
+    every number: Int {
+      was_used = 0 < number - count.since.events_counted <= count.batch.events_used
+      @events.row(number) == if was_used { none } else { (old @events).row(number) }
+    }
+  }
+
+  claim if succeeds {
+    every period in count.batch.periods { @periods.row(period.from) == period }
+  }
+
+  claim if succeeds and count.batch.finished_shift is some(shift) {
+    @shifts.row(shift.start) == shift and @shift_ends.row(shift.start) == shift.end
+  }
+
+  if @progress() != count.since {
+    fail error.other("another count was saved after this one began")
+  }
+
+  remove_events(edit @events, count.since.events_counted, count.batch.events_used)
+  @running.put(only_row, count.books)
+  for period in count.batch.periods { @periods.put(period.from, period) }
+  for gridlock in count.batch.gridlocks { @gridlocks.put(key_of(gridlock), gridlock) }
+  if count.batch.finished_shift is some(shift) {
     @shifts.insert(shift.start, shift)
     @shift_ends.insert(shift.start, shift.end)
+  }
+}
+
+fn remove_events(edit events: store.Table<Int, Event>, after: Int, count: Size) {
+  claim events.size() == (old events).size() - count
+  claim every number: Int {
+    events.row(number) == if 0 < number - after <= count { none } else { (old events).row(number) }
+  }
+
+  for done in 0..count {
+    invariant events.size() == (old events).size() - done
+    invariant every number: Int {
+      events.row(number) == if 0 < number - after <= done { none } else { (old events).row(number) }
+    }
+
+    if not events.has(after + 1 + done) { panic("an event waits until it has been counted") }
+    events.remove(after + 1 + done)
   }
 }
 
