@@ -74,12 +74,17 @@ fn State.keeps_history_of(self, before: State) -> Bool {
 
 fn is_from(start: Moment?, moment: Moment) -> Bool { start is some(first) and moment >= first }
 
-// An event is never edited, and a new one goes last, with the clock's time.
+// An event is never edited, and a new one goes last, is no earlier than the rest and isn't ahead of
+// the clock.
 fn State.keeps_order_of(self, before: State) -> Bool {
   @last_event_number >= before.last_event_number
     and @events.all_changes(before.events, (number, was, now) => {
       event = now else return true
-      was is none and before.last_event_number < number <= @last_event_number and event.at == @clock
+      is_first_added = number == before.last_event_number + 1
+      earliest = if is_first_added { before.clock } else { @events.get(number - 1)?.at else @clock }
+      was is none
+        and before.last_event_number < number <= @last_event_number
+        and before.clock <= earliest <= event.at <= @clock
     })
 }
 

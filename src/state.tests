@@ -95,6 +95,10 @@ test "an event can't be edited, backdated or put back in the queue" {
     state.add_event(Event.lost_contact(now - 1ms, 0))
     state.advance_clock(now)
   }) == order_rule
+
+  expect refusal(state => {
+    for delay in [2ms, 1ms, 2ms] { state.add_event(Event.lost_contact(now + delay, 0)) }
+  }) == order_rule
 }
 
 // Counts as if no event were waiting.
