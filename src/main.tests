@@ -1,4 +1,5 @@
 // These tests run the real main on a simulated network, disk and clock.
+import net
 import tasks
 import server/scenarios {
   checkpoint, kill, move_clock, power_loss, send_sigterm, set_disk_fault, start, wait, write_bytes,
@@ -102,6 +103,58 @@ test "a client needs a token of its own kind, and without one can't displace a s
 
     report("etch", "BUSY")
     expect send("etch", "NOW") == "ERR bad_command"
+  })
+}
+
+// Makes every client seem to come from one address on the Internet.
+data PublicClients {}
+
+PublicClients is Net {
+  forward listen, listen_as, accept, connect, connect_public, read, write, write_pieces
+  forward write_counted, read_some, peek, write_some, wait_for_any, wait_for_close, bytes_written
+  forward unacked_bytes, cancel_on_close, shutdown, cancel_holder, close, reset_on_close, is_open
+  forward keep_open, attach_to_task
+
+  fn peer_key(self, _connection: net.Conn) -> net.PeerKey? {
+    net.PeerKey { network: 1, subnet: 1, is_public: true }
+  }
+}
+
+fn main_with_public_clients() -> u8 {
+  with Net = PublicClients {} { main() }
+}
+
+test "after 30 wrong tokens, a public address is told to try later unless its token is long" {
+  files: [(Str, [u8])] = [("factory.json", factory_file)]
+  scenarios.run(main_with_public_clients, settings: flags + tokens, files: files, () => {
+    replies = List.filled_by(40, n => send("guesser-{n}", "PLANNER guess"))
+    expect replies[..30].all(reply => reply == "ERR bad_token") and replies[39] == "ERR try_later"
+    expect send("station", "STATION etch guess") == "ERR try_later"
+    expect send("patient", "PLANNER {"x".repeat(16)}") == "ERR bad_token"
+    connect("etch")
+  })
+}
+
+test "a local address is never told to try later" {
+  with_server(() => {
+    for n in 0..40 {
+      expect send("guesser-{n}", "PLANNER guess") == "ERR bad_token"
+    }
+  })
+}
+
+test "no token is logged or saved, even one that's sent in the wrong place" {
+  with_server(() => {
+    since = checkpoint()
+    connect("etch")
+    _ = ask("NOW")
+    expect send("a", "PLANNER {station_token}") == "ERR bad_token"
+    expect send("b", "STATION {planner_token} {station_token}") == "ERR no_such_station"
+    expect send("etch", "BLOCKED {planner_token}") == "ERR not_an_exit"
+    wait(6s)
+    for token in [station_token, planner_token] {
+      expect not since.was_logged(token) and scenarios.count_writes_containing(token) == 0
+    }
   })
 }
 

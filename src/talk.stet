@@ -7,6 +7,7 @@ import server/auth_throttle
 import server/config
 import server/listener
 import server/rules
+import server/saved_state
 import server/store
 import ./factory { Factory }
 import ./layout { StationId }
@@ -53,6 +54,18 @@ pub fn send_goodbye(socket: net.Conn, reason: listener.EndReason) {
 }
 
 fn serve(edit connection: listener.Connection, factory: Factory, access: Access) {
+  // **Nobody reports or reads until a token of that kind has been accepted.**
+  claim before serve_station(_, _, _) {
+    any check_token(_, _, tokens) returned _ { identical(tokens, access.stations) }
+  }
+
+  claim before serve_planner(_, _) {
+    any check_token(_, _, tokens) returned _ { identical(tokens, access.planners) }
+  }
+
+  claim never uses saved_state.Database.change except [serve_station]
+  claim never uses saved_state.Database.state except [serve_station, serve_planner]
+
   match protocol.parse_greeting(next_line(edit connection)) {
     :station(name, token) => {
       check_token(connection.socket, token, access.stations)
@@ -67,6 +80,12 @@ fn serve(edit connection: listener.Connection, factory: Factory, access: Access)
 }
 
 fn check_token(socket: net.Conn, token: Str, tokens: config.Tokens) {
+  claim if succeeds {
+    any auth_throttle.verify_token_text(_, given, known) returned outcome {
+      outcome is :valid(_) and given == token and identical(known, tokens)
+    }
+  }
+
   match auth_throttle.verify_token_text(socket, token, tokens) {
     :valid(_) => {}
     :invalid => fail Refusal.bad_token
