@@ -44,6 +44,18 @@ pub LayoutError is Shown {
 }
 
 pub fn Layout.new(entries: [Entry]) -> Layout {
+  // The layout has the file's stations and exits, and a station's feeders are just those that have
+  // it as an exit. Waits are followed along these.
+  claim if succeeds {
+    result.stations.size == entries.size
+      and feeders_match_exits(result.stations)
+      and every id, entry in entries {
+        result.find(entry.name) == id
+          and result.stations[id].name == entry.name
+          and are_named(result.stations[id].exits, entry.exits, entries)
+      }
+  }
+
   if entries.is_empty() { fail LayoutError.no_stations }
   if entries.size > max_stations or entries.sum(entry => entry.exits.size) > max_exits {
     fail LayoutError.too_large
@@ -51,13 +63,30 @@ pub fn Layout.new(entries: [Entry]) -> Layout {
 
   var ids = Map<Text, StationId>()
   for id, entry in entries {
+    invariant every earlier in 0..id { ids.get(entries[earlier].name) == earlier }
+    invariant every name, it in ids { it < id and entries[it].name == name }
+
     if ids.has(entry.name) { fail LayoutError.repeated_station(entry.name) }
     ids[entry.name] = id
   }
 
   var stations = entries.map(entry => Station { name: entry.name })
   for id, entry in entries {
-    for name in entry.exits {
+    invariant stations.size == entries.size and feeders_match_exits(stations)
+    invariant every at, it in stations {
+      it.name == entries[at].name
+        and are_named(it.exits, if at < id { entries[at].exits } else { [] }, entries)
+    }
+
+    for done, name in entry.exits {
+      invariant stations.size == entries.size and feeders_match_exits(stations)
+      invariant are_named(stations[id].exits, entry.exits[..done], entries)
+      invariant every at, it in stations {
+        it.name == entries[at].name
+          and (at == id
+            or are_named(it.exits, if at < id { entries[at].exits } else { [] }, entries))
+      }
+
       exit = ids.get(name) else fail LayoutError.missing_exit(entry.name, name)
       if exit == id { fail LayoutError.own_exit(name) }
       if stations[id].exits.has(exit) { fail LayoutError.repeated_exit(entry.name, name) }
@@ -67,6 +96,16 @@ pub fn Layout.new(entries: [Entry]) -> Layout {
   }
 
   Layout { stations, ids }
+}
+
+spec fn feeders_match_exits(stations: [Station]) -> Bool {
+  every a, feeder in stations {
+    every b, exit in stations { feeder.exits.has(b) == exit.feeders.has(a) }
+  }
+}
+
+spec fn are_named(ids: [StationId], names: [Name], entries: [Entry]) -> Bool {
+  ids.size == names.size and every at, id in ids { entries.get(id)?.name == names[at] }
 }
 
 pub fn Layout.find(self, name: Str) -> StationId? { @ids.get(name) }

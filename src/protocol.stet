@@ -28,6 +28,12 @@ pub fn parse_greeting(line: [u8]) -> Greeting {
 }
 
 pub fn parse_report(line: [u8], layout: Layout, id: StationId) -> Report {
+  // A starved station can only name one of its feeders, and a blocked one one of its exits.
+  claim if succeeds and result.waits_on is some(named) {
+    (result.condition is :starved and layout.stations[id].feeders.has(named))
+      or (result.condition is :blocked and layout.stations[id].exits.has(named))
+  }
+
   station = layout.stations[id]
   match words_of(line) {
     ["BUSY"] => Report { condition: :busy }

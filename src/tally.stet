@@ -62,6 +62,7 @@ pub fn Tally.new(layout: Layout, start: Moment, end: Moment) -> Tally {
   require start < end
   claim result.start == start and result.counted_until == start and result.end == end
   claim result.stations.size == layout.stations.size and result.is_numbered()
+  claim every id, station in layout.stations { result.stations[id].name == station.name }
 
   stations = List.filled_by(layout.stations.size, id => {
     StationTotals { name: layout.stations[id].name, number: id }

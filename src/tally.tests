@@ -66,3 +66,15 @@ test "a station keeps its number when the layout changes" {
   expect tally.stations.map(totals => totals.name) == ["d", "c", "a", "b"]
   expect tally.names_by_number() == ["a", "b", "c", "d"]
 }
+
+type Letter = a | b | c | d | e
+
+// `Tally.count` finds a station's totals by its position in the layout.
+test "the totals follow the order of the latest layout" (layouts: List<List<Letter>>) {
+  var tally = Tally(line(), start, start + 10s)
+  for letters in layouts {
+    names = Set.of(letters + [Letter.e]).keys().map(letter => Text(letter.name))
+    tally.change_layout(Layout(names.map(name => Entry { name })))
+    expect tally.stations[..names.size].map(totals => Text(totals.name)) == names
+  }
+}
