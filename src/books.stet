@@ -425,10 +425,6 @@ fn extend_gridlocks(
     }
 
     invariant every key, gridlock in earlier { (old current).get(key) == gridlock }
-    invariant every _, gridlock in current {
-      gridlock.to == to
-        and (gridlock.from == from or any _, it in old current { it.from == gridlock.from })
-    }
 
     first = stations[0]
     var since = from

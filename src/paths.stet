@@ -94,16 +94,15 @@ pub fn first_goals(count: Size, links: [Link], goals: [Size]) -> List<Int> {
 
   reversed = links.map(link => (link.1, link.0))
   sources = graph_of(count, reversed)
-  prove has_reversed_links(sources, links) by { reverses_links(sources, links, reversed) }
 
   var firsts: List<Int> = List.filled(count, goals.size), waiting = List<Size>()
   for rank, goal in goals {
-    invariant firsts.size == count and waiting.is_empty() and never_falls(links, firsts)
+    // A node only gets a goal that it leads to, and no link leads to a node with an earlier one.
     invariant lead_to_goals(firsts, links, goals, rank)
+    invariant firsts.size == count and waiting.is_empty() and never_falls(links, firsts)
     invariant every done in 0..rank { goals[done] < count and firsts[goals[done]] <= done }
 
     if firsts[goal] <= rank { continue }
-    proof leads_to_itself(links, goal)
     firsts[goal] = rank
     waiting.push(goal)
     spread_back(edit firsts, edit waiting, sources, links, goals, rank)
@@ -144,16 +143,8 @@ inline fn spread_back(
   claim every node, first in firsts { first <= (old firsts)[node] }
 
   while waiting.pop() is some(node) {
-    invariant lead_to_goals(firsts, links, goals, rank)
-    invariant every it, first in firsts { first <= (old firsts)[it] }
-    invariant every it in waiting { it < firsts.size and firsts[it] == rank }
-    invariant every link in links {
-      firsts[link.0] <= firsts[link.1] or any it in waiting { it == link.1 }
-    }
-
     for done, source in sources.successors(node) {
       invariant lead_to_goals(firsts, links, goals, rank) and firsts[node] == rank
-      invariant every it, first in firsts { first <= (old firsts)[it] }
       invariant every it in waiting { it < firsts.size and firsts[it] == rank }
       invariant every link in links {
         firsts[link.0] <= firsts[link.1] or link.1 == node or any it in waiting { it == link.1 }
@@ -204,11 +195,9 @@ fn group_by_label(labels: [Int], is_wanted: [Bool]) -> List<List<Size>> {
     if not is_wanted[node] { continue }
     if places.get(label) is some(place) {
       groups[place].push(node)
-      prove groups[place].has(node)
     } else {
       places[label] = groups.size
       groups.push([node])
-      prove groups[groups.size - 1].has(node)
     }
   }
 
@@ -247,12 +236,9 @@ fn label_components(network: Graph, links: [Link]) -> List<Int> {
     if network.successors(node).is_empty() { Mark.closed(node) } else { :unseen }
   })
 
-  prove every node in 0..marks.size { leads_to(links, node, node) } by {
-    leads_to_itself(links, node)
-  }
-
   var search = Search { marks }
   for root in 0..network.node_count {
+    // Each turn closes everything that its root leads to.
     invariant search.is_sound(links)
       and search.open.is_empty()
       and search.marks.size == network.node_count
@@ -261,7 +247,6 @@ fn label_components(network: Graph, links: [Link]) -> List<Int> {
     if search.marks[root] is :unseen { search.enter(network, links, root) }
     while search.run_starts.last() is some(start) {
       invariant search.is_sound(links) and search.marks.size == network.node_count
-      invariant every node in 0..root + 1 { search.marks[node] is not :unseen }
 
       if search.pending.last() is some(next) and next.place >= start {
         prove every node in search.open { leads_to(links, node, next.to) } by {
@@ -292,7 +277,6 @@ fn Search.enter(edit self, network: Graph, links: [Link], node: Size) {
   proved require every earlier in @open { leads_to(links, earlier, node) }
   claim @is_sound(links), @has_seen_all_of(old self), @marks[node] is not :unseen
 
-  proof leads_to_itself(links, node)
   place = @open.size
   @marks[node] = :open(place)
   @open.push(node)
@@ -314,7 +298,6 @@ fn Search.follow(edit self, links: [Link]) {
   :open(place) = @marks[link.to] else return
   spec before = self
   while @run_starts.last() is some(start) and start > place {
-    invariant @run_starts.is_prefix_of(before.run_starts) and @run_starts.size > 0
     invariant every i in @run_starts.size..before.run_starts.size { before.run_starts[i] > place }
 
     _ = @run_starts.pop()
@@ -342,7 +325,6 @@ fn Search.close_run(edit self, links: [Link]) {
   start = @run_starts.pop() else panic("a run is open")
   @last_label -= 1
   for place in start..@open.size {
-    invariant @marks.size == old @marks.size
     invariant every node, mark in old @marks {
       @marks[node]
         == if mark is :open(it) and start <= it < place { :closed(@last_label) } else { mark }

@@ -181,9 +181,6 @@ pub fn State.backlog(self, goal: Moment, max_events: Size) -> Backlog? {
   events_counted = @events_counted()
   var events = List<Event>(), until = goal
   while @events.get(events_counted + 1 + events.size) is some(event) and event.at <= goal {
-    invariant until == goal
-      and every at, it in events { @events.row(events_counted + 1 + at) == it and it.at <= goal }
-
     if events.size == max_events {
       until = event.at
       break
@@ -264,11 +261,6 @@ fn remove_events(edit events: store.Table<Int, Event>, after: Int, count: Size) 
   }
 
   for done in 0..count {
-    invariant events.size() == (old events).size() - done
-    invariant every number: Int {
-      events.row(number) == if 0 < number - after <= done { none } else { (old events).row(number) }
-    }
-
     if not events.has(after + 1 + done) { panic("an event waits until it has been counted") }
     events.remove(after + 1 + done)
   }

@@ -119,10 +119,6 @@ fn trace_causes(layout: Layout, floor: Floor, now: Moment, ends: [End]) -> List<
   // In a large jam, that's most of them.
   var is_followed = List.filled(floor.statuses.size, true)
   for end in ends {
-    invariant every id, flag in is_followed {
-      flag or end_at(layout, floor, now, id) is some(:gridlock)
-    }
-
     if end.cause is not :gridlock { break }
     is_followed[end.station] = false
   }
@@ -132,7 +128,6 @@ fn trace_causes(layout: Layout, floor: Floor, now: Moment, ends: [End]) -> List<
   firsts = paths.first_goals(floor.statuses.size, waits, goals)
   causes = firsts.map(first => ends.get(first)?.cause else Cause.circle)
   prove every id, cause in causes { is_cause_of(layout, floor, now, id, cause) } by {
-    prove every earlier in 0..firsts[id] { goals[earlier] == ends[earlier].station }
     first_end_is_cause(layout, floor, now, ends, is_followed, waits, id, firsts[id])
   }
 
@@ -240,15 +235,6 @@ fn ranked_ends(
   }
 
   gridlocked = gridlock_ends(gridlocks)
-  prove every end in gridlocked {
-    end.station < floor.statuses.size and end_at(layout, floor, now, end.station) == end.cause
-  } by {
-    circles_are_blocked(layout, floor, now, end.station)
-  }
-
-  prove every id in 0..floor.statuses.size {
-    if end_at(layout, floor, now, id) is some(:gridlock) { has_end_at(gridlocked, id) }
-  }
 
   gridlocked + active + unknown + outside
 }

@@ -27,18 +27,9 @@ proof fn applies_one_more(floor: Floor, first: Floor, events: [Event], used: Siz
 
   event = events[used]
   applied = events[..used + 1]
-  prove applied == events[..used] + [event]
-  prove floor.after(event) == first.after_all(applied)
   prove every now: Moment {
     if now >= since {
       looks_alike(floor.after(event), now, first.as_of(applied, now), now)
-    }
-  } by {
-    if now < event.at {
-      prove first.as_of(applied, now) == first.as_of(events[..used], now)
-    } else {
-      prove applied.filter(it => it.at <= now) == applied
-      prove first.as_of(applied, now) == floor.after(event)
     }
   }
 }
@@ -56,14 +47,11 @@ proof fn later_events_wait(
     every at in used..events.size { events[at].at >= stretch.to }
   claim is_true_to(stretch, layout, first, events)
 
-  prove events == events[..used] + events[used..]
   prove every now: Moment {
     if stretch.from <= now < stretch.to {
       stretch.diagnosis.describes(layout, first.as_of(events, now), now)
     }
   } by {
-    prove events[used..].filter(event => event.at <= now).is_empty()
-    prove first.as_of(events, now) == first.as_of(events[..used], now)
     waits.describes_alike(stretch.diagnosis, layout, floor, stretch.from, floor, now)
     waits.describes_alike(stretch.diagnosis, layout, floor, now, first.as_of(events, now), now)
   }
@@ -140,19 +128,8 @@ proof fn lists_one_more(
   prove every ids in latest.diagnosis.gridlocks { tally.numbers_of(ids) == first.numbers_of(ids) }
   prove circles_in(latest, tally) == circles_in(latest, first)
   prove if first.is_numbered() { tally.is_numbered() }
-  prove every it in listed { lasted(it, first, stretches + [latest]) }
   prove every it in before { lasted(it, first, stretches + [latest]) }
-  prove every it in open { lasted(it, first, stretches + [latest]) }
   prove every it in listed + ended + open { lasted(it, first, stretches + [latest]) }
 
-  if first.is_numbered() {
-    prove every earlier in listed + before {
-      any it in listed + ended + open { continues(it, earlier) and it.to >= earlier.to }
-    }
-
-    prove lists_all(listed + ended + open, first, stretches)
-    prove lists_all(open, first, [latest])
-    prove lists_all(listed + ended + open, first, [latest])
-    prove lists_all(listed + ended + open, first, stretches + [latest])
-  }
+  if first.is_numbered() { prove lists_all(listed + ended + open, first, [latest]) }
 }

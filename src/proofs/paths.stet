@@ -7,11 +7,7 @@ proof fn has_steps(links: [Link], from: Int, to: Int, steps: Steps) {
   claim if leads_in(links, from, to, steps.count) { leads_to(links, from, to) }
 }
 
-pub proof fn leads_to_itself(links: [Link], node: Int) {
-  claim leads_to(links, node, node)
-
-  has_steps(links, node, node, Steps { count: 0 })
-}
+pub proof fn leads_to_itself(links: [Link], node: Int) { claim leads_to(links, node, node) }
 
 proof fn link_then_path(links: [Link], from: Int, via: Int, to: Int) {
   require links.has((from, via)), leads_to(links, via, to)
@@ -53,7 +49,6 @@ proof fn path_then_link(links: [Link], from: Int, via: Int, to: Int) {
   require leads_to(links, from, via), links.has((via, to))
   claim leads_to(links, from, to)
 
-  leads_to_itself(links, to)
   link_then_path(links, via, to, to)
   path_then_path(links, from, via, to)
 }
@@ -74,8 +69,6 @@ proof fn fewer_links_in(
   claim if leads_in(kept, from, to, steps) { leads_to(links, from, to) }
   claim if leads_in(links, from, to, steps) { leads_to_or_out(kept, is_chosen, from, to) }
 
-  leads_to_itself(links, from)
-  leads_to_itself(kept, from)
   if steps > 0 {
     prove every link in kept {
       if link.0 == from and leads_in(kept, link.1, to, steps - 1) { leads_to(links, from, to) }
@@ -90,12 +83,6 @@ proof fn fewer_links_in(
       }
     } by {
       fewer_links_in(links, kept, is_chosen, link.1, to, steps - 1)
-      if leads_to(kept, link.1, to) { link_then_path(kept, from, link.1, to) }
-      prove every node in 0..is_chosen.size {
-        if leads_to(kept, link.1, node) { leads_to(kept, from, node) }
-      } by {
-        link_then_path(kept, from, link.1, node)
-      }
     }
   }
 }
@@ -157,13 +144,6 @@ spec fn has_reversed_links(sources: Graph, links: [Link]) -> Bool {
     and every to in 0..sources.node_count {
       every from in sources.successors(to) { links.has((Int(from), to)) }
     }
-}
-
-proof fn reverses_links(sources: Graph, links: [Link], reversed: [Link]) {
-  require reversed == links.map(link => (link.1, link.0)), has_links(sources, reversed)
-  claim has_reversed_links(sources, links)
-
-  prove every at, link in links { reversed[at] == (link.1, link.0) }
 }
 
 // Each node leads to the goal that it has been given, if any, and none has one after `latest`.
@@ -252,11 +232,6 @@ proof fn labels_show_circles(network: Graph, links: [Link], labels: [Int], a: In
     == (labels[a] == labels[b] and any to in network.successors(a) { labels[to] == labels[a] })
 
   no_path_falls(links, labels, b, a)
-  prove every link in links {
-    if leads_to(links, link.1, b) { labels[link.1] <= labels[b] }
-  } by {
-    no_path_falls(links, labels, link.1, b)
-  }
 }
 
 // The groups have the wanted nodes below `count`, in order, and there's one group for each label.

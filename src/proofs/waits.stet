@@ -11,8 +11,6 @@ proof fn circles_are_blocked(layout: Layout, floor: Floor, now: Moment, id: Int)
   claim if share_circle(blockages_at(layout, floor, now), id, id) {
     floor.condition_of(now, id) is :blocked and not waits_of(layout, floor, now, id).is_empty()
   }
-
-  waits_begin_at_idle_stations(layout, floor, now)
 }
 
 proof fn gridlock_is_own_cause(
@@ -26,9 +24,7 @@ proof fn gridlock_is_own_cause(
     is_cause_of(layout, floor, now, id, cause)
   claim floor.condition_of(now, id) is :blocked and cause is :gridlock
 
-  circles_are_blocked(layout, floor, now, id)
   paths.leads_to_itself(waits_at(layout, floor, now), id)
-  prove end_at(layout, floor, now, id) is some(:gridlock)
 }
 
 spec fn has_end_at(ends: [End], id: Int) -> Bool {
@@ -75,7 +71,6 @@ proof fn first_end_is_cause(
   claim is_cause_of(layout, floor, now, id, cause)
 
   waits = waits_at(layout, floor, now)
-  waits_begin_at_idle_stations(layout, floor, now)
   if first < ends.size {
     paths.fewer_links(waits, is_followed, id, ends[first].station)
   }
@@ -107,7 +102,6 @@ pub proof fn describes_alike(
   require diagnosis.describes(layout, floor, now), looks_alike(floor, now, other, then)
   claim diagnosis.describes(layout, other, then)
 
-  prove other.has_bottleneck(then, diagnosis.bottleneck)
   prove every id in 0..floor.statuses.size {
     waits_of(layout, floor, now, id) == waits_of(layout, other, then, id)
   }
@@ -117,10 +111,7 @@ pub proof fn describes_alike(
     floor.condition_of(now, wait.0) == other.condition_of(then, wait.0)
   }
 
-  prove blockages_at(layout, floor, now) == blockages_at(layout, other, then) by {
-    unfold blockages_at(layout, floor, now)
-    unfold blockages_at(layout, other, then)
-  }
+  prove blockages_at(layout, floor, now) == blockages_at(layout, other, then)
 
   prove every id in 0..floor.statuses.size {
     end_at(layout, floor, now, id) == end_at(layout, other, then, id)
