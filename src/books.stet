@@ -45,6 +45,7 @@ pub data Batch {
   periods: List<Period> = [],
   gridlocks: List<Gridlock> = [],
   finished_shift: Tally? = none,
+  // The time that was counted, which is what the claims relate the rest to.
   stretches: ProofOnly<List<Stretch>> = proof_only([]),
 }
 

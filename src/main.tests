@@ -86,6 +86,7 @@ test "a line that's refused closes the connection, and the lines after it aren't
     }
 
     expect send("long", "x".repeat(513)) == "ERR too_long"
+    expect write_bytes("binary", ['B', 0xff, '\n'], 1s).bytes() == "ERR bad_command\n".bytes
   })
 }
 
@@ -270,6 +271,14 @@ test "a circle of blocked stations is shown as gridlock" {
 
     report("robot", "BLOCKED wash")
     expect live_lines().all(line => not line.contains("gridlock"))
+  })
+}
+
+test "a station that waits at the factory's edge is shown as waiting on the outside" {
+  with_server(() => {
+    connect("stocker")
+    report("stocker", "STARVED")
+    expect live_lines().has("station stocker starved cause=outside")
   })
 }
 
