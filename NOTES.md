@@ -21,6 +21,8 @@ SPEC.md is a short brief. These are the readings that were chosen, and the owner
 5. Every circle of blocked stations is reported as gridlock, and nothing else is.
 6. Each moment that a station is idle is charged to exactly one cause, which its waits lead to.
 7. A report that was answered with OK is counted once, even if the server crashes.
+8. A shift's periods follow each other from its start to its end, with no gap or overlap.
+9. A finished shift's times, periods and gridlocks never change.
 
 ## Other rules
 - Busy and broken are both active, so a breakdown doesn't end a spell. Any wait or loss of contact

@@ -70,10 +70,15 @@ counted every five seconds.
     station NAME busy=… broken=… starved=… blocked=… unknown=… as_bottleneck=… idle_caused=…
     other_idle gridlock=… unknown=… outside=… circle=…
 
-The errors are `bad_command`, `too_long`, `bad_token`, `try_later` (too many wrong tokens),
-`no_such_station`, `not_a_feeder`, `not_an_exit`, `replaced` (the station has connected again),
-`bad_time`, `no_such_shift`, `full` (too many connections) and `down` (the store failed, and a report
-may or may not have been saved).
+The errors are `bad_command`, `too_long`, `bad_token`, `try_later`, `no_such_station`,
+`not_a_feeder`, `not_an_exit`, `replaced` (the station has connected again), `bad_time`,
+`no_such_shift`, `full` and `down` (the store failed, and a report may or may not have been saved).
+
+- `try_later` only goes to a public Internet address, which may send 30 wrong tokens and then one
+  more every two seconds. Loopback and private addresses are never limited, and a token of 16 bytes
+  or more is always checked. So nothing slows guessing on a factory's network: use random tokens.
+- `full` goes to a new client once connections hold about three quarters of the process's limit on
+  open files, or fewer if it has little memory. Clients that have signed in keep their places.
 
 ## How idle time is traced
 A starved station waits on the feeder that it names, or else on all its feeders, and a blocked one
@@ -88,22 +93,48 @@ time to the first of these that they reach:
 5. `circle`: none of those, so the waits only go around, as on an empty loop of conveyors.
 
 ## What's proved
-These are about the code that counts, for any reports that it's given.
-- Each station's five times add up exactly to the shift, or to as much of it as has been counted.
-- Time after a station's report has expired is counted as unknown.
+The proofs are about calls that return. That the code doesn't panic or loop forever is only tested.
+
+**At any moment,** for any layout and reports:
+- A station is as it last reported, or unknown once that report has expired.
 - The bottleneck is never starved, blocked or unknown, and no active station has a longer spell. If
   any station is active, there's a bottleneck.
 - A breakdown or a repeated report keeps a spell going, and a wait or a gap in contact ends it.
-- The idle time that's charged to causes equals the stations' starved and blocked time. None is
-  blamed on a station that was itself waiting or unknown.
+- Every station on a circle of blocked stations is in a gridlock, and no other is. Two are in the
+  same gridlock exactly if blocked stations' waits lead from each to the other.
+- An idle station's cause is the first in the list above that its waits lead to, along the exits
+  that the factory file gives.
 
-Two rules are checked at every save: the server's time never goes back, and a finished shift's
-totals are never changed.
+**For each batch of reports that's counted:**
+- Each moment is counted once, as the reports up to that moment have it. A station's time goes to
+  its condition, its idle time to its cause, and only the bottleneck gains `as_bottleneck`.
+- Each station's five times add up exactly to the shift, or to as much of it as has been counted.
+  The idle time that's charged to causes equals the stations' starved and blocked time.
+- The periods follow each other with no gap or overlap, from the shift's start or the last batch's
+  final period, to as far as has been counted. Each names the bottleneck of every moment in it, and
+  has the idle time that it caused. The next shift starts where this one ends.
+- A listed gridlock was one throughout, and all of each moment's gridlocks are listed.
 
-The rest is only tested. Finding gridlocks, choosing the right cause and the succession of
-bottlenecks are compared with a plain model, the first two on every layout and set of conditions of
-three stations. A simulated server covers the protocol, the printed reports, closed connections,
-changes to the factory file, and that confirmed reports survive crashes and disk faults.
+**For every change to the saved data,** taking the store's word for its tables:
+- The server's time never goes back, and reports wait to be counted in order of time.
+- A finished shift's totals, end, periods and gridlocks are never changed, added to or removed.
+- A batch takes the oldest waiting reports. It's only saved if the counting still stands where the
+  batch began, and then just the reports that it used are removed.
+
+**On a connection,** no report or query is taken until a token of that kind has been accepted.
+
+## What's checked as it runs
+Each save checks that the counting hasn't passed a waiting report or the server's time.
+
+## What's only tested
+- Reading the factory file and the clients' lines, when shifts change, and the printed replies,
+  including finding the floor and the rows that they show.
+- That batches join up into a whole shift, and that their gridlocks are saved. The books are compared
+  with a plain model, and the saved history has to be the same however the batches are cut.
+- That each station's totals follow it when the factory file is changed in mid-shift.
+- That a closed connection is lost contact, and that confirmed reports survive crashes and disk
+  faults, on a simulated server.
+- The errors, and that no token is logged or saved.
 
 test/largest_factory.py runs the real server with 5,000 stations and 50,000 exits. At that size, on
 four cores, counting kept up with 1,000 changes a second. The server took about 40,000 a second for a
