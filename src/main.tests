@@ -439,6 +439,27 @@ test "the shifts that the server missed are unknown throughout" {
   })
 }
 
+test "a station that's cut off by a failing disk is unknown from then on" {
+  with_server(() => {
+    connect("etch")
+    report("etch", "BUSY")
+    wait(2s)
+    set_disk_fault(each(:full, :error))
+    expect send("etch", "STARVED") == "ERR down"
+    expect live_lines().all(line => line.ends_with(" unknown"))
+
+    // After the repair, either another station or the counting is first to move the server's time.
+    wait(10s)
+    set_disk_fault(:ok)
+    if each(false, true) { connect("wash") }
+    wait(10s)
+    expect live_lines().all(line => line.ends_with(" unknown"))
+    finish_first_shift()
+    expect_whole_shift(ask(first_shift))
+    expect etch_seconds("busy") == 2 and etch_seconds("as_bottleneck") == 2
+  })
+}
+
 test "no time is counted twice if the clock is set back" {
   with_server(() => {
     connect("etch")
