@@ -1,5 +1,6 @@
 // These tests run the real main on a simulated network, disk and clock.
 import net
+import random
 import tasks
 import server/scenarios {
   checkpoint, kill, move_clock, power_loss, send_sigterm, set_disk_fault, start, wait, write_bytes,
@@ -561,6 +562,62 @@ test "whatever fails while a report is being saved, a confirmed one is kept" {
     expect_whole_shift(ask(first_shift))
     if reply == "OK" { expect etch_seconds("busy") >= 2 }
     expect etch_seconds("busy") <= 30
+  })
+}
+
+// A station's own view of its connection. The server's time for each step is somewhere between the
+// step's start and its end, so the time that it was in contact is only known within those bounds.
+data Line { station: Text, is_open: Bool = false, at_least: Int = 0, at_most: Int = 0 }
+
+// Sends a report, connecting first if need be. Any reply but OK ends the connection.
+fn Line.try_report(edit self) {
+  is_signed_in = @is_open or send(@station, "STATION {@station} {station_token}") == "OK"
+  @is_open = is_signed_in and send(@station, "BUSY") == "OK"
+  if not @is_open { scenarios.close(@station) }
+}
+
+fn Line.hang_up(edit self) {
+  if @is_open { scenarios.close(@station) }
+  @is_open = false
+}
+
+test "however the disk comes and goes, a station is known just while it's in contact" (seed: u32) {
+  with_server(() => {
+    var rng = random.new(u64(seed))
+    var lines = [Line { station: "robot" }, Line { station: "etch" }, Line { station: "wash" }]
+    for _ in 0..12 {
+      began = checkpoint().at
+      were_open = lines.map(line => line.is_open)
+      edit line = lines[rng.below(lines.size)]
+      match rng.below(8) {
+        0 => set_disk_fault(if rng.below(2) == 0 { :full } else { :error })
+        1 => set_disk_fault(:ok)
+        2 | 3 => line.hang_up()
+        else => line.try_report()
+      }
+
+      wait(200ms)
+      live = live_lines()
+      settled = checkpoint().at
+      wait(1500ms)
+      for id, edit it in lines {
+        expect live.has("station {it.station} unknown") != it.is_open
+        step = settled - began
+        pause = if it.is_open { checkpoint().at - settled } else { 0 }
+        it.at_least += pause + if it.is_open and were_open[id] { step } else { 0 }
+        it.at_most += pause + if it.is_open or were_open[id] { step } else { 0 }
+      }
+    }
+
+    for edit line in lines { line.hang_up() }
+    wait(2s)
+    set_disk_fault(:ok)
+    finish_first_shift()
+    shift = ask(first_shift)
+    expect_whole_shift(shift)
+    for line in lines {
+      expect line.at_least <= field(shift, "station {line.station}", "busy") <= line.at_most
+    }
   })
 }
 
