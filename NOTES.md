@@ -32,7 +32,8 @@ SPEC.md is a short brief. These are the readings that were chosen, and the owner
   If it jumps ahead, the gap is counted as lost contact, and that can't be undone.
 - A station's newest connection is the only one that's heard. The station is unknown from when it
   connects until it reports.
-- If the end of a connection can't be saved, the station's last report stands until it times out.
+- If the end of a connection can't be saved, the station is still unknown from then on. No report is
+  taken until that has been saved.
 - A gridlock has only the stations on its circles, and circles that share a station are one
   gridlock. A loop of starved stations isn't a gridlock.
 - Shifts follow the local clocks, so one can be an hour longer or shorter. A change at a time that

@@ -6,3 +6,7 @@ limits src/main.stet
   may read $--factory, $BACKUP_SENT
   may edit $--data, data
   nobody may use saved_state.Tx.skip_proof
+
+  // These move the server's time, which has to wait for any connection's end that isn't saved.
+  only src/contacts may use src/state.State.advance_clock, src/state.State.begin_session
+  only src/contacts may use src/state.State.report, src/state.State.end_sessions

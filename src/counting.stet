@@ -3,6 +3,7 @@
 import cores
 import tasks
 import server/rules
+import ./contacts
 import ./factory { Factory }
 import ./layout { Layout }
 import ./schedule { Schedule }
@@ -34,7 +35,11 @@ pub fn keep_counting(factory: Factory) {
 }
 
 fn count_until_now(factory: Factory) {
-  database.change(rules.no_caller(), (state, tx) => state.advance_clock(tx.now))
+  // If the queue is full, the clock may be waiting for room that only counting makes.
+  contacts.advance_clock() catch e {
+    if not tasks.is_canceled() { Log.line("can't save the time yet: {e}") }
+  }
+
   catch_up(factory.layout, factory.schedule)
 }
 

@@ -1,5 +1,7 @@
 // These tests run `catch_up` on a real store, with reports whose times they choose exactly.
+import error
 import random
+import semaphore
 import system { FakeDisk, FakeEnv }
 import time
 import zone { Zone }
@@ -127,4 +129,59 @@ test "the history is the same however small the batches, and whenever they're co
   at_once = history_of(steps.filter(step => step is not :count(_)), 100)
   expect at_once.shifts.count(shift => shift.is_finished()) == 3
   expect history_of(steps, 1 + rng.below(4)) == at_once
+}
+
+// ## With the machine's clock
+
+fn pair_factory() -> Factory {
+  Factory {
+    layout: pair(),
+    schedule: Schedule {
+      zone: Zone.new_utc(),
+      changes: [time.TimeOfDay.from_ms_since_midnight(0)],
+    },
+    contact_timeout: 30s,
+  }
+}
+
+// Repeats a report of the second station until the queue is full.
+fn fill_queue() {
+  session = database.change(rules.no_caller(), (state, tx) => state.begin_session(1, tx.now))
+  for size in [100_000, 1_000, 1] {
+    loop {
+      database.change(rules.no_caller(), (state, tx) => {
+        for _ in 0..size {
+          state.report(session, Report { condition: :busy }, tx.now, 30s)
+        }
+      }) catch error.Error { status: 507, .. } {
+        break
+      }
+    }
+  }
+}
+
+test "a connection that ends while the queue is full is counted once there's room"
+    with contacts.Unsaved = contacts.Endings(), contacts.Saver = semaphore.Semaphore(1) {
+  set_time_limit(120s)
+  with saved_state.Store = saved_state_disk.open_in(database, "data") {
+    database.upkeep().run(() => {
+      start(pair_factory())
+      began = Clock.now()
+      var contact: contacts.Contact? = contacts.Contact(0)
+      if contact is some(it) { it.report(Report { condition: :busy }, 30s) }
+      fill_queue()
+      _ = tasks.sleep(2s)
+      contact = none
+      connected_for = Clock.now() - began
+
+      for _ in 0..2 {
+        _ = tasks.sleep(interval)
+        count_until_now(pair_factory())
+      }
+
+      tally = database.state().books().tally
+      expect tally.counted_until >= began + 2 * interval
+      expect 2_000 <= tally.stations[0].busy <= connected_for.ms()
+    })
+  }
 }

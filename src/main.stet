@@ -4,12 +4,14 @@
 // describes the protocol. STATION_TOKENS and PLANNER_TOKENS say who may connect.
 import cli
 import net
+import semaphore
 import system
 import tasks
 import server/config
 import server/listener
 import server/saved_state
 import server/saved_state_disk
+import ./contacts
 import ./counting
 import ./factory { Factory }
 import ./state { database }
@@ -50,6 +52,8 @@ fn main() {
 
   data: Path = options.data?.path() else "data"
   with saved_state.Store = saved_state_disk.open_in(database, data) {
-    database.upkeep().run(() => serve(options.listen, loaded, access))
+    with contacts.Unsaved = contacts.Endings(), contacts.Saver = semaphore.Semaphore(1) {
+      database.upkeep().run(() => serve(options.listen, loaded, access))
+    }
   }
 }

@@ -43,6 +43,15 @@ fn connect(station: Str) {
   expect send(station, "STATION {station} {station_token}") == "OK"
 }
 
+// The store takes a moment to notice that a disk works again.
+fn connect_when_possible(station: Str) {
+  expect scenarios.becomes_true(10s, () => {
+    if send(station, "STATION {station} {station_token}") == "OK" { return true }
+    scenarios.close(station)
+    false
+  })
+}
+
 fn report(station: Str, line: Str) { expect send(station, line) == "OK" }
 
 // Asks a planner's question on a new connection, and returns the lines before the closing OK.
@@ -452,7 +461,7 @@ test "a station that's cut off by a failing disk is unknown from then on" {
     // After the repair, either another station or the counting is first to move the server's time.
     wait(10s)
     set_disk_fault(:ok)
-    if each(false, true) { connect("wash") }
+    if each(false, true) { connect_when_possible("wash") }
     wait(10s)
     expect live_lines().all(line => line.ends_with(" unknown"))
     finish_first_shift()
@@ -552,16 +561,18 @@ test "whatever fails while a shift is being finished, its confirmed reports are 
 
 test "whatever fails while a report is being saved, a confirmed one is kept" {
   with_server(() => {
+    began = checkpoint().at
     connect("etch")
     report("etch", "BUSY")
     wait(2s)
     reply = simulate(() => send("etch", "STARVED"))
 
     scenarios.close("etch")
+    connected_for = checkpoint().at - began
     finish_first_shift()
     expect_whole_shift(ask(first_shift))
     if reply == "OK" { expect etch_seconds("busy") >= 2 }
-    expect etch_seconds("busy") <= 30
+    expect field(ask(first_shift), "station etch", "busy") <= min(connected_for, 30s.ms())
   })
 }
 

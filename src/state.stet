@@ -18,6 +18,8 @@ const only_row = 0
 // One connection of a station. Its number is that of the event that began it.
 pub data Session { station: StationId, number: Int }
 
+pub data Ending { session: Session, at: Moment }
+
 // When a gridlock began, and its first station.
 pub type GridlockKey = (Moment, StationNumber)
 
@@ -140,10 +142,39 @@ pub fn State.report(edit self, session: Session, report: Report, now: Moment, ti
   @add_event(Event { at, station: session.station, report, expires: at + timeout })
 }
 
-pub fn State.end_session(edit self, session: Session, now: Moment) {
-  if not @is_current(session) { return }
-  @sessions.remove(session.station)
-  @add_event(Event.lost_contact(@time_at(now), session.station))
+pub fn State.end_sessions(edit self, endings: [Ending]) {
+  claim @has_only_appended(old self)
+  claim if (old self).is_queue_in_order() { @is_queue_in_order() }
+
+  for ending in endings {
+    invariant @has_only_appended(old self)
+    invariant if (old self).is_queue_in_order() { @is_queue_in_order() }
+
+    event = @event_for(ending) else continue
+    @sessions.remove(event.station)
+    @add_event(event)
+  }
+}
+
+// Whether the only new events are at the end of the queue, in order of time.
+spec fn State.has_only_appended(self, before: State) -> Bool {
+  @clock >= before.clock and @last_event_number >= before.last_event_number and every number: Int {
+    if before.last_event_number < number <= @last_event_number {
+      before.events.row(number) is none
+        and @events.row(number) is some(event)
+        and before.clock <= event.at <= @clock
+        and (number == before.last_event_number + 1
+          or (@events.row(number - 1) is some(previous) and previous.at <= event.at))
+    } else {
+      @events.row(number) == before.events.row(number)
+    }
+  }
+}
+
+// This is none if the ending has been saved, or the station has connected again.
+fn State.event_for(self, ending: Ending) -> Event? {
+  if not @is_current(ending.session) { return none }
+  Event.lost_contact(@time_at(ending.at), ending.session.station)
 }
 
 fn State.is_current(self, session: Session) -> Bool { @sessions.get(session.station) == session }
@@ -268,9 +299,10 @@ fn remove_events(edit events: store.Table<Int, Event>, after: Int, count: Size) 
 
 // ## Reading
 
-pub fn State.latest_floor(self) -> Floor {
+pub fn State.latest_floor(self, unsaved: [Ending]) -> Floor {
   var floor = copy @books().floor
   for row in @events.all() { floor.apply(row.value()) }
+  for event in unsaved.filter_map(ending => @event_for(ending)) { floor.apply(event) }
   floor
 }
 

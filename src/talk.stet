@@ -6,14 +6,14 @@ import zone { Zone }
 import server/auth_throttle
 import server/config
 import server/listener
-import server/rules
 import server/saved_state
 import server/store
+import ./contacts { Contact }
 import ./factory { Factory }
 import ./layout { StationId }
 import ./protocol { Refusal }
 import ./replies
-import ./state { database, GridlockKey, Session }
+import ./state { database, GridlockKey }
 
 const max_line_size = 512
 const planner_idle_timeout = 1h
@@ -93,29 +93,13 @@ fn check_token(socket: net.Conn, token: Str, tokens: config.Tokens) {
   }
 }
 
-// However a station's connection ends, even in a panic, its Contact is dropped.
-unique type Contact { session: Session } cleanup end_session(session)
-
-// If this can't be saved, the station's last report still expires at the contact timeout.
-fn end_session(session: Session) {
-  database.change(rules.no_caller(), (state, tx) => {
-    tx.allow_when_full()
-    state.end_session(session, tx.now)
-  }) catch e {
-    Log.line("can't save the end of a station's connection: {e}")
-  }
-}
-
 fn serve_station(edit connection: listener.Connection, factory: Factory, station: StationId) {
-  session = database.change(rules.no_caller(), (state, tx) => state.begin_session(station, tx.now))
-  contact = Contact { session }
+  contact = Contact(station)
   connection.idle_timeout = factory.contact_timeout
   loop {
     connection.send("OK\n")
     report = protocol.parse_report(next_line(edit connection), factory.layout, station)
-    database.change(rules.no_caller(), (state, tx) => {
-      state.report(contact.session, report, tx.now, factory.contact_timeout)
-    })
+    contact.report(report, factory.contact_timeout)
   }
 }
 
@@ -132,7 +116,7 @@ fn serve_planner(edit connection: listener.Connection, factory: Factory) {
 
 fn live_view(factory: Factory) -> Text {
   state = database.state()
-  floor = state.latest_floor()
+  floor = contacts.latest_floor(state)
   replies.live_view(factory.layout, floor, state.time_at(Clock.now()), factory.schedule.zone)
 }
 
