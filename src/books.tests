@@ -105,6 +105,38 @@ test "a batch stops when a large gridlock has come and gone too often, and the n
   expect books.tally.counted_until == second(2)
 }
 
+// Station 0 is a hub, with a ring of stations on each side. While it's blocked too they're all one
+// gridlock, and otherwise each ring is its own.
+fn rings_around_hub(count: Size, size: Size) -> Layout {
+  var entries = List<Entry>()
+  entries.push(Entry { name: "hub", exits: List.filled_by(count, ring => "s{ring}-0") })
+  for ring in 0..count {
+    for at in 0..size {
+      var exits: List<Name> = ["s{ring}-{(at + 1) % size}"]
+      if at == 0 { exits.push("hub") }
+      entries.push(Entry { name: "s{ring}-{at}", exits })
+    }
+  }
+
+  Layout(entries)
+}
+
+// Every station is blocked, and then the hub is busy in every other millisecond.
+fn flapping_hub(layout: Layout, flaps: Size) -> List<Event> {
+  List.filled_by(layout.stations.size, id => event(0, id, :blocked))
+    + List.filled_by(2 * flaps, n => Event {
+      ..event(0, 0, if n % 2 == 0 { :busy } else { :blocked }),
+      at: second(0) + 1ms * (n + 1),
+    })
+}
+
+test "a batch stops when many small gridlocks have come and gone" {
+  layout = rings_around_hub(250, 2)
+  var books = Books(layout, short_shifts(), second(0))
+  batch = books.count(layout, short_shifts(), flapping_hub(layout, 100), second(1))
+  expect batch.gridlocks.size <= 10_000
+}
+
 // ## Against the model
 
 // Everything that's been counted, with a later row replacing an earlier one as in the store.
