@@ -137,6 +137,28 @@ test "a batch stops when many small gridlocks have come and gone" {
   expect batch.gridlocks.size <= 10_000
 }
 
+test "whatever comes and goes, each batch is small enough to save, and none is lost" (seed: u32) {
+  set_time_limit(120s)
+  var rng = random.new(u64(seed))
+  (count, size) = (1 + rng.below(1 << rng.below(10)), 2 + rng.below(3))
+  flaps = 1 + rng.below(12_000 / count)
+  layout = rings_around_hub(count, size)
+  events = flapping_hub(layout, flaps)
+
+  daily = Schedule { zone: Zone.new_utc(), changes: [time.TimeOfDay.from_ms_since_midnight(0)] }
+  var books = Books(layout, daily, second(0)), used = 0
+  var periods = Set<Moment>(), gridlocks = Set<(Moment, StationNumber)>()
+  while books.tally.counted_until < second(25) {
+    batch = books.count(layout, daily, events[used..], second(25))
+    expect batch.periods.size + batch.gridlocks.size <= 10_000
+    used += batch.events_used
+    for row in batch.periods { periods.add(row.from) }
+    for row in batch.gridlocks { gridlocks.add((row.from, row.stations[0])) }
+  }
+
+  expect periods.size == 2 * flaps + 1 and gridlocks.size == (count + 1) * flaps + 1
+}
+
 // ## Against the model
 
 // Everything that's been counted, with a later row replacing an earlier one as in the store.
