@@ -8,7 +8,9 @@ import ./schedule { Schedule }
 import ./tally { StationNumber, Stretch, Tally }
 import ./waits { Diagnosis }
 
-// A batch is saved as one change, so it stops once its gridlocks list this many stations.
+// A batch is saved as one change, so it stops once this many periods and gridlocks have ended, or
+// its gridlocks list this many stations. Its last step and those still going on may add 5,000 rows.
+const max_rows_per_batch = 4_000
 const max_listed_per_batch = 500_000
 
 // A stretch of one shift that had one bottleneck throughout, or had none. `idle_caused` is the
@@ -145,11 +147,13 @@ pub fn Books.count(
   // It only stops early for the reasons given.
   claim (result.events_used == events.size and @tally.counted_until >= until)
     or result.finished_shift is not none
+    or result.periods.size + result.gridlocks.size >= max_rows_per_batch
     or result.gridlocks.sum(gridlock => gridlock.stations.size) >= max_listed_per_batch
 
   prove are_in_order(events)
   var batch = Batch {}, listed = 0
-  while listed < max_listed_per_batch {
+  while batch.periods.size + batch.gridlocks.size < max_rows_per_batch
+      and listed < max_listed_per_batch {
     invariant batch.finished_shift is none
     invariant @tally.start == old @tally.start and @tally.end == old @tally.end
     invariant @tally.counted_until >= old @tally.counted_until

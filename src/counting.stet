@@ -10,7 +10,7 @@ import ./schedule { Schedule }
 import ./state { database }
 
 const interval = 5s
-const max_events_per_batch = 8_000  // The store wants a change to edit under 10,000 rows.
+const max_events_per_batch = 8_000  // Other changes wait while their rows are removed.
 
 // Runs before any client connects. It counts what the last run left, by that run's layout, since
 // the factory file may have changed.
