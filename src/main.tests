@@ -521,6 +521,64 @@ test "a report with several pages of bottlenecks lists each once" {
   })
 }
 
+// The store rewrites its files as they grow, and every few hours. This has it do so every 20 s.
+fn main_that_compacts() -> u8 {
+  {
+    options = cli.read<Options>("bottlenecks")
+    loaded = factory.load(options.factory.path())
+    access = Access {
+      stations: config.tokens_from_env("STATION_TOKENS"),
+      planners: config.tokens_from_env("PLANNER_TOKENS"),
+    }
+
+    with saved_state.Store = saved_state_disk.open_in(database, "data") {
+      with contacts.Unsaved = contacts.Endings(), contacts.Saver = semaphore.Semaphore(1) {
+        database.upkeep().run(
+          () => tasks.cancel_when(
+            () => serve(options.listen, loaded, access),
+            () => {
+              while tasks.sleep(20s) is :woke { database.erase_removed_data() }
+            },
+          )
+        )
+      }
+    }
+
+    0
+  } catch _ {
+    1
+  }
+}
+
+fn with_compacting_server(scenario: fn()) {
+  files: [(Str, [u8])] = [("factory.json", factory_file)]
+  scenarios.run(main_that_compacts, settings: flags + tokens, files: files, scenario)
+}
+
+// Like `ask`, but it reads nothing until after the pause. The server waits once 64 KB is unread.
+fn ask_slowly(query: Str, pause: fn()) -> List<Text> {
+  expect send("slow", "PLANNER {planner_token}") == "OK"
+  expect write_bytes("slow", "{query}\n", 0s).bytes().is_empty()
+  pause()
+  lines = write_bytes("slow", "", 10s).bytes().utf8_lossy().lines().map(line => Text(line))
+  scenarios.close("slow")
+  expect lines.last() == "OK"
+  copy lines[..lines.size - 1]
+}
+
+test "a planner that pauses in a long report gets all of it" {
+  with_compacting_server(() => {
+    connect("etch")
+    for _ in 0..520 {
+      report("etch", "BUSY")
+      report("etch", "STARVED")
+    }
+
+    finish_first_shift()
+    expect ask_slowly(first_shift, () => wait(50s)) == ask(first_shift)
+  })
+}
+
 test "a planner's reports add up while several stations are reporting at once" {
   with_server(() => {
     stations = ["stocker", "robot", "etch", "wash"]
