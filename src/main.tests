@@ -579,6 +579,34 @@ test "a planner that pauses in a long report gets all of it" {
   })
 }
 
+test "a report is as of when it was asked for, whatever happens while it's being read" {
+  with_compacting_server(() => {
+    for station in ["robot", "etch"] { connect(station) }
+    for _ in 0..400 {
+      for line in ["BUSY", "BLOCKED"] { report("etch", line) }
+      report("robot", "BLOCKED")
+    }
+
+    // This leaves a period, and perhaps a gridlock, going on when the report is asked for.
+    last_line = each("BUSY", "BLOCKED")
+    report("etch", last_line)
+    wait(1s)
+    heading = ask("SHIFT")[0]
+    expect scenarios.becomes_true(6s, () => ask("SHIFT")[0] != heading)
+
+    expected = ask("SHIFT")
+    expect expected == ask_slowly("SHIFT", () => {
+      match each(0..3) {
+        0 => report("etch", last_line)
+        1 => for line in ["STARVED", "BLOCKED", "BUSY"] { report("etch", line) }
+        else => move_clock(5h)
+      }
+
+      wait(50s)
+    })
+  })
+}
+
 test "a planner's reports add up while several stations are reporting at once" {
   with_server(() => {
     stations = ["stocker", "robot", "etch", "wash"]
