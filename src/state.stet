@@ -323,7 +323,12 @@ pub fn State.periods_between(self, from: Moment, to: Moment, limit: Size) -> Lis
   @periods.all().from(from).before(to).limit(limit).values()
 }
 
-// Returns the first few gridlocks that begin in `from..to`, and come after a key.
+// This is none if none of the shift has been counted.
+pub fn State.last_period(self, shift: Tally) -> Period? {
+  @periods.all().from(shift.start).before(shift.counted_until).reversed().limit(1).values().first()
+}
+
+// Returns the first few gridlocks that begin in `from..to` and come after a key, cut off at `to`.
 pub fn State.gridlocks_between(
   self,
   from: Moment,
@@ -331,7 +336,9 @@ pub fn State.gridlocks_between(
   after: GridlockKey?,
   limit: Size,
 ) -> List<Gridlock> {
-  @gridlocks.all().from(from).after(after).before(to).limit(limit).values()
+  var found = @gridlocks.all().from(from).after(after).before(to).limit(limit).values()
+  for edit gridlock in found { gridlock.to = min(gridlock.to, to) }
+  found
 }
 
 pub fn key_of(gridlock: Gridlock) -> GridlockKey { (gridlock.from, gridlock.stations[0]) }

@@ -120,27 +120,37 @@ fn live_view(factory: Factory) -> Text {
   replies.live_view(factory.layout, floor, state.time_at(Clock.now()), factory.schedule.zone)
 }
 
-// A shift's report can be of any length, so it's read and sent in pages. They all come from one
-// version of the state, so that they agree with the totals.
+// A shift's report can be of any length, so it's read and sent in pages. A planner may take longer
+// over them than the store keeps one version, so each is read afresh, up to where the totals end.
 fn send_shift(edit connection: listener.Connection, time_zone: Zone, including: Moment?) {
-  snapshot = database.state()
-  tally = store.read_state(snapshot, it => it.shift(including)) else fail Refusal.no_such_shift
+  (tally, last_period) = store.read_state(database.state(), it => {
+    found = it.shift(including) else fail Refusal.no_such_shift
+    (found, it.last_period(found))
+  })
+
   connection.send(replies.shift_heading(tally, time_zone))
 
-  var from = tally.start
-  loop {
-    periods =
-      store.read_state(snapshot, it => it.periods_between(from, tally.end, periods_per_page))
-    for period in periods { connection.send(replies.period_line(period, time_zone)) }
-    from = periods.last()?.to else break
+  // The last period may go on and cause more idle time, but those before it never change.
+  if last_period is some(last) {
+    var from = tally.start
+    loop {
+      periods = store.read_state(
+        database.state(),
+        it => it.periods_between(from, last.from, periods_per_page),
+      )
+      for period in periods { connection.send(replies.period_line(period, time_zone)) }
+      from = periods.last()?.to else break
+    }
+
+    connection.send(replies.period_line(last, time_zone))
   }
 
   names = tally.names_by_number()
   var after: GridlockKey? = none
   loop {
     gridlocks = store.read_state(
-      snapshot,
-      it => it.gridlocks_between(tally.start, tally.end, after, gridlocks_per_page),
+      database.state(),
+      it => it.gridlocks_between(tally.start, tally.counted_until, after, gridlocks_per_page),
     )
     for gridlock in gridlocks {
       connection.send(replies.gridlock_line(gridlock, names, time_zone))
