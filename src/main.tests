@@ -415,6 +415,16 @@ test "a shift is found by any moment in it, and the running one says how far it'
   })
 }
 
+test "a shift that has begun is found before any of it has been counted" {
+  with_server(() => {
+    move_clock(5h + 1s)
+    lines = ask("SHIFT 2027-03-01T22:00:00+08:00")
+    expect in_whole_seconds(lines[0])
+      == "shift 2027-03-01T22:00:00 2027-03-02T06:00:00 counted_until=2027-03-01T22:00:00"
+    expect lines.size == 6 and total_time(lines, "etch") == 0
+  })
+}
+
 test "the time that the server is down is unknown, and confirmed reports are kept" {
   with_server(() => {
     connect("etch")
