@@ -2,6 +2,7 @@
 import net
 import random
 import tasks
+import time
 import server/scenarios {
   checkpoint, kill, move_clock, power_loss, send_sigterm, set_disk_fault, start, wait, write_bytes,
 }
@@ -347,6 +348,11 @@ fn expect_whole_shift(lines: [Text]) {
   expect reached == heading[2]
   expect_equal_totals(lines)
   expect total_time(lines, "etch") == 8h.ms()
+}
+
+fn span_of(lines: [Text]) -> (Moment, Moment) {
+  times = lines[0].words().filter_map(word => time.parse(word))
+  (times[0], times[1])
 }
 
 fn total_time(lines: [Text], station: Str) -> Int {
@@ -768,6 +774,28 @@ test "stations keep their times when others are added, removed or moved in mid-s
       "station wash busy=0 broken=3 starved=0 blocked=0 unknown=28796 as_bottleneck=3 idle_caused=0",
     ]
     expect ask("SHIFT").count(line => line.starts_with("station ")) == 2
+  })
+}
+
+test "every moment so far is in a shift, whose start and end don't depend on when it's asked for" (
+  minutes: u16,
+  seed: u32,
+) {
+  with_server(() => {
+    var rng = random.new(u64(seed))
+    began = checkpoint().at
+    if rng.below(2) == 0 {
+      restart_with(factory_file.replace(`"06:00", "14:00", "22:00"`, `"07:00", "19:00"`))
+    }
+
+    move_clock(1m * (minutes % 3_000) + 5h * rng.below(2))
+    now = checkpoint().at
+    moments = [now, began + rng.below(now - began + 1)].map(ms => Moment.from_ms(ms))
+    spans = moments.map(moment => span_of(ask("SHIFT {moment}")))
+    for at, (from, to) in spans { expect from <= moments[at] < to }
+
+    wait(6s)
+    expect moments.map(moment => span_of(ask("SHIFT {moment}"))) == spans
   })
 }
 
