@@ -38,6 +38,8 @@ SPEC.md is a short brief. These are the readings that were chosen, and the owner
   gridlock. A loop of starved stations isn't a gridlock.
 - Shifts follow the local clocks, so one can be an hour longer or shorter. A change at a time that
   the clocks skip comes that much later, and one at a time that they repeat comes the first time.
+- Until the counting reaches a shift that has begun, its report has only zeros, and a plain `SHIFT`
+  still gives the one before.
 - A spell goes on from one shift into the next. A bottleneck's period or a gridlock that does so is
   listed in both shifts, each with its own part.
 - A gridlock that gains or loses a station is listed again from that moment. One that lasts less

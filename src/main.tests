@@ -428,6 +428,10 @@ test "a shift that has begun is found before any of it has been counted" {
     expect in_whole_seconds(lines[0])
       == "shift 2027-03-01T22:00:00 2027-03-02T06:00:00 counted_until=2027-03-01T22:00:00"
     expect lines.size == 6 and total_time(lines, "etch") == 0
+
+    for moment in ["2027-03-01T05:59:59Z", "2027-03-02T06:00:00+08:00", "9999-12-31T23:59:59Z"] {
+      expect send(moment, "PLANNER {planner_token}\nSHIFT {moment}") == "OK\nERR no_such_shift"
+    }
   })
 }
 

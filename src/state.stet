@@ -318,6 +318,21 @@ pub fn State.shift(self, including: Moment?) -> Tally? {
   @shifts.get(start) else panic("a shift is saved along with its end")
 }
 
+// Returns the shift that includes a moment, if it has begun but the counting hasn't reached it.
+pub fn State.uncounted_shift(
+  self,
+  including: Moment?,
+  layout: Layout,
+  schedule: Schedule,
+  machine_time: Moment,
+) -> Tally? {
+  moment = try including
+  now = @time_at(machine_time)
+  reached = @books().tally.end
+  if now < reached or not reached <= moment < schedule.shift_end(now) { return none }
+  Tally(layout, max(reached, schedule.shift_start(moment)), schedule.shift_end(moment))
+}
+
 // Returns the first few periods that begin in `from..to`.
 pub fn State.periods_between(self, from: Moment, to: Moment, limit: Size) -> List<Period> {
   @periods.all().from(from).before(to).limit(limit).values()

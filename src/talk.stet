@@ -2,7 +2,6 @@
 import error
 import net
 import tasks
-import zone { Zone }
 import server/auth_throttle
 import server/config
 import server/listener
@@ -109,7 +108,7 @@ fn serve_planner(edit connection: listener.Connection, factory: Factory) {
     connection.send("OK\n")
     match protocol.parse_query(next_line(edit connection)) {
       :now => connection.send(live_view(factory))
-      :shift(including) => send_shift(edit connection, factory.schedule.zone, including)
+      :shift(including) => send_shift(edit connection, factory, including)
     }
   }
 }
@@ -122,9 +121,13 @@ fn live_view(factory: Factory) -> Text {
 
 // A shift's report can be of any length, so it's read and sent in pages. A planner may take longer
 // over them than the store keeps one version, so each is read afresh, up to where the totals end.
-fn send_shift(edit connection: listener.Connection, time_zone: Zone, including: Moment?) {
+fn send_shift(edit connection: listener.Connection, factory: Factory, including: Moment?) {
+  time_zone = factory.schedule.zone
+  now = Clock.now()
   (tally, last_period) = store.read_state(database.state(), it => {
-    found = it.shift(including) else fail Refusal.no_such_shift
+    found = it.shift(including)
+      else it.uncounted_shift(including, factory.layout, factory.schedule, now)
+      else fail Refusal.no_such_shift
     (found, it.last_period(found))
   })
 
