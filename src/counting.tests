@@ -2,6 +2,7 @@
 import error
 import random
 import semaphore
+import sim
 import system { FakeDisk, FakeEnv }
 import time
 import zone { Zone }
@@ -182,6 +183,25 @@ test "a connection that ends while the queue is full is counted once there's roo
       tally = database.state().books().tally
       expect tally.counted_until >= began + 2 * interval
       expect 2_000 <= tally.stations[0].busy <= connected_for.ms()
+    })
+  }
+}
+
+// A test has no limit on the process's memory, so a panic stands in for it. It comes of counting by
+// the wrong layout.
+test "a turn of counting that's stopped doesn't end the server, and loses nothing"
+    with contacts.Unsaved = contacts.Endings(), contacts.Saver = semaphore.Semaphore(1) {
+  sim.allow_panics(2)
+  with saved_state.Store = saved_state_disk.open_in(database, "data") {
+    database.upkeep().run(() => {
+      start(pair_factory())
+      contact = contacts.Contact(0)
+      contact.report(Report { condition: :busy }, 3s)
+
+      wrong = Factory { ..pair_factory(), layout: Layout([Entry { name: "a" }]) }
+      _ = tasks.within(interval + 1s, () => keep_counting(wrong))
+      _ = tasks.within(1s, () => keep_counting(pair_factory()))
+      expect database.state().books().tally.stations[0].busy == 3_000
     })
   }
 }
