@@ -46,6 +46,8 @@ SPEC.md is a short brief. These are the readings that were chosen, and the owner
   than a millisecond isn't listed.
 - After a crash, the stations are unknown from the server's last save, which is normally at most
   five seconds earlier. The first shift is unknown up to the server's first start.
+- If the counting runs out of memory it's tried again. After twelve such turns in a row the server
+  exits, and the next start counts what was waiting before it listens.
 - A station that's added in mid-shift is unknown until then. One that's removed stays in that
   shift's report, and is unknown from then on. A renamed station counts as both.
 - If the schedule is changed, the running shift keeps its end, and the next starts there.

@@ -10,6 +10,7 @@ import ./schedule { Schedule }
 import ./state { database }
 
 const interval = 5s
+const max_stops_in_a_row = 12
 const max_events_per_batch = 8_000  // Other changes wait while their rows are removed.
 
 // Runs before any client connects. It counts what the last run left, by that run's layout, since
@@ -24,12 +25,20 @@ pub fn start(factory: Factory) {
   })
 }
 
+// A turn may be stopped when memory is short, and the next goes on from its last save. If that
+// keeps happening the server ends, since a start has more memory to count in.
 pub fn keep_counting(factory: Factory) {
+  var stops = 0
   loop {
-    count_until_now(factory) catch e {
+    stops = {
+      tasks.isolated(() => count_until_now(factory))
+      0
+    } catch e {
       if not tasks.is_canceled() { Log.line("can't count the latest reports yet: {e}") }
+      if e is tasks.StopReport(_) { stops + 1 } else { stops }
     }
 
+    if stops == max_stops_in_a_row { panic("the counting is stopped at every turn") }
     if tasks.sleep(interval) is not :woke { return }
   }
 }

@@ -202,6 +202,15 @@ test "a turn of counting that's stopped doesn't end the server, and loses nothin
       _ = tasks.within(interval + 1s, () => keep_counting(wrong))
       _ = tasks.within(1s, () => keep_counting(pair_factory()))
       expect database.state().books().tally.stations[0].busy == 3_000
+
+      // It does give up if no turn gets through.
+      sim.allow_panics(20)
+      outcome = tasks.within(2m, () => {
+        tasks.isolated(() => keep_counting(wrong)) catch _ { return "gave up" }
+        "went on"
+      })
+
+      expect outcome == :whole("gave up")
     })
   }
 }
