@@ -490,6 +490,36 @@ test "a station that's cut off by a failing disk is unknown from then on" {
   })
 }
 
+test "stations that come back at once after a disk fault are each counted from their own times" {
+  with_server(() => {
+    stations = ["robot", "etch", "wash"]
+    for station in stations {
+      connect(station)
+      report(station, "BUSY")
+    }
+
+    set_disk_fault(:full)
+    for station in stations {
+      wait(2s)
+      scenarios.close(station)
+    }
+
+    wait(5s)
+    set_disk_fault(:ok)
+    simulate(only: [], () => {
+      _ = tasks.map(stations, station => {
+        connect_when_possible(station)
+        report(station, "BROKEN")
+      })
+    })
+
+    expect live_lines().count(line => line.contains(" broken ")) == 3
+    wait(6s)
+    lines = ask("SHIFT")
+    expect stations.map(name => field(lines, "station {name}", "busy") / 1000) == [2, 4, 6]
+  })
+}
+
 test "no time is counted twice if the clock is set back" {
   with_server(() => {
     connect("etch")
@@ -800,6 +830,31 @@ test "every moment so far is in a shift, whose start and end don't depend on whe
 
     wait(6s)
     expect moments.map(moment => span_of(ask("SHIFT {moment}"))) == spans
+  })
+}
+
+test "a gridlock keeps its stations' names when they're moved or removed in mid-shift" {
+  with_server(() => {
+    for station in ["robot", "etch"] {
+      connect(station)
+      report(station, "BLOCKED")
+    }
+
+    wait(1s)
+    restart_with("""
+      \{"time_zone": "Asia/Taipei", "shift_changes": ["06:00", "14:00", "22:00"], "stations": [
+        \{"name": "oven", "exits": ["etch"]},
+        \{"name": "etch", "exits": ["oven"]}
+      ]}
+      """)
+
+    for station in ["oven", "etch"] {
+      expect send("new-{station}", "STATION {station} {station_token}\nBLOCKED") == "OK\nOK"
+    }
+
+    wait(6s)
+    gridlocks = ask("SHIFT").filter(line => line.starts_with("gridlock "))
+    expect gridlocks.map(line => line.words().list()[3..].join(" ")) == ["robot etch", "oven etch"]
   })
 }
 
