@@ -12,6 +12,20 @@ SPEC.md is a short brief. These are the readings that were chosen, and the owner
    station says that it's waiting for the other exit, as in `BLOCKED etch-2`.
 4. **When does silence become lost contact?** When the contact timeout runs out, and not back at
    the last report. A closed connection is lost contact at once.
+5. **What should happen when the machine's clock is set back?** The server's time stands still until
+   that has caught up, and nothing warns of it. Meanwhile no time is counted, and spells that begin
+   tie, so the bottleneck may be the wrong active station. A clock that's a year ahead for five
+   seconds stops it for a year, short of restoring a backup. It could instead refuse large jumps
+   ahead, or run on by a steady clock, with shifts that are off the local time until it's corrected.
+6. **Should stations put their own times on their reports?** They don't, so their clocks don't
+   matter. But a station's next line or hang-up isn't read until its last report is on disk, so a
+   disk that stalls for four seconds can make a report four seconds late.
+7. **Is the factory's network trusted?** Yes. Any station token lets a client report as any station,
+   short tokens are accepted, and a private address can guess thousands a second. Clients that have
+   signed in have no quota, so one can fill the connections or the disk. Tokens could be tied to
+   stations, and have a minimum length.
+8. **How long is the history kept?** Forever. That's little in ordinary use, but a large gridlock that
+   changes at every report can add about 200 MB a minute.
 
 ## Rules that must always hold
 1. Each station's busy, broken, starved, blocked and unknown times add up exactly to the shift.
@@ -28,8 +42,7 @@ SPEC.md is a short brief. These are the readings that were chosen, and the owner
 - Busy and broken are both active, so a breakdown doesn't end a spell. Any wait or loss of contact
   does, even one that lasts less than a millisecond.
 - Of spells that began in the same millisecond, the station that's first in the factory file wins.
-- If the machine's clock is set back, the server's time stands still until that has caught up.
-  If it jumps ahead, the gap is counted as lost contact, and that can't be undone.
+- If the machine's clock jumps ahead, the gap is counted as lost contact, and that can't be undone.
 - A station's newest connection is the only one that's heard. The station is unknown from when it
   connects until it reports.
 - If the end of a connection can't be saved, the station is still unknown from then on. No report is
@@ -44,13 +57,14 @@ SPEC.md is a short brief. These are the readings that were chosen, and the owner
   listed in both shifts, each with its own part.
 - A gridlock that gains or loses a station is listed again from that moment. One that lasts less
   than a millisecond isn't listed.
+- The server doesn't start if it can't write to its disk.
 - After a crash, the stations are unknown from the server's last save, which is normally at most
   five seconds earlier. The first shift is unknown up to the server's first start.
 - If the counting runs out of memory it's tried again. After twelve such turns in a row the server
   exits, and the next start counts what was waiting before it listens.
 - A station that's added in mid-shift is unknown until then. One that's removed stays in that
-  shift's report, and is unknown from then on. A renamed station counts as both.
+  shift's report, and is unknown from then on. A renamed station counts as both. If the server was
+  down across a change of shift, the new layout applies from the shift in which it stopped.
 - If the schedule is changed, the running shift keeps its end, and the next starts there.
-- Any station token lets a client report as any station.
 - A station's connection is closed when it has been silent for the contact timeout, and a planner's
   after an hour.

@@ -132,10 +132,13 @@ Each save checks that the counting hasn't passed a waiting report or the server'
 - That batches join up into a whole shift, and that their gridlocks are saved. The books are compared
   with a plain model, and the saved history has to be the same however the batches are cut.
 - That each station's totals follow it when the factory file is changed in mid-shift.
-- That a closed connection is lost contact, and that confirmed reports survive crashes and disk
-  faults, on a simulated server.
+- That a closed connection is lost contact, even if that can't be saved at once, and that confirmed
+  reports survive crashes and disk faults, on a simulated server.
+- That a batch is small enough to save, and that a shift's report is as of one moment even if the
+  planner pauses while reading it.
 - The errors, and that no token is logged or saved.
 
 test/largest_factory.py runs the real server with 5,000 stations and 50,000 exits. At that size, on
-four cores, counting kept up with 1,000 changes a second. The server took about 40,000 a second for a
-minute, while the counting fell behind. If a million are waiting, it answers `ERR down`.
+four cores, counting kept up with 1,000 changes a second. The server took 25,000 to 50,000 a second
+from clients that sent several at a time, while the counting fell behind. If a million are waiting,
+it answers `ERR down`. Give it 256 MB of memory or more at that size.
