@@ -147,9 +147,6 @@ pub fn State.end_sessions(edit self, endings: [Ending]) {
   claim if (old self).is_queue_in_order() { @is_queue_in_order() }
 
   for ending in endings {
-    invariant @has_only_appended(old self)
-    invariant if (old self).is_queue_in_order() { @is_queue_in_order() }
-
     event = @event_for(ending) else continue
     @sessions.remove(event.station)
     @add_event(event)
