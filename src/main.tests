@@ -867,3 +867,76 @@ test "a new schedule begins when the running shift ends" {
       .starts_with("shift 2027-03-01T22:00:00 2027-03-02T07:00:00")
   })
 }
+
+// ## A wrong clock
+
+// The real time that has passed, which `move_clock` doesn't affect.
+fn time_since(began: scenarios.Checkpoint) -> Duration { 1ms * (checkpoint().since - began.since) }
+
+// This lets a test leave out the time that its sends take.
+fn wait_until(began: scenarios.Checkpoint, elapsed: Duration) { wait(elapsed - time_since(began)) }
+
+// A line takes up to 10 ms to reach the server.
+fn is_about(ms: Int, expected: Duration) -> Bool { (1ms * ms - expected).abs() <= 10ms }
+
+fn spell(live: [Text], station: Str) -> Int { field(live, "station {station}", "spell") }
+
+// Wash works for 15 real seconds, and for the last 10 of them etch works and the robot is blocked.
+// Returns what NOW says as they all hang up.
+fn wash_before_etch() -> List<Text> {
+  stations = ["wash", "etch", "robot"]
+  for station in stations { connect(station) }
+  began = checkpoint()
+  report("wash", "BUSY")
+  wait_until(began, 5s)
+  _ = tasks.all(() => report("etch", "BUSY"), () => report("robot", "BLOCKED"))
+  wait_until(began, 15s)
+  (live, _) = tasks.all(
+    () => ask("NOW"),
+    () => {
+      wait(5ms)
+      for station in stations { scenarios.close(station) }
+    },
+  )
+
+  expect live.has("bottleneck wash") and live.has("station robot blocked cause=station:wash")
+  live
+}
+
+fn expect_wash_counted_slowly() {
+  live = wash_before_etch()
+  expect is_about(spell(live, "wash"), 14.85s) and is_about(spell(live, "etch"), 9.9s)
+
+  wait(6s)
+  shift = ask("SHIFT")
+  for (name, expected) in [("busy", 14.85s), ("as_bottleneck", 14.85s), ("idle_caused", 9.9s)] {
+    expect is_about(field(shift, "station wash", name), expected)
+  }
+}
+
+test "after the clock is set back, the server goes on counting at 99% of real speed" {
+  with_server(() => {
+    move_clock(-1h)
+    expect_wash_counted_slowly()
+  })
+}
+
+test "a clock that was briefly a year ahead leaves no trace, even after a restart" {
+  with_server(() => {
+    connect("etch")
+    began = checkpoint()
+    report("etch", "BUSY")
+    move_clock(24h * 365)
+    wait_until(began, 10s)
+    live = ask("NOW")
+    expect in_whole_seconds(live[0]) == "now 2027-03-01T17:00:10"
+    expect is_about(spell(live, "etch"), 10s)
+    expect ask(first_shift)[0].contains(" counted_until=")
+
+    move_clock(-24h * 365)
+    scenarios.close("etch")
+    restart_with(factory_file)
+    restarted = wash_before_etch()
+    expect is_about(spell(restarted, "wash"), 15s) and is_about(spell(restarted, "etch"), 10s)
+  })
+}
