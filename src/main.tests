@@ -940,3 +940,71 @@ test "a clock that was briefly a year ahead leaves no trace, even after a restar
     expect is_about(spell(restarted, "wash"), 15s) and is_about(spell(restarted, "etch"), 10s)
   })
 }
+
+fn shown_time(live: [Text]) -> Moment {
+  time.parse(live[0].trim_prefix("now ")) else panic("no time in {live[0]}")
+}
+
+fn machine_time() -> Moment { Moment.from_ms(checkpoint().at) }
+
+// An error either way, or none. Each is well clear of the limits of 5 s, 30 s and 24 hours.
+fn draw_clock_error(edit rng: random.Rng, largest: Duration) -> Duration {
+  errors = [0s, 50ms, 3s, 8s, 1h, 23h, 25h, largest]
+  errors[rng.below(errors.size)] * if rng.below(2) == 0 { 1 } else { -1 }
+}
+
+test "whatever the clock does, the server's time moves on, and the spells with it" (seed: u32) {
+  with_server(() => {
+    var rng = random.new(u64(seed))
+    for station in ["wash", "etch"] { connect(station) }
+    for _ in 0..8 {
+      for station in ["wash", "etch"] { report(station, "BUSY") }
+      began = checkpoint()
+      before = ask("NOW")
+      error = draw_clock_error(edit rng, 24h * 365)
+      move_clock(shown_time(before) + error - Moment.from_ms(began.at))
+      pause = 1s + 1ms * rng.below(10_000)
+      wait_until(began, pause)
+
+      after = ask("NOW")
+      passed = shown_time(after) - shown_time(before)
+      expected = if error > 24h { pause } else { pause + max(error, -pause / 100) }
+      expect is_about(passed.ms(), expected)
+      if passed > 30s {
+        expect after.count(line => line.ends_with(" unknown")) == 4
+      } else {
+        expect after.has("bottleneck wash")
+        expect spell(after, "wash") == spell(before, "wash") + passed.ms()
+      }
+    }
+  })
+}
+
+test "whatever the clock does between restarts, shifts finish, add up and stay so" (seed: u32) {
+  with_server(() => {
+    var rng = random.new(u64(seed))
+    var finished = Map<Text, List<Text>>()
+    move_clock(5h - 3s)
+    for _ in 0..4 {
+      connect("etch")
+      report("etch", "BUSY")
+      move_clock(draw_clock_error(edit rng, 50h))
+      wait(10s)
+      running = ask("SHIFT")
+      expect_equal_totals(running)
+      expect ask(first_shift)[0].ends_with(" finished")
+      for query in [first_shift, "SHIFT {span_of(running).0 - 1ms}"] {
+        expect_whole_shift(finished.get_or_insert(query, ask(query)))
+      }
+
+      scenarios.close("etch")
+      if rng.below(2) == 0 {
+        if rng.below(2) == 0 { power_loss() } else { send_sigterm() }
+        move_clock(draw_clock_error(edit rng, 50h))
+        start([])
+      }
+    }
+
+    for query, lines in finished { expect ask(query) == lines }
+  })
+}
