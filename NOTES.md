@@ -12,11 +12,8 @@ SPEC.md is a short brief. These are the readings that were chosen, and the owner
    station says that it's waiting for the other exit, as in `BLOCKED etch-2`.
 4. **When does silence become lost contact?** When the contact timeout runs out, and not back at
    the last report. A closed connection is lost contact at once.
-5. **What should happen when the machine's clock is set back?** The server's time stands still until
-   that has caught up, and nothing warns of it. Meanwhile no time is counted, and spells that begin
-   tie, so the bottleneck may be the wrong active station. A clock that's a year ahead for five
-   seconds stops it for a year, short of restoring a backup. It could instead refuse large jumps
-   ahead, or run on by a steady clock, with shifts that are off the local time until it's corrected.
+5. **What should happen when the machine's clock is wrong?** The owner has settled this: the server
+   keeps its own time, by the rule in README.md.
 6. **Should stations put their own times on their reports?** They don't, so their clocks don't
    matter. But a station's next line or hang-up isn't read until its last report is on disk, so a
    disk that stalls for four seconds can make a report four seconds late.
@@ -37,12 +34,13 @@ SPEC.md is a short brief. These are the readings that were chosen, and the owner
 7. A report that was answered with OK is counted once, even if the server crashes.
 8. A shift's periods follow each other from its start to its end, with no gap or overlap.
 9. A finished shift's times, periods and gridlocks never change.
+10. The running server's time never stands still or goes back. That and the rules above hold whatever
+    the machine's clock does.
 
 ## Other rules
 - Busy and broken are both active, so a breakdown doesn't end a spell. Any wait or loss of contact
   does, even one that lasts less than a millisecond.
 - Of spells that began in the same millisecond, the station that's first in the factory file wins.
-- If the machine's clock jumps ahead, the gap is counted as lost contact, and that can't be undone.
 - A station's newest connection is the only one that's heard. The station is unknown from when it
   connects until it reports.
 - If the end of a connection can't be saved, the station is still unknown from then on. No report is

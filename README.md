@@ -92,6 +92,27 @@ time to the first of these that they reach:
 4. `outside`: a station that's starved with no feeders, or blocked with no exits.
 5. `circle`: none of those, so the waits only go around, as on an empty loop of conveyors.
 
+## When the machine's clock is wrong
+Reports, expiries, spells and shifts all go by the server's own time, which is normally the machine's.
+
+| If the machine's clock is | The running server's time |
+|-|-|
+| Behind | Runs at 99% of real speed until they meet |
+| Ahead by 24 hours or less | Jumps to it. Reports expire in the gap, and the rest of it is unknown |
+| Further ahead | Ignores it, and goes on at real speed |
+
+A start takes the later of the saved time and the machine's clock. Setting the clock back, or a jump
+that's ignored, ends no spell or connection. The limits are:
+
+- **While the server is ahead, durations are 1% short and shifts change early,** by as much as it's
+  ahead. Divide by 0.99 for the real length.
+- **An hour takes 100 hours to work off,** and a restart doesn't help. Either wait, or stop the server
+  for as long as it's ahead. Nothing is recorded meanwhile, and the history has no gap to show for it.
+- **A start believes a clock that's far ahead,** and the shifts up to then are finished as unknown for
+  good. So check the clock before any start, and have the server start only after the machine has
+  synchronized it. Short of waiting, the only cure is to restore a copy of `--data` from before that
+  start, or to begin with an empty folder. If a clock that's being ignored is right, restart the server.
+
 ## What's proved
 The proofs are about calls that return. That the code doesn't panic or loop forever is only tested.
 

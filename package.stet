@@ -7,6 +7,10 @@ limits src/main.stet
   may edit $--data, data
   nobody may use saved_state.Tx.skip_proof
 
-  // These move the server's time, which has to wait for any connection's end that isn't saved.
+  // The machine's clock may be wrong, so go by `timekeeping.now`, and not by this or a change's
+  // `tx.now`. Main is listed because the store that it opens reads the clock.
+  only src/timekeeping, src/main may use Clock.now
+
+  // These move the saved time, which has to wait for any connection's end that isn't saved.
   only src/contacts may use src/state.State.advance_clock, src/state.State.begin_session
   only src/contacts may use src/state.State.report, src/state.State.end_sessions

@@ -1,8 +1,8 @@
 // Saves when the stations are in contact, and what they report.
 //
 // The end of a connection can't be refused, as a report can. If the store won't take it, it's kept
-// in memory, and the server's time stands still until it's saved. So it's still counted at the
-// moment that it happened, and a crash meanwhile leaves every station unknown from before then.
+// in memory, and no later time is saved until it has been. So it's still counted at the moment that
+// it happened, and a crash meanwhile leaves every station unknown from before then.
 import error
 import semaphore
 import tasks
@@ -11,6 +11,7 @@ import server/saved_state
 import ./floor { Floor, Report }
 import ./layout { StationId }
 import ./state { database, Ending, Session, State }
+import ./timekeeping
 
 const endings_per_change = 100  // A change that fails is tried again at each report.
 
@@ -33,15 +34,17 @@ pub shared port Saver = semaphore.Semaphore
 pub unique type Contact { session: Session } cleanup end(session)
 
 pub fn Contact.new(station: StationId) -> Contact {
-  Contact { session: change((state, tx) => state.begin_session(station, tx.now)) }
+  now = timekeeping.now()
+  Contact { session: change((state, _) => state.begin_session(station, now)) }
 }
 
 pub fn Contact.report(self, report: Report, timeout: Duration) {
-  change((state, tx) => state.report(@session, report, tx.now, timeout))
+  now = timekeeping.now()
+  change((state, _) => state.report(@session, report, now, timeout))
 }
 
 fn end(session: Session) {
-  ending = Ending { session, at: Clock.now() }
+  ending = Ending { session, at: timekeeping.now() }
   change((state, tx) => {
     tx.allow_when_full()
     state.end_sessions([ending])
@@ -51,11 +54,14 @@ fn end(session: Session) {
   }
 }
 
-pub fn advance_clock() { change((state, tx) => state.advance_clock(tx.now)) }
+pub fn advance_clock() {
+  now = timekeeping.now()
+  change((state, _) => state.advance_clock(now))
+}
 
 pub fn latest_floor(state: State) -> Floor { state.latest_floor(Unsaved.all()) }
 
-// While the server runs, every change that moves its time goes through here.
+// While the server runs, every change that moves the saved time goes through here.
 fn change<T: Copy + Owned, E: Copy + Owned>(make_edit: saved_state.Edit<State, T, E>) -> T {
   save_endings()
   database.change(rules.no_caller(), make_edit)

@@ -8,6 +8,7 @@ import ./factory { Factory }
 import ./layout { Layout }
 import ./schedule { Schedule }
 import ./state { database }
+import ./timekeeping
 
 const interval = 5s
 const max_stops_in_a_row = 12
@@ -17,11 +18,12 @@ const max_events_per_batch = 8_000  // Other changes wait while their rows are r
 // the factory file may have changed.
 pub fn start(factory: Factory) {
   if database.state().saved_layout() is some(earlier) { catch_up(earlier, factory.schedule) }
+  now = timekeeping.now()
   database.change(rules.no_caller(), (state, tx) => {
     tx.allow_when_full()
 
     // allow(slow-guard): this runs once.
-    state.restart(factory.layout, factory.schedule, tx.now)
+    state.restart(factory.layout, factory.schedule, now)
   })
 }
 

@@ -13,8 +13,10 @@ import ./books { Gridlock, Period }
 import ./floor { Condition, Report }
 import ./layout { Entry, StationId }
 import ./tally { Tally }
+import ./timekeeping { ServerClock }
 
 with Env = FakeEnv.new(), Fs, Disk, FileInfo, FileControl = FakeDisk.new()
+with ServerClock = timekeeping.start(Moment.epoch())
 
 // The tests run in the first milliseconds of 1970, which has three shifts of 10 ms.
 fn moment(ms: Int) -> Moment { Moment.from_ms(ms) }

@@ -16,6 +16,7 @@ import ./counting
 import ./factory { Factory }
 import ./state { database }
 import ./talk { Access }
+import ./timekeeping { ServerClock }
 
 data Options {
   listen: net.Address,  // where stations and planners connect
@@ -26,7 +27,13 @@ data Options {
 Options is cli.Cli { factory as "--factory" }
 
 fn serve(address: net.Address, factory: Factory, access: Access) {
-  counting.start(factory)
+  with ServerClock = timekeeping.start(database.state().clock) {
+    counting.start(factory)
+    listen(address, factory, access)
+  }
+}
+
+fn listen(address: net.Address, factory: Factory, access: Access) {
   has_listened = listener.serve(
     address.host,
     address.port,

@@ -533,7 +533,7 @@ test "no time is counted twice if the clock is set back" {
     wait(6s)
     finish_first_shift()
     expect_whole_shift(ask(first_shift))
-    expect ["busy", "starved", "broken"].map(name => etch_seconds(name)) == [8, 0, 3]
+    expect ["busy", "starved", "broken"].map(name => etch_seconds(name)) == [8, 0, 8]
   })
 }
 
@@ -822,7 +822,13 @@ test "every moment so far is in a shift, whose start and end don't depend on whe
       restart_with(factory_file.replace(`"06:00", "14:00", "22:00"`, `"07:00", "19:00"`))
     }
 
-    move_clock(1m * (minutes % 3_000) + 5h * rng.below(2))
+    // The server follows a jump of a day at most, so it's shown this one in three parts.
+    jump = 1m * (minutes % 3_000) + 5h * rng.below(2)
+    for _ in 0..3 {
+      _ = ask("NOW")
+      move_clock(jump / 3)
+    }
+
     now = checkpoint().at
     moments = [now, began + rng.below(now - began + 1)].map(ms => Moment.from_ms(ms))
     spans = moments.map(moment => span_of(ask("SHIFT {moment}")))
@@ -1006,5 +1012,58 @@ test "whatever the clock does between restarts, shifts finish, add up and stay s
     }
 
     for query, lines in finished { expect ask(query) == lines }
+  })
+}
+
+test "the server jumps to a clock that's up to a day ahead, and the gap is unknown" {
+  with_server(() => {
+    (jump, expected) = each((23h, "now 2027-03-02T16:00:00"), (24h, "now 2027-03-02T17:00:00"))
+    move_clock(jump)
+    expect in_whole_seconds(ask("NOW")[0]) == expected
+
+    wait(6s)
+    for moment in ["01T17", "02T01", "02T09"] {
+      lines = ask("SHIFT 2027-03-{moment}:00:00+08:00")
+      expect_whole_shift(lines)
+      expect lines.count(line => line.contains(" unknown=28800.000 ")) == 4
+    }
+  })
+}
+
+test "a clock that's over a day ahead is ignored until a restart, and then the gap is unknown" {
+  with_server(() => {
+    move_clock(25h)
+    wait(1m)
+    expect in_whole_seconds(ask("NOW")[0]) == "now 2027-03-01T17:01:00"
+
+    restart_with(factory_file)
+    expect in_whole_seconds(ask("NOW")[0]) == "now 2027-03-02T18:01:00"
+    wait(6s)
+    for query in [first_shift, "SHIFT 2027-03-02T09:00:00+08:00", "SHIFT"] {
+      lines = ask(query)
+      expect 4h.ms() < total_time(lines, "etch") == field(lines, "station etch", "unknown")
+    }
+  })
+}
+
+test "a shift ends by the server's time, and stays as it was if the clock is set back again" {
+  with_server(() => {
+    connect("etch")
+    move_clock(span_of(ask("SHIFT")).1 - 10s - machine_time())
+    began = checkpoint()
+    report("etch", "BUSY")
+    move_clock(-1h)
+    wait_until(began, 20s)
+    expect is_about(spell(ask("NOW"), "etch"), 19.8s)
+
+    lines = ask(first_shift)
+    expect_whole_shift(lines)
+    expect is_about(field(lines, "station etch", "busy"), 10s)
+    expect is_about(field(lines, "station etch", "unknown"), 28_790s)
+
+    move_clock(-1h)
+    restart_with(factory_file)
+    wait(6s)
+    expect ask(first_shift) == lines
   })
 }

@@ -110,11 +110,9 @@ fn State.is_count_behind(self) -> Bool {
   progress.counted_until <= min(@events.all().limit(1).values().first()?.at else @clock, @clock)
 }
 
-// The time in whole milliseconds. If the machine's clock is set back, it stands still until that
-// has caught up, so events are always in order.
-pub fn State.time_at(self, machine_time: Moment) -> Moment {
-  max(@clock, machine_time.round_down(1ms))
-}
+// The time to save, in whole milliseconds. A change may have been overtaken while it waited for its
+// turn, and events have to stay in order.
+fn State.time_at(self, now: Moment) -> Moment { max(@clock, now.round_down(1ms)) }
 
 pub fn State.advance_clock(edit self, now: Moment) { @clock = @time_at(now) }
 
@@ -321,10 +319,9 @@ pub fn State.uncounted_shift(
   including: Moment?,
   layout: Layout,
   schedule: Schedule,
-  machine_time: Moment,
+  now: Moment,
 ) -> Tally? {
   moment = try including
-  now = @time_at(machine_time)
   reached = @books().tally.end
   if now < reached or not reached <= moment < schedule.shift_end(now) { return none }
   Tally(layout, max(reached, schedule.shift_start(moment)), schedule.shift_end(moment))

@@ -13,6 +13,7 @@ import ./layout { StationId }
 import ./protocol { Refusal }
 import ./replies
 import ./state { database, GridlockKey }
+import ./timekeeping
 
 const max_line_size = 512
 const planner_idle_timeout = 1h
@@ -114,16 +115,15 @@ fn serve_planner(edit connection: listener.Connection, factory: Factory) {
 }
 
 fn live_view(factory: Factory) -> Text {
-  state = database.state()
-  floor = contacts.latest_floor(state)
-  replies.live_view(factory.layout, floor, state.time_at(Clock.now()), factory.schedule.zone)
+  floor = contacts.latest_floor(database.state())
+  replies.live_view(factory.layout, floor, timekeeping.now(), factory.schedule.zone)
 }
 
 // A shift's report can be of any length, so it's read and sent in pages. A planner may take longer
 // over them than the store keeps one version, so each is read afresh, up to where the totals end.
 fn send_shift(edit connection: listener.Connection, factory: Factory, including: Moment?) {
   time_zone = factory.schedule.zone
-  now = Clock.now()
+  now = timekeeping.now()
   (tally, last_period) = store.read_state(database.state(), it => {
     found = it.shift(including)
       else it.uncounted_shift(including, factory.layout, factory.schedule, now)

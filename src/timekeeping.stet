@@ -1,0 +1,45 @@
+// Keeps the server's time, which everything else goes by. It follows the machine's clock where it
+// can, and otherwise runs on by the steady clock, which can't be set.
+must only panic explicitly
+
+const max_jump = 24h
+
+// The three clocks at one instant. The steady clock counts real time, from an arbitrary start.
+pub type Reading { steady: Duration, machine: Moment, server: Moment }
+
+pub shared port ServerClock = Reading { read }
+
+// A start believes the machine's clock however far ahead it is, since the server may have been down
+// for that long.
+pub fn start(saved: Moment) -> Reading {
+  claim result.server == max(saved, result.machine)
+
+  (machine, steady) = read_clocks()
+  Reading { steady, machine, server: max(saved, machine) }
+}
+
+pub fn now() -> Moment { ServerClock.read().time() }
+
+// The server's time in whole milliseconds.
+pub fn Reading.time(self) -> Moment { @server.round_down(1ms) }
+
+fn Reading.read(edit self) -> Reading {
+  (machine, steady) = read_clocks()
+  self = @next(machine, steady)
+  self
+}
+
+// The machine's clock comes first, so that a pause between the two can't put the server ahead.
+fn read_clocks() -> (Moment, Duration) { (Clock.now(), Clock.monotonic_micros() * 1us) }
+
+// If the machine's clock has been changed, that's taken to have happened just after this reading.
+fn Reading.next(self, machine: Moment, steady: Duration) -> Reading {
+  at_real_speed = @server + (steady - @steady)
+  slowly = @server + (slowed(steady) - slowed(@steady))
+  server = if machine - at_real_speed > max_jump { at_real_speed } else { max(slowly, machine) }
+  Reading { steady, machine, server }
+}
+
+// This is applied to the steady clock, and not to each step of it. Steps can be a few microseconds
+// long, so their rounding would add up.
+fn slowed(steady: Duration) -> Duration { steady - steady / 100 }
