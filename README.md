@@ -136,8 +136,13 @@ The proofs are about calls that return. That the code doesn't panic or loop fore
   has the idle time that it caused. The next shift starts where this one ends.
 - A listed gridlock was one throughout, and all of each moment's gridlocks are listed.
 
+**From one reading of the clocks to the next,** if the steady clock that measures real time doesn't go back:
+- The server's time follows the table above, to the microsecond. Whatever the machine's clock says, it
+  moves on by at least 99% of the real time that has passed, and skips 24 hours at most.
+- While the machine's clock is left alone, reading it more often makes no difference.
+
 **For every change to the saved data,** taking the store's word for its tables:
-- The server's time never goes back, and reports wait to be counted in order of time.
+- The saved time never goes back, and reports wait to be counted in order of time.
 - A finished shift's totals, end, periods and gridlocks are never changed, added to or removed.
 - A batch takes the oldest waiting reports. It's only saved if the counting still stands where the
   batch began, and then just the reports that it used are removed.
@@ -145,7 +150,7 @@ The proofs are about calls that return. That the code doesn't panic or loop fore
 **On a connection,** no report or query is taken until a token of that kind has been accepted.
 
 ## What's checked as it runs
-Each save checks that the counting hasn't passed a waiting report or the server's time.
+Each save checks that the counting hasn't passed a waiting report or the saved time.
 
 ## What's only tested
 - Reading the factory file and the clients' lines, when shifts change, and the printed replies,
@@ -157,6 +162,7 @@ Each save checks that the counting hasn't passed a waiting report or the server'
   reports survive crashes and disk faults, on a simulated server.
 - That a batch is small enough to save, and that a shift's report is as of one moment even if the
   planner pauses while reading it.
+- That reports, queries and starts all use the server's time.
 - The errors, and that no token is logged or saved.
 
 test/largest_factory.py runs the real server with 5,000 stations and 50,000 exits. At that size, on

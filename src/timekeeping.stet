@@ -34,6 +34,27 @@ fn read_clocks() -> (Moment, Duration) { (Clock.now(), Clock.monotonic_micros() 
 
 // If the machine's clock has been changed, that's taken to have happened just after this reading.
 fn Reading.next(self, machine: Moment, steady: Duration) -> Reading {
+  // These are in microseconds, and `lead` is how far the machine's clock is ahead.
+  spec real = steady.micros() - @steady.micros()
+  spec passed = result.server.micros() - @server.micros()
+  spec lead = machine.micros() - (@server.micros() + real)
+  spec is_slow = -100 < 100 * passed - 99 * real < 100
+
+  claim result.machine == machine and result.steady == steady
+  claim if @can_reach(steady) {
+    if lead > 24h.micros() {
+      passed == real
+    } else {
+      result.server == machine or (result.server > machine and is_slow)
+    }
+  }
+
+  // **Whatever the machine's clock says, the time never stands still, goes back or skips over a
+  // day.**
+  claim if @can_reach(steady) {
+    0 <= passed <= real + 24h.micros() and 100 * passed > 99 * real - 100
+  }
+
   at_real_speed = @server + (steady - @steady)
   slowly = @server + (slowed(steady) - slowed(@steady))
   server = if machine - at_real_speed > max_jump { at_real_speed } else { max(slowly, machine) }
@@ -43,3 +64,22 @@ fn Reading.next(self, machine: Moment, steady: Duration) -> Reading {
 // This is applied to the steady clock, and not to each step of it. Steps can be a few microseconds
 // long, so their rounding would add up.
 fn slowed(steady: Duration) -> Duration { steady - steady / 100 }
+
+// The steady clock hasn't gone back, and the time is short of where a Moment ends, in 18,000 years.
+spec fn Reading.can_reach(self, steady: Duration) -> Bool {
+  0s <= @steady <= steady and @server.micros() + steady.micros() - @steady.micros() <= 1 << 59
+}
+
+// While the machine's clock is left alone, the time doesn't depend on how often it's read.
+pub proof fn reading_changes_nothing(
+  first: Reading,
+  machine: Moment,
+  steady: Duration,
+  later: Duration,
+) {
+  require first.can_reach(steady) and first.can_reach(later) and steady <= later
+  require machine.micros() + later.micros() - steady.micros() <= 1 << 59
+
+  claim first.next(machine, steady).next(machine + (later - steady), later)
+    == first.next(machine + (later - steady), later)
+}
