@@ -41,6 +41,8 @@ SPEC.md is a short brief. These are the readings that were chosen, and the owner
 - Busy and broken are both active, so a breakdown doesn't end a spell. Any wait or loss of contact
   does, even one that lasts less than a millisecond.
 - Of spells that began in the same millisecond, the station that's first in the factory file wins.
+- The clocks are compared at each request and once a second. A clock warning that lasts less than a
+  second may not be logged, and one that outlasts a restart is logged again.
 - A station's newest connection is the only one that's heard. The station is unknown from when it
   connects until it reports.
 - If the end of a connection can't be saved, the station is still unknown from then on. No report is

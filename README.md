@@ -55,6 +55,7 @@ connection open and repeat its report within the contact timeout, or it becomes 
 `NOW` shows the factory at this moment. There's no `bottleneck` line if no station is active.
 
     now TIME
+    clock_warning machine=TIME                      (only while the clock is wrong: see below)
     bottleneck NAME
     gridlock NAME NAME …
     station NAME busy spell=6.004
@@ -102,7 +103,11 @@ Reports, expiries, spells and shifts all go by the server's own time, which is n
 | Further ahead | Ignores it, and goes on at real speed |
 
 A start takes the later of the saved time and the machine's clock. Setting the clock back, or a jump
-that's ignored, ends no spell or connection. The limits are:
+that's ignored, ends no spell or connection.
+
+While the two differ by more than five seconds, `NOW` has a `clock_warning` with the machine's time.
+The log says `clock warning begins` once, and `clock warning ends` once. Put the machine's clock
+right, and keep these limits in mind:
 
 - **While the server is ahead, durations are 1% short and shifts change early,** by as much as it's
   ahead. Divide by 0.99 for the real length.
@@ -162,7 +167,7 @@ Each save checks that the counting hasn't passed a waiting report or the saved t
   reports survive crashes and disk faults, on a simulated server.
 - That a batch is small enough to save, and that a shift's report is as of one moment even if the
   planner pauses while reading it.
-- That reports, queries and starts all use the server's time.
+- That reports, queries and starts all use the server's time, and the clock warning and its log lines.
 - The errors, and that no token is logged or saved.
 
 test/largest_factory.py runs the real server with 5,000 stations and 50,000 exits. At that size, on

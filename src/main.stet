@@ -28,12 +28,12 @@ Options is cli.Cli { factory as "--factory" }
 
 fn serve(address: net.Address, factory: Factory, access: Access) {
   with ServerClock = timekeeping.start(database.state().clock) {
-    counting.start(factory)
-    listen(address, factory, access)
+    tasks.cancel_when(() => count_and_listen(address, factory, access), timekeeping.keep_watch)
   }
 }
 
-fn listen(address: net.Address, factory: Factory, access: Access) {
+fn count_and_listen(address: net.Address, factory: Factory, access: Access) {
+  counting.start(factory)
   has_listened = listener.serve(
     address.host,
     address.port,

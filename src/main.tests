@@ -887,6 +887,8 @@ fn is_about(ms: Int, expected: Duration) -> Bool { (1ms * ms - expected).abs() <
 
 fn spell(live: [Text], station: Str) -> Int { field(live, "station {station}", "spell") }
 
+fn has_warning(live: [Text]) -> Bool { live.any(line => line.starts_with("clock_warning ")) }
+
 // Wash works for 15 real seconds, and for the last 10 of them etch works and the robot is blocked.
 // Returns what NOW says as they all hang up.
 fn wash_before_etch() -> List<Text> {
@@ -911,6 +913,7 @@ fn wash_before_etch() -> List<Text> {
 
 fn expect_wash_counted_slowly() {
   live = wash_before_etch()
+  expect live[1].starts_with("clock_warning machine=2027-03-01T16:00:")
   expect is_about(spell(live, "wash"), 14.85s) and is_about(spell(live, "etch"), 9.9s)
 
   wait(6s)
@@ -936,10 +939,12 @@ test "a clock that was briefly a year ahead leaves no trace, even after a restar
     wait_until(began, 10s)
     live = ask("NOW")
     expect in_whole_seconds(live[0]) == "now 2027-03-01T17:00:10"
+    expect in_whole_seconds(live[1]) == "clock_warning machine=2028-02-29T17:00:10"
     expect is_about(spell(live, "etch"), 10s)
     expect ask(first_shift)[0].contains(" counted_until=")
 
     move_clock(-24h * 365)
+    expect not has_warning(ask("NOW"))
     scenarios.close("etch")
     restart_with(factory_file)
     restarted = wash_before_etch()
@@ -976,6 +981,7 @@ test "whatever the clock does, the server's time moves on, and the spells with i
       passed = shown_time(after) - shown_time(before)
       expected = if error > 24h { pause } else { pause + max(error, -pause / 100) }
       expect is_about(passed.ms(), expected)
+      expect has_warning(after) == (error < -5s or error > 24h)
       if passed > 30s {
         expect after.count(line => line.ends_with(" unknown")) == 4
       } else {
@@ -1020,6 +1026,7 @@ test "the server jumps to a clock that's up to a day ahead, and the gap is unkno
     (jump, expected) = each((23h, "now 2027-03-02T16:00:00"), (24h, "now 2027-03-02T17:00:00"))
     move_clock(jump)
     expect in_whole_seconds(ask("NOW")[0]) == expected
+    expect not has_warning(ask("NOW"))
 
     wait(6s)
     for moment in ["01T17", "02T01", "02T09"] {
@@ -1035,9 +1042,11 @@ test "a clock that's over a day ahead is ignored until a restart, and then the g
     move_clock(25h)
     wait(1m)
     expect in_whole_seconds(ask("NOW")[0]) == "now 2027-03-01T17:01:00"
+    expect live_lines()[0] == "clock_warning machine=2027-03-02T18:01:00"
 
     restart_with(factory_file)
     expect in_whole_seconds(ask("NOW")[0]) == "now 2027-03-02T18:01:00"
+    expect not has_warning(ask("NOW"))
     wait(6s)
     for query in [first_shift, "SHIFT 2027-03-02T09:00:00+08:00", "SHIFT"] {
       lines = ask(query)
@@ -1065,5 +1074,55 @@ test "a shift ends by the server's time, and stays as it was if the clock is set
     restart_with(factory_file)
     wait(6s)
     expect ask(first_shift) == lines
+  })
+}
+
+// How many times the log has said that the warning begins, and that it ends.
+fn logged_warnings(since: scenarios.Checkpoint) -> List<Int> {
+  ["begins", "ends"].map(word => since.log_lines().count(it => it.contains("clock warning {word}")))
+}
+
+test "ten seconds are worked off in 1,000, and the warning ends halfway" {
+  with_server(() => {
+    connect("etch")
+    began = checkpoint()
+    report("etch", "BUSY")
+    move_clock(-10s)
+    for (elapsed, ahead, logged) in [(400s, 6s, [1, 0]), (600s, 4s, [1, 1]), (1_100s, 0s, [1, 1])] {
+      while time_since(began) < elapsed - 25s {
+        wait(20s)
+        report("etch", "BUSY")
+      }
+
+      wait_until(began, elapsed)
+      machine = machine_time()
+      live = ask("NOW")
+      expect is_about((shown_time(live) - machine).ms(), ahead)
+      expect is_about(spell(live, "etch"), elapsed - 10s + ahead)
+      expect has_warning(live) == (ahead == 6s) and logged_warnings(began) == logged
+      report("etch", "BUSY")
+    }
+  })
+}
+
+test "each warning is logged in time, even with no clients and a disk that has stalled" {
+  with_server(() => {
+    began = checkpoint()
+    set_disk_fault(each(:ok, :full, :slow(45s)))
+    for done, error in [-1h, 25h] {
+      move_clock(error)
+      wait(10s)
+      expect logged_warnings(began) == [done + 1, done]
+      move_clock(-error)
+      wait(10s)
+      expect logged_warnings(began) == [done + 1, done + 1]
+    }
+  })
+}
+
+test "the server goes on when the clock is decades behind, or centuries ahead" {
+  with_server(() => {
+    move_clock(24h * 365 * each(-57, 230))
+    expect has_warning(wash_before_etch())
   })
 }

@@ -4,11 +4,17 @@ import ./books { Gridlock, Period }
 import ./floor { Floor }
 import ./layout { Layout, Name }
 import ./tally { Tally }
+import ./timekeeping { Reading }
 import ./waits { Activity, Cause }
 
-pub fn live_view(layout: Layout, floor: Floor, now: Moment, time_zone: Zone) -> Text {
+pub fn live_view(layout: Layout, floor: Floor, clocks: Reading, time_zone: Zone) -> Text {
+  now = clocks.time()
   diagnosis = waits.diagnose(layout, floor, now)
   var out = "now {local(time_zone, now)}\n"
+  if clocks.warning() is some(machine) {
+    out.add("clock_warning machine={local(time_zone, machine)}\n")
+  }
+
   if diagnosis.bottleneck is some(id) { out.add("bottleneck {layout.stations[id].name}\n") }
   for stations in diagnosis.gridlocks {
     out.add("gridlock {stations.map(id => layout.stations[id].name).join(" ")}\n")

@@ -13,7 +13,7 @@ import ./layout { StationId }
 import ./protocol { Refusal }
 import ./replies
 import ./state { database, GridlockKey }
-import ./timekeeping
+import ./timekeeping { ServerClock }
 
 const max_line_size = 512
 const planner_idle_timeout = 1h
@@ -116,7 +116,7 @@ fn serve_planner(edit connection: listener.Connection, factory: Factory) {
 
 fn live_view(factory: Factory) -> Text {
   floor = contacts.latest_floor(database.state())
-  replies.live_view(factory.layout, floor, timekeeping.now(), factory.schedule.zone)
+  replies.live_view(factory.layout, floor, ServerClock.read(), factory.schedule.zone)
 }
 
 // A shift's report can be of any length, so it's read and sent in pages. A planner may take longer

@@ -2,7 +2,11 @@
 // can, and otherwise runs on by the steady clock, which can't be set.
 must only panic explicitly
 
+import tasks
+
 const max_jump = 24h
+const max_difference = 5s  // Beyond this, planners and the log are warned.
+const watch_interval = 1s
 
 // The three clocks at one instant. The steady clock counts real time, from an arbitrary start.
 pub type Reading { steady: Duration, machine: Moment, server: Moment }
@@ -22,6 +26,29 @@ pub fn now() -> Moment { ServerClock.read().time() }
 
 // The server's time in whole milliseconds.
 pub fn Reading.time(self) -> Moment { @server.round_down(1ms) }
+
+// Returns the machine's time, if it's too far from the server's.
+pub fn Reading.warning(self) -> Moment? {
+  if (@machine - @server).abs() > max_difference { @machine } else { none }
+}
+
+// Logs when the warning begins and when it ends, until it's canceled. It has a task to itself,
+// since the counting can be held up by the disk.
+pub fn keep_watch() {
+  var was_warning = false
+  loop {
+    reading = ServerClock.read()
+    is_warning = reading.warning() is not none
+    if is_warning and not was_warning {
+      Log.line("clock warning begins: machine={reading.machine} server={reading.time()}")
+    } else if was_warning and not is_warning {
+      Log.line("clock warning ends: the machine and the server are within {max_difference} again")
+    }
+
+    was_warning = is_warning
+    if tasks.sleep(watch_interval) is not :woke { return }
+  }
+}
 
 fn Reading.read(edit self) -> Reading {
   (machine, steady) = read_clocks()
