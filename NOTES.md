@@ -60,6 +60,8 @@ SPEC.md is a short brief. These are the readings that were chosen, and the owner
 - The server doesn't start if it can't write to its disk.
 - After a crash, the stations are unknown from the server's last save, which is normally at most
   five seconds earlier. The first shift is unknown up to the server's first start.
+- A shutdown saves the server's time, and waits a second at most for that. After a crash, a start with
+  the clock behind goes on from the last save, which may be before the last time that `NOW` showed.
 - If the counting runs out of memory it's tried again. After twelve such turns in a row the server
   exits, and the next start counts what was waiting before it listens.
 - A station that's added in mid-shift is unknown until then. One that's removed stays in that

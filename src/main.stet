@@ -44,6 +44,10 @@ fn count_and_listen(address: net.Address, factory: Factory, access: Access) {
     background: () => counting.keep_counting(factory),
   )
   if not has_listened { tasks.quit(1) }
+
+  // If the machine's clock is behind at the next start, the time goes on from here. That isn't
+  // worth waiting for a stalled disk.
+  tasks.limit_waits(1s, counting.save_time)
 }
 
 // The exit code is 2 for a bad setting, 3 if the data is in use, 4 if it's damaged, and 1 for any

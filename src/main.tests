@@ -1126,3 +1126,26 @@ test "the server goes on when the clock is decades behind, or centuries ahead" {
     expect has_warning(wash_before_etch())
   })
 }
+
+test "if the clock is set back while the server is stopped, its time goes on from where it stopped" {
+  with_server(() => {
+    wait(each(0s, 4s))
+    stopped = machine_time()
+    send_sigterm()
+    move_clock(-1h)
+    began = checkpoint()
+    start([])
+    expect stopped <= shown_time(ask("NOW")) <= stopped + time_since(began)
+    expect_wash_counted_slowly()
+  })
+}
+
+// On a stalled disk, the server waits 1 s for the save, and then the store waits 5 s as it closes.
+test "a shutdown is clean even if the time can't be saved" {
+  with_server(() => {
+    set_disk_fault(each(:full, :error, :slow(45s)))
+    began = checkpoint()
+    send_sigterm()
+    expect began.exit_codes() == [0] and time_since(began) < 7s
+  })
+}
