@@ -1149,3 +1149,23 @@ test "a shutdown is clean even if the time can't be saved" {
     expect began.exit_codes() == [0] and time_since(began) < 7s
   })
 }
+
+// At 99%, the timeout of 30 s lasts 30.303 real seconds.
+test "a silent station keeps its spell and its connection for the timeout, by the server's time" {
+  with_server(() => {
+    (error, timeout) = each((0s, 30s), (25h, 30s), (-1h, 30.303s))
+    connect("etch")
+    began = checkpoint()
+    report("etch", "BUSY")
+    move_clock(error)
+    wait_until(began, timeout - 20ms)
+    repeated = checkpoint()
+    report("etch", "BUSY")
+    expect spell(ask("NOW"), "etch") > 30s.ms()
+
+    wait_until(repeated, timeout + 20ms)
+    expect write_bytes("etch", "", 1ms).is_closed()
+    wait(6s)
+    expect is_about(field(ask("SHIFT"), "station etch", "busy"), 60s - 20ms)
+  })
+}
