@@ -68,5 +68,5 @@ SPEC.md is a short brief. These are the readings that were chosen, and the owner
   shift's report, and is unknown from then on. A renamed station counts as both. If the server was
   down across a change of shift, the new layout applies from the shift in which it stopped.
 - If the schedule is changed, the running shift keeps its end, and the next starts there.
-- A station's connection is closed when it has been silent for the contact timeout, and a planner's
-  after an hour.
+- A station's connection is closed when it has been silent for the contact timeout, both in real time
+  and by the server's. A planner's is closed after a real hour.

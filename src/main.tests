@@ -1169,3 +1169,16 @@ test "a silent station keeps its spell and its connection for the timeout, by th
     expect is_about(field(ask("SHIFT"), "station etch", "busy"), 60s - 20ms)
   })
 }
+
+test "a station whose timeout is lengthened is still told of an error, and can't stall in mid-line" {
+  with_server(() => {
+    move_clock(-1h)
+    connect("wash")
+    _ = write_bytes("wash", "BU", 0s)
+    began = checkpoint()
+    connect("etch")
+    wait_until(began, 30.2s)
+    expect send("etch", "IDLE") == "ERR bad_command"
+    expect write_bytes("wash", "", 1ms).is_closed()
+  })
+}

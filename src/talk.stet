@@ -95,10 +95,10 @@ fn check_token(socket: net.Conn, token: Str, tokens: config.Tokens) {
 
 fn serve_station(edit connection: listener.Connection, factory: Factory, station: StationId) {
   contact = Contact(station)
-  connection.idle_timeout = factory.contact_timeout
   loop {
     connection.send("OK\n")
-    report = protocol.parse_report(next_line(edit connection), factory.layout, station)
+    line = next_line_within(edit connection, factory.contact_timeout)
+    report = protocol.parse_report(line, factory.layout, station)
     contact.report(report, factory.contact_timeout)
   }
 }
@@ -168,4 +168,21 @@ fn send_shift(edit connection: listener.Connection, factory: Factory, including:
 fn next_line(edit connection: listener.Connection) -> List<u8> {
   connection.mark_idle()  // A shutdown doesn't wait for a connection that is between requests.
   connection.read_line(max_line_size)
+}
+
+// The listener's timeout is in real time, so it can run out before this much of the server's has
+// passed. Closing then would end a spell whose report hasn't expired.
+fn next_line_within(edit connection: listener.Connection, timeout: Duration) -> List<u8> {
+  deadline = timekeeping.now() + timeout
+  connection.idle_timeout = timeout
+  connection.read_timeout = timeout
+  loop {
+    return next_line(edit connection) catch :idle {
+      left = deadline - timekeeping.now()
+      is_mid_line = connection.buffered_size() > 0
+      if left <= 0s or is_mid_line { fail listener.EndReason.idle }
+      connection.idle_timeout = left
+      continue
+    }
+  }
 }
