@@ -768,6 +768,47 @@ test "however the disk comes and goes, a station is known just while it's in con
   })
 }
 
+// This many more stations report BUSY, and hang up `apart` from each other while the disk is full.
+fn expect_each_cut_off_at_its_hang_up(count: Size, apart: Duration) {
+  names = List.filled_by(count, n => "s{n}")
+  entries = names.map(name => "\{\"name\": \"{name}\"},").join("")
+  restart_with(
+    factory_file.replace(`"stations": [`, `"contact_timeout_seconds": 600, "stations": [` + entries)
+  )
+
+  reported = names.map(name => {
+    connect(name)
+    began = checkpoint()
+    report(name, "BUSY")
+    began
+  })
+
+  set_disk_fault(:full)
+  busy_times = tasks.map_index(count, n => {
+    wait(apart * n)
+    busy_time = time_since(reported[n])
+    scenarios.close(names[n])
+    busy_time
+  })
+
+  all_unknown = (names + ["stocker", "robot", "etch", "wash"]).map(it => "station {it} unknown")
+  wait(100s)
+  set_disk_fault(:ok)
+  wait(30s)
+  expect live_lines() == all_unknown
+
+  shift = ask("SHIFT")
+  for n, name in names {
+    expect is_about(field(shift, "station {name}", "busy"), busy_times[n])
+  }
+}
+
+// Their ends are saved 100 at a time.
+test "however many stations a full disk cuts off, each is unknown from its own hang-up" {
+  set_time_limit(120s)
+  with_server(() => expect_each_cut_off_at_its_hang_up(each(1, 100, 101, 150, 301), each(50ms, 0s)))
+}
+
 // ## A changed factory file
 
 fn restart_with(file: Str) {
