@@ -792,7 +792,11 @@ fn expect_each_cut_off_at_its_hang_up(count: Size, apart: Duration) {
   })
 
   all_unknown = (names + ["stocker", "robot", "etch", "wash"]).map(it => "station {it} unknown")
-  wait(100s)
+  for pause in [10ms, 100s] {
+    wait(pause)
+    expect live_lines() == all_unknown
+  }
+
   set_disk_fault(:ok)
   wait(30s)
   expect live_lines() == all_unknown
