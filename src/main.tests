@@ -768,14 +768,20 @@ test "however the disk comes and goes, a station is known just while it's in con
   })
 }
 
-// This many more stations report BUSY, and hang up `apart` from each other while the disk is full.
-fn expect_each_cut_off_at_its_hang_up(count: Size, apart: Duration) {
+// Restarts with this many more stations and a contact timeout of 600 s, and returns their names.
+fn add_stations(count: Size) -> List<Text> {
   names = List.filled_by(count, n => "s{n}")
   entries = names.map(name => "\{\"name\": \"{name}\"},").join("")
   restart_with(
     factory_file.replace(`"stations": [`, `"contact_timeout_seconds": 600, "stations": [` + entries)
   )
 
+  names
+}
+
+// The stations report BUSY, and hang up `apart` from each other while the disk is full.
+fn expect_each_cut_off_at_its_hang_up(count: Size, apart: Duration) {
+  names = add_stations(count)
   reported = names.map(name => {
     connect(name)
     began = checkpoint()
@@ -811,6 +817,42 @@ fn expect_each_cut_off_at_its_hang_up(count: Size, apart: Duration) {
 test "however many stations a full disk cuts off, each is unknown from its own hang-up" {
   set_time_limit(120s)
   with_server(() => expect_each_cut_off_at_its_hang_up(each(1, 100, 101, 150, 301), each(50ms, 0s)))
+}
+
+test "however many are cut off, in whatever way and on whatever disk, none waits for the rest" (
+  seed: u32,
+) {
+  set_time_limit(120s)
+  with_server(() => {
+    var rng = random.new(u64(seed))
+    names = add_stations(1 + rng.below(60))
+    plans = names.map(name => (name, 1s + 1ms * rng.below(1_000), rng.below(2) == 0))
+    _ = tasks.map(names, name => connect(name))
+    began = checkpoint()
+    _ = tasks.map(names, name => report(name, "BUSY"))
+
+    is_failing = rng.below(3) > 0
+    set_disk_fault(
+      if not is_failing { :slow(300ms) } else if rng.below(2) == 0 { :full } else { :error }
+    )
+    busy_times = tasks.map(plans, ((name, at, reports_first)) => {
+      wait_until(began, at)
+      if is_failing and reports_first { expect send(name, "STARVED") == "ERR down" }
+      busy_time = time_since(began)
+      scenarios.close(name)
+      expect busy_time < at + 1s
+      busy_time
+    })
+
+    wait(10ms)
+    expect live_lines().all(line => line.ends_with(" unknown"))
+    set_disk_fault(:ok)
+    wait(11s)
+    shift = ask("SHIFT")
+    for n, (name, at, _) in plans {
+      expect at - 10ms <= 1ms * field(shift, "station {name}", "busy") <= busy_times[n] + 10ms
+    }
+  })
 }
 
 // ## A changed factory file
