@@ -26,7 +26,8 @@ SPEC.md is a short brief. These are the readings that were chosen, and the owner
 
 ## Rules that must always hold
 1. Each station's busy, broken, starved, blocked and unknown times add up exactly to the shift.
-2. Time when a station is out of contact counts as unknown, and never as what it last said.
+2. Time when a station is out of contact counts as unknown, and never as what it last said. That
+   holds however many are cut off with it, and even if the disk fails.
 3. A starved or blocked station is never named as the bottleneck.
 4. The bottleneck is the station that has been busy or broken for longest without a break.
 5. Every circle of blocked stations is reported as gridlock, and nothing else is.
@@ -45,8 +46,8 @@ SPEC.md is a short brief. These are the readings that were chosen, and the owner
   second may not be logged, and one that outlasts a restart is logged again.
 - A station's newest connection is the only one that's heard. The station is unknown from when it
   connects until it reports.
-- If the end of a connection can't be saved, the station is still unknown from then on. No report is
-  taken until that has been saved.
+- No later report is taken until the end of a connection has been saved. If that fails, all the reports
+  that were waiting for it get `ERR down`.
 - A gridlock has only the stations on its circles, and circles that share a station are one
   gridlock. A loop of starved stations isn't a gridlock.
 - Shifts follow the local clocks, so one can be an hour longer or shorter. A change at a time that

@@ -163,8 +163,8 @@ Each save checks that the counting hasn't passed a waiting report or the saved t
 - That batches join up into a whole shift, and that their gridlocks are saved. The books are compared
   with a plain model, and the saved history has to be the same however the batches are cut.
 - That each station's totals follow it when the factory file is changed in mid-shift.
-- That a closed connection is lost contact, even if that can't be saved at once, and that confirmed
-  reports survive crashes and disk faults, on a simulated server.
+- That a closed connection is lost contact, even if hundreds can't be saved at once, and that
+  confirmed reports survive crashes and disk faults, on a simulated server.
 - That a batch is small enough to save, and that a shift's report is as of one moment even if the
   planner pauses while reading it.
 - That reports, queries and starts all use the server's time, and the clock warning and its log lines.

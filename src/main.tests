@@ -855,6 +855,21 @@ test "however many are cut off, in whatever way and on whatever disk, none waits
   })
 }
 
+test "a stream of hang-ups doesn't hold up another station's report" {
+  with_server(() => {
+    names = add_stations(100)
+    _ = tasks.map(names + ["etch"], name => connect(name))
+    set_disk_fault(:slow(200ms))
+    _ = tasks.map_index(names.size, n => {
+      wait(50ms * n)
+      scenarios.close(names[n])
+      began = checkpoint()
+      if n == 10 { report("etch", "BUSY") }
+      expect time_since(began) < 1.5s
+    })
+  })
+}
+
 // ## A changed factory file
 
 fn restart_with(file: Str) {
