@@ -1,7 +1,7 @@
 # Notes
 
 ## Open questions
-SPEC.md is a short brief. These are the readings that were chosen, and the owner may want others.
+None. SPEC.md is a short brief, and the owner has decided these readings of it.
 
 1. **Is the bottleneck chosen from the whole factory, or only from the stations that others wait
    on?** From the whole factory, as in the usual active period method. So a station that has been
@@ -12,15 +12,14 @@ SPEC.md is a short brief. These are the readings that were chosen, and the owner
    station says that it's waiting for the other exit, as in `BLOCKED etch-2`.
 4. **When does silence become lost contact?** When the contact timeout runs out, and not back at
    the last report. A closed connection is lost contact at once.
-5. **What should happen when the machine's clock is wrong?** The owner has settled this: the server
-   keeps its own time, by the rule in README.md.
+5. **What should happen when the machine's clock is wrong?** The server keeps its own time and warns
+   of the difference, by the rule in README.md.
 6. **Should stations put their own times on their reports?** They don't, so their clocks don't
    matter. But a station's next line or hang-up isn't read until its last report is on disk, so a
    disk that stalls for four seconds can make a report four seconds late.
 7. **Is the factory's network trusted?** Yes. Any station token lets a client report as any station,
    short tokens are accepted, and a private address can guess thousands a second. Clients that have
-   signed in have no quota, so one can fill the connections or the disk. Tokens could be tied to
-   stations, and have a minimum length.
+   signed in have no quota, so one can fill the connections or the disk.
 8. **How long is the history kept?** Forever. That's little in ordinary use, but a large gridlock that
    changes at every report can add about 200 MB a minute.
 

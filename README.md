@@ -24,8 +24,14 @@ In bash:
     timeout 1 cat <&5
     kill $!
 
-Each variable lists `name:token` pairs, with commas between them. Nothing is encrypted, so keep the
-server on a trusted network. The history in `--data` is kept forever.
+Each variable lists `name:token` pairs, with commas between them. Before you rely on it:
+
+- **Keep the server on a trusted network.** Nothing is encrypted, and any station token can report as
+  any station.
+- **A stalled disk makes reports late.** A station's next line or hang-up isn't read, or timed, until
+  its last report is on disk. So a stall of four seconds can make one four seconds late.
+- **The history in `--data` is kept forever,** so watch the disk. It grows little in ordinary use, but
+  a large gridlock that changes at every report can add about 200 MB a minute.
 
 The [factory file](examples/factory.json) is read at each start, and may be changed between starts.
 
@@ -167,7 +173,8 @@ Each save checks that the counting hasn't passed a waiting report or the saved t
   confirmed reports survive crashes and disk faults, on a simulated server.
 - That a batch is small enough to save, and that a shift's report is as of one moment even if the
   planner pauses while reading it.
-- That reports, queries and starts all use the server's time, and the clock warning and its log lines.
+- That reports, queries and starts all use the server's time, and that a shutdown saves it.
+- The clock warning, and its lines in the log.
 - The errors, and that no token is logged or saved.
 
 test/largest_factory.py runs the real server with 5,000 stations and 50,000 exits. At that size, on
