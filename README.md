@@ -105,7 +105,7 @@ Reports, expiries, spells and shifts all go by the server's own time, which is n
 | If the machine's clock is | The running server's time |
 |-|-|
 | Behind | Runs at 99% of real speed until they meet |
-| Ahead by 24 hours or less | Jumps to it. Reports expire in the gap, and the rest of it is unknown |
+| Ahead by 24 hours or less | Jumps to it. The gap counts as silence, so a long one is mostly unknown |
 | Further ahead | Ignores it, and goes on at real speed |
 
 A start takes the later of the saved time and the machine's clock. Setting the clock back, or a jump
