@@ -1,7 +1,11 @@
 # Notes
 
 ## Open questions
-None. SPEC.md is a short brief, and the owner has decided these readings of it.
+- **If `time_zone` is changed, which zone should a finished shift be shown in?** Its area reports may
+  never change, so they keep the zone that it was finished in. Plain `SHIFT` goes by the file's, as it
+  always has. The two then give the same moments with different offsets.
+
+SPEC.md is a short brief, and the owner has decided these readings of it.
 
 1. **Is the bottleneck chosen from the whole factory, or only from the stations that others wait
    on?** From the whole factory, as in the usual active period method. So a station that has been
@@ -36,6 +40,11 @@ None. SPEC.md is a short brief, and the owner has decided these readings of it.
 9. A finished shift's times, periods and gridlocks never change.
 10. The running server's time never stands still or goes back. That and the rules above hold whatever
     the machine's clock does.
+11. An area's `held_up_by` and `other_idle` times add up exactly to its stations' starved and blocked
+    time.
+12. An area's periods cover the counted shift with no gap or overlap. They name its busy or broken
+    station with the longest spell whenever it has one, and nobody otherwise.
+13. A finished shift's area reports never change, whatever is done to the factory file.
 
 ## Other rules
 - Busy and broken are both active, so a breakdown doesn't end a spell. Any wait or loss of contact
@@ -67,6 +76,12 @@ None. SPEC.md is a short brief, and the owner has decided these readings of it.
 - A station that's added in mid-shift is unknown until then. One that's removed stays in that
   shift's report, and is unknown from then on. A renamed station counts as both. If the server was
   down across a change of shift, the new layout applies from the shift in which it stopped.
+- A station keeps its area for the whole of a shift, even if it's removed and then put back in another.
+  If the server was down across a change of shift, a move shows from the shift after the one in which
+  it stopped.
+- A station that's moved in mid-shift can be its new area's bottleneck in the live views, and its old
+  area's in that shift's report.
+- An `area` of `null` is no area. A query for a name that no area could have gets `ERR no_such_area`.
 - If the schedule is changed, the running shift keeps its end, and the next starts there.
 - A station's connection is closed when it has been silent for the contact timeout, both in real time
   and by the server's. A planner's is closed after a real hour.
