@@ -1,10 +1,11 @@
-// The factory's stations, and which of them pass boxes to which.
+// The factory's stations, their areas, and which of them pass boxes to which.
 import json { Json }
 import server/store
 
 // These are generous sizes for one server. A large factory has a couple of thousand stations.
 pub const max_stations = 5_000
 pub const max_exits = 50_000
+pub const max_areas = 100
 
 pub type Name = Text
   where is_name(it), "must be 1 to 64 letters, digits, dots, dashes or underscores"
@@ -12,19 +13,32 @@ pub type Name = Text
 // A station's position in the layout.
 pub type StationId = Size
 
+// An area's position among the layout's areas, or among a shift's.
+pub type AreaId = Size
+
 // A station as the factory file gives it. Its exits are the stations that it passes boxes to.
-pub data Entry is Json { name: Name, exits: List<Name> = [] }
+pub data Entry is Json { name: Name, exits: List<Name> = [], area: Name? = none }
 
 // A station's feeders are the stations that have it as an exit.
-pub data Station { name: Name, exits: List<StationId> = [], feeders: List<StationId> = [] }
+pub data Station {
+  name: Name,
+  exits: List<StationId> = [],
+  feeders: List<StationId> = [],
+  area: AreaId? = none,
+}
 
-pub type Layout { pub readonly stations: List<Station>, ids: Map<Text, StationId> }
+pub type Layout {
+  pub readonly stations: List<Station>,
+  ids: Map<Text, StationId>,
+  pub readonly areas: List<Name> = [],  // in the order that the file first mentions them
+}
 
 pub Layout is store.Row
 
 pub type LayoutError =
   | no_stations
   | too_large
+  | too_many_areas
   | repeated_station(Name)
   | missing_exit(station: Name, exit: Name)
   | repeated_exit(station: Name, exit: Name)
@@ -35,6 +49,7 @@ pub LayoutError is Shown {
     match self {
       :no_stations => "the factory has no stations"
       :too_large => "a factory may have {max_stations} stations and {max_exits} exits at most"
+      :too_many_areas => "a factory may have {max_areas} areas at most"
       :repeated_station(name) => "the station {name} is listed twice"
       :missing_exit(station, exit) => "{station} has the exit {exit}, which isn't a station"
       :repeated_exit(station, exit) => "{station} has the exit {exit} twice"
@@ -70,7 +85,11 @@ pub fn Layout.new(entries: [Entry]) -> Layout {
     ids[entry.name] = id
   }
 
-  var stations = entries.map(entry => Station { name: entry.name })
+  areas = areas_of(entries)
+  var stations = entries.map(entry => {
+    Station { name: entry.name, area: areas.find_where(name => name == entry.area) }
+  })
+
   for id, entry in entries {
     invariant stations.size == entries.size and feeders_match_exits(stations)
     invariant every at, it in stations {
@@ -95,7 +114,17 @@ pub fn Layout.new(entries: [Entry]) -> Layout {
     }
   }
 
-  Layout { stations, ids }
+  Layout { stations, ids, areas }
+}
+
+fn areas_of(entries: [Entry]) -> List<Name> {
+  var areas = List<Name>()
+  for entry in entries {
+    areas.push_unique(entry.area else continue)
+    if areas.size > max_areas { fail LayoutError.too_many_areas }
+  }
+
+  areas
 }
 
 spec fn feeders_match_exits(stations: [Station]) -> Bool {

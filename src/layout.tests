@@ -16,3 +16,20 @@ test "a layout that makes no sense is refused" {
   expect Layout(List.filled_by(max_stations + 1, i => entry("s{i}"))) fails :too_large
   expect Layout([entry("a", List.filled(max_exits + 1, "b")), entry("b")]) fails :too_large
 }
+
+test "areas are in the order of their first mention, and may share a station's name" {
+  layout = Layout([
+    Entry { name: "wash", area: "wet" },
+    Entry { name: "stocker" },
+    Entry { name: "etch", area: "etch" },
+    Entry { name: "dry", area: "wet" },
+  ])
+  expect layout.areas == ["wet", "etch"]
+  expect layout.stations.map(station => station.area) == [0, none, 1, 0]
+}
+
+test "there may be 100 areas, and no more" {
+  entries = List.filled_by(5_000, i => Entry { name: "s{i}", area: "a{i % 100}" })
+  expect Layout(entries).areas.size == 100
+  expect Layout(entries[1..] + [Entry { name: "extra", area: "a100" }]) fails :too_many_areas
+}

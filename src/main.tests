@@ -307,6 +307,8 @@ test "a factory file that makes no sense stops the start, and the log says why" 
     ("22:00", "25:00", "shift_changes must be a time of day"),
     (`"name": "wash"`, `"name": "dry"`, "isn't a station"),
     (`"name": "wash"`, `"name": "wash 2"`, "must be 1 to 64 letters"),
+    (`"name": "wash"`, `"name": "wash", "area": ""`, "must be 1 to 64 letters"),
+    (`"name": "wash"`, `"name": "wash", "area": "wet bench"`, "must be 1 to 64 letters"),
   )
   files: [(Str, [u8])] = [("factory.json", factory_file.replace(right, wrong))]
   scenarios.run(main, autostart: false, settings: tokens, files: files, () => {
