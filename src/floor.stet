@@ -1,6 +1,6 @@
 // What the stations are doing, by their latest reports, and which of them is the bottleneck.
 import server/store
-import ./layout { StationId }
+import ./layout { AreaId, StationId }
 
 pub type Condition = busy | broken | starved | blocked | unknown
 
@@ -117,12 +117,32 @@ pub fn Floor.bottleneck(self, now: Moment) -> StationId? {
 
   var longest: StationId? = none
   for id, status in @statuses {
-    if not status.condition_at(now).is_active() { continue }
-    if longest is some(other) and @statuses[other].spell_start <= status.spell_start { continue }
-    longest = id
+    if @takes_over(status, longest, now) { longest = id }
   }
 
   longest
+}
+
+// Returns each area's bottleneck, given the area that each station is in.
+pub fn Floor.area_bottlenecks(
+  self,
+  now: Moment,
+  area_of: [AreaId?],
+  area_count: Size,
+) -> List<StationId?> {
+  var longest = List<StationId?>.filled(area_count, none)
+  for id, status in @statuses {
+    area = area_of[id] else continue
+    if @takes_over(status, longest[area], now) { longest[area] = id }
+  }
+
+  longest
+}
+
+// Whether a station is active, with a longer spell than the longest that has been found so far.
+fn Floor.takes_over(self, status: Status, longest: StationId?, now: Moment) -> Bool {
+  if not status.condition_at(now).is_active() { return false }
+  status.spell_start < @statuses[longest else return true].spell_start
 }
 
 spec fn is_working_or_broken(status: Status, now: Moment) -> Bool {

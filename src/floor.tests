@@ -40,3 +40,10 @@ test "there's no bottleneck while every station is waiting or silent" {
 test "a tie goes to the first station in the layout" {
   expect floor_after([(5, 2, :busy), (5, 1, :broken)]).bottleneck(second(5)) == 1
 }
+
+test "an area's bottleneck is chosen in the same way, among its own stations" {
+  floor = floor_after([(0, 0, :busy), (5, 2, :busy), (5, 1, :broken)])
+  expect floor.area_bottlenecks(second(5), [none, 1, 1], 2) == [none, 1]
+  expect floor.area_bottlenecks(second(5), [1, 1, 0], 2) == [2, 0]
+  expect floor.area_bottlenecks(second(30), [0, 1, 1], 2) == [none, 1]
+}

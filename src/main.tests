@@ -1286,3 +1286,145 @@ test "a station whose timeout is lengthened is still told of an error, and can't
     expect write_bytes("wash", "", 1ms).is_closed()
   })
 }
+
+// ## Areas
+
+const areas_file = """
+  \{"time_zone": "Asia/Taipei", "shift_changes": ["06:00", "14:00", "22:00"],
+   "contact_timeout_seconds": 600, "stations": [
+    \{"name": "stocker", "exits": ["robot"]},
+    \{"name": "robot", "exits": ["etch", "wash"], "area": "transport"},
+    \{"name": "etch", "exits": ["robot"], "area": "wet"},
+    \{"name": "wash", "area": "wet"},
+    \{"name": "furnace", "area": "diffusion"}
+  ]}
+  """
+
+fn with_areas(scenario: fn()) {
+  scenarios.run(main, settings: flags + tokens, files: [("factory.json", areas_file)], scenario)
+}
+
+// Goes on to a time of day on 1 March, less the 2 ms that a line takes to reach the server. All but
+// the last minute is skipped.
+fn wait_for(time_of_day: Str) {
+  goal = time.parse("2027-03-01T{time_of_day}+08:00") else panic("not a time: {time_of_day}")
+  if goal - machine_time() > 1m { move_clock(goal - machine_time() - 1m) }
+  wait(goal - machine_time() - 2ms)
+}
+
+// The stations all report at once, so that the times that are counted come out exactly.
+fn report_at(time_of_day: Str, reports: [(Str, Str)]) {
+  wait_for(time_of_day)
+  _ = tasks.map(reports, ((station, line)) => report(station, line))
+}
+
+fn connect_all(stations: [Str]) { _ = tasks.map(stations, station => connect(station)) }
+
+// Returns the error that a planner's question gets.
+fn refusal(query: Str) -> Text {
+  reply = send("planner", "PLANNER {planner_token}\n{query}")
+  scenarios.close("planner")
+  reply.strip_prefix("OK\nERR ") else panic("{query} got {reply}")
+}
+
+// A furnace has the longest spell, and a broken etcher holds up everything else.
+fn break_etch_beside_furnace() {
+  expect send("furnace", "STATION furnace {station_token}\nBUSY") == "OK\nOK"
+  connect_all(["stocker", "robot", "etch", "wash"])
+  report_at("17:00:10", [
+    ("etch", "BROKEN"),
+    ("robot", "BLOCKED etch"),
+    ("stocker", "BLOCKED"),
+    ("wash", "STARVED"),
+  ])
+}
+
+test "NOW names each area's bottleneck, and an area's live view has just its own stations" {
+  with_areas(() => {
+    break_etch_beside_furnace()
+    wait_for("17:00:20")
+    expect ask("AREA wet NOW") == [
+      "now 2027-03-01T17:00:20.000+08:00",
+      "bottleneck etch",
+      "station etch broken spell=10.000",
+      "station wash starved cause=station:etch",
+    ]
+    expect ask("AREA transport NOW")[1..] == ["station robot blocked cause=station:etch"]
+    expect live_lines() == [
+      "bottleneck furnace",
+      "area transport no_bottleneck",
+      "area wet bottleneck=etch",
+      "area diffusion bottleneck=furnace",
+      "station stocker blocked cause=station:etch",
+      "station robot blocked cause=station:etch",
+      "station etch broken spell=10",
+      "station wash starved cause=station:etch",
+      "station furnace busy spell=20",
+    ]
+  })
+}
+
+fn lock_robot_and_etch() {
+  connect_all(["robot", "etch", "wash", "furnace"])
+  report_at("17:01:00", [("robot", "BLOCKED etch"), ("etch", "BLOCKED"), ("furnace", "STARVED")])
+}
+
+test "a gridlock is shown whole in the live view of each area that it reaches" {
+  with_areas(() => {
+    lock_robot_and_etch()
+    for area in ["wet", "transport"] { expect ask("AREA {area} NOW")[1] == "gridlock robot etch" }
+    expect ask("AREA diffusion NOW")[1..] == ["station furnace starved cause=outside"]
+    expect live_lines()[2..4] == ["area diffusion no_bottleneck", "gridlock robot etch"]
+  })
+}
+
+test "an area's live view has the clock warning" {
+  with_areas(() => {
+    move_clock(-1h)
+    expect ask("AREA wet NOW")[1].starts_with("clock_warning machine=2027-03-01T16:00:")
+  })
+}
+
+test "a question about an area is refused if it makes no sense, or comes from a station" {
+  with_areas(() => {
+    for (query, expected) in [
+      ("AREA", "bad_command"),
+      ("AREA wet", "bad_command"),
+      ("AREA wet NOW x", "bad_command"),
+      ("AREA etch NOW", "no_such_area"),
+      ("AREA w/t NOW", "no_such_area"),
+    ] {
+      expect refusal(query) == expected
+    }
+
+    connect("etch")
+    expect send("etch", "AREA wet NOW") == "ERR bad_command"
+  })
+}
+
+test "an area can be called after its main tool" {
+  with_areas(() => {
+    restart_with(areas_file.replace(`"wet"`, `"etch"`))
+    expect ask("AREA etch NOW")[1..] == ["station etch unknown", "station wash unknown"]
+  })
+}
+
+// The usual factory, with more stations that are dealt out among this many areas.
+fn file_with_areas(area_count: Size, added_stations: Size) -> Text {
+  entries =
+    List.filled_by(added_stations, n => "\{\"name\": \"s{n}\", \"area\": \"a{n % area_count}\"},")
+  factory_file.replace(`"stations": [`, `"stations": [` + entries.join(""))
+}
+
+test "a factory of 5,000 stations starts with 100 areas, but not with 101" {
+  with_server(() => {
+    restart_with(file_with_areas(100, 4_996))
+    expect ask("NOW").filter(line => line.starts_with("area "))
+      == List.filled_by(100, n => "area a{n} no_bottleneck")
+
+    send_sigterm()
+    scenarios.write_file("factory.json", file_with_areas(101, 4_996))
+    outcome = scenarios.run_command(flags.join(" "))
+    expect outcome.exit_code == 2 and outcome.stderr.contains("100 areas at most")
+  })
+}

@@ -14,9 +14,10 @@ pub type Refusal =
   | replaced
   | bad_time
   | no_such_shift
+  | no_such_area
 
 pub type Greeting = station(name: Text, token: Text) | planner(token: Text)
-pub type Query = now | shift(including: Moment?)
+pub type Query = now(area: Text?) | shift(including: Moment?)
 
 // Parses a connection's first line, in which the client says who it is.
 pub fn parse_greeting(line: [u8]) -> Greeting {
@@ -54,7 +55,8 @@ pub fn parse_report(line: [u8], layout: Layout, id: StationId) -> Report {
 
 pub fn parse_query(line: [u8]) -> Query {
   match words_of(line) {
-    ["NOW"] => :now
+    ["NOW"] => :now(none)
+    ["AREA", area, "NOW"] => :now(area)
     ["SHIFT"] => :shift(none)
     ["SHIFT", word] => :shift(time.parse(word) else fail Refusal.bad_time)
     else => fail Refusal.bad_command

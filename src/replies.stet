@@ -2,12 +2,19 @@
 import zone { Zone }
 import ./books { Gridlock, Period }
 import ./floor { Floor }
-import ./layout { Layout, Name }
+import ./layout { AreaId, Layout, Name, StationId }
 import ./tally { Tally }
 import ./timekeeping { Reading }
 import ./waits { Activity, Cause }
 
-pub fn live_view(layout: Layout, floor: Floor, clocks: Reading, time_zone: Zone) -> Text {
+// Shows one area, or with none, the whole factory.
+pub fn live_view(
+  layout: Layout,
+  floor: Floor,
+  area: AreaId?,
+  clocks: Reading,
+  time_zone: Zone,
+) -> Text {
   now = clocks.time()
   diagnosis = waits.diagnose(layout, floor, now)
   var out = "now {local(time_zone, now)}\n"
@@ -15,17 +22,35 @@ pub fn live_view(layout: Layout, floor: Floor, clocks: Reading, time_zone: Zone)
     out.add("clock_warning machine={local(time_zone, machine)}\n")
   }
 
-  if diagnosis.bottleneck is some(id) { out.add("bottleneck {layout.stations[id].name}\n") }
+  by_area = floor.area_bottlenecks(now, layout.stations.map(it => it.area), layout.areas.size)
+  bottleneck = if area is some(chosen) { by_area[chosen] } else { diagnosis.bottleneck }
+  if bottleneck is some(id) { out.add("bottleneck {layout.stations[id].name}\n") }
+  if area is none {
+    for at, name in layout.areas { out.add(area_line(layout, name, by_area[at])) }
+  }
+
   for stations in diagnosis.gridlocks {
+    if not stations.any(id => is_shown(layout.stations[id].area, area)) { continue }
     out.add("gridlock {stations.map(id => layout.stations[id].name).join(" ")}\n")
   }
 
   for id, activity in diagnosis.activities {
+    if not is_shown(layout.stations[id].area, area) { continue }
     spell = now - floor.statuses[id].spell_start
     out.add("station {layout.stations[id].name} {describe_activity(layout, activity, spell)}\n")
   }
 
   out
+}
+
+// A reply that isn't about one area shows every station.
+fn is_shown(station_area: AreaId?, chosen: AreaId?) -> Bool {
+  chosen is none or station_area == chosen
+}
+
+fn area_line(layout: Layout, name: Name, bottleneck: StationId?) -> Text {
+  id = bottleneck else return "area {name} no_bottleneck\n"
+  "area {name} bottleneck={layout.stations[id].name}\n"
 }
 
 fn describe_activity(layout: Layout, activity: Activity, spell: Duration) -> Text {

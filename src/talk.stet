@@ -9,7 +9,7 @@ import server/saved_state
 import server/store
 import ./contacts { Contact }
 import ./factory { Factory }
-import ./layout { StationId }
+import ./layout { AreaId, Name, StationId }
 import ./protocol { Refusal }
 import ./replies
 import ./state { database, GridlockKey }
@@ -108,15 +108,20 @@ fn serve_planner(edit connection: listener.Connection, factory: Factory) {
   loop {
     connection.send("OK\n")
     match protocol.parse_query(next_line(edit connection)) {
-      :now => connection.send(live_view(factory))
+      :now(area) => connection.send(live_view(factory, area))
       :shift(including) => send_shift(edit connection, factory, including)
     }
   }
 }
 
-fn live_view(factory: Factory) -> Text {
+fn live_view(factory: Factory, area_name: Str?) -> Text {
+  area = area_name.map(name => find_area(factory.layout.areas, name))
   floor = contacts.latest_floor(database.state())
-  replies.live_view(factory.layout, floor, ServerClock.read(), factory.schedule.zone)
+  replies.live_view(factory.layout, floor, area, ServerClock.read(), factory.schedule.zone)
+}
+
+fn find_area(areas: [Name], name: Str) -> AreaId {
+  areas.find_where(it => it == name) else fail Refusal.no_such_area
 }
 
 // A shift's report can be of any length, so it's read and sent in pages. A planner may take longer
