@@ -1,6 +1,6 @@
 // One shift's totals, which are all in milliseconds.
 import server/store
-import ./layout { Layout, Name, StationId }
+import ./layout { AreaId, Layout, Name, StationId }
 import ./waits { Activity, Cause, Diagnosis }
 
 // Stands for a station within one shift. Unlike a StationId, it stays the same if the layout is
@@ -18,6 +18,8 @@ pub data StationTotals {
   as_bottleneck: Size = 0,
   // The other stations' starved and blocked time that was traced to this one.
   idle_caused: Size = 0,
+  // The one that it had on entering the shift, among the Tally's areas and not the layout's.
+  area: AreaId? = none,
 }
 
 // The idle time that wasn't traced to an active station, by its cause.
@@ -31,6 +33,7 @@ pub type Tally {
   pub readonly counted_until: Moment,
   pub readonly stations: List<StationTotals>,
   pub readonly other_idle: OtherIdle = OtherIdle {},
+  pub readonly areas: List<Name> = [],  // These keep their positions if the layout is changed.
 }
   claim @start <= @counted_until <= @end
 
@@ -65,10 +68,10 @@ pub fn Tally.new(layout: Layout, start: Moment, end: Moment) -> Tally {
   claim every id, station in layout.stations { result.stations[id].name == station.name }
 
   stations = List.filled_by(layout.stations.size, id => {
-    StationTotals { name: layout.stations[id].name, number: id }
+    StationTotals { name: layout.stations[id].name, number: id, area: layout.stations[id].area }
   })
 
-  Tally { start, end, counted_until: start, stations }
+  Tally { start, end, counted_until: start, stations, areas: layout.areas }
 }
 
 pub fn Tally.is_finished(self) -> Bool {
@@ -92,7 +95,8 @@ pub fn Tally.names_by_number(self) -> List<Name> {
   @stations.sorted_by(totals => totals.number).map(totals => totals.name)
 }
 
-// Takes up a layout in the middle of the shift. A new station has been unknown until now.
+// Takes up a layout in the middle of the shift. A new station has been unknown until now, and joins
+// its area at once. The others stay in the areas that they had.
 pub fn Tally.change_layout(edit self, layout: Layout) {
   claim @counted_until == old @counted_until and @start == old @start and @end == old @end
 
@@ -103,11 +107,18 @@ pub fn Tally.change_layout(edit self, layout: Layout) {
   unknown = @counted_until.ms() - @start.ms()
   for station in layout.stations {
     if not known.has(station.name) {
-      @stations.push(StationTotals { name: station.name, number: @stations.size, unknown })
+      area = station.area.map(id => find_or_add(edit @areas, layout.areas[id]))
+      @stations.push(StationTotals { name: station.name, number: @stations.size, unknown, area })
     }
   }
 
   @stations.sort_by_int(totals => layout.find(totals.name) else layout.stations.size)
+}
+
+fn find_or_add(edit areas: List<Name>, name: Name) -> AreaId {
+  if areas.find(name) is some(id) { return id }
+  areas.push(name)
+  areas.size - 1
 }
 
 // Counts the time up to `until`, throughout which the factory was as the diagnosis says.

@@ -78,3 +78,26 @@ test "the totals follow the order of the latest layout" (layouts: List<List<Lett
     expect tally.stations[..names.size].map(totals => Text(totals.name)) == names
   }
 }
+
+test "a station stays in the area that it entered the shift with, even if it leaves and comes back" (
+  layouts: List<List<(Letter, Letter?)>>,
+) {
+  var tally =
+    Tally(Layout([Entry { name: "a" }, Entry { name: "b", area: "c" }]), start, start + 10s)
+  var entered_with = Map<Text, Name?>()
+  entered_with["a"] = none
+  entered_with["b"] = "c"
+  for pairs in layouts {
+    entries =
+      Map.of_pairs(pairs).map((station, area) => Entry { name: station.name, area: area?.name })
+    if entries.is_empty() { continue }
+    tally.change_layout(Layout(entries))
+    for entry in entries { _ = entered_with.get_or_insert(entry.name, entry.area) }
+  }
+
+  for it in tally.stations {
+    expect it.area.map(id => tally.areas[id]) == entered_with[it.name]
+  }
+
+  expect tally.areas.sorted() == Set.of(entered_with.filter_map((_, area) => area)).keys().sorted()
+}
