@@ -2,6 +2,7 @@
 part proofs/books
 
 import server/store
+import ./areas { AreaPeriod, AreaTally }
 import ./floor { are_in_order, Event, Floor, looks_alike }
 import ./layout { Layout, Name }
 import ./schedule { Schedule }
@@ -9,7 +10,7 @@ import ./tally { StationNumber, Stretch, Tally }
 import ./waits { Diagnosis }
 
 // A batch is saved as one change, so it stops once this many periods and gridlocks have ended, or
-// its gridlocks list this many stations. Its last step and those still going on may add 5,000 rows.
+// its gridlocks list this many stations. Its last step and those still going on may add 5,100 rows.
 const max_rows_per_batch = 4_000
 const max_listed_per_batch = 500_000
 
@@ -27,6 +28,7 @@ pub type Books {
   pub readonly tally: Tally,
   period: Period? = none,
   gridlocks: Map<StationNumber, Gridlock> = Map(),  // by their first stations
+  pub readonly areas: List<AreaTally> = [],         // in the order of `tally.areas`
 }
   // What's still going on began in this shift, and has been counted as far as the totals have.
   claim match @period {
@@ -46,7 +48,10 @@ pub data Batch {
   events_used: Size = 0,
   periods: List<Period> = [],
   gridlocks: List<Gridlock> = [],
+  // Only those that have ended, since each area's latest is in its AreaTally.
+  area_periods: List<AreaPeriod> = [],
   finished_shift: Tally? = none,
+  finished_areas: List<AreaTally> = [],
   // The time that was counted, which is what the claims relate the rest to.
   stretches: ProofOnly<List<Stretch>> = proof_only([]),
 }
@@ -65,9 +70,11 @@ pub fn Books.new(layout: Layout, schedule: Schedule, now: Moment) -> Books {
   claim result.tally.is_numbered() and result.tally.counted_until == result.tally.start
   claim result.tally.start <= now < result.tally.end
 
+  first = Tally(layout, schedule.shift_start(now), schedule.shift_end(now))
   Books {
     floor: Floor(layout.stations.size),
-    tally: Tally(layout, schedule.shift_start(now), schedule.shift_end(now)),
+    tally: first,
+    areas: List.filled(first.areas.size, AreaTally(first)),
   }
 }
 
@@ -81,6 +88,7 @@ pub fn Books.restart(edit self, layout: Layout) {
 
   @floor = Floor(layout.stations.size)
   @tally.change_layout(layout)
+  @areas.grow_to(@tally.areas.size, AreaTally(@tally))
 }
 
 // Counts toward `until`, which no later event may precede. It stops early at the end of a shift or
@@ -147,12 +155,12 @@ pub fn Books.count(
   // It only stops early for the reasons given.
   claim (result.events_used == events.size and @tally.counted_until >= until)
     or result.finished_shift is not none
-    or result.periods.size + result.gridlocks.size >= max_rows_per_batch
+    or result.periods.size + result.gridlocks.size + result.area_periods.size >= max_rows_per_batch
     or result.gridlocks.sum(gridlock => gridlock.stations.size) >= max_listed_per_batch
 
   prove are_in_order(events)
   var batch = Batch {}, listed = 0
-  while batch.periods.size + batch.gridlocks.size < max_rows_per_batch
+  while batch.periods.size + batch.gridlocks.size + batch.area_periods.size < max_rows_per_batch
       and listed < max_listed_per_batch {
     invariant batch.finished_shift is none
     invariant @tally.start == old @tally.start and @tally.end == old @tally.end
@@ -211,11 +219,16 @@ pub fn Books.count(
     listed += ended.gridlocks.sum(gridlock => gridlock.stations.size)
     if ended.period is some(period) { batch.periods.push(period) }
     batch.gridlocks.append(ended.gridlocks)
+    batch.area_periods.append(ended.area_periods)
   }
 
   if @period is some(period) { batch.periods.push(period) }
   batch.gridlocks.append(@gridlocks.values())
-  if @tally.is_finished() { batch.finished_shift = @begin_next_shift(layout, schedule) }
+  if @tally.is_finished() {
+    batch.finished_areas = @areas
+    batch.finished_shift = @begin_next_shift(layout, schedule)
+  }
+
   batch
 }
 
@@ -299,7 +312,12 @@ spec fn circles_in(stretch: Stretch, tally: Tally) -> [List<StationNumber>] {
   stretch.diagnosis.gridlocks.map(ids => tally.numbers_of(ids))
 }
 
-data Ended { period: Period?, gridlocks: List<Gridlock>, stretch: ProofOnly<Stretch> }
+data Ended {
+  period: Period?,
+  gridlocks: List<Gridlock>,
+  area_periods: List<AreaPeriod>,
+  stretch: ProofOnly<Stretch>,
+}
 
 // Counts up to `limit`, or to the next loss of contact if that's sooner.
 fn Books.step(edit self, layout: Layout, limit: Moment) -> Ended {
@@ -355,6 +373,7 @@ fn Books.step(edit self, layout: Layout, limit: Moment) -> Ended {
   from = @tally.counted_until
   to = @floor.steady_until(from, limit)
   diagnosis = waits.diagnose(layout, @floor, from)
+  area_periods = areas.count(edit @areas, @tally, @floor, diagnosis.activities, to)
   caused_before = idle_caused(@tally, diagnosis)
   @tally.count(diagnosis, to)
 
@@ -371,6 +390,7 @@ fn Books.step(edit self, layout: Layout, limit: Moment) -> Ended {
   Ended {
     period: extend_period(edit @period, latest),
     gridlocks: extend_gridlocks(edit @gridlocks, circles, from, to),
+    area_periods,
     stretch: proof_only(Stretch { from, to, diagnosis }),
   }
 }
@@ -381,7 +401,7 @@ fn idle_caused(tally: Tally, diagnosis: Diagnosis) -> Size {
 }
 
 // Returns the period that `latest` ends, if it has a different bottleneck.
-fn extend_period(edit current: Period?, take latest: Period) -> Period? {
+pub fn extend_period(edit current: Period?, take latest: Period) -> Period? {
   if edit current is some(period) and period.bottleneck == latest.bottleneck {
     period.to = latest.to
     period.idle_caused += latest.idle_caused
@@ -452,5 +472,7 @@ fn Books.begin_next_shift(edit self, layout: Layout, schedule: Schedule) -> Tall
   @period = none
   @gridlocks = Map()
   change = @tally.end
-  replace(edit @tally, Tally(layout, change, schedule.shift_end(change)))
+  next = Tally(layout, change, schedule.shift_end(change))
+  @areas = List.filled(next.areas.size, AreaTally(next))
+  replace(edit @tally, next)
 }

@@ -14,12 +14,12 @@ fn short_shifts() -> Schedule {
 }
 
 // s0 and s1 pass boxes to each other, and so do s2 and s3. s1 also feeds s2.
-fn two_loops() -> Layout {
+fn two_loops(area_of: [Name?] = [none, none, none, none]) -> Layout {
   Layout([
-    Entry { name: "s0", exits: ["s1"] },
-    Entry { name: "s1", exits: ["s0", "s2"] },
-    Entry { name: "s2", exits: ["s3"] },
-    Entry { name: "s3", exits: ["s2"] },
+    Entry { name: "s0", exits: ["s1"], area: area_of[0] },
+    Entry { name: "s1", exits: ["s0", "s2"], area: area_of[1] },
+    Entry { name: "s2", exits: ["s3"], area: area_of[2] },
+    Entry { name: "s3", exits: ["s2"], area: area_of[3] },
   ])
 }
 
@@ -159,6 +159,19 @@ test "whatever comes and goes, each batch is small enough to save, and none is l
   expect periods.size == 2 * flaps + 1 and gridlocks.size == (count + 1) * flaps + 1
 }
 
+test "a batch stops when an area's bottleneck has moved too often, though the factory's hasn't" {
+  layout = two_loops([none, "wet", none, none])
+  events = [event(0, 0, :busy)] + List.filled_by(6_000, n => Event {
+    ..event(0, 1, if n % 2 == 0 { :busy } else { :starved }),
+    at: second(0) + 1ms * n,
+  })
+
+  var books = Books(layout, short_shifts(), second(0))
+  first = books.count(layout, short_shifts(), events, second(10))
+  rest = books.count(layout, short_shifts(), events[first.events_used..], second(10))
+  expect first.area_periods.size == 4_000 and rest.area_periods.size == 1_999
+}
+
 // ## Against the model
 
 // Everything that's been counted, with a later row replacing an earlier one as in the store.
@@ -166,18 +179,26 @@ type History {
   shifts: List<Tally> = [],
   periods: Map<Moment, Period> = Map(),
   gridlocks: Map<(Moment, StationNumber), Gridlock> = Map(),
+  areas: List<List<AreaTally>> = [],  // for each shift
+  area_periods: List<AreaPeriod> = [],
 }
 
 // Counts the first minute, in batches that end at random seconds.
-fn history_of(events: [Event], edit rng: random.Rng) -> History {
-  var books = new_books(), history = History {}, used = 0, clock = 0
+fn history_of(layout: Layout, events: [Event], edit rng: random.Rng) -> History {
+  var books = Books(layout, short_shifts(), second(1)), history = History {}, used = 0, clock = 0
   while history.shifts.size < 3 {
     clock = min(clock + rng.below(15), 60)
-    batch = books.count_until(clock, events[used..].filter(event => event.at <= second(clock)))
+    due = events[used..].filter(event => event.at <= second(clock))
+    batch = books.count(layout, short_shifts(), due, second(clock))
     used += batch.events_used
     if batch.finished_shift is some(shift) { history.shifts.push(shift) }
     for row in batch.periods { history.periods[row.from] = row }
     for row in batch.gridlocks { history.gridlocks[(row.from, row.stations[0])] = row }
+    history.area_periods.extend(batch.area_periods)
+    if batch.finished_shift is not none { history.areas.push(batch.finished_areas) }
+    for area, it in batch.finished_areas {
+      history.area_periods.push(AreaPeriod { area, period: it.period else panic("no period") })
+    }
   }
 
   history
@@ -199,10 +220,10 @@ fn expect_totals(tally: Tally, frames: [List<Machine>]) {
     )
 }
 
-fn expected_periods(frames: [List<Machine>]) -> List<Period> {
+fn expected_periods(frames: [List<Machine>], among: [Int] = [0, 1, 2, 3]) -> List<Period> {
   var periods = List<Period>()
   for at, frame in frames {
-    name: Name? = model.bottleneck(frame).map(id => "s{id}")
+    name: Name? = model.longest_spell(frame, among).map(id => "s{id}")
     if at % 20 == 0 or periods[periods.size - 1].bottleneck != name {
       periods.push(period(at, at, name))
     }
@@ -234,6 +255,13 @@ fn expected_gridlocks(frames: [List<Machine>]) -> List<Gridlock> {
   gridlocks
 }
 
+fn expect_area_totals(area: AreaTally, members: [Int], frames: [List<Machine>]) {
+  for id in 0..4 {
+    expect area.time_as_bottleneck(id)
+      == 1000 * frames.count(frame => model.longest_spell(frame, members) == id)
+  }
+}
+
 test "three shifts of random reports agree with a model that goes a second at a time" (seed: u32) {
   var rng = random.new(u64(seed))
   timeout = 1 + rng.below(20)
@@ -254,7 +282,10 @@ test "three shifts of random reports agree with a model that goes a second at a 
     event(message.second, message.station, condition, lasts: timeout)
   })
 
-  history = history_of(events, edit rng)
+  choices: [Name?] = [none, "wet", "wet", "dry"]
+  area_of = List.filled_by(4, _ => choices[rng.below(choices.size)])
+  layout = two_loops(area_of)
+  history = history_of(layout, events, edit rng)
 
   exits: [List<Int>] = [[1], [0, 2], [3], [2]]
   frames = model.run(exits.map(it => Machine { exits: it }), messages, timeout, 60)
@@ -262,4 +293,13 @@ test "three shifts of random reports agree with a model that goes a second at a 
   expect history.periods.values() == expected_periods(frames)
   expect history.gridlocks.values().sorted_by(it => (it.from, it.stations[0]))
     == expected_gridlocks(frames)
+
+  for area, name in layout.areas {
+    members = [0, 1, 2, 3].filter(id => area_of[id] == name)
+    expect history.area_periods.filter(it => it.area == area).map(it => it.period)
+      == expected_periods(frames, members)
+    for n in 0..3 {
+      expect_area_totals(history.areas[n][area], members, frames[20 * n..20 * n + 20])
+    }
+  }
 }

@@ -33,7 +33,8 @@ fn reach(machines: [Machine], start: Int, through: [Mode]) -> List<Int> {
   found
 }
 
-fn longest_spell(machines: [Machine], among: [Int]) -> Int? {
+// Among an area's stations, this is its bottleneck.
+pub fn longest_spell(machines: [Machine], among: [Int]) -> Int? {
   among.filter(id => is_active(machines[id])).sorted_by(id => (-machines[id].spell, id)).first()
 }
 

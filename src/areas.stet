@@ -1,0 +1,79 @@
+// What each area's report has, beyond the shift's Tally. It's kept apart from that, since 100 areas
+// may each be held up by thousands of stations, and no report needs more than one area.
+import server/store
+import ./books { extend_period, Period }
+import ./floor { Floor }
+import ./layout { AreaId }
+import ./tally { StationNumber, StationTotals, Tally }
+import ./waits { Activity }
+
+// One area in one shift. The times are in milliseconds.
+pub type AreaTally {
+  // the latest, which is none until some of the shift has been counted
+  pub readonly period: Period?,
+  as_bottleneck: Map<StationNumber, Size> = Map(),
+}
+
+pub AreaTally is store.Row
+
+pub data AreaPeriod { area: AreaId, period: Period }
+
+// An area that's new in mid-shift has had no bottleneck until now.
+pub fn AreaTally.new(shift: Tally) -> AreaTally {
+  so_far = Period { from: shift.start, to: shift.counted_until, bottleneck: none }
+  AreaTally { period: if so_far.from < so_far.to { so_far } else { none } }
+}
+
+pub fn AreaTally.time_as_bottleneck(self, station: StationNumber) -> Size {
+  @as_bottleneck.get(station) else 0
+}
+
+// Counts from where the shift's totals end up to `until`, throughout which the stations had these
+// activities. Returns the periods that this ends.
+pub fn count(
+  edit areas: [AreaTally],
+  shift: Tally,
+  floor: Floor,
+  activities: [Activity],
+  until: Moment,
+) -> List<AreaPeriod> {
+  if areas.is_empty() { return [] }
+  from = shift.counted_until
+  bottlenecks = floor.area_bottlenecks(from, shift.stations.map(it => it.area), areas.size)
+  waiting = count_waiting(activities)
+  var ended = List<AreaPeriod>()
+  for area, bottleneck in bottlenecks {
+    last = match bottleneck {
+      some(id) => areas[area].add_bottleneck(shift.stations[id], waiting[id], from, until)
+      none => extend_period(edit areas[area].period, Period { from, to: until, bottleneck: none })
+    }
+
+    if last is some(period) { ended.push(AreaPeriod { area, period }) }
+  }
+
+  ended
+}
+
+// Returns how many stations each one is keeping idle.
+fn count_waiting(activities: [Activity]) -> List<Size> {
+  var waiting = List<Size>.filled(activities.size, 0)
+  for activity in activities {
+    if activity.cause() is some(:station(culprit)) { waiting[culprit] += 1 }
+  }
+
+  waiting
+}
+
+// Returns the period that this ends, if that had a different bottleneck.
+fn AreaTally.add_bottleneck(
+  edit self,
+  station: StationTotals,
+  waiting: Size,
+  from: Moment,
+  to: Moment,
+) -> Period? {
+  elapsed = to.ms() - from.ms()
+  @as_bottleneck.get_or_insert(station.number, 0) += elapsed
+  latest = Period { from, to, bottleneck: station.name, idle_caused: elapsed * waiting }
+  extend_period(edit @period, latest)
+}
