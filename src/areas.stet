@@ -4,14 +4,18 @@ import server/store
 import ./books { extend_period, Period }
 import ./floor { Floor }
 import ./layout { AreaId }
-import ./tally { StationNumber, StationTotals, Tally }
-import ./waits { Activity }
+import ./tally { OtherIdle, StationNumber, StationTotals, Tally }
+import ./waits { Activity, Cause }
 
 // One area in one shift. The times are in milliseconds.
 pub type AreaTally {
   // the latest, which is none until some of the shift has been counted
   pub readonly period: Period?,
   as_bottleneck: Map<StationNumber, Size> = Map(),
+  // The area's idle time that was traced to each station, by its number. The list ends at the last
+  // that has any. In a large factory, a Map could take several times the memory.
+  held_up_by: List<Size> = [],
+  pub readonly other_idle: OtherIdle = OtherIdle {},
 }
 
 pub AreaTally is store.Row
@@ -28,6 +32,10 @@ pub fn AreaTally.time_as_bottleneck(self, station: StationNumber) -> Size {
   @as_bottleneck.get(station) else 0
 }
 
+pub fn AreaTally.time_held_up_by(self, station: StationNumber) -> Size {
+  @held_up_by.get(station) else 0
+}
+
 // Counts from where the shift's totals end up to `until`, throughout which the stations had these
 // activities. Returns the periods that this ends.
 pub fn count(
@@ -39,6 +47,8 @@ pub fn count(
 ) -> List<AreaPeriod> {
   if areas.is_empty() { return [] }
   from = shift.counted_until
+  charge_idle_time(edit areas, shift.stations, activities, until.ms() - from.ms())
+
   bottlenecks = floor.area_bottlenecks(from, shift.stations.map(it => it.area), areas.size)
   waiting = count_waiting(activities)
   var ended = List<AreaPeriod>()
@@ -52,6 +62,33 @@ pub fn count(
   }
 
   ended
+}
+
+fn charge_idle_time(
+  edit areas: [AreaTally],
+  stations: [StationTotals],
+  activities: [Activity],
+  elapsed: Size,
+) {
+  for id, activity in activities {
+    cause = activity.cause() else continue
+    area = stations[id].area else continue
+    areas[area].charge(cause, stations, elapsed)
+  }
+}
+
+fn AreaTally.charge(edit self, cause: Cause, stations: [StationTotals], elapsed: Size) {
+  match cause {
+    :station(culprit) => {
+      number = stations[culprit].number
+      @held_up_by.grow_to(number + 1, 0)
+      @held_up_by[number] += elapsed
+    }
+    :gridlock => @other_idle.gridlock += elapsed
+    :unknown => @other_idle.unknown += elapsed
+    :outside => @other_idle.outside += elapsed
+    :circle => @other_idle.circle += elapsed
+  }
 }
 
 // Returns how many stations each one is keeping idle.

@@ -4,6 +4,7 @@ import zone { Zone }
 import ./floor { Condition, Report }
 import ./layout { Entry, StationId }
 import ./model { Machine, Message, Mode }
+import ./tally { OtherIdle }
 
 // The tests run in the first minutes of 1970, whose shifts change every 20 s.
 fn second(n: Int) -> Moment { Moment.from_seconds(n) }
@@ -213,7 +214,10 @@ fn expect_totals(tally: Tally, frames: [List<Machine>]) {
     expect totals.idle_caused == 1000 * causes.count(cause => cause == "s{id}")
   }
 
-  other = tally.other_idle
+  expect_other_idle(tally.other_idle, causes)
+}
+
+fn expect_other_idle(other: OtherIdle, causes: [Text]) {
   expect [other.gridlock, other.unknown, other.outside, other.circle]
     == ["gridlock", "unknown", "outside", "circle"].map(
       word => 1000 * causes.count(it => it == word)
@@ -256,7 +260,10 @@ fn expected_gridlocks(frames: [List<Machine>]) -> List<Gridlock> {
 }
 
 fn expect_area_totals(area: AreaTally, members: [Int], frames: [List<Machine>]) {
+  causes = frames.flat_map(frame => model.causes_among(frame, members))
+  expect_other_idle(area.other_idle, causes)
   for id in 0..4 {
+    expect area.time_held_up_by(id) == 1000 * causes.count(cause => cause == "s{id}")
     expect area.time_as_bottleneck(id)
       == 1000 * frames.count(frame => model.longest_spell(frame, members) == id)
   }

@@ -95,6 +95,9 @@ pub fn run(
 }
 
 // The causes of all the idle stations.
-pub fn causes(machines: [Machine]) -> List<Text> {
-  ids(machines).filter(id => is_idle(machines[id])).map(id => cause(machines, id))
+pub fn causes(machines: [Machine]) -> List<Text> { causes_among(machines, ids(machines)) }
+
+// The causes of the idle stations of an area, whose waits may lead anywhere.
+pub fn causes_among(machines: [Machine], members: [Int]) -> List<Text> {
+  members.filter(id => is_idle(machines[id])).map(id => cause(machines, id))
 }
