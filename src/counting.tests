@@ -9,6 +9,7 @@ import zone { Zone }
 import server/saved_state
 import server/saved_state_disk
 import server/store
+import ./areas { AreaTally }
 import ./books { Gridlock, Period }
 import ./floor { Condition, Report }
 import ./layout { Entry, StationId }
@@ -27,14 +28,22 @@ fn short_shifts() -> Schedule {
 }
 
 fn pair() -> Layout {
-  Layout([Entry { name: "a", exits: ["b"] }, Entry { name: "b", exits: ["a"] }])
+  Layout([
+    Entry { name: "a", exits: ["b"], area: "wet" },
+    Entry { name: "b", exits: ["a"], area: "dry" },
+  ])
 }
 
 const contact_timeout = 7ms
 
 type Step = report(ms: Int, StationId, Condition) | count(ms: Int)
 
-data History { shifts: List<Tally>, periods: List<Period>, gridlocks: List<Gridlock> }
+data History {
+  shifts: List<Tally>,
+  periods: List<Period>,
+  gridlocks: List<Gridlock>,
+  areas: List<(AreaTally, List<Period>)>,
+}
 
 // Takes the steps on a new store, and then counts all three shifts.
 fn history_of(steps: [Step], max_events: Size) -> History {
@@ -63,6 +72,15 @@ fn history_of(steps: [Step], max_events: Size) -> History {
         shifts: [0, 10, 20].filter_map(ms => state.shift(moment(ms))),
         periods: state.periods_between(moment(0), moment(30), 100),
         gridlocks: state.gridlocks_between(moment(0), moment(30), none, 100),
+        areas: [0, 10, 20].filter_map(ms => state.shift(moment(ms))).flat_map(shift => {
+          List.filled_by(
+            2,
+            area => (
+              state.area_tally(shift, area),
+              state.area_periods_between(shift, area, shift.start, shift.end, 100),
+            ),
+          )
+        }),
       })
     })
   }
@@ -131,6 +149,7 @@ test "the history is the same however small the batches, and whenever they're co
 
   at_once = history_of(steps.filter(step => step is not :count(_)), 100)
   expect at_once.shifts.count(shift => shift.is_finished()) == 3
+  expect at_once.areas.size == 6
   expect history_of(steps, 1 + rng.below(4)) == at_once
 }
 

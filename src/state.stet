@@ -2,10 +2,11 @@
 import error
 import server/saved_state
 import server/store
+import ./areas { AreaTally }
 import ./backlog { Backlog, Count, Progress }
 import ./books { Books, Gridlock, Period }
 import ./floor { are_in_order, Event, Floor, Report }
-import ./layout { Layout, StationId }
+import ./layout { AreaId, Layout, StationId }
 import ./protocol { Refusal }
 import ./schedule { Schedule }
 import ./tally { StationNumber, Tally }
@@ -14,6 +15,8 @@ const max_waiting_events = 1_000_000
 
 // A large value is the only row of a table, since each change copies the State's other fields.
 const only_row = 0
+
+const no_books = "a start opens the books"
 
 // One connection of a station. Its number is that of the event that began it.
 pub data Session { station: StationId, number: Int }
@@ -35,6 +38,10 @@ pub type State {
   shift_ends: store.Table<Moment, Moment, store.OnDisk> = store.Table(),  // also by start
   periods: store.Table<Moment, Period, store.OnDisk> = store.Table(),
   gridlocks: store.Table<GridlockKey, Gridlock, store.OnDisk> = store.Table(),
+
+  // These keys begin with the shift's start. An area's latest period is only in its AreaTally.
+  area_shifts: store.Table<(Moment, AreaId), AreaTally, store.OnDisk> = store.Table(),
+  area_periods: store.Table<(Moment, AreaId, Moment), Period, store.OnDisk> = store.Table(),
 }
 
 pub State is store.Tables
@@ -71,6 +78,11 @@ fn State.keeps_history_of(self, before: State) -> Bool {
     )
     and @periods.all_changes(before.periods, (key, _, _) => is_from(start, key))
     and @gridlocks.all_changes(before.gridlocks, (key, _, _) => is_from(start, key.0))
+    and @area_shifts.all_changes(
+      before.area_shifts,
+      (key, was, _) => was is none and is_from(start, key.0),
+    )
+    and @area_periods.all_changes(before.area_periods, (key, _, _) => is_from(start, key.0))
     and (start is none or (@progress() is some(now) and is_from(start, now.shift_start)))
 }
 
@@ -225,7 +237,12 @@ pub fn State.backlog(self, goal: Moment, max_events: Size) -> Backlog? {
 // This is none until the first start.
 pub fn State.saved_layout(self) -> Layout? { @layout.get(only_row) }
 
-pub fn State.books(self) -> Books { @running.get(only_row) else panic("a start opens the books") }
+pub fn State.books(self) -> Books { @running.get(only_row) else panic(no_books) }
+
+// Unlike `books`, this doesn't copy the areas, which can take megabytes.
+fn State.running_shift(self) -> Tally {
+  @running.read(only_row, books => books.tally) else panic(no_books)
+}
 
 // This is none until the first start.
 fn State.progress(self) -> Progress? {
@@ -274,9 +291,14 @@ pub fn State.save_count(edit self, count: Count) {
   @running.put(only_row, count.books)
   for period in count.batch.periods { @periods.put(period.from, period) }
   for gridlock in count.batch.gridlocks { @gridlocks.put(key_of(gridlock), gridlock) }
+  for it in count.batch.area_periods {
+    @area_periods.put((count.since.shift_start, it.area, it.period.from), it.period)
+  }
+
   if count.batch.finished_shift is some(shift) {
     @shifts.insert(shift.start, shift)
     @shift_ends.insert(shift.start, shift.end)
+    for area, it in count.batch.finished_areas { @area_shifts.insert((shift.start, area), it) }
   }
 }
 
@@ -295,7 +317,7 @@ fn remove_events(edit events: store.Table<Int, Event>, after: Int, count: Size) 
 // ## Reading
 
 pub fn State.latest_floor(self, unsaved: [Ending]) -> Floor {
-  var floor = copy @books().floor
+  var floor = @running.read(only_row, books => books.floor) else panic(no_books)
   for row in @events.all() { floor.apply(row.value()) }
   for event in unsaved.filter_map(ending => @event_for(ending)) { floor.apply(event) }
   floor
@@ -303,7 +325,7 @@ pub fn State.latest_floor(self, unsaved: [Ending]) -> Floor {
 
 // Returns the shift that includes a moment, or with none, the running shift.
 pub fn State.shift(self, including: Moment?) -> Tally? {
-  running = @books().tally
+  running = @running_shift()
   moment = including else return running
   if moment >= running.end { return none }
   if moment >= running.start { return running }
@@ -322,7 +344,7 @@ pub fn State.uncounted_shift(
   now: Moment,
 ) -> Tally? {
   moment = try including
-  reached = @books().tally.end
+  reached = @running_shift().end
   if now < reached or not reached <= moment < schedule.shift_end(now) { return none }
   Tally(layout, max(reached, schedule.shift_start(moment)), schedule.shift_end(moment))
 }
@@ -330,6 +352,33 @@ pub fn State.uncounted_shift(
 // Returns the first few periods that begin in `from..to`.
 pub fn State.periods_between(self, from: Moment, to: Moment, limit: Size) -> List<Period> {
   @periods.all().from(from).before(to).limit(limit).values()
+}
+
+// The shift has to have been read from this version of the state.
+pub fn State.area_tally(self, shift: Tally, area: AreaId) -> AreaTally {
+  if shift.is_finished() {
+    return @area_shifts.get((shift.start, area)) else panic("a shift is saved along with its areas")
+  }
+
+  // The counting may not have reached this shift.
+  if shift.counted_until == shift.start { return AreaTally(shift) }
+  @running.read(only_row, books => books.areas[area]) else panic(no_books)
+}
+
+// Returns the first few of an area's periods that begin in `from..to`, and have ended.
+pub fn State.area_periods_between(
+  self,
+  shift: Tally,
+  area: AreaId,
+  from: Moment,
+  to: Moment,
+  limit: Size,
+) -> List<Period> {
+  @area_periods.all()
+    .from((shift.start, area, from))
+    .before((shift.start, area, to))
+    .limit(limit)
+    .values()
 }
 
 // This is none if none of the shift has been counted.

@@ -6,7 +6,7 @@ import ./layout { Entry }
 const shift_start = Moment.from_seconds(100)
 const shift_change = shift_start + 8h
 
-fn one_station() -> Layout { Layout([Entry { name: "a" }]) }
+fn one_station() -> Layout { Layout([Entry { name: "a", area: "wet" }]) }
 fn shift_ending(end: Moment) -> Tally { Tally(one_station(), shift_start, end) }
 
 fn two_shifts() -> Schedule {
@@ -30,6 +30,7 @@ fn sample_state() -> State {
   state.report(session, Report { condition: :busy }, shift_change + 1h, 30s)
   state.save_count(state.next_count())
   state.gridlocks.put((shift_start, 0), gridlock_at(shift_start))
+  state.area_periods.put((shift_start, 0, shift_start), period_at(shift_start))
   state
 }
 
@@ -80,6 +81,19 @@ test "a finished shift can't gain, lose or alter a period or a gridlock, but the
   ] {
     expect refusal(state => state.periods.put(at, period_at(at))) == expected
     expect refusal(state => state.gridlocks.put((at, 0), gridlock_at(at + 1s))) == expected
+  }
+}
+
+test "a finished shift can't gain, lose or alter an area or its periods, but the running one can" {
+  other = AreaTally(shift_ending(shift_change))
+  expect refusal(state => state.area_shifts.remove((shift_start, 0))) == history_rule
+  expect refusal(state => state.area_periods.remove((shift_start, 0, shift_start))) == history_rule
+  for area in 0..2 {
+    expect refusal(state => state.area_shifts.put((shift_start, area), other)) == history_rule
+    for (at, expected) in [(shift_start, history_rule), (shift_change, "")] {
+      expect refusal(state => state.area_periods.put((at, area, at), period_at(at + 1s)))
+        == expected
+    }
   }
 }
 
