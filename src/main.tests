@@ -1300,19 +1300,33 @@ const areas_file = """
   ]}
   """
 
-fn with_areas(scenario: fn()) {
-  scenarios.run(main, settings: flags + tokens, files: [("factory.json", areas_file)], scenario)
+// The server's clocks only tick once a second, so its figures leave out the time that sending
+// takes.
+data WholeSeconds {}
+
+WholeSeconds is Clock {
+  forward monotonic
+
+  fn now(self) -> Moment { Clock.now().round_down(1s) }
+  fn monotonic_micros(self) -> Int { Clock.monotonic_micros() / 1_000_000 * 1_000_000 }
 }
 
-// Goes on to a time of day on 1 March, less the 2 ms that a line takes to reach the server. All but
-// the last minute is skipped.
+fn main_in_whole_seconds() -> u8 {
+  with Clock = WholeSeconds {} { main() }
+}
+
+fn with_areas(scenario: fn()) {
+  files: [(Str, [u8])] = [("factory.json", areas_file)]
+  scenarios.run(main_in_whole_seconds, settings: flags + tokens, files: files, scenario)
+}
+
+// Goes on to a time of day on 1 March. Any whole minutes are skipped.
 fn wait_for(time_of_day: Str) {
   goal = time.parse("2027-03-01T{time_of_day}+08:00") else panic("not a time: {time_of_day}")
-  if goal - machine_time() > 1m { move_clock(goal - machine_time() - 1m) }
-  wait(goal - machine_time() - 2ms)
+  move_clock(1m * ((goal - machine_time()).seconds() / 60))
+  wait(goal - machine_time())
 }
 
-// The stations all report at once, so that the times that are counted come out exactly.
 fn report_at(time_of_day: Str, reports: [(Str, Str)]) {
   wait_for(time_of_day)
   _ = tasks.map(reports, ((station, line)) => report(station, line))
@@ -1393,6 +1407,10 @@ test "a question about an area is refused if it makes no sense, or comes from a 
       ("AREA wet NOW x", "bad_command"),
       ("AREA etch NOW", "no_such_area"),
       ("AREA w/t NOW", "no_such_area"),
+      ("AREA Wet SHIFT", "no_such_area"),
+      ("AREA wet {first_shift} x", "bad_command"),
+      ("AREA nowhere SHIFT x", "bad_time"),
+      ("AREA nowhere SHIFT 2020-01-01T00:00:00Z", "no_such_shift"),
     ] {
       expect refusal(query) == expected
     }
@@ -1426,5 +1444,125 @@ test "a factory of 5,000 stations starts with 100 areas, but not with 101" {
     scenarios.write_file("factory.json", file_with_areas(101, 4_996))
     outcome = scenarios.run_command(flags.join(" "))
     expect outcome.exit_code == 2 and outcome.stderr.contains("100 areas at most")
+  })
+}
+
+// ## An area's shifts
+
+fn hang_up_at(time_of_day: Str, stations: [Str]) {
+  wait_for(time_of_day)
+  _ = tasks.map(stations, station => scenarios.close(station))
+  wait(6s)  // for the counting
+}
+
+// A report without its heading. The date of 1 March, the offset and a fraction of 0 are left out.
+fn brief(query: Str) -> List<Text> {
+  ask(query)[1..]
+    .map(line => line.replace("2027-03-01T", "").replace("+08:00", "").replace(".000", ""))
+}
+
+fn starting(lines: [Text], prefix: Str) -> List<Text> {
+  lines.filter(line => line.starts_with(prefix))
+}
+
+fn play_breakdown() {
+  break_etch_beside_furnace()
+  report_at("17:00:30", [("robot", "BUSY"), ("etch", "STARVED")])
+  report_at("17:00:35", [("wash", "BUSY")])
+  hang_up_at("17:00:45", ["stocker", "robot", "etch", "wash", "furnace"])
+}
+
+fn play_gridlock() {
+  lock_robot_and_etch()
+  report_at("17:01:10", [("etch", "BUSY"), ("wash", "STARVED")])
+  hang_up_at("17:01:15", ["robot", "etch", "wash", "furnace"])
+}
+
+fn play_change_of_shift() {
+  wait_for("21:59:30")
+  connect_all(["furnace", "wash"])
+  report_at("21:59:40", [("furnace", "BUSY")])
+  report_at("21:59:50", [("wash", "BUSY")])
+  hang_up_at("22:00:20", ["furnace", "wash"])
+}
+
+test "an area's report has its own bottlenecks, and the stations that held it up" {
+  with_areas(() => {
+    play_breakdown()
+    expect ask("AREA wet SHIFT")[0] == ask("SHIFT")[0]
+    running = brief("AREA wet SHIFT")
+    finish_first_shift()
+    finished = brief("AREA wet {first_shift}")
+    expect running[..4] == finished[..4] and running[7..] == finished[7..]
+    expect finished == [
+      "no_bottleneck 14:00:00 17:00:10",
+      "bottleneck 17:00:10 17:00:30 etch idle_caused=60",
+      "no_bottleneck 17:00:30 17:00:35",
+      "bottleneck 17:00:35 17:00:45 wash idle_caused=0",
+      "no_bottleneck 17:00:45 22:00:00",
+      "station etch busy=0 broken=20 starved=15 blocked=0 unknown=28765 as_bottleneck=20 idle_caused=60",
+      "station wash busy=10 broken=0 starved=25 blocked=0 unknown=28765 as_bottleneck=10 idle_caused=0",
+      "held_up_by robot idle=20",
+      "held_up_by etch idle=20",
+      "other_idle gridlock=0 unknown=0 outside=0 circle=0",
+    ]
+    expect brief("AREA transport {first_shift}") == [
+      "no_bottleneck 14:00:00 17:00:30",
+      "bottleneck 17:00:30 17:00:45 robot idle_caused=35",
+      "no_bottleneck 17:00:45 22:00:00",
+      "station robot busy=15 broken=0 starved=0 blocked=20 unknown=28765 as_bottleneck=15 idle_caused=35",
+      "held_up_by etch idle=20",
+      "other_idle gridlock=0 unknown=0 outside=0 circle=0",
+    ]
+
+    plain = ask(first_shift)
+    expect starting(plain, "bottleneck ").map(line => line.words().list()[3]) == ["furnace"]
+    expect field(plain, "station etch", "as_bottleneck") == 0
+  })
+}
+
+test "a gridlock is listed whole in the report of each area that it reaches" {
+  with_areas(() => {
+    play_breakdown()
+    play_gridlock()
+    for area in ["wet", "transport"] {
+      lines = brief("AREA {area} SHIFT")
+      expect starting(lines, "gridlock ") == ["gridlock 17:01:00 17:01:10 robot etch"]
+      expect lines.last() == "other_idle gridlock=10 unknown=0 outside=0 circle=0"
+    }
+
+    expect starting(brief("AREA wet SHIFT"), "held_up_by ")
+      == ["held_up_by etch idle=25", "held_up_by robot idle=20"]
+
+    diffusion = brief("AREA diffusion SHIFT")
+    expect starting(diffusion, "gridlock ").is_empty()
+      and starting(diffusion, "held_up_by ").is_empty()
+    expect diffusion.last() == "other_idle gridlock=0 unknown=0 outside=15 circle=0"
+  })
+}
+
+test "an area's period that spans a change of shift is listed in both, each with its own part" {
+  with_areas(() => {
+    play_breakdown()
+    play_gridlock()
+    play_change_of_shift()
+    expect ask("AREA wet {first_shift}")[0].ends_with(" finished")
+    expect brief("AREA wet {first_shift}").last_where(line => line.contains("bottleneck "))
+      == "bottleneck 21:59:50 22:00:00 wash idle_caused=0"
+
+    running = brief("AREA wet SHIFT")
+    expect running[0] == "bottleneck 22:00:00 22:00:20 wash idle_caused=0"
+    expect starting(running, "held_up_by ").is_empty()
+  })
+}
+
+test "an area's report has only zeros for a shift that the counting hasn't reached" {
+  with_areas(() => {
+    play_breakdown()
+    move_clock(5h)
+    expect brief("AREA transport SHIFT 2027-03-01T22:00:00+08:00") == [
+      "station robot busy=0 broken=0 starved=0 blocked=0 unknown=0 as_bottleneck=0 idle_caused=0",
+      "other_idle gridlock=0 unknown=0 outside=0 circle=0",
+    ]
   })
 }

@@ -17,7 +17,7 @@ pub type Refusal =
   | no_such_area
 
 pub type Greeting = station(name: Text, token: Text) | planner(token: Text)
-pub type Query = now(area: Text?) | shift(including: Moment?)
+pub type Query = now(area: Text?) | shift(area: Text?, including: Moment?)
 
 // Parses a connection's first line, in which the client says who it is.
 pub fn parse_greeting(line: [u8]) -> Greeting {
@@ -57,11 +57,15 @@ pub fn parse_query(line: [u8]) -> Query {
   match words_of(line) {
     ["NOW"] => :now(none)
     ["AREA", area, "NOW"] => :now(area)
-    ["SHIFT"] => :shift(none)
-    ["SHIFT", word] => :shift(time.parse(word) else fail Refusal.bad_time)
+    ["SHIFT"] => :shift(none, none)
+    ["SHIFT", word] => :shift(none, parse_time(word))
+    ["AREA", area, "SHIFT"] => :shift(area, none)
+    ["AREA", area, "SHIFT", word] => :shift(area, parse_time(word))
     else => fail Refusal.bad_command
   }
 }
+
+fn parse_time(word: Str) -> Moment { time.parse(word) else fail Refusal.bad_time }
 
 fn find_among(layout: Layout, neighbors: [StationId], name: Str) -> StationId? {
   id = try layout.find(name)

@@ -1,9 +1,10 @@
 // The lines that planners read. README.md describes them.
 import zone { Zone }
+import ./areas { AreaTally }
 import ./books { Gridlock, Period }
 import ./floor { Floor }
 import ./layout { AreaId, Layout, Name, StationId }
-import ./tally { Tally }
+import ./tally { OtherIdle, StationTotals, Tally }
 import ./timekeeping { Reading }
 import ./waits { Activity, Cause }
 
@@ -44,7 +45,7 @@ pub fn live_view(
 }
 
 // A reply that isn't about one area shows every station.
-fn is_shown(station_area: AreaId?, chosen: AreaId?) -> Bool {
+pub fn is_shown(station_area: AreaId?, chosen: AreaId?) -> Bool {
   chosen is none or station_area == chosen
 }
 
@@ -93,17 +94,40 @@ pub fn gridlock_line(gridlock: Gridlock, names_by_number: [Name], time_zone: Zon
 
 pub fn shift_totals(tally: Tally) -> Text {
   var out = ""
+  for it in tally.stations { add_station_line(edit out, it, it.as_bottleneck) }
+  add_other_idle_line(edit out, tally.other_idle)
+  out
+}
+
+pub fn area_totals(tally: Tally, id: AreaId, area: AreaTally) -> Text {
+  var out = ""
   for it in tally.stations {
-    out.add("station {it.name} busy={seconds(it.busy)} broken={seconds(it.broken)}")
-    out.add(" starved={seconds(it.starved)} blocked={seconds(it.blocked)}")
-    out.add(" unknown={seconds(it.unknown)} as_bottleneck={seconds(it.as_bottleneck)}")
-    out.add(" idle_caused={seconds(it.idle_caused)}\n")
+    if it.area == id {
+      add_station_line(edit out, it, area.time_as_bottleneck(it.number))
+    }
   }
 
-  other = tally.other_idle
+  // The sort is stable, so ties stay in the order of the stations.
+  var culprits = tally.stations.filter(it => area.time_held_up_by(it.number) > 0)
+  culprits.sort_by_int(it => -area.time_held_up_by(it.number))
+  for it in culprits {
+    out.add("held_up_by {it.name} idle={seconds(area.time_held_up_by(it.number))}\n")
+  }
+
+  add_other_idle_line(edit out, area.other_idle)
+  out
+}
+
+fn add_station_line(edit out: Text, it: StationTotals, as_bottleneck: Size) {
+  out.add("station {it.name} busy={seconds(it.busy)} broken={seconds(it.broken)}")
+  out.add(" starved={seconds(it.starved)} blocked={seconds(it.blocked)}")
+  out.add(" unknown={seconds(it.unknown)} as_bottleneck={seconds(as_bottleneck)}")
+  out.add(" idle_caused={seconds(it.idle_caused)}\n")
+}
+
+fn add_other_idle_line(edit out: Text, other: OtherIdle) {
   out.add("other_idle gridlock={seconds(other.gridlock)} unknown={seconds(other.unknown)}")
   out.add(" outside={seconds(other.outside)} circle={seconds(other.circle)}\n")
-  out
 }
 
 fn describe_span(time_zone: Zone, from: Moment, to: Moment) -> Text {

@@ -2,17 +2,20 @@
 import error
 import net
 import tasks
+import zone { Zone }
 import server/auth_throttle
 import server/config
 import server/listener
 import server/saved_state
 import server/store
+import ./books { Period }
 import ./contacts { Contact }
 import ./factory { Factory }
 import ./layout { AreaId, Name, StationId }
 import ./protocol { Refusal }
 import ./replies
 import ./state { database, GridlockKey }
+import ./tally { Tally }
 import ./timekeeping { ServerClock }
 
 const max_line_size = 512
@@ -109,7 +112,7 @@ fn serve_planner(edit connection: listener.Connection, factory: Factory) {
     connection.send("OK\n")
     match protocol.parse_query(next_line(edit connection)) {
       :now(area) => connection.send(live_view(factory, area))
-      :shift(including) => send_shift(edit connection, factory, including)
+      :shift(area, including) => send_shift(edit connection, factory, area, including)
     }
   }
 }
@@ -126,34 +129,62 @@ fn find_area(areas: [Name], name: Str) -> AreaId {
 
 // A shift's report can be of any length, so it's read and sent in pages. A planner may take longer
 // over them than the store keeps one version, so each is read afresh, up to where the totals end.
-fn send_shift(edit connection: listener.Connection, factory: Factory, including: Moment?) {
+fn send_shift(
+  edit connection: listener.Connection,
+  factory: Factory,
+  area_name: Str?,
+  including: Moment?,
+) {
   time_zone = factory.schedule.zone
   now = timekeeping.now()
-  (tally, last_period) = store.read_state(database.state(), it => {
+  (tally, area, area_tally, last_period) = store.read_state(database.state(), it => {
     found = it.shift(including)
       else it.uncounted_shift(including, factory.layout, factory.schedule, now)
       else fail Refusal.no_such_shift
-    (found, it.last_period(found))
+    id = area_name.map(name => find_area(found.areas, name))
+    own = id.map(chosen => it.area_tally(found, chosen))
+    (found, id, own, if own is none { it.last_period(found) } else { own?.period })
   })
 
   connection.send(replies.shift_heading(tally, time_zone))
+  if last_period is some(last) { send_periods(edit connection, tally, area, last, time_zone) }
+  send_gridlocks(edit connection, tally, area, time_zone)
+  connection.send(match (area, area_tally) {
+    (some(id), some(own)) => replies.area_totals(tally, id, own)
+    else => replies.shift_totals(tally)
+  })
+}
 
-  // The last period may go on and cause more idle time, but those before it never change.
-  if last_period is some(last) {
-    var from = tally.start
-    loop {
-      periods = store.read_state(
-        database.state(),
-        it => it.periods_between(from, last.from, periods_per_page),
-      )
-      for period in periods { connection.send(replies.period_line(period, time_zone)) }
-      from = periods.last()?.to else break
-    }
+// The last period may go on and cause more idle time, but those before it never change.
+fn send_periods(
+  edit connection: listener.Connection,
+  tally: Tally,
+  area: AreaId?,
+  last: Period,
+  time_zone: Zone,
+) {
+  var from = tally.start
+  loop {
+    periods = store.read_state(database.state(), it => match area {
+      some(id) => it.area_periods_between(tally, id, from, last.from, periods_per_page)
+      none => it.periods_between(from, last.from, periods_per_page)
+    })
 
-    connection.send(replies.period_line(last, time_zone))
+    for period in periods { connection.send(replies.period_line(period, time_zone)) }
+    from = periods.last()?.to else break
   }
 
+  connection.send(replies.period_line(last, time_zone))
+}
+
+fn send_gridlocks(
+  edit connection: listener.Connection,
+  tally: Tally,
+  area: AreaId?,
+  time_zone: Zone,
+) {
   names = tally.names_by_number()
+  area_of = tally.areas_by_number()
   var after: GridlockKey? = none
   loop {
     gridlocks = store.read_state(
@@ -161,13 +192,12 @@ fn send_shift(edit connection: listener.Connection, factory: Factory, including:
       it => it.gridlocks_between(tally.start, tally.counted_until, after, gridlocks_per_page),
     )
     for gridlock in gridlocks {
+      if not gridlock.stations.any(number => replies.is_shown(area_of[number], area)) { continue }
       connection.send(replies.gridlock_line(gridlock, names, time_zone))
     }
 
     after = state.key_of(gridlocks.last() else break)
   }
-
-  connection.send(replies.shift_totals(tally))
 }
 
 fn next_line(edit connection: listener.Connection) -> List<u8> {

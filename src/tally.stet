@@ -95,6 +95,12 @@ pub fn Tally.names_by_number(self) -> List<Name> {
   @stations.sorted_by(totals => totals.number).map(totals => totals.name)
 }
 
+pub fn Tally.areas_by_number(self) -> List<AreaId?> {
+  var areas = List<AreaId?>.filled(@stations.size, none)
+  for totals in @stations { areas[totals.number] = totals.area }
+  areas
+}
+
 // Takes up a layout in the middle of the shift. A new station has been unknown until now, and joins
 // its area at once. The others stay in the areas that they had.
 pub fn Tally.change_layout(edit self, layout: Layout) {
