@@ -1,6 +1,7 @@
 // These tests run the real main on a simulated network, disk and clock.
 import net
 import random
+import sim
 import tasks
 import time
 import server/scenarios {
@@ -1564,5 +1565,103 @@ test "an area's report has only zeros for a shift that the counting hasn't reach
       "station robot busy=0 broken=0 starved=0 blocked=0 unknown=0 as_bottleneck=0 idle_caused=0",
       "other_idle gridlock=0 unknown=0 outside=0 circle=0",
     ]
+  })
+}
+
+// The periods cover as much of the shift as has been counted, and the totals agree with them and
+// with each other.
+fn expect_area_adds_up(lines: [Text]) {
+  heading = lines[0].words().list()
+  var reached = heading[1], named_for = Map<Text, Int>()
+  for line in lines {
+    words = line.words().list()
+    if words[0] is not "bottleneck" | "no_bottleneck" { continue }
+    expect words[1] == reached
+    reached = words[2]
+    (from, to) = span_of([line])
+    if words[0] == "bottleneck" { named_for.get_or_insert(words[3], 0) += (to - from).ms() }
+  }
+
+  expect reached == (heading[3].strip_prefix("counted_until=") else heading[2])
+
+  var idle = 0
+  for line in starting(lines, "station ") {
+    expect field([line], "station", "as_bottleneck")
+      == (named_for.get(line.words().list()[1]) else 0)
+    idle += field([line], "station", "starved") + field([line], "station", "blocked")
+  }
+
+  held_up = starting(lines, "held_up_by ").sum(line => field([line], "held_up_by", "idle"))
+  other = ["gridlock", "unknown", "outside", "circle"].sum(name => field(lines, "other_idle", name))
+  expect held_up + other == idle
+}
+
+test "an area's report of several pages is as of when it was asked for, and lists each line once" {
+  with_compacting_server(() => {
+    restart_with(areas_file)
+    finish_first_shift()
+    connect_all(["robot", "etch"])
+    report("robot", "BLOCKED etch")
+    for _ in 0..520 {
+      for line in ["BLOCKED", "BUSY"] { report("etch", line) }
+    }
+
+    heading = ask("SHIFT")[0]
+    expect scenarios.becomes_true(6s, () => ask("SHIFT")[0] != heading)
+    expected = ask("AREA wet SHIFT")
+    expect_area_adds_up(expected)
+    expect starting(expected, "bottleneck ").size == 520
+      and starting(expected, "gridlock ").size == 520
+    expect expected == ask_slowly("AREA wet SHIFT", () => {
+      match each(0..3) {
+        0 => {}
+        1 => for line in ["STARVED", "BLOCKED", "BUSY"] { report("etch", line) }
+        else => move_clock(8h)
+      }
+
+      wait(50s)
+    })
+  })
+}
+
+test "the areas' reports add up while their planners and stations are all at work" {
+  with_areas(() => {
+    stations = ["robot", "etch", "wash"]
+    connect_all(stations)
+    simulate(only: [], () => {
+      _ = tasks.map(stations[..] + ["wet", "transport"], client => {
+        for line in ["BUSY", "BLOCKED", "BROKEN", "STARVED"] {
+          if stations.has(client) {
+            report(client, line)
+          } else {
+            reply = send(client, "PLANNER {planner_token}\nAREA {client} SHIFT")
+            expect_area_adds_up(reply.lines()[1..].map(it => Text(it)))
+            scenarios.close(client)
+          }
+
+          wait(2s)
+        }
+      })
+    })
+  })
+}
+
+test "whatever fails while a shift is being finished, its areas are counted once" {
+  with_areas(() => {
+    wait_for("21:59:55")
+    connect_all(["robot", "etch"])
+    report_at("21:59:56", [("robot", "BUSY"), ("etch", "STARVED")])
+    report_at("21:59:58", [("robot", "STARVED")])
+
+    // If a change can't read a row, the store stops that turn of counting, and the next one goes
+    // on.
+    sim.allow_panics(1)
+    simulate(() => wait(4s))
+
+    wait(6s)
+    for area in ["transport", "wet"] { expect_area_adds_up(ask("AREA {area} {first_shift}")) }
+    expect starting(brief("AREA transport {first_shift}"), "bottleneck ")
+      == ["bottleneck 21:59:56 21:59:58 robot idle_caused=2"]
+    expect starting(brief("AREA wet {first_shift}"), "held_up_by ") == ["held_up_by robot idle=2"]
   })
 }
