@@ -1665,3 +1665,129 @@ test "whatever fails while a shift is being finished, its areas are counted once
     expect starting(brief("AREA wet {first_shift}"), "held_up_by ") == ["held_up_by robot idle=2"]
   })
 }
+
+// ## Areas, when the factory file changes
+
+fn stations_in(lines: [Text]) -> List<Text> {
+  starting(lines, "station ").map(line => Text(line.words().list()[1]))
+}
+
+fn first_area_reports() -> List<List<Text>> {
+  ["transport", "wet", "diffusion"].map(area => ask("AREA {area} {first_shift}"))
+}
+
+test "a move shows live at once and in reports from the next shift, and a new station joins at once" {
+  with_areas(() => {
+    play_breakdown()
+    play_gridlock()
+    play_change_of_shift()
+    finished = first_area_reports()
+
+    wait_for("22:01:00")
+    kill()
+    changed = areas_file
+      .replace(`"wash", "area": "wet"`, `"wash", "area": "clean"`)
+      .replace(`"furnace", "area": "diffusion"`, `"oven", "area": "bake"`)
+    scenarios.write_file("factory.json", changed)
+    start([])
+    connect_all(["wash", "oven"])
+    report_at("22:02:00", [("wash", "BUSY"), ("oven", "BUSY")])
+    expect starting(ask("NOW"), "area ") == [
+      "area transport no_bottleneck",
+      "area wet no_bottleneck",
+      "area clean bottleneck=wash",
+      "area bake bottleneck=oven",
+    ]
+
+    hang_up_at("22:02:10", ["wash", "oven"])
+    for name in ["busy", "as_bottleneck"] {
+      expect field(ask("AREA wet SHIFT"), "station wash", name) == 30_000
+    }
+
+    expect field(ask("AREA diffusion SHIFT"), "station furnace", "busy") == 20_000
+    expect brief("AREA bake SHIFT")[..2]
+      == ["no_bottleneck 22:00:00 22:02:00", "bottleneck 22:02:00 22:02:10 oven idle_caused=0"]
+    for query in ["AREA clean SHIFT", "AREA diffusion NOW", "AREA bake {first_shift}"] {
+      expect refusal(query) == "no_such_area"
+    }
+
+    move_clock(8h)
+    wait(6s)
+    expect stations_in(ask("AREA clean SHIFT")) == ["wash"]
+    expect stations_in(ask("AREA wet SHIFT")) == ["etch"]
+    expect refusal("AREA diffusion SHIFT") == "no_such_area"
+    expect first_area_reports() == finished
+  })
+}
+
+test "an area keeps its gridlocks and who held it up, when stations are reordered or removed" {
+  with_areas(() => {
+    play_breakdown()
+    lock_robot_and_etch()
+    hang_up_at("17:01:10", ["robot", "etch", "wash", "furnace"])
+    restart_with("""
+      \{"time_zone": "Asia/Taipei", "shift_changes": ["06:00", "14:00", "22:00"], "stations": [
+        \{"name": "etch", "area": "diffusion"},
+        \{"name": "furnace", "area": "wet"}
+      ]}
+      """)
+
+    wet = brief("AREA wet SHIFT")
+    expect stations_in(wet) == ["etch", "wash"]
+    expect starting(wet, "held_up_by ") == ["held_up_by etch idle=20", "held_up_by robot idle=20"]
+    for area in ["transport", "wet"] {
+      expect starting(brief("AREA {area} SHIFT"), "gridlock ")
+        == ["gridlock 17:01:00 17:01:10 robot etch"]
+    }
+
+    expect starting(ask("AREA diffusion SHIFT"), "gridlock ").is_empty()
+  })
+}
+
+// A factory of these stations and areas, in which each station passes boxes to the next.
+fn ring_file(entries: [(Text, Text?)]) -> Text {
+  stations = List.filled_by(entries.size, at => {
+    (name, area) = entries[at]
+    next = entries[(at + 1) % entries.size].0
+    value = area.map(it => "\"{it}\"") else "null"
+    "\{\"name\": \"{name}\", \"exits\": [\"{next}\"], \"area\": {value}}"
+  })
+
+  "{areas_file.cut_text(`"stations"`).0} \"stations\": [{stations.join(",")}]}"
+}
+
+test "however the file changes in a shift, each area keeps its stations and adds up" (seed: u32) {
+  with_server(() => {
+    var rng = random.new(u64(seed))
+    var entered_with = Map<Text, Text?>()
+    choices: [Text?] = [none, "wet", "wet", "dry"]
+    for round in 0..4 {
+      var names: List<Text> = ["a", "b", "c", "d", "e"]
+      rng.shuffle(edit names)
+      names.truncate(2 + rng.below(3))
+      entries = names.map(name => (name, choices[rng.below(choices.size)]))
+      restart_with(ring_file(entries))
+      for (name, area) in entries {
+        _ = entered_with.get_or_insert(name, area)
+        connect(name)
+      }
+
+      for _ in 0..10 {
+        report(names[rng.below(names.size)], ["BUSY", "BROKEN", "STARVED", "BLOCKED"][rng.below(4)])
+      }
+
+      for name in names { scenarios.close(name) }
+      if round == 3 { finish_first_shift() }
+      for area in ["wet", "dry"] {
+        members = entered_with.keys().filter(name => entered_with[name] == area).sorted()
+        if members.is_empty() {
+          expect refusal("AREA {area} {first_shift}") == "no_such_area"
+        } else {
+          lines = ask("AREA {area} {first_shift}")
+          expect stations_in(lines).sorted() == members
+          expect_area_adds_up(lines)
+        }
+      }
+    }
+  })
+}
