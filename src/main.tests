@@ -1791,3 +1791,28 @@ test "however the file changes in a shift, each area keeps its stations and adds
     }
   })
 }
+
+// The last version without areas wrote these in a simulated run, with the stations of `areas_file`.
+// It was killed at 22:01:21, just after etch had been busy for 5 s and before that was all counted.
+const old_data: [(Str, [u8])] = embed "../test/before_areas/data/"
+const old_report: Str = embed "../test/before_areas/first_shift.txt"
+
+test "data from before there were areas opens, with its stations in none for the shifts that it has" {
+  files: [(Str, [u8])] = [("factory.json", areas_file)]
+  scenarios.run(main, autostart: false, settings: flags + tokens, files: files, () => {
+    for (name, contents) in old_data { scenarios.write_file("data/{name}", contents) }
+    move_clock(5h + 2m)
+    start([])
+    expect ask("AREA wet NOW")[1..] == ["station etch unknown", "station wash unknown"]
+    expect ask(first_shift).join("\n") + "\n" == old_report
+
+    wait(6s)
+    expect field(ask("SHIFT"), "station etch", "busy") / 1000 == 5
+    for query in [first_shift, "SHIFT"] { expect refusal("AREA wet {query}") == "no_such_area" }
+
+    move_clock(8h)
+    wait(6s)
+    expect stations_in(ask("AREA wet SHIFT")) == ["etch", "wash"]
+    expect refusal("AREA wet SHIFT 2027-03-01T22:00:00+08:00") == "no_such_area"
+  })
+}
