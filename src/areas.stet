@@ -16,6 +16,8 @@ pub type AreaTally {
   // that has any. In a large factory, a Map could take several times the memory.
   held_up_by: List<Size> = [],
   pub readonly other_idle: OtherIdle = OtherIdle {},
+  // A finished report stays in the zone that it was finished in, even if the factory's is changed.
+  pub readonly time_zone: Text? = none,
 }
 
 pub AreaTally is store.Row
@@ -26,6 +28,10 @@ pub data AreaPeriod { area: AreaId, period: Period }
 pub fn AreaTally.new(shift: Tally) -> AreaTally {
   so_far = Period { from: shift.start, to: shift.counted_until, bottleneck: none }
   AreaTally { period: if so_far.from < so_far.to { so_far } else { none } }
+}
+
+pub fn AreaTally.finished_in(self, time_zone: Text?) -> AreaTally {
+  AreaTally { ..self, time_zone }
 }
 
 pub fn AreaTally.time_as_bottleneck(self, station: StationNumber) -> Size {

@@ -1720,6 +1720,25 @@ test "a move shows live at once and in reports from the next shift, and a new st
   })
 }
 
+test "a finished shift's area reports stay the same, whatever is done to the file" {
+  with_areas(() => {
+    play_breakdown()
+    play_gridlock()
+    finish_first_shift()
+    finished = first_area_reports()
+    for file in [
+      factory_file,
+      areas_file.replace(`"06:00", "14:00", "22:00"`, `"07:00", "19:00"`),
+      areas_file.replace("Asia/Taipei", "Asia/Tokyo"),
+    ] {
+      restart_with(file)
+      expect first_area_reports() == finished
+    }
+
+    for query in [first_shift, "AREA wet SHIFT"] { expect ask(query)[0].contains("+09:00") }
+  })
+}
+
 test "an area keeps its gridlocks and who held it up, when stations are reordered or removed" {
   with_areas(() => {
     play_breakdown()

@@ -298,7 +298,9 @@ pub fn State.save_count(edit self, count: Count) {
   if count.batch.finished_shift is some(shift) {
     @shifts.insert(shift.start, shift)
     @shift_ends.insert(shift.start, shift.end)
-    for area, it in count.batch.finished_areas { @area_shifts.insert((shift.start, area), it) }
+    for area, it in count.batch.finished_areas {
+      @area_shifts.insert((shift.start, area), it.finished_in(count.time_zone))
+    }
   }
 }
 

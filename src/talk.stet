@@ -2,6 +2,7 @@
 import error
 import net
 import tasks
+import tzdata
 import zone { Zone }
 import server/auth_throttle
 import server/config
@@ -135,7 +136,6 @@ fn send_shift(
   area_name: Str?,
   including: Moment?,
 ) {
-  time_zone = factory.schedule.zone
   now = timekeeping.now()
   (tally, area, area_tally, last_period) = store.read_state(database.state(), it => {
     found = it.shift(including)
@@ -145,6 +145,11 @@ fn send_shift(
     own = id.map(chosen => it.area_tally(found, chosen))
     (found, id, own, if own is none { it.last_period(found) } else { own?.period })
   })
+
+  time_zone = match area_tally?.time_zone {
+    some(name) => tzdata.load(name) else panic("a time zone keeps its name")
+    none => factory.schedule.zone
+  }
 
   connection.send(replies.shift_heading(tally, time_zone))
   if last_period is some(last) { send_periods(edit connection, tally, area, last, time_zone) }
