@@ -77,7 +77,7 @@ fn history_of(steps: [Step], max_events: Size) -> History {
             2,
             area => (
               state.area_tally(shift, area),
-              state.area_periods_between(shift, area, shift.start, shift.end, 100),
+              state.area_periods_between(shift.start, area, shift.start, shift.end, 100),
             ),
           )
         }),

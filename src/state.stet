@@ -370,15 +370,15 @@ pub fn State.area_tally(self, shift: Tally, area: AreaId) -> AreaTally {
 // Returns the first few of an area's periods that begin in `from..to`, and have ended.
 pub fn State.area_periods_between(
   self,
-  shift: Tally,
+  shift_start: Moment,
   area: AreaId,
   from: Moment,
   to: Moment,
   limit: Size,
 ) -> List<Period> {
   @area_periods.all()
-    .from((shift.start, area, from))
-    .before((shift.start, area, to))
+    .from((shift_start, area, from))
+    .before((shift_start, area, to))
     .limit(limit)
     .values()
 }

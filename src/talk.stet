@@ -15,8 +15,7 @@ import ./factory { Factory }
 import ./layout { AreaId, Name, StationId }
 import ./protocol { Refusal }
 import ./replies
-import ./state { database, GridlockKey }
-import ./tally { Tally }
+import ./state { database, GridlockKey, State }
 import ./timekeeping { ServerClock }
 
 const max_line_size = 512
@@ -128,6 +127,20 @@ fn find_area(areas: [Name], name: Str) -> AreaId {
   areas.find_where(it => it == name) else fail Refusal.no_such_area
 }
 
+// The parts of a shift's report that are read at one moment. It doesn't keep the shift's Tally,
+// which is large, since every area's planner may be reading at once.
+data Outline {
+  start: Moment,
+  counted_until: Moment,
+  area: AreaId?,
+  time_zone: Zone,
+  heading: Text,
+  last_period: Period?,
+  names_by_number: List<Name>,
+  is_shown_by_number: List<Bool>,
+  totals: Text,
+}
+
 // A shift's report can be of any length, so it's read and sent in pages. A planner may take longer
 // over them than the store keeps one version, so each is read afresh, up to where the totals end.
 fn send_shift(
@@ -137,68 +150,81 @@ fn send_shift(
   including: Moment?,
 ) {
   now = timekeeping.now()
-  (tally, area, area_tally, last_period) = store.read_state(database.state(), it => {
-    found = it.shift(including)
-      else it.uncounted_shift(including, factory.layout, factory.schedule, now)
-      else fail Refusal.no_such_shift
-    id = area_name.map(name => find_area(found.areas, name))
-    own = id.map(chosen => it.area_tally(found, chosen))
-    (found, id, own, if own is none { it.last_period(found) } else { own?.period })
-  })
+  outline =
+    store.read_state(database.state(), it => read_outline(it, factory, area_name, including, now))
+  connection.send(outline.heading)
+  send_periods(edit connection, outline)
+  send_gridlocks(edit connection, outline)
+  connection.send(outline.totals)
+}
 
-  time_zone = match area_tally?.time_zone {
-    some(name) => tzdata.load(name) else panic("a time zone keeps its name")
-    none => factory.schedule.zone
+fn read_outline(
+  saved: State,
+  factory: Factory,
+  area_name: Str?,
+  including: Moment?,
+  now: Moment,
+) -> Outline {
+  tally = saved.shift(including)
+    else saved.uncounted_shift(including, factory.layout, factory.schedule, now)
+    else fail Refusal.no_such_shift
+  area = area_name.map(name => find_area(tally.areas, name))
+  var time_zone = copy factory.schedule.zone
+  (last_period, totals) = match area {
+    none => (saved.last_period(tally), replies.shift_totals(tally))
+    some(id) => {
+      own = saved.area_tally(tally, id)
+      if own.time_zone is some(name) {
+        time_zone = tzdata.load(name) else panic("a time zone keeps its name")
+      }
+
+      (own.period, replies.area_totals(tally, id, own))
+    }
   }
 
-  connection.send(replies.shift_heading(tally, time_zone))
-  if last_period is some(last) { send_periods(edit connection, tally, area, last, time_zone) }
-  send_gridlocks(edit connection, tally, area, time_zone)
-  connection.send(match (area, area_tally) {
-    (some(id), some(own)) => replies.area_totals(tally, id, own)
-    else => replies.shift_totals(tally)
-  })
+  Outline {
+    start: tally.start,
+    counted_until: tally.counted_until,
+    area,
+    heading: replies.shift_heading(tally, time_zone),
+    time_zone,
+    last_period,
+    names_by_number: tally.names_by_number(),
+    is_shown_by_number: tally.areas_by_number().map(it => replies.is_shown(it, area)),
+    totals,
+  }
 }
 
 // The last period may go on and cause more idle time, but those before it never change.
-fn send_periods(
-  edit connection: listener.Connection,
-  tally: Tally,
-  area: AreaId?,
-  last: Period,
-  time_zone: Zone,
-) {
-  var from = tally.start
+fn send_periods(edit connection: listener.Connection, outline: Outline) {
+  last = outline.last_period else return
+  var from = outline.start
   loop {
-    periods = store.read_state(database.state(), it => match area {
-      some(id) => it.area_periods_between(tally, id, from, last.from, periods_per_page)
+    periods = store.read_state(database.state(), it => match outline.area {
+      some(id) => it.area_periods_between(outline.start, id, from, last.from, periods_per_page)
       none => it.periods_between(from, last.from, periods_per_page)
     })
 
-    for period in periods { connection.send(replies.period_line(period, time_zone)) }
+    for period in periods {
+      connection.send(replies.period_line(period, outline.time_zone))
+    }
+
     from = periods.last()?.to else break
   }
 
-  connection.send(replies.period_line(last, time_zone))
+  connection.send(replies.period_line(last, outline.time_zone))
 }
 
-fn send_gridlocks(
-  edit connection: listener.Connection,
-  tally: Tally,
-  area: AreaId?,
-  time_zone: Zone,
-) {
-  names = tally.names_by_number()
-  area_of = tally.areas_by_number()
+fn send_gridlocks(edit connection: listener.Connection, outline: Outline) {
   var after: GridlockKey? = none
   loop {
     gridlocks = store.read_state(
       database.state(),
-      it => it.gridlocks_between(tally.start, tally.counted_until, after, gridlocks_per_page),
+      it => it.gridlocks_between(outline.start, outline.counted_until, after, gridlocks_per_page),
     )
     for gridlock in gridlocks {
-      if not gridlock.stations.any(number => replies.is_shown(area_of[number], area)) { continue }
-      connection.send(replies.gridlock_line(gridlock, names, time_zone))
+      if not gridlock.stations.any(number => outline.is_shown_by_number[number]) { continue }
+      connection.send(replies.gridlock_line(gridlock, outline.names_by_number, outline.time_zone))
     }
 
     after = state.key_of(gridlocks.last() else break)
