@@ -53,10 +53,8 @@ pub fn count(
 ) -> List<AreaPeriod> {
   if areas.is_empty() { return [] }
   from = shift.counted_until
-  charge_idle_time(edit areas, shift.stations, activities, until.ms() - from.ms())
-
+  waiting = charge_idle_time(edit areas, shift.stations, activities, until.ms() - from.ms())
   bottlenecks = floor.area_bottlenecks(from, shift.stations.map(it => it.area), areas.size)
-  waiting = count_waiting(activities)
   var ended = List<AreaPeriod>()
   for area, bottleneck in bottlenecks {
     last = match bottleneck {
@@ -70,17 +68,23 @@ pub fn count(
   ended
 }
 
+// Returns how many stations, in any area or none, each station is keeping idle. Counting those in a
+// pass of their own would be slower.
 fn charge_idle_time(
   edit areas: [AreaTally],
   stations: [StationTotals],
   activities: [Activity],
   elapsed: Size,
-) {
+) -> List<Size> {
+  var waiting = List<Size>.filled(activities.size, 0)
   for id, activity in activities {
     cause = activity.cause() else continue
+    if cause is :station(culprit) { waiting[culprit] += 1 }
     area = stations[id].area else continue
     areas[area].charge(cause, stations, elapsed)
   }
+
+  waiting
 }
 
 fn AreaTally.charge(edit self, cause: Cause, stations: [StationTotals], elapsed: Size) {
@@ -95,16 +99,6 @@ fn AreaTally.charge(edit self, cause: Cause, stations: [StationTotals], elapsed:
     :outside => @other_idle.outside += elapsed
     :circle => @other_idle.circle += elapsed
   }
-}
-
-// Returns how many stations each one is keeping idle.
-fn count_waiting(activities: [Activity]) -> List<Size> {
-  var waiting = List<Size>.filled(activities.size, 0)
-  for activity in activities {
-    if activity.cause() is some(:station(culprit)) { waiting[culprit] += 1 }
-  }
-
-  waiting
 }
 
 // Returns the period that this ends, if that had a different bottleneck.
