@@ -18,14 +18,16 @@ PORT = int(os.environ["PORT"])
 LOAD_SECONDS = int(os.environ.get("LOAD_SECONDS", 8))
 STATION_TOKEN, PLANNER_TOKEN = os.urandom(16).hex(), os.urandom(16).hex()
 NAMES = [f"station-{number}-".ljust(64, "x") for number in range(STATIONS)]
+AREAS = [f"area-{number}-".ljust(64, "x") for number in range(100)]
 CONDITIONS = ["busy", "broken", "starved", "blocked", "unknown"]
 
 
 def write_factory(shift_change):
     stations = []
-    for name in NAMES:
+    for number, name in enumerate(NAMES):
         exits = [other for other in random.sample(NAMES, EXITS_EACH + 1) if other != name]
-        stations.append({"name": name, "exits": exits[:EXITS_EACH]})
+        area = AREAS[number % len(AREAS)]
+        stations.append({"name": name, "exits": exits[:EXITS_EACH], "area": area})
     changes = [f"{shift_change:%H:%M:%S}"]
     with open("factory.json", "w") as file:
         json.dump({"time_zone": "UTC", "shift_changes": changes, "stations": stations}, file)
@@ -84,20 +86,35 @@ def milliseconds(words):
     return {name: int(value.replace(".", "")) for name, value in pairs}
 
 
-def check_finished_shift(lines):
+def check_finished_shift(lines, station_count, charge):
+    """`charge` is the kind of line, and its field, that has the idle time traced to a station."""
     _, start, end, status = lines[0]
     assert status == "finished"
     stations = [milliseconds(words) for words in lines if words[0] == "station"]
-    assert len(stations) == STATIONS
+    assert len(stations) == station_count
     for times in stations:
         assert sum(times[condition] for condition in CONDITIONS) == 24 * 3_600_000, times
 
     idle = sum(times["starved"] + times["blocked"] for times in stations)
-    charged = sum(times["idle_caused"] for times in stations)
+    kind, field = charge
+    charged = sum(milliseconds(words)[field] for words in lines if words[0] == kind)
     assert 0 < idle == charged + sum(milliseconds(lines[-1]).values())
 
     periods = [words for words in lines if words[0] in ("bottleneck", "no_bottleneck")]
     assert [start] + [words[2] for words in periods] == [words[1] for words in periods] + [end]
+
+
+async def read_finished_shift(planner):
+    """Checks the plain report and those of the first and last areas, and returns their hashes."""
+    hashes = []
+    for prefix in ["", f"AREA {AREAS[0]} ", f"AREA {AREAS[-1]} "]:
+        lines = await request(planner, prefix + FINISHED_SHIFT)
+        if prefix:
+            check_finished_shift(lines, STATIONS // len(AREAS), ("held_up_by", "idle"))
+        else:
+            check_finished_shift(lines, STATIONS, ("station", "idle_caused"))
+        hashes.append(hash(tuple(map(tuple, lines))))
+    return hashes
 
 
 async def run_stations(server):
@@ -122,16 +139,17 @@ async def run_stations(server):
     await wait_until_counted(planner, ended)
     lag = time.time() - ended.timestamp()
     print(f"{reports / (ended.timestamp() - began):.0f} reports a second, counted {lag:.1f} s later")
-    shift = await request(planner, FINISHED_SHIFT)
-    check_finished_shift(shift)
+    shift = await read_finished_shift(planner)
     server.kill()
     return shift
 
 
 async def read_after_restart(shift):
     planner = await connect(f"PLANNER {PLANNER_TOKEN}")
-    assert await request(planner, FINISHED_SHIFT) == shift
-    assert all(words[2] == "unknown" for words in (await request(planner, "NOW"))[1:])
+    assert await read_finished_shift(planner) == shift
+    live = (await request(planner, "NOW"))[1:]
+    assert live[: len(AREAS)] == [["area", area, "no_bottleneck"] for area in AREAS]
+    assert all(words[2] == "unknown" for words in live[len(AREAS) :])
 
 
 _, most_files = resource.getrlimit(resource.RLIMIT_NOFILE)
