@@ -130,8 +130,16 @@ pub fn Floor.area_bottlenecks(
   area_of: [AreaId?],
   area_count: Size,
 ) -> List<StationId?> {
+  require area_of.size >= @statuses.size
+
+  // **Each is the area's busy or broken station with the longest spell, if it has any.**
+  claim result.size == area_count
+  claim every area, bottleneck in result { @has_area_bottleneck(now, area_of, area, bottleneck) }
+
   var longest = List<StationId?>.filled(area_count, none)
   for id, status in @statuses {
+    invariant every area, it in longest { @has_area_bottleneck(now, area_of[..id], area, it) }
+
     area = area_of[id] else continue
     if @takes_over(status, longest[area], now) { longest[area] = id }
   }
@@ -158,6 +166,32 @@ pub spec fn Floor.has_bottleneck(self, now: Moment, bottleneck: StationId?) -> B
         or (longest.spell_start == status.spell_start and id <= other)
     }
   }
+}
+
+pub spec fn Floor.has_area_bottleneck(
+  self,
+  now: Moment,
+  area_of: [AreaId?],
+  area: Int,
+  bottleneck: StationId?,
+) -> Bool {
+  id = bottleneck else return every other, status in @statuses {
+    not (is_in_area(area_of, other, area) and is_working_or_broken(status, now))
+  }
+
+  longest = @statuses.get(id) else return false
+  is_in_area(area_of, id, area)
+    and is_working_or_broken(longest, now)
+    and every other, status in @statuses {
+      if is_in_area(area_of, other, area) and is_working_or_broken(status, now) {
+        longest.spell_start < status.spell_start
+          or (longest.spell_start == status.spell_start and id <= other)
+      }
+    }
+}
+
+spec fn is_in_area(area_of: [AreaId?], id: Int, area: Int) -> Bool {
+  0 <= id < area_of.size and area_of[id] is some(it) and it == area
 }
 
 // ## What a list of events says about each moment

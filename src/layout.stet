@@ -71,6 +71,16 @@ pub fn Layout.new(entries: [Entry]) -> Layout {
       }
   }
 
+  // Each station is in the area that the file gives it, or in none.
+  claim if succeeds {
+    every id, entry in entries {
+      match result.stations[id].area {
+        some(area) => area < result.areas.size and result.areas[area] == entry.area
+        none => entry.area is none
+      }
+    }
+  }
+
   if entries.is_empty() { fail LayoutError.no_stations }
   if entries.size > max_stations or entries.sum(entry => entry.exits.size) > max_exits {
     fail LayoutError.too_large
@@ -118,6 +128,12 @@ pub fn Layout.new(entries: [Entry]) -> Layout {
 }
 
 fn areas_of(entries: [Entry]) -> List<Name> {
+  claim if succeeds {
+    every entry in entries {
+      if entry.area is some(name) { result.has(name) }
+    }
+  }
+
   var areas = List<Name>()
   for entry in entries {
     areas.push_unique(entry.area else continue)

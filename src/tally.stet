@@ -66,6 +66,8 @@ pub fn Tally.new(layout: Layout, start: Moment, end: Moment) -> Tally {
   claim result.start == start and result.counted_until == start and result.end == end
   claim result.stations.size == layout.stations.size and result.is_numbered()
   claim every id, station in layout.stations { result.stations[id].name == station.name }
+  claim every id, station in layout.stations { result.stations[id].area == station.area }
+  claim result.areas == layout.areas
 
   stations = List.filled_by(layout.stations.size, id => {
     StationTotals { name: layout.stations[id].name, number: id, area: layout.stations[id].area }
@@ -106,8 +108,9 @@ pub fn Tally.areas_by_number(self) -> List<AreaId?> {
 pub fn Tally.change_layout(edit self, layout: Layout) {
   claim @counted_until == old @counted_until and @start == old @start and @end == old @end
 
-  // No station's totals are lost or altered.
+  // No station's totals are lost or altered, and none changes its area.
   claim every totals in old @stations { @stations.has(totals) }
+  claim every id, name in old @areas { @areas.get(id) == name }
 
   known = Set.of(@stations.map(totals => totals.name))
   unknown = @counted_until.ms() - @start.ms()
@@ -211,6 +214,7 @@ spec fn StationTotals.has_added(
 ) -> Bool {
   @name == before.name
     and @number == before.number
+    and @area == before.area
     and @busy == before.busy + stretches.sum(it => time_if(it.activity(id) is :busy, it.ms()))
     and @broken == before.broken + stretches.sum(it => time_if(it.activity(id) is :broken, it.ms()))
     and @starved
@@ -340,6 +344,7 @@ spec fn has_gained(
 ) -> Bool {
   after.name == before.name
     and after.number == before.number
+    and after.area == before.area
     and after.busy == before.busy + time_if(activity is :busy, ms)
     and after.broken == before.broken + time_if(activity is :broken, ms)
     and after.starved == before.starved + time_if(activity is :starved(_), ms)
