@@ -1,11 +1,13 @@
 // What each area's report has, beyond the shift's Tally. It's kept apart from that, since 100 areas
 // may each be held up by thousands of stations, and no report needs more than one area.
+part proofs/areas
+
 import server/store
 import ./books { extend_period, Period }
 import ./floor { Floor }
 import ./layout { AreaId }
-import ./tally { OtherIdle, StationNumber, StationTotals, Tally }
-import ./waits { Activity, Cause }
+import ./tally { idle_time, is_in, OtherIdle, StationNumber, StationTotals, Tally }
+import ./waits { Activity, Cause, Diagnosis }
 
 // One area in one shift. The times are in milliseconds.
 pub type AreaTally {
@@ -51,6 +53,14 @@ pub fn count(
   activities: [Activity],
   until: Moment,
 ) -> List<AreaPeriod> {
+  claim have_charged(
+    areas,
+    old areas,
+    shift.stations,
+    activities,
+    until.ms() - shift.counted_until.ms(),
+  )
+
   if areas.is_empty() { return [] }
   from = shift.counted_until
   waiting = charge_idle_time(edit areas, shift.stations, activities, until.ms() - from.ms())
@@ -76,8 +86,15 @@ fn charge_idle_time(
   activities: [Activity],
   elapsed: Size,
 ) -> List<Size> {
+  claim have_charged(areas, old areas, stations, activities, elapsed)
+
   var waiting = List<Size>.filled(activities.size, 0)
   for id, activity in activities {
+    invariant every area, it in areas {
+      it.charged()
+        == (old areas)[area].charged() + idle_gain(stations, activities, area, elapsed, id)
+    }
+
     cause = activity.cause() else continue
     if cause is :station(culprit) { waiting[culprit] += 1 }
     area = stations[id].area else continue
@@ -88,6 +105,8 @@ fn charge_idle_time(
 }
 
 fn AreaTally.charge(edit self, cause: Cause, stations: [StationTotals], elapsed: Size) {
+  claim @charged() == (old self).charged() + elapsed
+
   match cause {
     :station(culprit) => {
       number = stations[culprit].number
@@ -113,4 +132,23 @@ fn AreaTally.add_bottleneck(
   @as_bottleneck.get_or_insert(station.number, 0) += elapsed
   latest = Period { from, to, bottleneck: station.name, idle_caused: elapsed * waiting }
   extend_period(edit @period, latest)
+}
+
+// ## The rules, as NOTES.md gives them
+
+// Whether each area's `held_up_by` and `other_idle` add up to its stations' starved and blocked
+// time.
+pub spec fn add_up(areas: [AreaTally], shift: Tally) -> Bool {
+  opaque
+  areas.size == shift.areas.size
+    and shift.has_its_areas()
+    and every area, it in areas { it.charged() == idle_time(shift.stations, area) }
+}
+
+spec fn AreaTally.charged(self) -> Int {
+  @held_up_by.sum()
+    + @other_idle.gridlock
+    + @other_idle.unknown
+    + @other_idle.outside
+    + @other_idle.circle
 }

@@ -40,6 +40,11 @@ pub type Books {
     @tally.start <= gridlock.from < gridlock.to and gridlock.to == @tally.counted_until
   }
 
+  // **An area's `held_up_by` and `other_idle` add up exactly to its stations' idle time.**
+  claim every method {
+    if areas.add_up(old @areas, old @tally) { areas.add_up(@areas, @tally) }
+  }
+
 pub Books is store.Row
 
 // What `Books.count` adds to the history. The periods and gridlocks include those that are still
@@ -69,6 +74,7 @@ pub spec fn Batch.is_in_shift(self, start: Moment) -> Bool {
 pub fn Books.new(layout: Layout, schedule: Schedule, now: Moment) -> Books {
   claim result.tally.is_numbered() and result.tally.counted_until == result.tally.start
   claim result.tally.start <= now < result.tally.end
+  claim areas.add_up(result.areas, result.tally)
 
   first = Tally(layout, schedule.shift_start(now), schedule.shift_end(now))
   Books {
@@ -142,6 +148,10 @@ pub fn Books.count(
     old @tally.start <= gridlock.from < gridlock.to <= @tally.counted_until
   }
 
+  claim if areas.add_up(old @areas, old @tally) and result.finished_shift is some(shift) {
+    areas.add_up(result.finished_areas, shift)
+  }
+
   // The next batch can go on from here: the events that were used have been applied once each, any
   // that were early make no difference yet, and the count hasn't passed any of the rest.
   claim result.events_used <= events.size
@@ -188,6 +198,7 @@ pub fn Books.count(
 
     invariant have_same_numbers(@tally, old @tally)
     invariant are_the_gridlocks(batch.gridlocks + @gridlocks.values(), old @tally, batch.stretches)
+    invariant if areas.add_up(old @areas, old @tally) { areas.add_up(@areas, @tally) }
 
     next = events.get(batch.events_used)
 
@@ -376,6 +387,7 @@ fn Books.step(edit self, layout: Layout, limit: Moment) -> Ended {
   area_periods = areas.count(edit @areas, @tally, @floor, diagnosis.activities, to)
   caused_before = idle_caused(@tally, diagnosis)
   @tally.count(diagnosis, to)
+  proof areas.still_add_up(old @areas, old @tally, @areas, @tally, diagnosis, to.ms() - from.ms())
 
   latest = Period {
     from,

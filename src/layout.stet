@@ -32,6 +32,9 @@ pub type Layout {
   ids: Map<Text, StationId>,
   pub readonly areas: List<Name> = [],  // in the order that the file first mentions them
 }
+  claim every station in @stations {
+    if station.area is some(area) { area < @areas.size }
+  }
 
 pub Layout is store.Row
 

@@ -68,6 +68,7 @@ pub fn Tally.new(layout: Layout, start: Moment, end: Moment) -> Tally {
   claim every id, station in layout.stations { result.stations[id].name == station.name }
   claim every id, station in layout.stations { result.stations[id].area == station.area }
   claim result.areas == layout.areas
+  claim every area: Int { idle_time(result.stations, area) == 0 }
 
   stations = List.filled_by(layout.stations.size, id => {
     StationTotals { name: layout.stations[id].name, number: id, area: layout.stations[id].area }
@@ -87,6 +88,22 @@ pub spec fn Tally.is_numbered(self) -> Bool {
     it.number < @stations.size
       and every other in 0..@stations.size { other == id or @stations[other].number != it.number }
   }
+}
+
+// Whether each station's area, if it has one, is among the shift's.
+pub spec fn Tally.has_its_areas(self) -> Bool {
+  every it in @stations {
+    if it.area is some(area) { area < @areas.size }
+  }
+}
+
+pub spec fn is_in(station: StationTotals, area: Int) -> Bool {
+  station.area is some(it) and it == area
+}
+
+// The starved and blocked time of an area's stations.
+pub spec fn idle_time(stations: [StationTotals], area: Int) -> Int {
+  stations.sum(it => if is_in(it, area) { it.starved + it.blocked } else { 0 })
 }
 
 pub spec fn Tally.numbers_of(self, ids: [StationId]) -> [StationNumber] {
@@ -111,6 +128,8 @@ pub fn Tally.change_layout(edit self, layout: Layout) {
   // No station's totals are lost or altered, and none changes its area.
   claim every totals in old @stations { @stations.has(totals) }
   claim every id, name in old @areas { @areas.get(id) == name }
+  claim if (old self).has_its_areas() { @has_its_areas() }
+  claim every area: Int { idle_time(@stations, area) == idle_time(old @stations, area) }
 
   known = Set.of(@stations.map(totals => totals.name))
   unknown = @counted_until.ms() - @start.ms()
