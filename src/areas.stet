@@ -3,9 +3,9 @@
 part proofs/areas
 
 import server/store
-import ./books { extend_period, Period }
-import ./floor { Floor }
-import ./layout { AreaId }
+import ./books { extend_period, is_succession, Period }
+import ./floor { Event, Floor, looks_alike }
+import ./layout { AreaId, Name }
 import ./tally { idle_time, is_in, OtherIdle, StationNumber, StationTotals, Tally }
 import ./waits { Activity, Cause, Diagnosis }
 
@@ -60,6 +60,7 @@ pub fn count(
     activities,
     until.ms() - shift.counted_until.ms(),
   )
+  claim have_extended(areas, old areas, result, shift, floor, until)
 
   if areas.is_empty() { return [] }
   from = shift.counted_until
@@ -67,6 +68,16 @@ pub fn count(
   bottlenecks = floor.area_bottlenecks(from, shift.stations.map(it => it.area), areas.size)
   var ended = List<AreaPeriod>()
   for area, bottleneck in bottlenecks {
+    invariant every at in area..areas.size {
+      areas[at].period == (old areas)[at].period and periods_of(ended, at).is_empty()
+    }
+
+    invariant every at in 0..area {
+      areas[at].period is some(open)
+        and is_extended(open, (old areas)[at].period, periods_of(ended, at), from, until)
+        and is_bottleneck(open.bottleneck, at, shift, floor, from)
+    }
+
     last = match bottleneck {
       some(id) => areas[area].add_bottleneck(shift.stations[id], waiting[id], from, until)
       none => extend_period(edit areas[area].period, Period { from, to: until, bottleneck: none })
@@ -151,4 +162,70 @@ spec fn AreaTally.charged(self) -> Int {
     + @other_idle.unknown
     + @other_idle.outside
     + @other_idle.circle
+}
+
+// Whether each area's latest period began in this shift, and reaches as far as its totals do.
+pub spec fn are_up_to_date(areas: [AreaTally], shift: Tally) -> Bool {
+  opaque
+  every it in areas {
+    match it.period {
+      some(period) => shift.start <= period.from < period.to and period.to == shift.counted_until
+      none => shift.counted_until == shift.start
+    }
+  }
+}
+
+// The books as a batch finds them, and the events that it's given.
+pub spec data Outset { areas: List<AreaTally>, shift: Tally, floor: Floor, events: List<Event> }
+
+spec fn Outset.floor_at(self, now: Moment) -> Floor { @floor.as_of(@events, now) }
+
+pub spec fn are_successions(
+  areas: [AreaTally],
+  ended: [AreaPeriod],
+  first: Outset,
+  until: Moment,
+) -> Bool {
+  opaque
+  not are_up_to_date(first.areas, first.shift)
+    or (areas.size == first.areas.size and every area, it in areas {
+      is_area_succession(periods_of(ended, area), it.period, area, first, until)
+    })
+}
+
+spec fn periods_of(periods: [AreaPeriod], area: Int) -> [Period] {
+  periods.filter(it => it.area == area).map(it => it.period)
+}
+
+// The periods follow each other from the one that was open at the outset, or from the shift's
+// start, and each names the area's bottleneck at every moment of it that has been counted since.
+spec fn is_area_succession(
+  ended: [Period],
+  open: Period?,
+  area: Int,
+  first: Outset,
+  until: Moment,
+) -> Bool {
+  opaque
+  since = first.areas.get(area)?.period?.from else first.shift.start
+  latest = open else return ended.is_empty() and until == since
+  is_succession(ended + [latest], since, until)
+    and every period in ended + [latest] { names_bottleneck(period, area, first) }
+}
+
+spec fn names_bottleneck(period: Period, area: Int, first: Outset) -> Bool {
+  every now: Moment {
+    if max(period.from, first.shift.counted_until) <= now < period.to {
+      is_bottleneck(period.bottleneck, area, first.shift, first.floor_at(now), now)
+    }
+  }
+}
+
+spec fn is_bottleneck(name: Name?, area: Int, shift: Tally, floor: Floor, now: Moment) -> Bool {
+  opaque
+  area_of = shift.stations.map(it => it.area)
+  if name is none { return floor.has_area_bottleneck(now, area_of, area, none) }
+  any id, it in shift.stations {
+    it.name == name and floor.has_area_bottleneck(now, area_of, area, id)
+  }
 }

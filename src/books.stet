@@ -45,6 +45,10 @@ pub type Books {
     if areas.add_up(old @areas, old @tally) { areas.add_up(@areas, @tally) }
   }
 
+  claim every method {
+    if areas.are_up_to_date(old @areas, old @tally) { areas.are_up_to_date(@areas, @tally) }
+  }
+
 pub Books is store.Row
 
 // What `Books.count` adds to the history. The periods and gridlocks include those that are still
@@ -75,6 +79,7 @@ pub fn Books.new(layout: Layout, schedule: Schedule, now: Moment) -> Books {
   claim result.tally.is_numbered() and result.tally.counted_until == result.tally.start
   claim result.tally.start <= now < result.tally.end
   claim areas.add_up(result.areas, result.tally)
+    and areas.are_up_to_date(result.areas, result.tally)
 
   first = Tally(layout, schedule.shift_start(now), schedule.shift_end(now))
   Books {
@@ -91,6 +96,7 @@ pub fn Books.restart(edit self, layout: Layout) {
   claim @tally.start == old @tally.start and @tally.end == old @tally.end
   claim @tally.counted_until == old @tally.counted_until
     and @open_since() == (old self).open_since()
+  claim every id, area in old @areas { @areas.get(id) == area }
 
   @floor = Floor(layout.stations.size)
   @tally.change_layout(layout)
@@ -148,6 +154,14 @@ pub fn Books.count(
     old @tally.start <= gridlock.from < gridlock.to <= @tally.counted_until
   }
 
+  // **Each area's periods follow each other too, and name its bottleneck of every moment in them.**
+  claim areas.are_successions(
+    if result.finished_shift is none { @areas } else { result.finished_areas },
+    result.area_periods,
+    (old self).outset(events),
+    @tally.counted_until,
+  )
+
   claim if areas.add_up(old @areas, old @tally) and result.finished_shift is some(shift) {
     areas.add_up(result.finished_areas, shift)
   }
@@ -169,6 +183,8 @@ pub fn Books.count(
     or result.gridlocks.sum(gridlock => gridlock.stations.size) >= max_listed_per_batch
 
   prove are_in_order(events)
+  spec outset = @outset(events)
+  proof areas.successions_begin(outset)
   var batch = Batch {}, listed = 0
   while batch.periods.size + batch.gridlocks.size + batch.area_periods.size < max_rows_per_batch
       and listed < max_listed_per_batch {
@@ -199,6 +215,12 @@ pub fn Books.count(
     invariant have_same_numbers(@tally, old @tally)
     invariant are_the_gridlocks(batch.gridlocks + @gridlocks.values(), old @tally, batch.stretches)
     invariant if areas.add_up(old @areas, old @tally) { areas.add_up(@areas, @tally) }
+    invariant if areas.are_up_to_date(old @areas, old @tally) {
+      areas.are_up_to_date(@areas, @tally)
+    }
+
+    invariant areas.have_same_members(@tally, old @tally)
+    invariant areas.are_successions(@areas, batch.area_periods, outset, @tally.counted_until)
 
     next = events.get(batch.events_used)
 
@@ -226,6 +248,10 @@ pub fn Books.count(
       batch.stretches,
       ended.stretch,
     )
+    proof areas.successions_go_on(
+      outset, batch.area_periods, before.areas, before.tally, @floor, ended.area_periods, @areas,
+      @tally.counted_until,
+    )
     batch.stretches = proof_only(batch.stretches + [ended.stretch])
     listed += ended.gridlocks.sum(gridlock => gridlock.stations.size)
     if ended.period is some(period) { batch.periods.push(period) }
@@ -245,6 +271,10 @@ pub fn Books.count(
 
 // The shift that the latest batch was counted in.
 pub spec fn Books.counted_in(self, batch: Batch) -> Tally { batch.finished_shift else @tally }
+
+spec fn Books.outset(self, events: [Event]) -> areas.Outset {
+  areas.Outset { areas: @areas, shift: @tally, floor: @floor, events }
+}
 
 // Where the periods that have ended reach to.
 pub spec fn Books.open_since(self) -> Moment { @period?.from else @tally.start }
@@ -380,6 +410,14 @@ fn Books.step(edit self, layout: Layout, limit: Moment) -> Ended {
     result.stretch.to,
   )
   claim if @tally.is_numbered() { begin_apart(circles_in(result.stretch, @tally)) }
+  claim areas.have_extended(
+    @areas,
+    old @areas,
+    result.area_periods,
+    old @tally,
+    @floor,
+    @tally.counted_until,
+  )
 
   from = @tally.counted_until
   to = @floor.steady_until(from, limit)

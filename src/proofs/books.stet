@@ -46,6 +46,7 @@ proof fn later_events_wait(
   require is_steady(stretch, layout, floor),
     every at in used..events.size { events[at].at >= stretch.to }
   claim is_true_to(stretch, layout, first, events)
+  claim areas.stays_true(floor, first, events, stretch.from, stretch.to)
 
   prove every now: Moment {
     if stretch.from <= now < stretch.to {
