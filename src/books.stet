@@ -184,7 +184,6 @@ pub fn Books.count(
 
   prove are_in_order(events)
   spec outset = @outset(events)
-  proof areas.successions_begin(outset)
   var batch = Batch {}, listed = 0
   while batch.periods.size + batch.gridlocks.size + batch.area_periods.size < max_rows_per_batch
       and listed < max_listed_per_batch {
@@ -214,6 +213,8 @@ pub fn Books.count(
 
     invariant have_same_numbers(@tally, old @tally)
     invariant are_the_gridlocks(batch.gridlocks + @gridlocks.values(), old @tally, batch.stretches)
+
+    // The prover could find these, but they show what `successions_go_on` and the claims rest on.
     invariant if areas.add_up(old @areas, old @tally) { areas.add_up(@areas, @tally) }
     invariant if areas.are_up_to_date(old @areas, old @tally) {
       areas.are_up_to_date(@areas, @tally)

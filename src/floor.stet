@@ -138,8 +138,6 @@ pub fn Floor.area_bottlenecks(
 
   var longest = List<StationId?>.filled(area_count, none)
   for id, status in @statuses {
-    invariant every area, it in longest { @has_area_bottleneck(now, area_of[..id], area, it) }
-
     area = area_of[id] else continue
     if @takes_over(status, longest[area], now) { longest[area] = id }
   }

@@ -121,8 +121,6 @@ proof fn is_bottleneck_alike(
   require is_bottleneck(name, area, shift, floor, now), looks_alike(floor, now, other, then)
   require have_same_members(shift, first)
   claim is_bottleneck(name, area, first, other, then)
-
-  prove shift.stations.map(it => it.area) == first.stations.map(it => it.area)
 }
 
 pub spec fn have_same_members(shift: Tally, other: Tally) -> Bool {
@@ -146,10 +144,6 @@ pub spec fn stays_true(
         and looks_alike(floor, now, first.as_of(events, now), now)
     }
   }
-}
-
-pub proof fn successions_begin(first: Outset) {
-  claim are_successions(first.areas, [], first, first.shift.counted_until)
 }
 
 pub proof fn successions_go_on(
@@ -213,7 +207,6 @@ proof fn succession_goes_on(
       is_bottleneck(open.bottleneck, area, first.shift, first.floor_at(now), now)
     }
   } by {
-    is_bottleneck_alike(open.bottleneck, area, shift, shift, floor, from, floor, now)
     is_bottleneck_alike(
       open.bottleneck,
       area,
