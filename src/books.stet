@@ -96,6 +96,10 @@ pub fn Books.restart(edit self, layout: Layout) {
   claim @tally.start == old @tally.start and @tally.end == old @tally.end
   claim @tally.counted_until == old @tally.counted_until
     and @open_since() == (old self).open_since()
+
+  // No station changes its area, and nothing that has been counted for an area is altered.
+  claim every totals in old @tally.stations { @tally.stations.has(totals) }
+  claim every id, name in old @tally.areas { @tally.areas.get(id) == name }
   claim every id, area in old @areas { @areas.get(id) == area }
 
   @floor = Floor(layout.stations.size)
@@ -135,6 +139,7 @@ pub fn Books.count(
   claim covers(result.stretches, old @tally.counted_until, @tally.counted_until)
   claim every stretch in result.stretches { is_true_to(stretch, layout, old @floor, events) }
   claim @counted_in(result).has_added(old @tally, result.stretches)
+  claim @counted_in(result).areas == old @tally.areas
 
   // **Each period names the bottleneck of every moment in it,** and has the idle time that it
   // caused.
