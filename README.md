@@ -3,7 +3,7 @@
 A chip factory's stations tell this server over TCP when they become busy, broken, starved or
 blocked. At each moment it names the bottleneck, which is the station that has been busy or broken
 for longest without a break. It traces each idle station's wait to its cause, and finds gridlocks.
-Planners can see all that live, or read it for any shift.
+Planners can see all that live, or read it for any shift, for the whole factory or for one area.
 
 ## Running it
 In bash:
@@ -20,7 +20,7 @@ In bash:
     printf 'STATION etch %s\nBROKEN\n' $STATION_TOKEN >&3
     printf 'STATION robot %s\nBLOCKED etch\n' $STATION_TOKEN >&4
     sleep 6
-    printf 'PLANNER %s\nNOW\nSHIFT\n' $PLANNER_TOKEN >&5
+    printf 'PLANNER %s\nNOW\nSHIFT\nAREA transport SHIFT\n' $PLANNER_TOKEN >&5
     timeout 1 cat <&5
     kill $!
 
@@ -40,10 +40,10 @@ The [factory file](examples/factory.json) is read at each start, and may be chan
 | `time_zone` | An IANA name, such as `Asia/Taipei` |
 | `shift_changes` | The local times at which shifts change, every day |
 | `contact_timeout_seconds` | How long a report is believed: 30 by default, and a day at most |
-| `stations` | Each has a `name`, and the `exits` that it passes boxes to. Robots and conveyors are stations too |
+| `stations` | Each has a `name`, the `exits` that it passes boxes to, and perhaps an `area`. Robots and conveyors are stations too |
 
-A name has 1 to 64 letters, digits, dots, dashes or underscores. There may be 5,000 stations, and
-50,000 exits in all.
+A station's or an area's name has 1 to 64 letters, digits, dots, dashes or underscores. There may be
+5,000 stations, 50,000 exits in all, and 100 areas.
 
 ## The protocol
 A request is one line of up to 512 bytes, and its reply ends with the line `OK`. After `ERR reason`
@@ -63,6 +63,7 @@ connection open and repeat its report within the contact timeout, or it becomes 
     now TIME
     clock_warning machine=TIME                      (only while the clock is wrong: see below)
     bottleneck NAME
+    area NAME bottleneck=STATION                    (or no_bottleneck; in the file's order)
     gridlock NAME NAME …
     station NAME busy spell=6.004
     station NAME blocked cause=station:etch
@@ -79,7 +80,8 @@ counted every five seconds.
 
 The errors are `bad_command`, `too_long`, `bad_token`, `try_later`, `no_such_station`,
 `not_a_feeder`, `not_an_exit`, `replaced` (the station has connected again), `bad_time`,
-`no_such_shift`, `full` and `down` (the store failed, and a report may or may not have been saved).
+`no_such_shift`, `no_such_area`, `full` and `down` (the store failed, and a report may or may not have
+been saved).
 
 - `try_later` only goes to a public Internet address, which may send 30 wrong tokens and then one
   more every two seconds. Loopback and private addresses are never limited, and a token of 16 bytes
@@ -98,6 +100,44 @@ time to the first of these that they reach:
 3. `unknown`: a station that's out of contact.
 4. `outside`: a station that's starved with no feeders, or blocked with no exits.
 5. `circle`: none of those, so the waits only go around, as on an empty loop of conveyors.
+
+## Areas
+An area's bottleneck is chosen as the factory's is, but among its own stations. Waits are still
+followed through the whole factory, so areas change no cause. A station with no `area` is in none.
+
+`AREA NAME NOW` is like `NOW`, with no `area` lines. It has that area's bottleneck, each gridlock that
+includes one of its stations, and only its own stations.
+
+`AREA NAME SHIFT [TIME]` picks its shift as `SHIFT` does. In this `AREA wet SHIFT`, etch was broken for
+20 seconds, which kept wash and two stations outside the area idle. Then the area waited for the robot.
+
+    shift 2027-03-01T14:00:00.000+08:00 2027-03-01T22:00:00.000+08:00 finished
+    no_bottleneck 2027-03-01T14:00:00.000+08:00 2027-03-01T17:00:10.000+08:00
+    bottleneck 2027-03-01T17:00:10.000+08:00 2027-03-01T17:00:30.000+08:00 etch idle_caused=60.000
+    no_bottleneck 2027-03-01T17:00:30.000+08:00 2027-03-01T17:00:35.000+08:00
+    bottleneck 2027-03-01T17:00:35.000+08:00 2027-03-01T17:00:45.000+08:00 wash idle_caused=0.000
+    no_bottleneck 2027-03-01T17:00:45.000+08:00 2027-03-01T22:00:00.000+08:00
+    station etch busy=0.000 broken=20.000 starved=15.000 … as_bottleneck=20.000 idle_caused=60.000
+    station wash busy=10.000 broken=0.000 starved=25.000 … as_bottleneck=10.000 idle_caused=0.000
+    held_up_by robot idle=20.000
+    held_up_by etch idle=20.000
+    other_idle gridlock=0.000 unknown=0.000 outside=0.000 circle=0.000
+
+- The periods and `as_bottleneck` are the area's own. `idle_caused` is idle time anywhere in the factory.
+- After the periods come the plain report's `gridlock` lines that include one of the area's stations.
+- `held_up_by` lists each station, in the area or not, that was charged with any of the area's starved
+  or blocked time. The largest is first, and ties are in the plain report's order. `other_idle` is the
+  rest of that time.
+
+**When the factory file changes,** the live views follow it from the next start. A shift's reports keep
+each station in the area, or in none, that it had on entering that shift, so a move shows from the next
+shift. A station that's added joins its area at once, and one that's removed stays in that shift's
+report. A finished shift's area reports never change, and keep their time zone. Data from before there
+were areas still opens, with its stations in no area for the shifts that it has. Keep a copy of it if
+you may need to go back to the older server.
+
+An area that the file doesn't have (for `NOW`), or that the shift doesn't have (for `SHIFT`), gets
+`ERR no_such_area`. The errors `bad_time` and `no_such_shift` come before that.
 
 ## When the machine's clock is wrong
 Reports, expiries, spells and shifts all go by the server's own time, which is normally the machine's.
@@ -131,6 +171,8 @@ The proofs are about calls that return. That the code doesn't panic or loop fore
 - A station is as it last reported, or unknown once that report has expired.
 - The bottleneck is never starved, blocked or unknown, and no active station has a longer spell. If
   any station is active, there's a bottleneck.
+- An area's bottleneck is its active station with the longest spell, and it has none only if none of
+  its stations is active.
 - A breakdown or a repeated report keeps a spell going, and a wait or a gap in contact ends it.
 - Every station on a circle of blocked stations is in a gridlock, and no other is. Two are in the
   same gridlock exactly if blocked stations' waits lead from each to the other.
@@ -146,6 +188,11 @@ The proofs are about calls that return. That the code doesn't panic or loop fore
   final period, to as far as has been counted. Each names the bottleneck of every moment in it, and
   has the idle time that it caused. The next shift starts where this one ends.
 - A listed gridlock was one throughout, and all of each moment's gridlocks are listed.
+- The time that an area was held up by stations, with its other idle time, adds up exactly to its
+  stations' starved and blocked time.
+- An area's periods also follow each other with no gap or overlap. Each names the area's bottleneck of
+  every moment in it, or nobody if it had none.
+- No station changes its area within a shift, even when the factory file is changed.
 
 **From one reading of the clocks to the next,** if the steady clock that measures real time doesn't go back:
 - The server's time follows the table above, to the microsecond. Whatever the machine's clock says, it
@@ -154,7 +201,8 @@ The proofs are about calls that return. That the code doesn't panic or loop fore
 
 **For every change to the saved data,** taking the store's word for its tables:
 - The saved time never goes back, and reports wait to be counted in order of time.
-- A finished shift's totals, end, periods and gridlocks are never changed, added to or removed.
+- A finished shift's totals, end, periods and gridlocks are never changed, added to or removed, and
+  nor are its areas' totals and periods.
 - A batch takes the oldest waiting reports. It's only saved if the counting still stands where the
   batch began, and then just the reports that it used are removed.
 
@@ -166,9 +214,13 @@ Each save checks that the counting hasn't passed a waiting report or the saved t
 ## What's only tested
 - Reading the factory file and the clients' lines, when shifts change, and the printed replies,
   including finding the floor and the rows that they show.
-- That batches join up into a whole shift, and that their gridlocks are saved. The books are compared
-  with a plain model, and the saved history has to be the same however the batches are cut.
-- That each station's totals follow it when the factory file is changed in mid-shift.
+- That batches join up into a whole shift, and that their gridlocks and areas are saved. The books are
+  compared with a plain model, and the saved history has to be the same however the batches are cut.
+- Which cause each part of an area's idle time goes to, and an area's `as_bottleneck` and its periods'
+  `idle_caused`. These are compared with the model too.
+- That each station's totals follow it when the factory file is changed in mid-shift, and that a new
+  station joins its area.
+- That a finished area report prints the same whatever the file says, and that older data opens.
 - That a closed connection is lost contact, even if hundreds can't be saved at once, and that
   confirmed reports survive crashes and disk faults, on a simulated server.
 - That a batch is small enough to save, and that a shift's report is as of one moment even if the
@@ -177,7 +229,8 @@ Each save checks that the counting hasn't passed a waiting report or the saved t
 - The clock warning, and its lines in the log.
 - The errors, and that no token is logged or saved.
 
-test/largest_factory.py runs the real server with 5,000 stations and 50,000 exits. At that size, on
-four cores, counting kept up with 1,000 changes a second. The server took 25,000 to 50,000 a second
-from clients that sent several at a time, while the counting fell behind. If a million are waiting,
-it answers `ERR down`. Give it 256 MB of memory or more at that size.
+test/largest_factory.py runs the real server with 5,000 stations, 50,000 exits and 100 areas. At that
+size, on four cores, counting kept up with 1,000 changes a second. With no areas, the server took 25,000
+to 50,000 a second from clients that sent several at a time, while the counting fell behind. If a
+million are waiting, it answers `ERR down`. Give it 256 MB of memory or more at that size, and another
+3 MB for each planner who may be reading a shift at the same moment.

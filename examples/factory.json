@@ -4,8 +4,8 @@
   "contact_timeout_seconds": 30,
   "stations": [
     {"name": "stocker", "exits": ["robot"]},
-    {"name": "robot", "exits": ["etch", "wash"]},
-    {"name": "etch", "exits": ["robot"]},
-    {"name": "wash"}
+    {"name": "robot", "exits": ["etch", "wash"], "area": "transport"},
+    {"name": "etch", "exits": ["robot"], "area": "wet"},
+    {"name": "wash", "area": "wet"}
   ]
 }
