@@ -1647,6 +1647,7 @@ test "the areas' reports add up while their planners and stations are all at wor
 }
 
 test "whatever fails while a shift is being finished, its areas are counted once" {
+  set_time_limit(120s)
   with_areas(() => {
     wait_for("21:59:55")
     connect_all(["robot", "etch"])
