@@ -1,9 +1,13 @@
 # Notes
 
 ## Open questions
-- **If `time_zone` is changed, which zone should a finished shift be shown in?** Its area reports may
-  never change, so they keep the zone that it was finished in. Plain `SHIFT` goes by the file's, as it
-  always has. The two then give the same moments with different offsets.
+- **What is idle time charged to when all of a station's feeders, or all its exits, are in
+  maintenance?** It can't go to them, and it has to go somewhere (rule 6). It's `outside`, as for a
+  station that has none. So a report doesn't show what it cost to service a tool that has no spare.
+- **What does a station wait on if the neighbor that it names is in maintenance?** Boxes are routed
+  around that one, so it waits on all its other feeders or exits, as if it had named none. That can
+  close a circle of blocked stations, which is then a gridlock (rule 5). So the exception in reading 3
+  below is taken not to cover an exit that's in maintenance.
 
 SPEC.md is a short brief, and the owner has decided these readings of it.
 
@@ -26,9 +30,12 @@ SPEC.md is a short brief, and the owner has decided these readings of it.
    signed in have no quota, so one can fill the connections or the disk.
 8. **How long is the history kept?** Forever. That's little in ordinary use, but a large gridlock that
    changes at every report can add about 200 MB a minute.
+9. **If `time_zone` is changed, which zone is a finished shift shown in?** Its area reports keep the
+   zone that it was finished in, and plain `SHIFT` follows the file.
 
 ## Rules that must always hold
-1. Each station's busy, broken, starved, blocked and unknown times add up exactly to the shift.
+1. Each station's busy, broken, starved, blocked, unknown and maintenance times add up exactly to the
+   shift.
 2. Time when a station is out of contact counts as unknown, and never as what it last said. That
    holds however many are cut off with it, and even if the disk fails.
 3. A starved or blocked station is never named as the bottleneck.
@@ -45,10 +52,14 @@ SPEC.md is a short brief, and the owner has decided these readings of it.
 12. An area's periods cover the counted shift with no gap or overlap. They name its busy or broken
     station with the longest spell whenever it has one, and nobody otherwise.
 13. A finished shift's area reports never change, whatever is done to the factory file.
+14. While a station is in maintenance, it's never the bottleneck of the factory or of an area, and no
+    idle time is charged to it.
 
 ## Other rules
-- Busy and broken are both active, so a breakdown doesn't end a spell. Any wait or loss of contact
-  does, even one that lasts less than a millisecond.
+- Busy and broken are both active, so a breakdown doesn't end a spell. Any wait, maintenance or loss of
+  contact does, even one that lasts less than a millisecond.
+- A station is only passed over while its `MAINTENANCE` is believed. After that, waits lead to it
+  again, including one that named it meanwhile.
 - Of spells that began in the same millisecond, the station that's first in the factory file wins.
 - The clocks are compared at each request and once a second. A clock warning that lasts less than a
   second may not be logged, and one that outlasts a restart is logged again.
