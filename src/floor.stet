@@ -2,7 +2,7 @@
 import server/store
 import ./layout { AreaId, StationId }
 
-pub type Condition = busy | broken | starved | blocked | unknown
+pub type Condition = busy | broken | starved | blocked | unknown | maintenance
 
 // An active station isn't waiting for any other, so others may be waiting for it.
 pub fn Condition.is_active(self) -> Bool { self is :busy | :broken }
@@ -49,7 +49,8 @@ pub fn Floor.apply(edit self, event: Event) {
   claim @statuses[event.station].report == event.report
   claim @statuses[event.station].expires == event.expires
 
-  // A spell goes on through a breakdown or a repeated report. A wait or a gap in contact ends it.
+  // A spell goes on through a breakdown or a repeated report. A wait, maintenance or a gap in
+  // contact ends it.
   spec before = (old @statuses)[event.station]
   spec is_unbroken = before.report.condition is :busy | :broken and event.at <= before.expires
 
@@ -100,7 +101,7 @@ pub fn Floor.steady_until(self, now: Moment, limit: Moment) -> Moment {
 }
 
 pub fn Floor.bottleneck(self, now: Moment) -> StationId? {
-  // **The bottleneck is never starved, blocked or out of contact.**
+  // **The bottleneck is never starved, blocked, in maintenance or out of contact.**
   claim if result is some(id) {
     id < @statuses.size and is_working_or_broken(@statuses[id], now)
   }
@@ -228,7 +229,7 @@ pub spec fn looks_alike(floor: Floor, now: Moment, other: Floor, then: Moment) -
       and match floor.condition_of(now, id) {
         :busy | :broken => status.spell_start == other.statuses[id].spell_start
         :starved | :blocked => status.report.waits_on == other.statuses[id].report.waits_on
-        :unknown => true
+        :unknown | :maintenance => true
       }
   }
 }

@@ -20,8 +20,8 @@ test "a breakdown doesn't end a spell" {
   expect floor.bottleneck(second(4)) == 1
 }
 
-test "a wait or lost contact ends a spell, however short it is" {
-  pause: Condition = each(:starved, :blocked, :unknown)
+test "a wait, maintenance or lost contact ends a spell, however short it is" {
+  pause: Condition = each(:starved, :blocked, :unknown, :maintenance)
   floor = floor_after([(0, 1, :busy), (1, 0, :busy), (2, 1, pause), (2, 1, :busy)])
   expect floor.bottleneck(second(4)) == 0
 }
@@ -46,4 +46,10 @@ test "an area's bottleneck is chosen in the same way, among its own stations" {
   expect floor.area_bottlenecks(second(5), [none, 1, 1], 2) == [none, 1]
   expect floor.area_bottlenecks(second(5), [1, 1, 0], 2) == [2, 0]
   expect floor.area_bottlenecks(second(30), [0, 1, 1], 2) == [none, 1]
+}
+
+test "a station in maintenance is no bottleneck, even if no other is active" {
+  floor = floor_after([(0, 0, :broken), (5, 0, :maintenance)])
+  expect floor.bottleneck(second(5)) is none
+  expect floor.area_bottlenecks(second(5), [0, 0, 0], 1) == [none]
 }

@@ -61,6 +61,7 @@ fn describe_activity(layout: Layout, activity: Activity, spell: Duration) -> Tex
     :starved(cause) => "starved cause={describe_cause(layout, cause)}"
     :blocked(cause) => "blocked cause={describe_cause(layout, cause)}"
     :unknown => "unknown"
+    :maintenance => "maintenance"
   }
 }
 

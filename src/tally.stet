@@ -15,6 +15,7 @@ pub data StationTotals {
   starved: Size = 0,
   blocked: Size = 0,
   unknown: Size = 0,
+  maintenance: Size = 0,
   as_bottleneck: Size = 0,
   // The other stations' starved and blocked time that was traced to this one.
   idle_caused: Size = 0,
@@ -39,7 +40,8 @@ pub type Tally {
 
   // **Each station's times add up exactly to the shift,** or to as much of it as has been counted.
   claim every it in @stations {
-    it.busy + it.broken + it.starved + it.blocked + it.unknown == @counted_until.ms() - @start.ms()
+    it.busy + it.broken + it.starved + it.blocked + it.unknown + it.maintenance
+      == @counted_until.ms() - @start.ms()
   }
 
   // **All idle time is charged to a cause, and none of it twice.**
@@ -163,7 +165,7 @@ pub fn Tally.count(edit self, diagnosis: Diagnosis, until: Moment) {
     time_spent(@stations[id], activity) == time_spent((old @stations)[id], activity) + ms
   }
 
-  // A station that's waiting or unknown is charged with no idle time.
+  // A station that's waiting, unknown or in maintenance is charged with no idle time.
   claim every id, activity in diagnosis.activities {
     activity is :busy | :broken or @stations[id].idle_caused == (old @stations)[id].idle_caused
   }
@@ -242,6 +244,8 @@ spec fn StationTotals.has_added(
       == before.blocked + stretches.sum(it => time_if(it.activity(id) is :blocked(_), it.ms()))
     and @unknown
       == before.unknown + stretches.sum(it => time_if(it.activity(id) is :unknown, it.ms()))
+    and @maintenance
+      == before.maintenance + stretches.sum(it => time_if(it.activity(id) is :maintenance, it.ms()))
     and @as_bottleneck
       == before.as_bottleneck + stretches.sum(it => time_if(it.diagnosis.bottleneck == id, it.ms()))
     and @idle_caused == before.idle_caused + stretches.sum(it => it.idle_time(:station(id)))
@@ -369,6 +373,7 @@ spec fn has_gained(
     and after.starved == before.starved + time_if(activity is :starved(_), ms)
     and after.blocked == before.blocked + time_if(activity is :blocked(_), ms)
     and after.unknown == before.unknown + time_if(activity is :unknown, ms)
+    and after.maintenance == before.maintenance + time_if(activity is :maintenance, ms)
     and after.as_bottleneck == before.as_bottleneck + time_if(is_bottleneck, ms)
 }
 
@@ -383,6 +388,7 @@ spec fn time_spent(totals: StationTotals, activity: Activity) -> Int {
     :starved(_) => totals.starved
     :blocked(_) => totals.blocked
     :unknown => totals.unknown
+    :maintenance => totals.maintenance
   }
 }
 
@@ -394,5 +400,6 @@ fn StationTotals.add(edit self, activity: Activity, elapsed: Size, is_bottleneck
     :starved(_) => @starved += elapsed
     :blocked(_) => @blocked += elapsed
     :unknown => @unknown += elapsed
+    :maintenance => @maintenance += elapsed
   }
 }

@@ -60,6 +60,20 @@ test "time goes to each station's condition, and idle time to its cause as well"
   expect tally.other_idle == OtherIdle { unknown: 3000, outside: 3000, circle: 8000 }
 }
 
+test "maintenance is a part of the shift, and what a station was charged with beforehand stays" {
+  var tally = Tally(line(), start, start + 10s)
+  tally.count(diagnosis_of([:blocked, :broken, :starved]), start + 1s)
+  tally.count(diagnosis_of([:blocked, :maintenance, :starved]), start + 10s)
+  expect tally.stations[1] == StationTotals {
+    name: "b",
+    number: 1,
+    broken: 1000,
+    maintenance: 9000,
+    as_bottleneck: 1000,
+    idle_caused: 2000,
+  }
+}
+
 test "a station keeps its number when the layout changes" {
   var tally = Tally(line(), start, start + 10s)
   tally.change_layout(Layout([Entry { name: "d" }, Entry { name: "c" }, Entry { name: "a" }]))

@@ -14,12 +14,12 @@ pub type Cause =
   | outside             // A station that's starved with no feeders, or blocked with no exits.
   | circle              // Nowhere: they only go around, as on a conveyor loop that's empty.
 
-pub type Activity = busy | broken | starved(Cause) | blocked(Cause) | unknown
+pub type Activity = busy | broken | starved(Cause) | blocked(Cause) | unknown | maintenance
 
 pub fn Activity.cause(self) -> Cause? {
   match self {
     :starved(cause) | :blocked(cause) => cause
-    :busy | :broken | :unknown => none
+    :busy | :broken | :unknown | :maintenance => none
   }
 }
 
@@ -30,10 +30,11 @@ pub type Diagnosis {
   pub readonly bottleneck: StationId?,
   pub readonly gridlocks: List<List<StationId>>,
 }
-  // **A starved or blocked station is never the bottleneck.**
+  // **A station that's starved, blocked or in maintenance is never the bottleneck.**
   claim if @bottleneck is some(id) { id < @activities.size and @activities[id] is :busy | :broken }
 
-  // **Idle time is never blamed on a station that's waiting too, or is out of contact.**
+  // **Idle time is never blamed on a station that's waiting too, in maintenance or out of
+  // contact.**
   claim every activity in @activities {
     if activity.cause() is some(:station(id)) {
       id < @activities.size and @activities[id] is :busy | :broken
@@ -96,6 +97,7 @@ spec fn shown_as(activity: Activity, condition: Condition) -> Bool {
     | (:starved(_), :starved)
     | (:blocked(_), :blocked)
     | (:unknown, :unknown)
+    | (:maintenance, :maintenance)
 }
 
 fn activity_of(condition: Condition, cause: Cause) -> Activity {
@@ -105,6 +107,7 @@ fn activity_of(condition: Condition, cause: Cause) -> Activity {
     :starved => :starved(cause)
     :blocked => :blocked(cause)
     :unknown => :unknown
+    :maintenance => :maintenance
   }
 }
 
@@ -218,6 +221,7 @@ fn ranked_ends(
       :starved | :blocked => if is_at_edge(layout.stations[station], status.report) {
         outside.push(End { station, cause: :outside })
       }
+      :maintenance => {}
     }
   }
 
@@ -288,7 +292,7 @@ spec fn waits_of(layout: Layout, floor: Floor, now: Moment, id: Int) -> [Link] {
     (:starved | :blocked, some(named)) => [(id, named)]
     (:starved, none) => station.feeders.map(feeder => (id, feeder))
     (:blocked, none) => station.exits.map(exit => (id, exit))
-    (:busy | :broken | :unknown, _) => []
+    (:busy | :broken | :unknown | :maintenance, _) => []
   }
 }
 
@@ -310,6 +314,7 @@ spec fn end_at(layout: Layout, floor: Floor, now: Moment, id: StationId) -> Caus
     :unknown => :unknown
     :blocked if share_circle(blockages_at(layout, floor, now), id, id) => :gridlock
     :starved | :blocked => if waits_of(layout, floor, now, id).is_empty() { :outside } else { none }
+    :maintenance => none
   }
 }
 
