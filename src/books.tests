@@ -77,6 +77,17 @@ test "a repeated report keeps a spell going, but doesn't fill a gap in contact" 
     == [period(0, 8, "s1"), period(8, 9, none), period(9, 13, "s1"), period(13, 19, none)]
 }
 
+test "a wait that names a station leads back to it once its maintenance expires" {
+  var books = new_books()
+  _ = books.count_until(10, [
+    event(0, 0, :busy),
+    event(0, 2, :maintenance, lasts: 4),
+    Event { ..event(0, 1, :blocked), report: Report { condition: :blocked, waits_on: 2 } },
+  ])
+  expect books.tally.stations.map(it => it.idle_caused) == [4_000, 0, 0, 0]
+  expect books.tally.other_idle == OtherIdle { unknown: 6_000 }
+}
+
 test "each gridlock is timed apart from the others" {
   var books = new_books()
   batch = books.count_until(10, [
@@ -208,8 +219,14 @@ fn history_of(layout: Layout, events: [Event], edit rng: random.Rng) -> History 
 fn expect_totals(tally: Tally, frames: [List<Machine>]) {
   causes = frames.flat_map(frame => model.causes(frame))
   for id, totals in tally.stations {
-    expect [totals.busy, totals.broken, totals.starved, totals.blocked, totals.unknown]
-      == Mode.all.map(mode => 1000 * frames.count(frame => frame[id].mode == mode))
+    expect [
+      totals.busy,
+      totals.broken,
+      totals.starved,
+      totals.blocked,
+      totals.unknown,
+      totals.maintenance,
+    ] == Mode.all.map(mode => 1000 * frames.count(frame => frame[id].mode == mode))
     expect totals.as_bottleneck == 1000 * frames.count(frame => model.bottleneck(frame) == id)
     expect totals.idle_caused == 1000 * causes.count(cause => cause == "s{id}")
   }
@@ -272,7 +289,17 @@ fn expect_area_totals(area: AreaTally, members: [Int], frames: [List<Machine>]) 
 test "three shifts of random reports agree with a model that goes a second at a time" (seed: u32) {
   var rng = random.new(u64(seed))
   timeout = 1 + rng.below(20)
-  modes: [Mode] = [:busy, :busy, :broken, :starved, :blocked, :blocked, :blocked, :unknown]
+  modes: [Mode] = [
+    :busy,
+    :busy,
+    :broken,
+    :starved,
+    :blocked,
+    :blocked,
+    :blocked,
+    :unknown,
+    :maintenance,
+  ]
   var messages = List<Message>()
   for _ in 0..rng.below(80) {
     mode = modes[rng.below(modes.size)]

@@ -137,7 +137,7 @@ test "a renewal that's used before a change of shift still counts after it, and 
 test "the history is the same however small the batches, and whenever they're counted" (seed: u32) {
   var rng = random.new(u64(seed))
   times: [Int] = [0, 3, 9, 10, 10, 11, 16, 17, 20, 20, 27, 30]
-  conditions: [Condition] = [:busy, :busy, :broken, :starved, :blocked, :blocked]
+  conditions: [Condition] = [:busy, :busy, :broken, :starved, :blocked, :blocked, :maintenance]
   var steps = List<Step>()
   for ms in times {
     for _ in 0..rng.below(4) {

@@ -43,6 +43,10 @@ pub fn Status.condition_at(self, now: Moment) -> Condition {
   if now < @expires { @report.condition } else { :unknown }
 }
 
+pub fn Floor.is_in_maintenance(self, id: StationId, now: Moment) -> Bool {
+  @statuses[id].condition_at(now) is :maintenance
+}
+
 pub fn Floor.apply(edit self, event: Event) {
   require event.station < @statuses.size
 

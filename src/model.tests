@@ -1,6 +1,6 @@
 // A slow, plain version of the rules, written from README.md. It calls none of the real code.
 
-pub type Mode = busy | broken | starved | blocked | unknown
+pub type Mode = busy | broken | starved | blocked | unknown | maintenance
 
 // One station at one moment. `spell` is how long it has been active.
 pub data Machine {
@@ -16,7 +16,11 @@ pub fn is_idle(machine: Machine) -> Bool { machine.mode is :starved | :blocked }
 fn ids(machines: [Machine]) -> List<Int> { List.filled_by(machines.size, id => id) }
 
 fn waits_on(machines: [Machine], a: Int, b: Int) -> Bool {
-  if machines[a].named is some(named) and named != b { return false }
+  if machines[b].mode is :maintenance { return false }
+  if machines[a].named is some(named) and machines[named].mode is not :maintenance and named != b {
+    return false
+  }
+
   (machines[a].mode is :blocked and machines[a].exits.has(b))
     or (machines[a].mode is :starved and machines[b].exits.has(a))
 }

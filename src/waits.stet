@@ -6,7 +6,8 @@ import ./layout { Layout, Station, StationId }
 import ./paths { are_the_circles, leads_to, Link, links_from, share_circle }
 
 // Where an idle station's waits end. If they end in several places, the first case here is taken,
-// and of several active stations, the one with the longest spell.
+// and of several active stations, the one with the longest spell. Waits never lead to a station
+// in maintenance, which doesn't count as a feeder or an exit.
 pub type Cause =
   | gridlock            // A circle of blocked stations.
   | station(StationId)  // A station that's busy or broken.
@@ -153,20 +154,26 @@ fn list_waits(layout: Layout, floor: Floor, now: Moment, is_chosen: [Bool]) -> L
     if not is_chosen[id] { continue }
     condition = status.condition_at(now)
     if condition is not :starved | :blocked { continue }
-    if status.report.waits_on is some(neighbor) {
+    if named_neighbor(floor, now, status.report) is some(neighbor) {
       waits.push((id, neighbor))
     } else {
       station = layout.stations[id]
       neighbors = if condition is :starved { station.feeders } else { station.exits }
       for done, neighbor in neighbors {
-        invariant waits == before + own[..done]
+        invariant waits == before + waits_among(floor, now, id, neighbors[..done])
 
-        waits.push((id, neighbor))
+        if not floor.is_in_maintenance(neighbor, now) { waits.push((id, neighbor)) }
       }
     }
   }
 
   waits
+}
+
+// Boxes are routed around a station in maintenance, so naming one is like naming none.
+fn named_neighbor(floor: Floor, now: Moment, report: Report) -> StationId? {
+  named = try report.waits_on
+  if floor.is_in_maintenance(named, now) { none } else { named }
 }
 
 // A station at which waits can end, and the cause that they then get.
@@ -218,7 +225,7 @@ fn ranked_ends(
     match status.condition_at(now) {
       :busy | :broken => active.push(End { station, cause: :station(station) })
       :unknown => unknown.push(End { station, cause: :unknown })
-      :starved | :blocked => if is_at_edge(layout.stations[station], status.report) {
+      :starved | :blocked => if is_at_edge(floor, now, layout.stations[station], status.report) {
         outside.push(End { station, cause: :outside })
       }
       :maintenance => {}
@@ -256,13 +263,10 @@ fn gridlock_ends(gridlocks: [List<StationId>]) -> List<End> {
 }
 
 // Whether an idle station has no neighbor to wait on.
-fn is_at_edge(station: Station, report: Report) -> Bool {
-  report.waits_on is none
-    and if report.condition is :starved {
-      station.feeders.is_empty()
-    } else {
-      station.exits.is_empty()
-    }
+fn is_at_edge(floor: Floor, now: Moment, station: Station, report: Report) -> Bool {
+  neighbors = if report.condition is :starved { station.feeders } else { station.exits }
+  named_neighbor(floor, now, report) is none
+    and neighbors.all(id => floor.is_in_maintenance(id, now))
 }
 
 // ## The rules, as README.md gives them
@@ -283,17 +287,25 @@ pub spec fn Diagnosis.describes(self, layout: Layout, floor: Floor, now: Moment)
     }
 }
 
-// An idle station that didn't name a neighbor waits on all of its feeders, or all of its exits.
+// An idle station that didn't name a neighbor waits on all of its feeders, or all of its exits. So
+// does one that named a station in maintenance.
 spec fn waits_of(layout: Layout, floor: Floor, now: Moment, id: Int) -> [Link] {
   claim every wait in result { wait.0 == id }
 
   station = layout.stations.get(id) else return []
   match (floor.condition_of(now, id), floor.statuses.get(id)?.report.waits_on) {
-    (:starved | :blocked, some(named)) => [(id, named)]
-    (:starved, none) => station.feeders.map(feeder => (id, feeder))
-    (:blocked, none) => station.exits.map(exit => (id, exit))
+    (:starved | :blocked, some(named)) if floor.condition_of(now, named) is not :maintenance => [
+      (id, named),
+    ]
+    (:starved, _) => waits_among(floor, now, id, station.feeders)
+    (:blocked, _) => waits_among(floor, now, id, station.exits)
     (:busy | :broken | :unknown | :maintenance, _) => []
   }
+}
+
+// The neighbors that are in maintenance are passed over.
+spec fn waits_among(floor: Floor, now: Moment, id: Int, neighbors: [StationId]) -> [Link] {
+  neighbors.filter(it => floor.condition_of(now, it) is not :maintenance).map(it => (id, it))
 }
 
 spec fn waits_at(layout: Layout, floor: Floor, now: Moment) -> [Link] {

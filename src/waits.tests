@@ -77,6 +77,42 @@ test "waits can end at the factory's edge, or at a station that's out of contact
   expect causes(diagnosis_of([machine(:blocked, [1]), machine(:unknown, [0])])) == ["unknown"]
 }
 
+test "a station in maintenance is passed over, even by a wait that names it" {
+  named: Int? = each(none, 1)
+  line = diagnosis_of([
+    machine(:blocked, [1, 2], named: named),
+    machine(:maintenance, [3]),
+    machine(:busy, [3]),
+    machine(:starved, [], named: named),
+  ])
+  expect line.bottleneck == 2 and causes(line) == ["s2", "s2"]
+}
+
+test "waits don't go through a station in maintenance, so with no other they end outside" {
+  named: Int? = each(none, 2)
+  line = diagnosis_of([
+    machine(:blocked, [1]),
+    machine(:blocked, [2], named: named),
+    machine(:maintenance, [3, 4]),
+    machine(:starved, [], named: named),
+    machine(:busy, [2]),
+  ])
+  expect causes(line) == ["outside", "outside", "outside"]
+}
+
+test "a circle whose way out is in maintenance is a gridlock, but maintenance on it breaks it" {
+  named: Int? = each(none, 2)
+  jam = diagnosis_of([
+    machine(:blocked, [1, 2], named: named),
+    machine(:blocked, [0]),
+    machine(:maintenance, []),
+  ])
+  expect jam.gridlocks == [[0, 1]]
+
+  ring = diagnosis_of([machine(:blocked, [1]), machine(:blocked, [2]), machine(:maintenance, [0])])
+  expect ring.gridlocks.is_empty()
+}
+
 fn expect_agreement(machines: [Machine]) {
   diagnosis = diagnosis_of(machines)
   expect diagnosis.bottleneck == model.bottleneck(machines)
@@ -91,12 +127,12 @@ fn exits_from_bits(id: Int, bits: Int, count: Size) -> List<Int> {
 
 test "every factory of three stations agrees with the model" {
   for bits in 0..64 {
-    for modes in 0..125 {
+    for modes in 0..216 {
       expect_agreement(List.filled_by(3, id => {
         exits = [(id + 1) % 3, (id + 2) % 3].filter(
           exit => (bits >> (2 * id + (exit + 2 - id) % 3)) % 2 == 1
         )
-        machine(Mode.all[modes / 5.pow(id) % 5], exits, spell: id % 2)
+        machine(Mode.all[modes / 6.pow(id) % 6], exits, spell: id % 2)
       }))
     }
   }
@@ -115,6 +151,7 @@ test "larger factories agree with the model" (seed: u32) {
     :busy,
     :broken,
     :unknown,
+    :maintenance,
   ]
   var machines = List<Machine>()
   for id in 0..count {
