@@ -39,6 +39,7 @@ pub fn parse_report(line: [u8], layout: Layout, id: StationId) -> Report {
   match words_of(line) {
     ["BUSY"] => Report { condition: :busy }
     ["BROKEN"] => Report { condition: :broken }
+    ["MAINTENANCE"] => Report { condition: :maintenance }
     ["STARVED"] => Report { condition: :starved }
     ["BLOCKED"] => Report { condition: :blocked }
     ["STARVED", name] => {

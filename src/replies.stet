@@ -123,7 +123,9 @@ fn add_station_line(edit out: Text, it: StationTotals, as_bottleneck: Size) {
   out.add("station {it.name} busy={seconds(it.busy)} broken={seconds(it.broken)}")
   out.add(" starved={seconds(it.starved)} blocked={seconds(it.blocked)}")
   out.add(" unknown={seconds(it.unknown)} as_bottleneck={seconds(as_bottleneck)}")
-  out.add(" idle_caused={seconds(it.idle_caused)}\n")
+  out.add(" idle_caused={seconds(it.idle_caused)}")
+  if it.maintenance > 0 { out.add(" maintenance={seconds(it.maintenance)}") }
+  out.add("\n")
 }
 
 fn add_other_idle_line(edit out: Text, other: OtherIdle) {
