@@ -1987,3 +1987,34 @@ test "MAINTENANCE is refused with anything after it, in lower case, or from a pl
     expect refusal("MAINTENANCE") == "bad_command"
   })
 }
+
+// The last version without maintenance wrote these in a simulated run of `spare_file`. It was
+// killed at 22:01:13, just after etch had been busy for 12 s and before that was all counted.
+const data_before_maintenance: [(Str, [u8])] = embed "../test/before_maintenance/data/"
+const reports_before_maintenance: Str = embed "../test/before_maintenance/first_shift.txt"
+
+test "data from before there was maintenance opens, and its running shift can have some" {
+  files: [(Str, [u8])] = [("factory.json", spare_file)]
+  scenarios.run(
+    main_in_whole_seconds,
+    autostart: false,
+    settings: flags + tokens,
+    files: files,
+    () => {
+      for (name, contents) in data_before_maintenance {
+        scenarios.write_file("data/{name}", contents)
+      }
+
+      move_clock(5h + 2m)
+      start([])
+      connect("spare")
+      report_at("22:02:10", [("spare", "MAINTENANCE")])
+      hang_up_at("22:02:20", ["spare"])
+      expect spare_maintenance("SHIFT") == 10s and spare_maintenance("AREA wet SHIFT") == 10s
+      expect field(ask("SHIFT"), "station etch", "busy") == 12_000
+
+      lines = ["", "AREA transport ", "AREA wet "].flat_map(prefix => ask("{prefix}{first_shift}"))
+      expect lines.join("\n") + "\n" == reports_before_maintenance
+    },
+  )
+}
