@@ -143,6 +143,7 @@ fn list_waits(layout: Layout, floor: Floor, now: Moment, is_chosen: [Bool]) -> L
   require floor.statuses.size == layout.stations.size and is_chosen.size == layout.stations.size
   claim result == links_from(waits_at(layout, floor, now), is_chosen)
 
+  has_maintenance = floor.has_maintenance(now)
   var waits = List<Link>()
   for id, status in floor.statuses {
     invariant waits
@@ -162,7 +163,8 @@ fn list_waits(layout: Layout, floor: Floor, now: Moment, is_chosen: [Bool]) -> L
       for done, neighbor in neighbors {
         invariant waits == before + waits_among(floor, now, id, neighbors[..done])
 
-        if not floor.is_in_maintenance(neighbor, now) { waits.push((id, neighbor)) }
+        if has_maintenance and floor.is_in_maintenance(neighbor, now) { continue }
+        waits.push((id, neighbor))
       }
     }
   }
@@ -191,6 +193,7 @@ fn ranked_ends(
   claim are_the_ends(layout, floor, now, result)
   claim is_ranked(result, floor)
 
+  has_maintenance = floor.has_maintenance(now)
   var active = List<End>(), unknown = List<End>(), outside = List<End>()
   for station, status in floor.statuses {
     invariant every at, end in active {
@@ -225,7 +228,13 @@ fn ranked_ends(
     match status.condition_at(now) {
       :busy | :broken => active.push(End { station, cause: :station(station) })
       :unknown => unknown.push(End { station, cause: :unknown })
-      :starved | :blocked => if is_at_edge(floor, now, layout.stations[station], status.report) {
+      :starved | :blocked => if is_at_edge(
+        floor,
+        now,
+        layout.stations[station],
+        status.report,
+        has_maintenance,
+      ) {
         outside.push(End { station, cause: :outside })
       }
       :maintenance => {}
@@ -263,10 +272,16 @@ fn gridlock_ends(gridlocks: [List<StationId>]) -> List<End> {
 }
 
 // Whether an idle station has no neighbor to wait on.
-fn is_at_edge(floor: Floor, now: Moment, station: Station, report: Report) -> Bool {
+fn is_at_edge(
+  floor: Floor,
+  now: Moment,
+  station: Station,
+  report: Report,
+  has_maintenance: Bool,
+) -> Bool {
   neighbors = if report.condition is :starved { station.feeders } else { station.exits }
   named_neighbor(floor, now, report) is none
-    and neighbors.all(id => floor.is_in_maintenance(id, now))
+    and neighbors.all(id => has_maintenance and floor.is_in_maintenance(id, now))
 }
 
 // ## The rules, as README.md gives them
