@@ -379,6 +379,14 @@ fn Books.step(edit self, layout: Layout, limit: Moment) -> Ended {
     }
   }
 
+  // **A station in maintenance gains no time as the bottleneck, and its charge stays as it was.**
+  claim every id, status in @floor.statuses {
+    if status.report.condition is :maintenance {
+      @tally.stations[id].as_bottleneck == (old @tally).stations[id].as_bottleneck
+        and @tally.stations[id].idle_caused == (old @tally).stations[id].idle_caused
+    }
+  }
+
   // **The succession only ever names a station that is reporting busy or broken.**
   claim @period is some(period)
     and period.to == @tally.counted_until

@@ -90,6 +90,20 @@ proof fn first_end_is_cause(
   }
 }
 
+proof fn waits_among_alike(
+  floor: Floor,
+  now: Moment,
+  other: Floor,
+  then: Moment,
+  id: Int,
+  neighbors: [StationId],
+) {
+  require looks_alike(floor, now, other, then)
+  claim waits_among(floor, now, id, neighbors) == waits_among(other, then, id, neighbors)
+
+  prove every it in neighbors { floor.condition_of(now, it) == other.condition_of(then, it) }
+}
+
 // A diagnosis only depends on what `looks_alike` compares.
 pub proof fn describes_alike(
   diagnosis: Diagnosis,
@@ -104,6 +118,11 @@ pub proof fn describes_alike(
 
   prove every id in 0..floor.statuses.size {
     waits_of(layout, floor, now, id) == waits_of(layout, other, then, id)
+  } by {
+    if layout.stations.get(id) is some(station) {
+      waits_among_alike(floor, now, other, then, id, station.feeders)
+      waits_among_alike(floor, now, other, then, id, station.exits)
+    }
   }
 
   prove waits_at(layout, floor, now) == waits_at(layout, other, then)
