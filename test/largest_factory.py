@@ -20,6 +20,7 @@ STATION_TOKEN, PLANNER_TOKEN = os.urandom(16).hex(), os.urandom(16).hex()
 NAMES = [f"station-{number}-".ljust(64, "x") for number in range(STATIONS)]
 AREAS = [f"area-{number}-".ljust(64, "x") for number in range(100)]
 CONDITIONS = ["busy", "broken", "starved", "blocked", "unknown"]
+REPORTS = ["BUSY", "BROKEN", "STARVED", "BLOCKED", "BLOCKED", "MAINTENANCE"]
 
 
 def write_factory(shift_change):
@@ -67,7 +68,7 @@ async def connect(greeting):
 async def report_until(client, deadline):
     count = 0
     while time.time() < deadline:
-        await request(client, random.choice(["BUSY", "BROKEN", "STARVED", "BLOCKED", "BLOCKED"]))
+        await request(client, random.choice(REPORTS))
         count += 1
     await request(client, "BLOCKED")
     return count + 1
@@ -93,7 +94,8 @@ def check_finished_shift(lines, station_count, charge):
     stations = [milliseconds(words) for words in lines if words[0] == "station"]
     assert len(stations) == station_count
     for times in stations:
-        assert sum(times[condition] for condition in CONDITIONS) == 24 * 3_600_000, times
+        total = sum(times[condition] for condition in CONDITIONS) + times.get("maintenance", 0)
+        assert total == 24 * 3_600_000 and times.get("maintenance") != 0, times
 
     idle = sum(times["starved"] + times["blocked"] for times in stations)
     kind, field = charge
