@@ -1,9 +1,10 @@
 # Moving Bottleneck Finder
 
 A chip factory's stations tell this server over TCP when they become busy, broken, starved or
-blocked. At each moment it names the bottleneck, which is the station that has been busy or broken
-for longest without a break. It traces each idle station's wait to its cause, and finds gridlocks.
-Planners can see all that live, or read it for any shift, for the whole factory or for one area.
+blocked, or go out for planned maintenance. At each moment it names the bottleneck, which is the
+station that has been busy or broken for longest without a break. It traces each idle station's wait
+to its cause, and finds gridlocks. Planners can see all that live, or read it for any shift, for the
+whole factory or for one area.
 
 ## Running it
 In bash:
@@ -51,7 +52,7 @@ the server closes the connection.
 
 **A station** begins with `STATION name token`, and then sends one of these whenever it changes:
 
-    BUSY      BROKEN      STARVED [feeder]      BLOCKED [exit]
+    BUSY      BROKEN      STARVED [feeder]      BLOCKED [exit]      MAINTENANCE
 
 The server times each report itself, and answers once it's on disk. A station has to keep its
 connection open and repeat its report within the contact timeout, or it becomes `unknown`.
@@ -67,6 +68,7 @@ connection open and repeat its report within the contact timeout, or it becomes 
     gridlock NAME NAME …
     station NAME busy spell=6.004
     station NAME blocked cause=station:etch
+    station NAME maintenance
 
 `SHIFT [TIME]` reports on the shift that includes that time, or else on the running shift, which is
 counted every five seconds.
@@ -100,6 +102,25 @@ time to the first of these that they reach:
 3. `unknown`: a station that's out of contact.
 4. `outside`: a station that's starved with no feeders, or blocked with no exits.
 5. `circle`: none of those, so the waits only go around, as on an empty loop of conveyors.
+
+## Planned maintenance
+A station that's out for planned work reports `MAINTENANCE`, and repeats it like any other report. It's
+then neither active nor idle, so its spell ends. It's never the bottleneck of the factory or of an area,
+and no idle time is charged to it. What it was charged with beforehand stays.
+
+Boxes are routed around it, so tracing doesn't count it as a feeder or an exit:
+
+- A starved station waits on its other feeders, and a blocked one on its other exits, even if it named
+  the one that's in maintenance. Those waits can make a gridlock, like any others.
+- If it has no other, its idle time is `outside`.
+
+In the plain and area shift reports, this time is a sixth part of the station's shift. Its line ends
+with it, but only if it had any in that shift:
+
+    station spare busy=10.000 broken=20.000 … as_bottleneck=20.000 idle_caused=30.000 maintenance=30.000
+
+Data from before there was this report still opens. An older server can't read data that has any
+maintenance in it, so keep a copy if you may need to go back.
 
 ## Areas
 An area's bottleneck is chosen as the factory's is, but among its own stations. Waits are still
@@ -169,21 +190,23 @@ The proofs are about calls that return. That the code doesn't panic or loop fore
 
 **At any moment,** for any layout and reports:
 - A station is as it last reported, or unknown once that report has expired.
-- The bottleneck is never starved, blocked or unknown, and no active station has a longer spell. If
-  any station is active, there's a bottleneck.
+- The bottleneck is never starved, blocked, in maintenance or unknown, and no active station has a
+  longer spell. If any station is active, there's a bottleneck.
 - An area's bottleneck is its active station with the longest spell, and it has none only if none of
   its stations is active.
-- A breakdown or a repeated report keeps a spell going, and a wait or a gap in contact ends it.
+- A breakdown or a repeated report keeps a spell going. A wait, maintenance or a gap in contact ends it.
 - Every station on a circle of blocked stations is in a gridlock, and no other is. Two are in the
   same gridlock exactly if blocked stations' waits lead from each to the other.
 - An idle station's cause is the first in the list above that its waits lead to, along the exits
-  that the factory file gives.
+  that the factory file gives. They pass over a station in maintenance, which is never a cause.
 
 **For each batch of reports that's counted:**
 - Each moment is counted once, as the reports up to that moment have it. A station's time goes to
   its condition, its idle time to its cause, and only the bottleneck gains `as_bottleneck`.
-- Each station's five times add up exactly to the shift, or to as much of it as has been counted.
+- Each station's six times add up exactly to the shift, or to as much of it as has been counted.
   The idle time that's charged to causes equals the stations' starved and blocked time.
+- While a station is in maintenance, its `as_bottleneck` in the plain report and its `idle_caused` stay
+  as they were.
 - The periods follow each other with no gap or overlap, from the shift's start or the last batch's
   final period, to as far as has been counted. Each names the bottleneck of every moment in it, and
   has the idle time that it caused. The next shift starts where this one ends.
@@ -221,6 +244,7 @@ Each save checks that the counting hasn't passed a waiting report or the saved t
 - That each station's totals follow it when the factory file is changed in mid-shift, and that a new
   station joins its area.
 - That a finished area report prints the same whatever the file says, and that older data opens.
+- That the answers are as they were before there was maintenance, if no station reports it.
 - That a closed connection is lost contact, even if hundreds can't be saved at once, and that
   confirmed reports survive crashes and disk faults, on a simulated server.
 - That a batch is small enough to save, and that a shift's report is as of one moment even if the
