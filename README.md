@@ -186,7 +186,9 @@ right, and keep these limits in mind:
   start, or to begin with an empty folder. If a clock that's being ignored is right, restart the server.
 
 ## What's proved
-The proofs are about calls that return. That the code doesn't panic or loop forever is only tested.
+Reports are saved in a queue, and then counted in batches. The proofs cover the figures that the server
+works out. Joining the batches into a shift and printing the replies are only tested, and so is that the
+code doesn't panic or loop forever.
 
 **At any moment,** for any layout and reports:
 - A station is as it last reported, or unknown once that report has expired.
@@ -195,10 +197,10 @@ The proofs are about calls that return. That the code doesn't panic or loop fore
 - An area's bottleneck is its active station with the longest spell, and it has none only if none of
   its stations is active.
 - A breakdown or a repeated report keeps a spell going. A wait, maintenance or a gap in contact ends it.
-- Every station on a circle of blocked stations is in a gridlock, and no other is. Two are in the
-  same gridlock exactly if blocked stations' waits lead from each to the other.
-- An idle station's cause is the first in the list above that its waits lead to, along the exits
-  that the factory file gives. They pass over a station in maintenance, which is never a cause.
+- A station is in a gridlock exactly if it's on a circle of blocked stations, each waiting on the next.
+  Circles that share a station are one gridlock.
+- An idle station's cause is the first that its waits lead to, in the order under "How idle time is
+  traced". Waits pass over a station in maintenance, so it's never a cause.
 
 **For each batch of reports that's counted:**
 - Each moment is counted once, as the reports up to that moment have it. A station's time goes to
@@ -207,22 +209,23 @@ The proofs are about calls that return. That the code doesn't panic or loop fore
   The idle time that's charged to causes equals the stations' starved and blocked time.
 - While a station is in maintenance, its `as_bottleneck` in the plain report and its `idle_caused` stay
   as they were.
-- The periods follow each other with no gap or overlap, from the shift's start or the last batch's
-  final period, to as far as has been counted. Each names the bottleneck of every moment in it, and
-  has the idle time that it caused. The next shift starts where this one ends.
+- The periods, which are a report's `bottleneck` and `no_bottleneck` lines, cover the counted time with
+  no gap or overlap. Each names the bottleneck of every moment in it, and has the idle time that this
+  station caused. The next shift starts where this one ends.
 - A listed gridlock was one throughout, and all of each moment's gridlocks are listed.
-- The time that an area was held up by stations, with its other idle time, adds up exactly to its
-  stations' starved and blocked time.
+- An area's `held_up_by` and `other_idle` add up exactly to its stations' starved and blocked time.
 - An area's periods also follow each other with no gap or overlap. Each names the area's bottleneck of
   every moment in it, or nobody if it had none.
-- No station changes its area within a shift, even when the factory file is changed.
+- A station keeps its area in a shift's reports. When the factory file is changed, that's proved for the
+  time that it already has, and only tested for the rest of the shift.
 
-**From one reading of the clocks to the next,** if the steady clock that measures real time doesn't go back:
+**While the server runs,** if the system's timer of real time doesn't go back:
 - The server's time follows the table above, to the microsecond. Whatever the machine's clock says, it
-  moves on by at least 99% of the real time that has passed, and skips 24 hours at most.
+  moves on by at least 99% of the real time that has passed, and no one jump is over 24 hours. Several
+  jumps, or a restart, can skip more.
 - While the machine's clock is left alone, reading it more often makes no difference.
 
-**For every change to the saved data,** taking the store's word for its tables:
+**For every change to the saved data,** if Stet's store works as it says:
 - The saved time never goes back, and reports wait to be counted in order of time.
 - A finished shift's totals, end, periods and gridlocks are never changed, added to or removed, and
   nor are its areas' totals and periods.
@@ -237,8 +240,9 @@ Each save checks that the counting hasn't passed a waiting report or the saved t
 ## What's only tested
 - Reading the factory file and the clients' lines, when shifts change, and the printed replies,
   including finding the floor and the rows that they show.
-- That batches join up into a whole shift, and that their gridlocks and areas are saved. The books are
-  compared with a plain model, and the saved history has to be the same however the batches are cut.
+- That each batch is counted with the right reports, layout and schedule, that batches join up into a
+  whole shift, and that their gridlocks and areas are saved. The counting is compared with a plain
+  model, and the saved history has to be the same however the batches are cut.
 - Which cause each part of an area's idle time goes to, and an area's `as_bottleneck` and its periods'
   `idle_caused`. These are compared with the model too.
 - That each station's totals follow it when the factory file is changed in mid-shift, and that a new
