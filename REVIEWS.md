@@ -59,3 +59,62 @@ All of it was on the built server, over TCP.
 
 A clock that's changed while the server runs, a change to or from summer time, and a full or stalled disk
 weren't tried. Only their code was read.
+
+## 8 January 2027, second review, at 35d72d8
+This looked where the first didn't. One small bug. No confirmed report was lost to a failing disk, and
+every shift report that was checked added up.
+
+### Bug: while the disk is stalled, `NOW` names a starved station as the bottleneck
+- **Input.** On examples/factory.json, etch reports `BUSY`, robot `BLOCKED etch` and wash `BUSY`, and each
+  gets OK. Make syncs take four seconds, as `strace -f -p PID -e inject=fdatasync:delay_enter=4s` does.
+  Etch sends `STARVED`. Three seconds later, ask for `NOW` and `AREA wet NOW`. Then end the stall, and
+  read `SHIFT` once it has been counted.
+- **Right answer.** Live and later, the same bottleneck for that moment, which is wash. NOTES.md says
+  "what a planner reads live is what the shift's report says later", and SPEC.md that a starved station
+  is never named. They allow a stall to make a report late, but this one was timed when it was sent.
+- **What it did.** Both live views named etch, with no warning, three seconds into the time that the
+  server counts it as starved:
+
+      NOW:   now 2027-01-08T14:04:04.658+08:00
+             bottleneck etch
+             station etch busy spell=3.306
+      SHIFT: bottleneck 2027-01-08T14:04:01.656+08:00 2027-01-08T14:04:06.337+08:00 wash …
+
+  It happened in every try, and also with `BLOCKED` and `MAINTENANCE`. It only lasts until the report
+  gets its OK, and the history is right.
+
+### For the owner to decide
+1. **May other stations' hang-ups make a report late?** In a stall, two stations hung up, a third sent
+   `STARVED`, and three seconds later a fourth hung up. The third's report was given that last time, so
+   `SHIFT` has it as the bottleneck for three seconds too long. Without the hang-ups it was timed rightly.
+   README.md warns of late reports, but only behind the station's own last one, which here was on disk.
+2. **Should damage to an old shift stop the new ones?** One bit was changed in a file of history. At
+   first one shift gave `ERR down`, and the log asked for a backup. About 4,000 shifts later, with 2,000
+   stations and 256 MB, the counting stopped while reports still got OK. The next start failed, so `NOW`
+   was lost too. README.md doesn't ask for regular backups.
+3. **Should a first start believe a clock that says 1970?** After the clock is put right and the server is
+   restarted, as README.md advises, it saves 57 years of unknown shifts. That took 9 seconds with four
+   stations. With 5,000 it did four years in a minute, and had used 430 MB, while today's shift had only
+   zeros.
+4. **Should README.md say that the time zones are built in?** They're those of 2026f, and updating the
+   machine's won't change them. Here the two already differ by an hour for Casablanca and Havana, the
+   machine's being older. If a factory's clocks get a new rule, its shifts are off until a new build.
+
+### What was tried
+All of it was on the built server, over TCP. The date and the disk's answers were changed for that process
+alone, so the disk was never really full, and a power cut wasn't tried.
+
+- Both changes of summer time in 14 zones, in 2027 and 2040, with shifts that change in the skipped and
+  repeated hours. The 1,392 reports matched Python's zoneinfo, apart from the two zones above.
+- The clock set back an hour across a change of shift, and ahead by just over and just under a day.
+- Twelve stations reporting at once through 90 spells of a full, failing, read-only or slow disk, with 18
+  stops and kills during those. Each station's totals were within what its confirmed and refused reports
+  allow, and no finished report changed. Also a stall of 45 seconds, and a paused process.
+- Going from the server before maintenance to this one and back, after kills and stops. The older one
+  refused data with maintenance in it, and left it usable. Thirty copies of a folder in use all opened.
+- Misspelled and repeated keys in the factory file, odd lists of tokens, CRLF, half-closed connections,
+  and 5,000 queries sent at once.
+- An area's report from a shift with 100,000 gridlocks elsewhere, which didn't hold up a station.
+- At 256 MB, each of 5,000 stations holding up all 100 areas, and then all being renamed in mid-shift.
+  From the third such renaming in one shift, memory ran short and planners were cut off with no `ERR`.
+  No real factory would do that, so it isn't counted as a bug.
