@@ -2018,3 +2018,27 @@ test "data from before there was maintenance opens, and its running shift can ha
     },
   )
 }
+
+// The last version that didn't save its schedule wrote these in a simulated run of `areas_file`. It
+// was killed at 22:01:04, with four confirmed reports that it hadn't counted.
+const data_before_schedule: [(Str, [u8])] = embed "../test/before_schedule/data/"
+const reports_before_schedule: Str = embed "../test/before_schedule/first_shift.txt"
+
+test "data with no saved schedule opens, and the reports that it left waiting are counted once" {
+  files: [(Str, [u8])] = [("factory.json", areas_file)]
+  scenarios.run(main, autostart: false, settings: flags + tokens, files: files, () => {
+    for (name, contents) in data_before_schedule { scenarios.write_file("data/{name}", contents) }
+    move_clock(5h + 2m)
+    for _ in 0..2 {
+      start([])
+      wait(6s)
+      running = ask("SHIFT")
+      expect ["busy", "broken", "starved"].map(name => field(running, "station etch", name))
+        == [1_000, 2_000, 0]
+      expect field(running, "station robot", "blocked") == 3_000
+
+      finished = ask(first_shift) + first_area_reports().flat_map(lines => lines)
+      expect finished.join("\n") + "\n" == reports_before_schedule
+    }
+  })
+}
