@@ -2042,3 +2042,70 @@ test "data with no saved schedule opens, and the reports that it left waiting ar
     }
   })
 }
+
+// ## A stalled disk
+
+// This is examples/factory.json, with a longer contact timeout.
+const example_file = """
+  \{"time_zone": "Asia/Taipei", "shift_changes": ["06:00", "14:00", "22:00"],
+   "contact_timeout_seconds": 600, "stations": [
+    \{"name": "stocker", "exits": ["robot"]},
+    \{"name": "robot", "exits": ["etch", "wash"], "area": "transport"},
+    \{"name": "etch", "exits": ["robot"], "area": "wet"},
+    \{"name": "wash", "area": "wet"}
+  ]}
+  """
+
+fn with_example(scenario: fn()) {
+  files: [(Str, [u8])] = [("factory.json", example_file)]
+  scenarios.run(main_in_whole_seconds, settings: flags + tokens, files: files, scenario)
+}
+
+// Sends a line whose reply has to wait for the disk.
+fn send_unanswered(connection: Str, line: Str) {
+  expect write_bytes(connection, "{line}\n", 50ms).bytes().is_empty()
+}
+
+// What has arrived on a connection, or is the first to in this time.
+fn heard(connection: Str, timeout: Duration = 10ms) -> Text {
+  write_bytes(connection, "", timeout).bytes().utf8_lossy()
+}
+
+// The stations report at 17:00:00, and wash is busy from a second later.
+fn begin_with(reports: [(Str, Str)]) {
+  _ = tasks.map(reports, ((station, line)) => {
+    expect send(station, "STATION {station} {station_token}\n{line}") == "OK\nOK"
+  })
+
+  connect("wash")
+  report_at("17:00:01", [("wash", "BUSY")])
+}
+
+test "the live views show a report that's waiting for the disk, as the shift's report does later" {
+  with_example(() => {
+    begin_with([("etch", "BUSY"), ("robot", "BLOCKED etch")])
+    wait_for("17:00:10")
+    set_disk_fault(:slow(5s))
+    wait_for("17:00:11")
+    line = each("STARVED", "BLOCKED", "MAINTENANCE")
+    send_unanswered("etch", line)
+
+    wait_for("17:00:14")
+    live = ask("NOW")
+    expect live[..2] == ["now 2027-03-01T17:00:14.000+08:00", "bottleneck wash"]
+    expect live.has("area wet bottleneck=wash") and ask("AREA wet NOW").has("bottleneck wash")
+    if line == "STARVED" {
+      expect live.has("station robot blocked cause=circle")
+      expect live.has("station etch starved cause=circle")
+    }
+
+    expect heard("etch") == ""
+    wait_for("17:00:15")
+    set_disk_fault(:ok)
+    expect heard("etch", 10s) == "OK\n"
+    hang_up_at("17:00:20", ["etch", "robot", "wash"])
+    periods = starting(brief("SHIFT"), "bottleneck ")
+    expect periods.size == 2 and periods[0] == "bottleneck 17:00:00 17:00:11 etch idle_caused=11"
+    expect periods[1].starts_with("bottleneck 17:00:11 17:00:20 wash ")
+  })
+}
