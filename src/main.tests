@@ -2109,3 +2109,39 @@ test "the live views show a report that's waiting for the disk, as the shift's r
     expect periods[1].starts_with("bottleneck 17:00:11 17:00:20 wash ")
   })
 }
+
+test "other stations' hang-ups in a stall don't make a report late" {
+  with_example(() => {
+    begin_with([("etch", "BUSY"), ("robot", "BLOCKED etch"), ("stocker", "BLOCKED")])
+    wait_for("17:00:10")
+    set_disk_fault(:slow(8s))
+    for (at, station) in [("17:00:11", "stocker"), ("17:00:12", "robot")] {
+      wait_for(at)
+      scenarios.close(station)
+    }
+
+    wait_for("17:00:13")
+    send_unanswered("etch", "STARVED")
+    wait_for("17:00:16")
+    scenarios.close("wash")
+    wait_for("17:00:18")
+    set_disk_fault(:ok)
+    expect heard("etch", 10s) == "OK\n"
+    hang_up_at("17:00:30", ["etch"])
+
+    expect starting(brief("SHIFT"), "bottleneck ") == [
+      "bottleneck 17:00:00 17:00:13 etch idle_caused=23",
+      "bottleneck 17:00:13 17:00:16 wash idle_caused=0",
+    ]
+    shift = ask("SHIFT")
+    for (station, name, seconds) in [
+      ("stocker", "blocked", 11),
+      ("robot", "blocked", 12),
+      ("etch", "busy", 13),
+      ("etch", "starved", 17),
+      ("wash", "busy", 15),
+    ] {
+      expect field(shift, "station {station}", name) == seconds * 1_000
+    }
+  })
+}
