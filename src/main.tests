@@ -2145,3 +2145,98 @@ test "other stations' hang-ups in a stall don't make a report late" {
     }
   })
 }
+
+// A station's own record of what it has told the server, in seconds.
+data Diary {
+  station: Text,
+  connection: Text? = none,
+  awaits_reply: Bool = false,
+  condition: Text = "unknown",
+  spell: Int = 0,
+  totals: Map<Text, Int> = Map(),
+}
+
+type Move = rest | sign_in | hang_up | report(Text)
+
+fn draw_move(edit rng: random.Rng) -> Move {
+  match rng.below(16) {
+    0 => :sign_in
+    1..=3 => :hang_up
+    4..=7 => :report(["BUSY", "BROKEN", "STARVED", "BLOCKED", "MAINTENANCE"][rng.below(5)])
+    else => :rest
+  }
+}
+
+// While a line is unanswered, a station either waits, or gives up and signs in afresh.
+fn Diary.make(edit self, move: Move, new_connection: Str) {
+  if @awaits_reply and @connection is some(open) { @awaits_reply = heard(open) != "OK\n" }
+  match move {
+    _ if @connection is none or move is :sign_in => {
+      @connection = Text(new_connection)
+      @say("STATION {@station} {station_token}", "unknown")
+    }
+    :hang_up if not @awaits_reply => {
+      if @connection.take() is some(open) { scenarios.close(open) }
+      @condition = "unknown"
+    }
+    :report(line) if not @awaits_reply => @say(line, line.lower_ascii())
+    else => {}
+  }
+}
+
+fn Diary.say(edit self, line: Str, condition: Str) {
+  open = @connection else panic("{@station} has no connection")
+  @awaits_reply = write_bytes(open, "{line}\n", 50ms).bytes() != "OK\n".bytes
+  @condition = condition
+}
+
+fn Diary.is_active(self) -> Bool { @condition == "busy" or @condition == "broken" }
+
+fn Diary.add_second(edit self) {
+  @totals.increment(@condition)
+  @spell = if @is_active() { @spell + 1 } else { 0 }
+}
+
+fn Diary.is_shown_in(self, live: [Text]) -> Bool {
+  expected = "station {@station} {@condition}"
+  if @is_active() { return live.has("{expected} spell={@spell}.000") }
+  live.any(line => line.starts_with(expected)) and not live.has("bottleneck {@station}")
+}
+
+test "however slow the disk, what a station does is shown and counted from when it does it" (
+  seed: u32,
+) {
+  set_time_limit(120s)
+  with_example(() => {
+    var rng = random.new(u64(seed))
+    var diaries = ["stocker", "robot", "etch", "wash"].map(station => Diary { station })
+    began = checkpoint()
+    for second in 1..=40 {
+      wait_until(began, 1s * second)
+      if second % 5 == 0 {
+        set_disk_fault(if second % 10 == 0 { :ok } else { :slow(1s * (1 + rng.below(6))) })
+      }
+
+      moves = diaries.map(_ => draw_move(edit rng))
+      tasks.each(edit diaries, (at, diary) => diary.make(moves[at], "{diary.station}-{second}"))
+      live = ask("NOW")
+      for edit diary in diaries {
+        expect diary.is_shown_in(live)
+        diary.add_second()
+      }
+    }
+
+    // Signing in again ends the record, even of a station that's waiting for a reply.
+    wait_until(began, 41s)
+    set_disk_fault(:ok)
+    connect_all(diaries.map(diary => diary.station[..]))
+    wait(11s)
+    shift = ask("SHIFT")
+    for diary in diaries {
+      for condition, seconds in diary.totals {
+        if condition == "unknown" { continue }
+        expect field(shift, "station {diary.station}", condition) == seconds * 1_000
+      }
+    }
+  })
+}
