@@ -15,7 +15,8 @@ SPEC.md is a short brief, and the owner has decided these readings of it.
    on?** From the whole factory, as in the usual active period method. So a station that has been
    broken all day is the bottleneck even if nobody waits on it. Its idle time caused is then zero.
 2. **Is a spell measured up to the moment, or to its eventual end?** Up to the moment. So what a
-   planner reads live is what the shift's report says later.
+   planner reads live is what the shift's report says later, unless a failed save or a crash loses a
+   report.
 3. **Is a circle of blocked stations a gridlock if one of them has another exit?** Yes, unless that
    station says that it's waiting for the other exit, as in `BLOCKED etch-2`.
 4. **When does silence become lost contact?** When the contact timeout runs out, and not back at
@@ -23,8 +24,8 @@ SPEC.md is a short brief, and the owner has decided these readings of it.
 5. **What should happen when the machine's clock is wrong?** The server keeps its own time and warns
    of the difference, by the rule in README.md.
 6. **Should stations put their own times on their reports?** They don't, so their clocks don't
-   matter. But a station's next line or hang-up isn't read until its last report is on disk, so a
-   disk that stalls for four seconds can make a report four seconds late.
+   matter. But a station's next line or hang-up isn't read until its own last line is on disk, so a
+   disk that stalls for four seconds can make that one four seconds late.
 7. **Is the factory's network trusted?** Yes. Any station token lets a client report as any station,
    short tokens are accepted, and a private address can guess thousands a second. Clients that have
    signed in have no quota, so one can fill the connections or the disk.
@@ -54,6 +55,8 @@ SPEC.md is a short brief, and the owner has decided these readings of it.
 13. A finished shift's area reports never change, whatever is done to the factory file.
 14. While a station is in maintenance, it's never the bottleneck of the factory or of an area, and no
     idle time is charged to it.
+15. However slow the disk, a report is timed when it's read, whatever other stations do. If it gets OK,
+    the live views have shown it from that time.
 
 ## Other rules
 - Busy and broken are both active, so a breakdown doesn't end a spell. Any wait, maintenance or loss of
@@ -65,8 +68,9 @@ SPEC.md is a short brief, and the owner has decided these readings of it.
   second may not be logged, and one that outlasts a restart is logged again.
 - A station's newest connection is the only one that's heard. The station is unknown from when it
   connects until it reports.
-- No later report is taken until the end of a connection has been saved. If that fails, all the reports
-  that were waiting for it get `ERR down`.
+- Sign-ins, reports and hang-ups are saved in the order that they were read. If a save fails, every
+  sign-in and report that's waiting gets `ERR down`, and the hang-ups are tried again.
+- A sign-in with the right token replaces the station's old connection even if it then gets `ERR down`.
 - A gridlock has only the stations on its circles, and circles that share a station are one
   gridlock. A loop of starved stations isn't a gridlock.
 - Shifts follow the local clocks, so one can be an hour longer or shorter. A change at a time that

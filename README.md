@@ -29,8 +29,12 @@ Each variable lists `name:token` pairs, with commas between them. Before you rel
 
 - **Keep the server on a trusted network.** Nothing is encrypted, and any station token can report as
   any station.
-- **A stalled disk makes reports late.** A station's next line or hang-up isn't read, or timed, until
-  its last report is on disk. So a stall of four seconds can make one four seconds late.
+- **A stalled disk can make a station's next line late.** That line, or its hang-up, isn't read or
+  timed until the same station's last one is on disk. So a stall of four seconds can make it four
+  seconds late. What other stations do never delays it.
+- **The live views don't wait for the disk.** They show each report, sign-in and hang-up from when it's
+  read. If a report is then lost to a failed save or a crash, `SHIFT` may differ from what they showed.
+  Only `OK` means that it's on disk.
 - **The history in `--data` is kept forever,** so watch the disk. It grows little in ordinary use, but
   a large gridlock that changes at every report can add about 200 MB a minute.
 
@@ -227,12 +231,14 @@ code doesn't panic or loop forever.
 
 **For every change to the saved data,** if Stet's store works as it says:
 - The saved time never goes back, and reports wait to be counted in order of time.
+- Reports that are saved in order keep the times that they were given, unless the saved time is later.
 - A finished shift's totals, end, periods and gridlocks are never changed, added to or removed, and
   nor are its areas' totals and periods.
 - A batch takes the oldest waiting reports. It's only saved if the counting still stands where the
   batch began, and then just the reports that it used are removed.
 
-**On a connection,** no report or query is taken until a token of that kind has been accepted.
+**On a connection,** no report or query is taken until a token of that kind has been accepted. Only a
+station's newest connection can report, and the end of an older one changes nothing.
 
 ## What's checked as it runs
 Each save checks that the counting hasn't passed a waiting report or the saved time.
@@ -251,6 +257,7 @@ Each save checks that the counting hasn't passed a waiting report or the saved t
 - That the answers are as they were before there was maintenance, if no station reports it.
 - That a closed connection is lost contact, even if hundreds can't be saved at once, and that
   confirmed reports survive crashes and disk faults, on a simulated server.
+- That on a slow disk, each report, sign-in and hang-up is shown live and counted from when it's read.
 - That a batch is small enough to save, and that a shift's report is as of one moment even if the
   planner pauses while reading it.
 - That reports, queries and starts all use the server's time, and that a shutdown saves it.

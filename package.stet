@@ -11,6 +11,5 @@ limits src/main.stet
   // `tx.now`. Main is listed because the store that it opens reads the clock.
   only src/timekeeping, src/main may use Clock.now
 
-  // These move the saved time, which has to wait for any connection's end that isn't saved.
-  only src/contacts may use src/state.State.advance_clock, src/state.State.begin_session
-  only src/contacts may use src/state.State.report, src/state.State.end_sessions
+  // This moves the saved time, which mustn't pass anything that's waiting in the inbox.
+  only src/contacts may use src/state.State.record

@@ -1,115 +1,82 @@
 // Saves when the stations are in contact, and what they report.
 //
-// The end of a connection can't be refused, as a report can. So it's noted in memory at once, and
-// no later time is saved until it has been. However long the store takes, it's counted at the
-// moment that it happened, and a crash meanwhile leaves every station unknown from before then.
-import error
-import semaphore
+// Each sign-in, report and hang-up is timed and put in the inbox as it's read, where the live views
+// see it. One task saves the inbox in order. So however long the store takes, each is counted at
+// the moment that it happened, and a crash meanwhile leaves every station unknown from before then.
 import tasks
 import server/rules
-import server/saved_state
 import ./floor { Floor, Report }
+import ./inbox { Inbox, Save, Session, Ticket }
 import ./layout { StationId }
-import ./state { database, Ending, Session, State }
+import ./protocol { Refusal }
+import ./state { database }
 import ./timekeeping
 
-const endings_per_change = 100  // A change that fails is tried again at each report.
+const item_added = tasks.Notify.new()
+const save_ended = tasks.Notify.new()
 
-pub type Endings {
-  // These are in order of time. No connection begins until those before it are saved, so there are
-  // about as many as were open at most.
-  waiting: List<Ending> = [],
-  failed_saves: Int = 0,
+pub shared port Unsaved = Inbox {
+  sign_in,
+  report,
+  hang_up,
+  note_time,
+  events,
+  is_waiting,
+  redeem,
+  next_save,
+  mark_saved,
+  mark_failed,
 }
-
-pub fn Endings.new() -> Endings { Endings {} }
-
-fn Endings.add(edit self, ending: Ending) { @waiting.push(ending) }
-fn Endings.all(self) -> List<Ending> { @waiting }
-fn Endings.oldest(self) -> List<Ending> { copy @waiting.first_items(endings_per_change) }
-fn Endings.forget_oldest(edit self, count: Size) { @waiting.remove_range(0, count) }
-
-fn Endings.has_any_by(self, moment: Moment) -> Bool {
-  @waiting.first() is some(it) and it.at <= moment
-}
-
-fn Endings.failures(self) -> Int { @failed_saves }
-fn Endings.add_failure(edit self) { @failed_saves += 1 }
-
-pub shared port Unsaved = Endings {
-  add,
-  all,
-  oldest,
-  forget_oldest,
-  has_any_by,
-  failures,
-  add_failure,
-}
-
-// One task at a time saves the endings, and the others wait for it.
-pub shared port Saver = semaphore.Semaphore
 
 // However a station's connection ends, even in a panic, its Contact is dropped.
-pub unique type Contact { session: Session } cleanup end(session)
+pub unique type Contact { session: Session } cleanup hang_up(session)
 
 pub fn Contact.new(station: StationId) -> Contact {
-  now = timekeeping.now()
-  Contact { session: change(now, (state, _) => state.begin_session(station, now)) }
+  contact = Contact { session: Unsaved.sign_in(station, timekeeping.now()) }
+  if not wait_for_save(contact.session.number) { fail Refusal.down }
+  contact
 }
 
 pub fn Contact.report(self, report: Report, timeout: Duration) {
-  now = timekeeping.now()
-  change(now, (state, _) => state.report(@session, report, now, timeout))
+  ticket = Unsaved.report(@session, report, timekeeping.now(), timeout) else fail Refusal.replaced
+  if not wait_for_save(ticket) { fail Refusal.down }
 }
 
-fn end(session: Session) {
-  now = timekeeping.now()
-  Unsaved.add(Ending { session, at: now })
-  save_endings(now) catch e {
-    Log.line("can't save the end of a station's connection yet: {e}")
+fn hang_up(session: Session) {
+  Unsaved.hang_up(session, timekeeping.now())
+  item_added.wake_all()
+}
+
+// A failure is only logged.
+pub fn save_time() { _ = wait_for_save(Unsaved.note_time(timekeeping.now())) }
+
+// Just after a save, its events are in both places. Applying them again changes nothing, since each
+// station has one report at most, and only a loss of contact can follow that.
+pub fn latest_floor() -> Floor { database.state().latest_floor(Unsaved.events()) }
+
+// Returns whether the item is on disk.
+fn wait_for_save(ticket: Ticket) -> Bool {
+  item_added.wake_all()
+  _ = save_ended.wait_until(forever, () => not Unsaved.is_waiting(ticket))
+  Unsaved.redeem(ticket)
+}
+
+// Runs until it's canceled. While the server runs, nothing else moves the saved time.
+pub fn keep_saving() {
+  while item_added.wait_for_item(() => Unsaved.next_save()) is :ok(next) {
+    if try_save(next) { Unsaved.mark_saved(next.size) } else { Unsaved.mark_failed() }
+    save_ended.wake_all()
   }
 }
 
-pub fn advance_clock() {
-  now = timekeeping.now()
-  change(now, (state, _) => state.advance_clock(now))
-}
-
-pub fn latest_floor(state: State) -> Floor { state.latest_floor(Unsaved.all()) }
-
-// While the server runs, every change that moves the saved time goes through here.
-fn change<T: Copy + Owned, E: Copy + Owned>(
-  now: Moment,
-  make_edit: saved_state.Edit<State, T, E>,
-) -> T {
-  save_endings(now)
-  database.change(rules.no_caller(), make_edit)
-}
-
-// Later endings aren't waited for, or a stream of them could hold up a report indefinitely.
-fn save_endings(until: Moment) {
-  if not Unsaved.has_any_by(until) { return }
-  failures = Unsaved.failures()
-  semaphore.with_permit(Saver, () => {
-    while Unsaved.has_any_by(until) {
-      // A failure takes a while, so it counts for every task that was waiting. If each tried in
-      // turn, a whole factory would take minutes to be told.
-      if Unsaved.failures() > failures {
-        fail error.other("the last try at saving the ends of connections failed")
-      }
-
-      endings = Unsaved.oldest()
-      database.change(rules.no_caller(), (state, tx) => {
-        tx.allow_when_full()
-        state.end_sessions(endings)
-      }) catch e {
-        Unsaved.add_failure()
-        fail e
-      }
-
-      Unsaved.forget_oldest(endings.size)
-    }
-  }) catch tasks.CancelReason(_) {
-    fail error.other("canceled while the ends of connections were being saved")
+fn try_save(save: Save) -> Bool {
+  tasks.isolated(() => database.change(rules.no_caller(), (state, tx) => {
+    if save.is_overdue { tx.allow_when_full() }
+    state.record(save.events, save.until)
+  })) catch e {
+    if not tasks.is_canceled() { Log.line("the store failed: {e}") }
+    return false
   }
+
+  true
 }

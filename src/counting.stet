@@ -47,15 +47,8 @@ pub fn keep_counting(factory: Factory) {
 
 fn count_until_now(factory: Factory) {
   // If the queue is full, the clock may be waiting for room that only counting makes.
-  save_time()
+  contacts.save_time()
   catch_up(factory.layout, factory.schedule)
-}
-
-// A failure is only logged.
-pub fn save_time() {
-  contacts.advance_clock() catch e {
-    if not tasks.is_canceled() { Log.line("can't save the time yet: {e}") }
-  }
 }
 
 // Counts up to the saved clock. Every event that's saved after this begins is at least that late.

@@ -1,7 +1,6 @@
 // These tests run `catch_up` on a real store, with reports whose times they choose exactly.
 import error
 import random
-import semaphore
 import sim
 import system { FakeDisk, FakeEnv }
 import time
@@ -11,7 +10,8 @@ import server/saved_state_disk
 import server/store
 import ./areas { AreaTally }
 import ./books { Gridlock, Period }
-import ./floor { Condition, Report }
+import ./floor { Condition, Event, Report }
+import ./inbox { Inbox }
 import ./layout { Entry, StationId }
 import ./tally { Tally }
 import ./timekeeping { ServerClock }
@@ -38,6 +38,10 @@ const contact_timeout = 7ms
 
 type Step = report(ms: Int, StationId, Condition) | count(ms: Int)
 
+fn event(station: StationId, condition: Condition, at: Moment, timeout: Duration) -> Event {
+  Event { at, station, report: Report { condition }, expires: at + timeout }
+}
+
 data History {
   shifts: List<Tally>,
   periods: List<Period>,
@@ -49,9 +53,9 @@ data History {
 fn history_of(steps: [Step], max_events: Size) -> History {
   with saved_state.Store = saved_state_disk.open_in(database, "data-{max_events}") {
     database.upkeep().run(() => {
-      sessions = database.change(rules.no_caller(), (state, _) => {
+      database.change(rules.no_caller(), (state, _) => {
         state.restart(pair(), short_shifts(), moment(0))
-        [state.begin_session(0, moment(0)), state.begin_session(1, moment(0))]
+        state.record([0, 1].map(id => Event.lost_contact(moment(0), id)), moment(0))
       })
 
       for run in (steps + [Step.count(30)]).chunks_by(step => step is :count(_)) {
@@ -59,8 +63,8 @@ fn history_of(steps: [Step], max_events: Size) -> History {
           for step in run {
             match step {
               :report(ms, id, condition) =>
-                state.report(sessions[id], Report { condition }, moment(ms), contact_timeout)
-              :count(ms) => state.advance_clock(moment(ms))
+                state.record([event(id, condition, moment(ms), contact_timeout)], moment(ms))
+              :count(ms) => state.record([], moment(ms))
             }
           }
         })
@@ -166,15 +170,14 @@ fn pair_factory() -> Factory {
   }
 }
 
+fn while_saving<E>(work: fn() fails E) { tasks.cancel_when(work, contacts.keep_saving) }
+
 // Repeats a report of the second station until the queue is full.
 fn fill_queue() {
-  session = database.change(rules.no_caller(), (state, tx) => state.begin_session(1, tx.now))
   for size in [100_000, 1_000, 1] {
     loop {
       database.change(rules.no_caller(), (state, tx) => {
-        for _ in 0..size {
-          state.report(session, Report { condition: :busy }, tx.now, 30s)
-        }
+        state.record(List.filled(size, event(1, :busy, tx.now, 30s)), tx.now)
       }) catch error.Error { status: 507, .. } {
         break
       }
@@ -183,10 +186,10 @@ fn fill_queue() {
 }
 
 test "a connection that ends while the queue is full is counted once there's room"
-    with contacts.Unsaved = contacts.Endings(), contacts.Saver = semaphore.Semaphore(1) {
+    with contacts.Unsaved = Inbox() {
   set_time_limit(120s)
   with saved_state.Store = saved_state_disk.open_in(database, "data") {
-    database.upkeep().run(() => {
+    database.upkeep().run(() => while_saving(() => {
       start(pair_factory())
       began = Clock.now()
       var contact: contacts.Contact? = contacts.Contact(0)
@@ -204,17 +207,17 @@ test "a connection that ends while the queue is full is counted once there's roo
       tally = database.state().books().tally
       expect tally.counted_until >= began + 2 * interval
       expect 2_000 <= tally.stations[0].busy <= connected_for.ms()
-    })
+    }))
   }
 }
 
 // A test has no limit on the process's memory, so a panic stands in for it. It comes of counting by
 // the wrong layout.
 test "a turn of counting that's stopped doesn't end the server, and loses nothing"
-    with contacts.Unsaved = contacts.Endings(), contacts.Saver = semaphore.Semaphore(1) {
+    with contacts.Unsaved = Inbox() {
   sim.allow_panics(2)
   with saved_state.Store = saved_state_disk.open_in(database, "data") {
-    database.upkeep().run(() => {
+    database.upkeep().run(() => while_saving(() => {
       start(pair_factory())
       contact = contacts.Contact(0)
       contact.report(Report { condition: :busy }, 3s)
@@ -232,6 +235,6 @@ test "a turn of counting that's stopped doesn't end the server, and loses nothin
       })
 
       expect outcome == :whole("gave up")
-    })
+    }))
   }
 }

@@ -4,7 +4,6 @@
 // describes the protocol. STATION_TOKENS and PLANNER_TOKENS say who may connect.
 import cli
 import net
-import semaphore
 import system
 import tasks
 import server/config
@@ -14,6 +13,7 @@ import server/saved_state_disk
 import ./contacts
 import ./counting
 import ./factory { Factory }
+import ./inbox { Inbox }
 import ./state { database }
 import ./talk { Access }
 import ./timekeeping { ServerClock }
@@ -27,8 +27,11 @@ data Options {
 Options is cli.Cli { factory as "--factory" }
 
 fn serve(address: net.Address, factory: Factory, access: Access) {
-  with ServerClock = timekeeping.start(database.state().clock) {
-    tasks.cancel_when(() => count_and_listen(address, factory, access), timekeeping.keep_watch)
+  with ServerClock = timekeeping.start(database.state().clock), contacts.Unsaved = Inbox() {
+    tasks.cancel_when(
+      () => count_and_listen(address, factory, access),
+      () => { _ = tasks.all(timekeeping.keep_watch, contacts.keep_saving) },
+    )
   }
 }
 
@@ -47,7 +50,7 @@ fn count_and_listen(address: net.Address, factory: Factory, access: Access) {
 
   // If the machine's clock is behind at the next start, the time goes on from here. That isn't
   // worth waiting for a stalled disk.
-  tasks.limit_waits(1s, counting.save_time)
+  tasks.limit_waits(1s, contacts.save_time)
 }
 
 // The exit code is 2 for a bad setting, 3 if the data is in use, 4 if it's damaged, and 1 for any
@@ -63,8 +66,6 @@ fn main() {
 
   data: Path = options.data?.path() else "data"
   with saved_state.Store = saved_state_disk.open_in(database, data) {
-    with contacts.Unsaved = contacts.Endings(), contacts.Saver = semaphore.Semaphore(1) {
-      database.upkeep().run(() => serve(options.listen, loaded, access))
-    }
+    database.upkeep().run(() => serve(options.listen, loaded, access))
   }
 }

@@ -585,16 +585,14 @@ fn main_that_compacts() -> u8 {
     }
 
     with saved_state.Store = saved_state_disk.open_in(database, "data") {
-      with contacts.Unsaved = contacts.Endings(), contacts.Saver = semaphore.Semaphore(1) {
-        database.upkeep().run(
-          () => tasks.cancel_when(
-            () => serve(options.listen, loaded, access),
-            () => {
-              while tasks.sleep(20s) is :woke { database.erase_removed_data() }
-            },
-          )
+      database.upkeep().run(
+        () => tasks.cancel_when(
+          () => serve(options.listen, loaded, access),
+          () => {
+            while tasks.sleep(20s) is :woke { database.erase_removed_data() }
+          },
         )
-      }
+      )
     }
 
     0

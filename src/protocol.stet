@@ -15,6 +15,7 @@ pub type Refusal =
   | bad_time
   | no_such_shift
   | no_such_area
+  | down
 
 pub type Greeting = station(name: Text, token: Text) | planner(token: Text)
 pub type Query = now(area: Text?) | shift(area: Text?, including: Moment?)

@@ -5,9 +5,8 @@ import server/store
 import ./areas { AreaTally }
 import ./backlog { Backlog, Count, Progress }
 import ./books { Books, Gridlock, Period }
-import ./floor { are_in_order, Event, Floor, Report }
-import ./layout { AreaId, Layout, StationId }
-import ./protocol { Refusal }
+import ./floor { are_in_order, Event, Floor }
+import ./layout { AreaId, Layout }
 import ./schedule { Schedule }
 import ./tally { StationNumber, Tally }
 
@@ -18,11 +17,6 @@ const only_row = 0
 
 const no_books = "a start opens the books"
 
-// One connection of a station. Its number is that of the event that began it.
-pub data Session { station: StationId, number: Int }
-
-pub data Ending { session: Session, at: Moment }
-
 // When a gridlock began, and its first station.
 pub type GridlockKey = (Moment, StationNumber)
 
@@ -31,7 +25,6 @@ pub type State {
   pub readonly clock: Moment = Moment.epoch(),
   last_event_number: Int = 0,
   events: store.Table<Int, Event> = store.Table(max_rows: max_waiting_events),
-  sessions: store.Table<StationId, Session> = store.Table(),  // each station's newest
   layout: store.Table<Int, Layout> = store.Table(),  // the one that the events and books refer to
   running: store.Table<Int, Books> = store.Table(),
   shifts: store.Table<Moment, Tally, store.OnDisk> = store.Table(),  // the finished ones, by start
@@ -44,7 +37,7 @@ pub type State {
   area_periods: store.Table<(Moment, AreaId, Moment), Period, store.OnDisk> = store.Table(),
 }
 
-pub State is store.Tables
+pub State is store.Tables { removed = ["sessions"] }
 
 pub const database = saved_state.Database<State>.new()
 
@@ -122,45 +115,43 @@ fn State.is_count_behind(self) -> Bool {
   progress.counted_until <= min(@events.all().limit(1).values().first()?.at else @clock, @clock)
 }
 
-// The time to save, in whole milliseconds. A change may have been overtaken while it waited for its
-// turn, and events have to stay in order.
+// The time to save, in whole milliseconds. A save that failed may have taken effect, so its
+// hang-ups can be behind the clock when they're tried again.
 fn State.time_at(self, now: Moment) -> Moment { max(@clock, now.round_down(1ms)) }
 
-pub fn State.advance_clock(edit self, now: Moment) { @clock = @time_at(now) }
+fn State.advance_clock(edit self, now: Moment) { @clock = @time_at(now) }
 
 // ## Events
 
-// A station that connects again has lost its earlier connection, even if that still looks open.
-pub fn State.begin_session(edit self, station: StationId, now: Moment) -> Session {
-  @add_event(Event.lost_contact(@time_at(now), station))
-  session = Session { station, number: @last_event_number }
-  @sessions.put(station, session)
-  session
-}
-
-pub fn State.report(edit self, session: Session, report: Report, now: Moment, timeout: Duration) {
-  // A report that's taken joins the end of the queue, once.
-  claim if succeeds {
-    @last_event_number == old @last_event_number + 1
-      and @events.differs_only_at(old @events, @last_event_number)
-      and @events.row(@last_event_number)
-        == Event { at: @clock, station: session.station, report, expires: @clock + timeout }
+// Adds the events to the queue, and moves the clock on to `until`.
+pub fn State.record(edit self, events: [Event], until: Moment) {
+  // **Each joins the end of the queue once, and keeps its time** unless that's behind the clock.
+  claim @last_event_number == old @last_event_number + events.size
+  claim if are_in_order(events) {
+    every at, event in events {
+      @events.row(old @last_event_number + 1 + at)
+        == Event { ..event, at: (old self).time_at(event.at) }
+    }
   }
 
-  if not @is_current(session) { fail Refusal.replaced }
-  at = @time_at(now)
-  @add_event(Event { at, station: session.station, report, expires: at + timeout })
-}
-
-pub fn State.end_sessions(edit self, endings: [Ending]) {
   claim @has_only_appended(old self)
   claim if (old self).is_queue_in_order() { @is_queue_in_order() }
 
-  for ending in endings {
-    event = @event_for(ending) else continue
-    @sessions.remove(event.station)
-    @add_event(event)
+  for done, event in events {
+    invariant @has_only_appended(old self) and @last_event_number == old @last_event_number + done
+    invariant if (old self).is_queue_in_order() { @is_queue_in_order() }
+    invariant if are_in_order(events) {
+      @clock == (if done == 0 { old @clock } else { (old self).time_at(events[done - 1].at) })
+        and every at, it in events[..done] {
+          @events.row(old @last_event_number + 1 + at)
+            == Event { ..it, at: (old self).time_at(it.at) }
+        }
+    }
+
+    @add_event(Event { ..event, at: @time_at(event.at) })
   }
+
+  @advance_clock(until)
 }
 
 // Whether the only new events are at the end of the queue, in order of time.
@@ -177,14 +168,6 @@ spec fn State.has_only_appended(self, before: State) -> Bool {
     }
   }
 }
-
-// This is none if the ending has been saved, or the station has connected again.
-fn State.event_for(self, ending: Ending) -> Event? {
-  if not @is_current(ending.session) { return none }
-  Event.lost_contact(@time_at(ending.at), ending.session.station)
-}
-
-fn State.is_current(self, session: Session) -> Bool { @sessions.get(session.station) == session }
 
 fn State.add_event(edit self, event: Event) {
   @clock = event.at
@@ -254,7 +237,6 @@ pub fn State.restart(edit self, layout: Layout, schedule: Schedule, now: Moment)
   require @events.size() == 0
 
   @advance_clock(now)
-  @sessions.clear()
   var books = @running.get(only_row) else Books(layout, schedule, @clock)
   books.restart(layout)
   @layout.put(only_row, layout)
@@ -318,10 +300,10 @@ fn remove_events(edit events: store.Table<Int, Event>, after: Int, count: Size) 
 
 // ## Reading
 
-pub fn State.latest_floor(self, unsaved: [Ending]) -> Floor {
+pub fn State.latest_floor(self, unsaved: [Event]) -> Floor {
   var floor = @running.read(only_row, books => books.floor) else panic(no_books)
   for row in @events.all() { floor.apply(row.value()) }
-  for event in unsaved.filter_map(ending => @event_for(ending)) { floor.apply(event) }
+  for event in unsaved { floor.apply(event) }
   floor
 }
 

@@ -1,6 +1,7 @@
 // These tests break each rule in `State.rules` on purpose, which the server never does.
 import time
 import zone { Zone }
+import ./floor { Report }
 import ./layout { Entry }
 
 const shift_start = Moment.from_seconds(100)
@@ -26,8 +27,9 @@ fn State.next_count(self) -> Count {
 fn sample_state() -> State {
   var state = State {}
   state.restart(one_station(), two_shifts(), shift_start)
-  session = state.begin_session(0, shift_change + 1h)
-  state.report(session, Report { condition: :busy }, shift_change + 1h, 30s)
+  at = shift_change + 1h
+  busy = Event { at, station: 0, report: Report { condition: :busy }, expires: at + 30s }
+  state.record([Event.lost_contact(at, 0), busy], at)
   state.save_count(state.next_count())
   state.gridlocks.put((shift_start, 0), gridlock_at(shift_start))
   state.area_periods.put((shift_start, 0, shift_start), period_at(shift_start))
@@ -139,7 +141,7 @@ test "a count can't be saved twice, even if all its events came in one milliseco
   if each(false, true) { state.count_blindly(state.clock) }
   count = state.next_count()
   state.save_count(count)
-  for _ in 0..2 { _ = state.begin_session(0, state.clock) }
+  for _ in 0..2 { state.add_event(Event.lost_contact(state.clock, 0)) }
   expect state.save_count(count) fails error.Error { .. }
   expect state.events.size() == 2
 }

@@ -66,7 +66,9 @@ fn serve(edit connection: listener.Connection, factory: Factory, access: Access)
     any check_token(_, _, tokens) returned _ { identical(tokens, access.planners) }
   }
 
-  claim never uses saved_state.Database.change except [serve_station]
+  claim never uses saved_state.Database.change
+  claim never uses contacts.Unsaved except [serve_station, contacts.latest_floor]
+  claim never uses contacts.latest_floor except [serve_planner]
   claim never uses saved_state.Database.state except [serve_station, serve_planner]
 
   match protocol.parse_greeting(next_line(edit connection)) {
@@ -119,7 +121,7 @@ fn serve_planner(edit connection: listener.Connection, factory: Factory) {
 
 fn live_view(factory: Factory, area_name: Str?) -> Text {
   area = area_name.map(name => find_area(factory.layout.areas, name))
-  floor = contacts.latest_floor(database.state())
+  floor = contacts.latest_floor()
   replies.live_view(factory.layout, floor, area, ServerClock.read(), factory.schedule.zone)
 }
 
