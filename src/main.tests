@@ -2238,3 +2238,26 @@ test "however slow the disk, what a station does is shown and counted from when 
     }
   })
 }
+
+// ## Connecting again
+
+fn expect_replaced(connection: Str) {
+  expect heard(connection) == "ERR replaced\n"
+  expect write_bytes(connection, "", 10ms).is_closed()
+}
+
+test "a station's old connection is told that it's replaced, and closed, without sending anything" {
+  with_example(() => {
+    expect send("first", "STATION etch {station_token}\nBUSY") == "OK\nOK"
+    wait_for("17:00:05")
+    expect send("second", "STATION etch guess") == "ERR bad_token"
+    wait_for("17:00:06")
+    expect ask("NOW").has("station etch busy spell=6.000") and heard("first") == ""
+
+    wait_for("17:00:10")
+    expect send("third", "STATION etch {station_token}\nBUSY") == "OK\nOK"
+    expect_replaced("first")
+    wait_for("17:00:30")
+    expect ask("NOW").has("station etch busy spell=20.000")
+  })
+}
