@@ -2261,3 +2261,103 @@ test "a station's old connection is told that it's replaced, and closed, without
     expect ask("NOW").has("station etch busy spell=20.000")
   })
 }
+
+// Etch signs in on a new connection at this time, and five seconds later the old one has to be
+// closed. Returns what the old one was sent. Whatever it does, the new one is heard.
+fn replace_etch_at(time_of_day: Str, meanwhile: fn()) -> Text {
+  wait_for(time_of_day)
+  began = checkpoint()
+  _ = write_bytes("new", "STATION etch {station_token}\nBUSY\n", 0s)
+  meanwhile()
+  wait_until(began, 4.8s)
+  last_words = heard("old")
+  expect write_bytes("old", "", 10ms).is_closed()
+  scenarios.close("old")
+
+  set_disk_fault(:ok)
+  wait(30s)
+  expect heard("new") == "OK\nOK\n"
+  before = spell(ask("NOW"), "etch")
+  wait(6s)
+  report("new", "BROKEN")
+  expect spell(ask("NOW"), "etch") >= before + 6_000
+  last_words
+}
+
+test "whatever the disk and the old connection are doing, it's closed and the new one is unharmed" {
+  with_example(() => {
+    greeting = "STATION etch {station_token}\n"
+    (answered, unanswered) = each(
+      ("", greeting),
+      (greeting, ""),
+      (greeting + "BUSY\n", ""),
+      (greeting + "BUSY\n", "STARV"),
+      (greeting + "BUSY\n", "STARVED\n"),
+      (greeting + "BUSY\n", "STARVED\nBLOCKED\n".repeat(5)),
+    )
+    _ = write_bytes("old", answered, 500ms)
+    wait_for("17:00:01")
+    set_disk_fault(each(:ok, :slow(1s), :slow(20s)))
+    _ = write_bytes("old", unanswered, 0s)
+
+    late = each("", "ED\n", "BLOCKED\n")
+    last_words = replace_etch_at("17:00:02", () => {
+      wait(10ms)
+      _ = write_bytes("old", late, 0s)
+    })
+
+    expect last_words.replace("OK\n", "") == "ERR replaced\n"
+    expect last_words.ends_with("ERR replaced\n")
+  })
+}
+
+// A connection has no room for more after ten OKs, as if its client had long stopped reading.
+data SmallBuffers {}
+
+fn is_full(connection: net.Conn) -> Bool { Net.bytes_written(connection) == 10 * "OK\n".size }
+
+SmallBuffers is Net {
+  forward listen, listen_as, accept, connect, connect_public, read, write, write_pieces, peer_key
+  forward read_some, peek, wait_for_any, wait_for_close, bytes_written, keep_open, attach_to_task
+  forward unacked_bytes, cancel_on_close, shutdown, cancel_holder, close, reset_on_close, is_open
+
+  fn write_some(self, connection: net.Conn, bytes: [u8]) -> Net.write_some {
+    if is_full(connection) { :sent(0) } else { Net.write_some(connection, bytes) }
+  }
+
+  fn write_counted(self, connection: net.Conn, bytes: [u8], idle: Duration) -> Net.write_counted {
+    if not is_full(connection) { return Net.write_counted(connection, bytes, idle) }
+    _ = tasks.sleep(idle)
+    :sent(0)
+  }
+}
+
+fn main_with_small_buffers() -> u8 {
+  with Net = SmallBuffers {} { main() }
+}
+
+test "an old connection that has no room for its next OK, or for the error, is closed too" {
+  files: [(Str, [u8])] = [("factory.json", example_file)]
+  scenarios.run(main_with_small_buffers, settings: flags + tokens, files: files, () => {
+    expect send("old", "STATION etch {station_token}") == "OK"
+    for _ in 0..9 { report("old", "BUSY") }
+    if each(false, true) { send_unanswered("old", "BUSY") }
+    expect replace_etch_at("17:00:05", () => {}) == ""
+  })
+}
+
+test "a sign-in that can't be saved still replaces the old connection" {
+  with_example(() => {
+    expect send("old", "STATION etch {station_token}\nBUSY") == "OK\nOK"
+    wait_for("17:00:02")
+    set_disk_fault(each(:full, :error))
+    expect send("new", "STATION etch {station_token}") == "ERR down"
+    expect_replaced("old")
+    expect ask("NOW").has("station etch unknown")
+
+    wait(10s)
+    set_disk_fault(:ok)
+    wait(11s)
+    expect etch_seconds("busy") == 2
+  })
+}
