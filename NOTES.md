@@ -57,6 +57,8 @@ SPEC.md is a short brief, and the owner has decided these readings of it.
     idle time is charged to it.
 15. However slow the disk, a report is timed when it's read, whatever other stations do. If it gets OK,
     the live views have shown it from that time.
+16. A connection that has been replaced gives up its place, and its closing never affects the station's
+    newer one.
 
 ## Other rules
 - Busy and broken are both active, so a breakdown doesn't end a spell. Any wait, maintenance or loss of
@@ -71,6 +73,9 @@ SPEC.md is a short brief, and the owner has decided these readings of it.
 - Sign-ins, reports and hang-ups are saved in the order that they were read. If a save fails, every
   sign-in and report that's waiting gets `ERR down`, and the hang-ups are tried again.
 - A sign-in with the right token replaces the station's old connection even if it then gets `ERR down`.
+- If a connection is replaced while its last line is being saved, that line gets OK if it's on disk
+  within three seconds. Otherwise there's only `ERR replaced`, though a report is still counted up to
+  the new sign-in if its save succeeds. A client that has stopped reading may not get the error.
 - A gridlock has only the stations on its circles, and circles that share a station are one
   gridlock. A loop of starved stations isn't a gridlock.
 - Shifts follow the local clocks, so one can be an hour longer or shorter. A change at a time that

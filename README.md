@@ -93,7 +93,10 @@ been saved).
   more every two seconds. Loopback and private addresses are never limited, and a token of 16 bytes
   or more is always checked. So nothing slows guessing on a factory's network: use random tokens.
 - `full` goes to a new client once connections hold about three quarters of the process's limit on
-  open files, or fewer if it has little memory. Clients that have signed in keep their places.
+  open files, or fewer if it has little memory. Clients that have signed in keep their places. Leave
+  some room to spare, since a station needs a free place to sign in again.
+- `replaced` goes to a station's old connection as soon as the station signs in on another, without the
+  old one having to send anything. Its place is free within five seconds, even if the disk is stalled.
 
 ## How idle time is traced
 A starved station waits on the feeder that it names, or else on all its feeders, and a blocked one
@@ -258,6 +261,7 @@ Each save checks that the counting hasn't passed a waiting report or the saved t
 - That a closed connection is lost contact, even if hundreds can't be saved at once, and that
   confirmed reports survive crashes and disk faults, on a simulated server.
 - That on a slow disk, each report, sign-in and hang-up is shown live and counted from when it's read.
+- That a replaced connection is closed in time. test/reconnections.py has 500 stations come back at once.
 - That a batch is small enough to save, and that a shift's report is as of one moment even if the
   planner pauses while reading it.
 - That reports, queries and starts all use the server's time, and that a shutdown saves it.

@@ -12,10 +12,12 @@ import ./protocol { Refusal }
 import ./state { database }
 import ./timekeeping
 
+const signed_in = tasks.Notify.new()
 const item_added = tasks.Notify.new()
 const save_ended = tasks.Notify.new()
 
 pub shared port Unsaved = Inbox {
+  is_heard,
   sign_in,
   report,
   hang_up,
@@ -31,11 +33,22 @@ pub shared port Unsaved = Inbox {
 // However a station's connection ends, even in a panic, its Contact is dropped.
 pub unique type Contact { session: Session } cleanup hang_up(session)
 
+// This replaces the station's earlier connection at once, without waiting for the disk.
 pub fn Contact.new(station: StationId) -> Contact {
   contact = Contact { session: Unsaved.sign_in(station, timekeeping.now()) }
-  if not wait_for_save(contact.session.number) { fail Refusal.down }
+  contact.replacement().wake_all()
   contact
 }
+
+pub fn Contact.save_sign_in(self) {
+  if not wait_for_save(@session.number) { fail Refusal.down }
+}
+
+pub fn Contact.station(self) -> StationId { @session.station }
+pub fn Contact.is_replaced(self) -> Bool { not Unsaved.is_heard(@session) }
+
+// This is woken whenever the station signs in.
+pub fn Contact.replacement(self) -> tasks.Notify { signed_in.derive(@session.station) }
 
 pub fn Contact.report(self, report: Report, timeout: Duration) {
   ticket = Unsaved.report(@session, report, timekeeping.now(), timeout) else fail Refusal.replaced

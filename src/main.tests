@@ -257,11 +257,11 @@ test "a station's new connection replaces its old one, whose end then changes no
 test "of several connections that claim one station at once, exactly one is heard" {
   with_server(() => {
     replies = simulate(only: [], () => {
-      _ = tasks.map_index(3, i => send("etch-{i}", "STATION etch {station_token}"))
-      tasks.map_index(3, i => send("etch-{i}", "BLOCKED"))
+      tasks.map_index(3, i => send("etch-{i}", "STATION etch {station_token}"))
     })
 
-    expect replies.sorted() == ["ERR replaced", "ERR replaced", "OK"]
+    expect replies.sorted() == ["OK", "OK\nERR replaced", "OK\nERR replaced"]
+    report("etch-{replies.find_where(reply => reply == "OK") else panic("one is left")}", "BLOCKED")
     expect live_lines().has("station etch blocked cause=unknown")
   })
 }
@@ -2144,6 +2144,20 @@ test "other stations' hang-ups in a stall don't make a report late" {
   })
 }
 
+test "a station that has waited longer than the contact timeout for its OK has as long again to report" {
+  with_server(() => {
+    connect("etch")
+    set_disk_fault(:slow(40s))
+    send_unanswered("etch", "BUSY")
+    set_disk_fault(:ok)
+    expect heard("etch", 50s) == "OK\n"
+    wait(29s)
+    report("etch", "BUSY")
+    wait(30.1s)
+    expect write_bytes("etch", "", 1ms).is_closed()
+  })
+}
+
 // A station's own record of what it has told the server, in seconds.
 data Diary {
   station: Text,
@@ -2242,8 +2256,8 @@ test "however slow the disk, what a station does is shown and counted from when 
 // ## Connecting again
 
 fn expect_replaced(connection: Str) {
-  expect heard(connection) == "ERR replaced\n"
-  expect write_bytes(connection, "", 10ms).is_closed()
+  reply = write_bytes(connection, "", 10ms)
+  expect reply.bytes() == "ERR replaced\n".bytes and reply.is_closed()
 }
 
 test "a station's old connection is told that it's replaced, and closed, without sending anything" {
@@ -2264,15 +2278,18 @@ test "a station's old connection is told that it's replaced, and closed, without
 
 // Etch signs in on a new connection at this time, and five seconds later the old one has to be
 // closed. Returns what the old one was sent. Whatever it does, the new one is heard.
-fn replace_etch_at(time_of_day: Str, meanwhile: fn()) -> Text {
+fn replace_etch_at(time_of_day: Str, old_sends: Str = "") -> Text {
   wait_for(time_of_day)
   began = checkpoint()
   _ = write_bytes("new", "STATION etch {station_token}\nBUSY\n", 0s)
-  meanwhile()
-  wait_until(began, 4.8s)
-  last_words = heard("old")
-  expect write_bytes("old", "", 10ms).is_closed()
-  scenarios.close("old")
+  wait(10ms)
+  var reply = write_bytes("old", old_sends, 0s)
+  var last_words = reply.bytes()
+  while not reply.is_closed() {
+    reply = write_bytes("old", "", 100ms)
+    last_words += reply.bytes()
+    expect time_since(began) < 5s
+  }
 
   set_disk_fault(:ok)
   wait(30s)
@@ -2281,7 +2298,7 @@ fn replace_etch_at(time_of_day: Str, meanwhile: fn()) -> Text {
   wait(6s)
   report("new", "BROKEN")
   expect spell(ask("NOW"), "etch") >= before + 6_000
-  last_words
+  last_words.utf8_lossy()
 }
 
 test "whatever the disk and the old connection are doing, it's closed and the new one is unharmed" {
@@ -2300,11 +2317,7 @@ test "whatever the disk and the old connection are doing, it's closed and the ne
     set_disk_fault(each(:ok, :slow(1s), :slow(20s)))
     _ = write_bytes("old", unanswered, 0s)
 
-    late = each("", "ED\n", "BLOCKED\n")
-    last_words = replace_etch_at("17:00:02", () => {
-      wait(10ms)
-      _ = write_bytes("old", late, 0s)
-    })
+    last_words = replace_etch_at("17:00:02", old_sends: each("", "ED\n", "BLOCKED\n"))
 
     expect last_words.replace("OK\n", "") == "ERR replaced\n"
     expect last_words.ends_with("ERR replaced\n")
@@ -2314,21 +2327,15 @@ test "whatever the disk and the old connection are doing, it's closed and the ne
 // A connection has no room for more after ten OKs, as if its client had long stopped reading.
 data SmallBuffers {}
 
-fn is_full(connection: net.Conn) -> Bool { Net.bytes_written(connection) == 10 * "OK\n".size }
-
 SmallBuffers is Net {
-  forward listen, listen_as, accept, connect, connect_public, read, write, write_pieces, peer_key
-  forward read_some, peek, wait_for_any, wait_for_close, bytes_written, keep_open, attach_to_task
+  forward listen, listen_as, accept, connect, connect_public, read, write_pieces, peer_key
+  forward write_counted, read_some, peek, write_some, wait_for_any, wait_for_close, bytes_written
   forward unacked_bytes, cancel_on_close, shutdown, cancel_holder, close, reset_on_close, is_open
+  forward keep_open, attach_to_task
 
-  fn write_some(self, connection: net.Conn, bytes: [u8]) -> Net.write_some {
-    if is_full(connection) { :sent(0) } else { Net.write_some(connection, bytes) }
-  }
-
-  fn write_counted(self, connection: net.Conn, bytes: [u8], idle: Duration) -> Net.write_counted {
-    if not is_full(connection) { return Net.write_counted(connection, bytes, idle) }
-    _ = tasks.sleep(idle)
-    :sent(0)
+  fn write(self, connection: net.Conn, bytes: [u8]) -> Net.write {
+    if Net.bytes_written(connection) != 10 * "OK\n".size { return Net.write(connection, bytes) }
+    if tasks.sleep(forever) is :canceled { :canceled } else { :timed_out }
   }
 }
 
@@ -2342,7 +2349,7 @@ test "an old connection that has no room for its next OK, or for the error, is c
     expect send("old", "STATION etch {station_token}") == "OK"
     for _ in 0..9 { report("old", "BUSY") }
     if each(false, true) { send_unanswered("old", "BUSY") }
-    expect replace_etch_at("17:00:05", () => {}) == ""
+    expect replace_etch_at("17:00:05") == ""
   })
 }
 

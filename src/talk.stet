@@ -20,6 +20,11 @@ import ./timekeeping { ServerClock }
 
 const max_line_size = 512
 const planner_idle_timeout = 1h
+
+// With the listener's half second for closing, these free a replaced connection's place within 5 s.
+const last_reply_timeout = 3s
+const dismissal_timeout = 1s
+
 const periods_per_page = 1_000
 const gridlocks_per_page = 16  // One can list every station.
 
@@ -38,6 +43,7 @@ pub data Access { stations: config.Tokens, planners: config.Tokens }
 pub fn handle_connection(edit connection: listener.Connection, factory: Factory, access: Access) {
   serve(edit connection, factory, access) catch e {
     match e {
+      Refusal(:replaced) => dismiss(edit connection)
       Refusal(reason) => connection.send("ERR {reason.name}\n")
       error.Error(failure) => {
         Log.line("the store failed: {failure}")
@@ -46,6 +52,16 @@ pub fn handle_connection(edit connection: listener.Connection, factory: Factory,
       listener.EndReason(reason) => fail reason
     }
   }
+}
+
+// This ends by failing, since otherwise the listener would keep the connection's place for up to
+// eight seconds while its client went on sending.
+fn dismiss(edit connection: listener.Connection) {
+  connection.write_timeout = dismissal_timeout
+  connection.send("ERR replaced\n")
+  connection.flush()
+  connection.mark_idle()
+  fail listener.EndReason.closed
 }
 
 pub fn send_goodbye(socket: net.Conn, reason: listener.EndReason) {
@@ -98,12 +114,28 @@ fn check_token(socket: net.Conn, token: Str, tokens: config.Tokens) {
   }
 }
 
+// Once the station has signed in again, this connection has a short while to answer a line that it
+// has already read. After that it stops waiting, for the disk or for a client that doesn't read.
 fn serve_station(edit connection: listener.Connection, factory: Factory, station: StationId) {
   contact = Contact(station)
+  tasks.cancel_when(
+    () => take_reports(edit connection, factory, contact),
+    () => {
+      _ = contact.replacement().wait_until(forever, () => contact.is_replaced())
+      _ = tasks.sleep(last_reply_timeout)
+    },
+  ) catch e {
+    if contact.is_replaced() { fail Refusal.replaced }
+    fail e
+  }
+}
+
+fn take_reports(edit connection: listener.Connection, factory: Factory, contact: Contact) {
+  contact.save_sign_in()
   loop {
     connection.send("OK\n")
-    line = next_line_within(edit connection, factory.contact_timeout)
-    report = protocol.parse_report(line, factory.layout, station)
+    line = next_station_line(edit connection, contact, factory.contact_timeout)
+    report = protocol.parse_report(line, factory.layout, contact.station())
     contact.report(report, factory.contact_timeout)
   }
 }
@@ -240,17 +272,28 @@ fn next_line(edit connection: listener.Connection) -> List<u8> {
 
 // The listener's timeout is in real time, so it can run out before this much of the server's has
 // passed. Closing then would end a spell whose report hasn't expired.
-fn next_line_within(edit connection: listener.Connection, timeout: Duration) -> List<u8> {
+fn next_station_line(
+  edit connection: listener.Connection,
+  contact: Contact,
+  timeout: Duration,
+) -> List<u8> {
   deadline = timekeeping.now() + timeout
   connection.idle_timeout = timeout
   connection.read_timeout = timeout
   loop {
-    return next_line(edit connection) catch :idle {
+    connection.mark_idle()
+    line = connection.read_line_or(
+      max_line_size,
+      contact.replacement(),
+      () => contact.is_replaced(),
+    ) catch :idle {
       left = deadline - timekeeping.now()
       is_mid_line = connection.buffered_size() > 0
       if left <= 0s or is_mid_line { fail listener.EndReason.idle }
       connection.idle_timeout = left
       continue
     }
+
+    return line else fail Refusal.replaced
   }
 }
