@@ -2368,3 +2368,61 @@ test "a sign-in that can't be saved still replaces the old connection" {
     expect etch_seconds("busy") == 2
   })
 }
+
+// ## Starts
+
+const wrong_file = """
+  \{"time_zone": "Asia/Taipei", "shift_changes": ["06:00", "14:00", "22:00"],
+   "stations": [\{"name": "other", "area": "far"}, \{"name": "etch", "area": "far"}]}
+  """
+
+// Another program has port 8091.
+data TakenPort {}
+
+TakenPort is Net {
+  forward accept, connect, connect_public, read, write, write_pieces, peer_key
+  forward write_counted, read_some, peek, write_some, wait_for_any, wait_for_close, bytes_written
+  forward unacked_bytes, cancel_on_close, shutdown, cancel_holder, close, reset_on_close, is_open
+  forward keep_open, attach_to_task
+
+  fn listen(self, host: net.Host, port: net.Port) -> Net.listen {
+    if port == 8091 { :failed(:in_use) } else { Net.listen(host, port) }
+  }
+
+  fn listen_as(self, host: net.Host, port: net.Port, mode: net.ListenMode) -> Net.listen {
+    if port == 8091 { :failed(:in_use) } else { Net.listen_as(host, port, mode) }
+  }
+}
+
+fn main_beside_taken_port() -> u8 {
+  with Net = TakenPort {} { main_in_whole_seconds() }
+}
+
+fn with_taken_port(scenario: fn()) {
+  files: [(Str, [u8])] = [("factory.json", example_file)]
+  scenarios.run(main_beside_taken_port, settings: flags + tokens, files: files, scenario)
+}
+
+fn start_on_taken_port(file: Str) {
+  scenarios.write_file("wrong.json", file)
+  outcome = scenarios.run_command("--listen 127.0.0.1:8091 --factory wrong.json")
+  expect outcome.exit_code == 1 and outcome.stderr.contains("8091")
+}
+
+test "a start with the wrong file whose port is taken changes neither shift" {
+  with_taken_port(() => {
+    wait_for("21:59:58")
+    send_sigterm()
+    wait_for("22:00:01")
+    start_on_taken_port(wrong_file)
+    wait_for("22:00:05")
+    start([])
+    wait(6s)
+    expect ask(first_shift)[0].ends_with(" finished")
+    for query in [first_shift, "SHIFT"] {
+      expect stations_in(ask(query)) == ["stocker", "robot", "etch", "wash"]
+      expect stations_in(ask("AREA wet {query}")) == ["etch", "wash"]
+      expect refusal("AREA far {query}") == "no_such_area"
+    }
+  })
+}
