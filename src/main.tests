@@ -1319,9 +1319,13 @@ fn with_areas(scenario: fn()) {
   scenarios.run(main_in_whole_seconds, settings: flags + tokens, files: files, scenario)
 }
 
+fn on_first_day(time_of_day: Str) -> Moment {
+  time.parse("2027-03-01T{time_of_day}+08:00") else panic("not a time: {time_of_day}")
+}
+
 // Goes on to a time of day on 1 March. Any whole minutes are skipped.
 fn wait_for(time_of_day: Str) {
-  goal = time.parse("2027-03-01T{time_of_day}+08:00") else panic("not a time: {time_of_day}")
+  goal = on_first_day(time_of_day)
   move_clock(1m * ((goal - machine_time()).seconds() / 60))
   wait(goal - machine_time())
 }
@@ -2424,5 +2428,44 @@ test "a start with the wrong file whose port is taken changes neither shift" {
       expect stations_in(ask("AREA wet {query}")) == ["etch", "wash"]
       expect refusal("AREA far {query}") == "no_such_area"
     }
+  })
+}
+
+// Everything that a planner can read of the first two shifts, once the data in this folder has been
+// started on at 22:00:10 and both have finished.
+fn later_answers(folder: Str) -> List<Text> {
+  move_clock(on_first_day("22:00:10") - machine_time())
+  start((flags + ["--data", folder]).map(word => Text(word)))
+  var answers = ask("NOW")
+  move_clock(8h)
+  wait(6s)
+  for query in [first_shift, "SHIFT 2027-03-01T22:00:00+08:00"] {
+    for prefix in ["", "AREA transport ", "AREA wet "] { answers += ask("{prefix}{query}") }
+  }
+
+  send_sigterm()
+  answers
+}
+
+test "whenever a start can't listen, and whatever its file says, it's as if it was never tried" {
+  with_taken_port(() => {
+    wait_for("21:59:57")
+    expect send("etch", "STATION etch {station_token}\nBUSY") == "OK\nOK"
+    report_at(each("21:59:58", "22:00:01"), [("etch", "BROKEN")])
+    if each(false, true) { kill() } else { send_sigterm() }
+    for name, contents in scenarios.main_host().edit_disk(disk => disk.files) {
+      if name.strip_prefix("data/") is some(rest) { scenarios.write_file("copy/{rest}", contents) }
+    }
+
+    move_clock(each(-1h, 3s, 24h * 30))
+    start_on_taken_port(
+      each(
+        example_file,
+        wrong_file,
+        example_file.replace(`"06:00", "14:00", "22:00"`, `"07:00", "19:00"`),
+        example_file.replace("Asia/Taipei", "Asia/Tokyo"),
+      )
+    )
+    expect later_answers("data") == later_answers("copy")
   })
 }
