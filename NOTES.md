@@ -59,6 +59,7 @@ SPEC.md is a short brief, and the owner has decided these readings of it.
     the live views have shown it from that time.
 16. A connection that has been replaced gives up its place, and its closing never affects the station's
     newer one.
+17. A start that can't listen changes no report.
 
 ## Other rules
 - Busy and broken are both active, so a breakdown doesn't end a spell. Any wait, maintenance or loss of
@@ -87,12 +88,14 @@ SPEC.md is a short brief, and the owner has decided these readings of it.
 - A gridlock that gains or loses a station is listed again from that moment. One that lasts less
   than a millisecond isn't listed.
 - The server doesn't start if it can't write to its disk.
+- A start takes its port first, and then counts what the last run left. A client that connects
+  meanwhile waits, and its lines are timed when they're read.
 - After a crash, the stations are unknown from the server's last save, which is normally at most
   five seconds earlier. The first shift is unknown up to the server's first start.
 - A shutdown saves the server's time, and waits a second at most for that. After a crash, a start with
   the clock behind goes on from the last save, which may be before the last time that `NOW` showed.
 - If the counting runs out of memory it's tried again. After twelve such turns in a row the server
-  exits, and the next start counts what was waiting before it listens.
+  exits, and the next start counts what was waiting before it serves anyone.
 - A station that's added in mid-shift is unknown until then. One that's removed stays in that
   shift's report, and is unknown from then on. A renamed station counts as both. If the server was
   down across a change of shift, the new layout applies from the shift in which it stopped.

@@ -39,6 +39,7 @@ Each variable lists `name:token` pairs, with commas between them. Before you rel
   a large gridlock that changes at every report can add about 200 MB a minute.
 
 The [factory file](examples/factory.json) is read at each start, and may be changed between starts.
+A start that can't listen exits with 1, and changes no report.
 
 | Field | Meaning |
 |-|-|
@@ -262,6 +263,7 @@ Each save checks that the counting hasn't passed a waiting report or the saved t
   confirmed reports survive crashes and disk faults, on a simulated server.
 - That on a slow disk, each report, sign-in and hang-up is shown live and counted from when it's read.
 - That a replaced connection is closed in time. test/reconnections.py has 500 stations come back at once.
+- That a start that can't listen changes no later answer.
 - That a batch is small enough to save, and that a shift's report is as of one moment even if the
   planner pauses while reading it.
 - That reports, queries and starts all use the server's time, and that a shutdown saves it.

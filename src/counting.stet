@@ -14,7 +14,7 @@ const interval = 5s
 const max_stops_in_a_row = 12
 const max_events_per_batch = 8_000  // Other changes wait while their rows are removed.
 
-// Runs before any client connects. It counts what the last run left, by that run's layout, since
+// Runs before any client is served. It counts what the last run left, by that run's layout, since
 // the factory file may have changed.
 pub fn start(factory: Factory) {
   if database.state().saved_layout() is some(earlier) { catch_up(earlier, factory.schedule) }

@@ -26,7 +26,19 @@ data Options {
 
 Options is cli.Cli { factory as "--factory" }
 
+// This comes before anything is saved, so that a start that can't listen changes no report. The
+// port is kept for the listener, and clients wait meanwhile. Port 0 means any, so there's none to
+// keep.
+fn reserve_port(address: net.Address) {
+  mode: net.ListenMode = if address.port == 0 { :for_requests } else { :keeps_port }
+  if Net.listen_as(address.host, address.port, mode) is :failed(reason) {
+    Log.line("can't listen on {address}: {reason}")
+    tasks.quit(1)
+  }
+}
+
 fn serve(address: net.Address, factory: Factory, access: Access) {
+  reserve_port(address)
   with ServerClock = timekeeping.start(database.state().clock), contacts.Unsaved = Inbox() {
     tasks.cancel_when(
       () => count_and_listen(address, factory, access),
