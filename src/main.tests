@@ -2469,3 +2469,51 @@ test "whenever a start can't listen, and whatever its file says, it's as if it w
     expect later_answers("data") == later_answers("copy")
   })
 }
+
+fn file_with_changes(changes: [Text]) -> Text {
+  example_file.replace(`"06:00", "14:00", "22:00"`, changes.map(it => "\"{it}\"").join(", "))
+}
+
+// The local start and end of the shift that includes a time of day on 1 March.
+fn hours_of_shift(time_of_day: Str) -> Text {
+  words = ask("SHIFT {on_first_day(time_of_day)}")[0].words().map(word => Text(word))
+  "{words[1][11..16]} to {words[2][11..16]}"
+}
+
+fn with_example_from(time_of_day: Str, scenario: fn()) {
+  files: [(Str, [u8])] = [("factory.json", example_file)]
+  scenarios.run(main, autostart: false, settings: flags + tokens, files: files, () => {
+    move_clock(on_first_day(time_of_day) - machine_time())
+    start([])
+    scenario()
+  })
+}
+
+test "a shift that has just begun keeps its end, and a new schedule applies after it" {
+  with_example_from("13:59:57", () => {
+    connect("etch")
+    report_at("13:59:58", [("etch", "BUSY")])
+    report_at("14:00:01", [("etch", "BROKEN")])
+    if each(false, true) { kill() } else { send_sigterm() }
+    scenarios.write_file("factory.json", file_with_changes(["02:00", "14:00"]))
+    start([])
+    expect hours_of_shift("14:00:01") == "14:00 to 22:00"
+
+    wait_for("22:00:06")
+    expect hours_of_shift("14:00:01") == "14:00 to 22:00"
+    expect hours_of_shift("22:00:00") == "22:00 to 02:00"
+  })
+}
+
+test "a shift that begins while the server is stopped follows the new schedule" {
+  with_example_from("13:59:57", () => {
+    connect("etch")
+    report_at("13:59:58", [("etch", "BUSY")])
+    wait_for("13:59:59")
+    send_sigterm()
+    scenarios.write_file("factory.json", file_with_changes(["02:00", "14:00"]))
+    wait_for("14:00:02")
+    start([])
+    expect hours_of_shift("14:00:01") == "14:00 to 02:00"
+  })
+}
