@@ -2517,3 +2517,42 @@ test "a shift that begins while the server is stopped follows the new schedule" 
     expect hours_of_shift("14:00:01") == "14:00 to 02:00"
   })
 }
+
+fn draw_schedule_file(edit rng: random.Rng) -> Text {
+  hours = List.filled_by(1 + rng.below(5), _ => "{rng.below(24).zero_pad(2)}:00")
+  zones = ["Asia/Taipei", "Asia/Kolkata", "America/New_York"]
+  file_with_changes(hours).replace("Asia/Taipei", zones[rng.below(zones.size)])
+}
+
+test "however the schedule is changed, no start moves a shift that had begun by the last save" (
+  seed: u32,
+) {
+  set_time_limit(120s)
+  with_example(() => {
+    var rng = random.new(u64(seed))
+    var spans = Map<Moment, (Moment, Moment)>()
+    for _ in 0..4 {
+      // The time goes on to the very end of a shift, or through several that aren't counted yet.
+      began = shown_time(ask("NOW"))
+      to_end = span_of(ask("SHIFT {began}")).1 - began
+      move_clock(min(if rng.below(2) == 0 { to_end } else { 1m * rng.below(1_380) }, 23h))
+      now = shown_time(ask("NOW"))
+      connect("etch")
+      for moment in [began + (now - began) / 2, now] {
+        spans[moment] = span_of(ask("SHIFT {moment}"))
+      }
+
+      match rng.below(3) {
+        0 => kill()
+        1 => power_loss()
+        else => send_sigterm()
+      }
+
+      scenarios.close("etch")
+      scenarios.write_file("factory.json", draw_schedule_file(edit rng))
+      move_clock(1h * rng.below(3))
+      start([])
+      for moment, span in spans { expect span_of(ask("SHIFT {moment}")) == span }
+    }
+  })
+}
