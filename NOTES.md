@@ -59,7 +59,8 @@ SPEC.md is a short brief, and the owner has decided these readings of it.
     the live views have shown it from that time.
 16. A connection that has been replaced gives up its place, and its closing never affects the station's
     newer one.
-17. A start that can't listen changes no report.
+17. A start that can't listen changes no report, and no start moves the end of a shift that had begun
+    by the last save.
 
 ## Other rules
 - Busy and broken are both active, so a breakdown doesn't end a spell. Any wait, maintenance or loss of
@@ -105,6 +106,9 @@ SPEC.md is a short brief, and the owner has decided these readings of it.
 - A station that's moved in mid-shift can be its new area's bottleneck in the live views, and its old
   area's in that shift's report.
 - An `area` of `null` is no area. A query for a name that no area could have gets `ERR no_such_area`.
-- If the schedule is changed, the running shift keeps its end, and the next starts there.
+- If the schedule is changed, the first new shift starts where the last old one ends. A start is itself a
+  save, so the shifts that began while the server was down keep the schedule that it started with.
+- In data that has no saved schedule, a shift that had begun but hadn't been counted yet follows the
+  factory file.
 - A station's connection is closed when it has been silent for the contact timeout, both in real time
   and by the server's. A planner's is closed after a real hour.

@@ -39,7 +39,8 @@ Each variable lists `name:token` pairs, with commas between them. Before you rel
   a large gridlock that changes at every report can add about 200 MB a minute.
 
 The [factory file](examples/factory.json) is read at each start, and may be changed between starts.
-A start that can't listen exits with 1, and changes no report.
+A shift that had begun by the server's last save keeps its end, and a new schedule or time zone applies
+after that. A start that can't listen exits with 1, and changes no report.
 
 | Field | Meaning |
 |-|-|
@@ -50,6 +51,9 @@ A start that can't listen exits with 1, and changes no report.
 
 A station's or an area's name has 1 to 64 letters, digits, dots, dashes or underscores. There may be
 5,000 stations, 50,000 exits in all, and 100 areas.
+
+Data from older servers still opens, but they can't read it afterward, so keep a copy if you may need to
+go back. They didn't save their schedule, so don't change it in the same start as you upgrade.
 
 ## The protocol
 A request is one line of up to 512 bytes, and its reply ends with the line `OK`. After `ERR reason`
@@ -127,9 +131,6 @@ with it, but only if it had any in that shift:
 
     station spare busy=10.000 broken=20.000 … as_bottleneck=20.000 idle_caused=30.000 maintenance=30.000
 
-Data from before there was this report still opens. An older server can't read data that has any
-maintenance in it, so keep a copy if you may need to go back.
-
 ## Areas
 An area's bottleneck is chosen as the factory's is, but among its own stations. Waits are still
 followed through the whole factory, so areas change no cause. A station with no `area` is in none.
@@ -162,8 +163,7 @@ includes one of its stations, and only its own stations.
 each station in the area, or in none, that it had on entering that shift, so a move shows from the next
 shift. A station that's added joins its area at once, and one that's removed stays in that shift's
 report. A finished shift's area reports never change, and keep their time zone. Data from before there
-were areas still opens, with its stations in no area for the shifts that it has. Keep a copy of it if
-you may need to go back to the older server.
+were areas still opens, with its stations in no area for the shifts that it has.
 
 An area that the file doesn't have (for `NOW`), or that the shift doesn't have (for `SHIFT`), gets
 `ERR no_such_area`. The errors `bad_time` and `no_such_shift` come before that.
@@ -263,7 +263,8 @@ Each save checks that the counting hasn't passed a waiting report or the saved t
   confirmed reports survive crashes and disk faults, on a simulated server.
 - That on a slow disk, each report, sign-in and hang-up is shown live and counted from when it's read.
 - That a replaced connection is closed in time. test/reconnections.py has 500 stations come back at once.
-- That a start that can't listen changes no later answer.
+- That a start that can't listen changes no later answer, and that none moves the end of a shift that
+  had begun.
 - That a batch is small enough to save, and that a shift's report is as of one moment even if the
   planner pauses while reading it.
 - That reports, queries and starts all use the server's time, and that a shutdown saves it.

@@ -14,10 +14,13 @@ const interval = 5s
 const max_stops_in_a_row = 12
 const max_events_per_batch = 8_000  // Other changes wait while their rows are removed.
 
-// Runs before any client is served. It counts what the last run left, by that run's layout, since
-// the factory file may have changed.
+// Runs before any client is served. It counts what the last run left, by that run's layout and
+// schedule, since the factory file may have changed.
 pub fn start(factory: Factory) {
-  if database.state().saved_layout() is some(earlier) { catch_up(earlier, factory.schedule) }
+  if database.state().saved_layout() is some(layout) {
+    catch_up(layout, database.state().saved_schedule() else factory.schedule)
+  }
+
   now = timekeeping.now()
   database.change(rules.no_caller(), (state, tx) => {
     tx.allow_when_full()

@@ -1,10 +1,24 @@
 // When the shifts change.
 import time
+import tzdata
 import zone { LocalTime, Zone }
 
 // Shifts change at the same local times every day, so a shift is longer or shorter than usual on
 // the night that the clocks change.
 pub data Schedule { zone: Zone, changes: List<time.TimeOfDay> } where changes.size > 0
+
+// A Schedule as it's stored, with its zone by name.
+pub data SavedSchedule { time_zone: Text, changes: List<time.TimeOfDay> }
+
+pub fn Schedule.to_saved(self) -> SavedSchedule {
+  time_zone = @zone.name() else panic("a factory's time zone has a name")
+  SavedSchedule { time_zone, changes: @changes }
+}
+
+pub fn SavedSchedule.load(self) -> Schedule {
+  zone = tzdata.load(@time_zone) else panic("a time zone keeps its name")
+  Schedule { zone, changes: @changes }
+}
 
 // Returns when the shift that includes this moment began.
 pub fn Schedule.shift_start(self, moment: Moment) -> Moment {

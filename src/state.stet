@@ -7,7 +7,7 @@ import ./backlog { Backlog, Count, Progress }
 import ./books { Books, Gridlock, Period }
 import ./floor { are_in_order, Event, Floor }
 import ./layout { AreaId, Layout }
-import ./schedule { Schedule }
+import ./schedule { SavedSchedule, Schedule }
 import ./tally { StationNumber, Tally }
 
 const max_waiting_events = 1_000_000
@@ -26,6 +26,7 @@ pub type State {
   last_event_number: Int = 0,
   events: store.Table<Int, Event> = store.Table(max_rows: max_waiting_events),
   layout: store.Table<Int, Layout> = store.Table(),  // the one that the events and books refer to
+  schedule: store.Table<Int, SavedSchedule> = store.Table(),  // the one in force up to the clock
   running: store.Table<Int, Books> = store.Table(),
   shifts: store.Table<Moment, Tally, store.OnDisk> = store.Table(),  // the finished ones, by start
   shift_ends: store.Table<Moment, Moment, store.OnDisk> = store.Table(),  // also by start
@@ -220,6 +221,9 @@ pub fn State.backlog(self, goal: Moment, max_events: Size) -> Backlog? {
 // This is none until the first start.
 pub fn State.saved_layout(self) -> Layout? { @layout.get(only_row) }
 
+// This is also none in data from before the schedule was saved.
+pub fn State.saved_schedule(self) -> Schedule? { @schedule.get(only_row)?.load() }
+
 pub fn State.books(self) -> Books { @running.get(only_row) else panic(no_books) }
 
 // Unlike `books`, this doesn't copy the areas, which can take megabytes.
@@ -240,6 +244,7 @@ pub fn State.restart(edit self, layout: Layout, schedule: Schedule, now: Moment)
   var books = @running.get(only_row) else Books(layout, schedule, @clock)
   books.restart(layout)
   @layout.put(only_row, layout)
+  @schedule.put(only_row, schedule.to_saved())
   @running.put(only_row, books)
 }
 
