@@ -1,13 +1,7 @@
 # Notes
 
 ## Open questions
-- **What is idle time charged to when all of a station's feeders, or all its exits, are in
-  maintenance?** It can't go to them, and it has to go somewhere (rule 6). It's `outside`, as for a
-  station that has none. So a report doesn't show what it cost to service a tool that has no spare.
-- **What does a station wait on if the neighbor that it names is in maintenance?** Boxes are routed
-  around that one, so it waits on all its other feeders or exits, as if it had named none. That can
-  close a circle of blocked stations, which is then a gridlock (rule 5). So the exception in reading 3
-  below is taken not to cover an exit that's in maintenance.
+None.
 
 SPEC.md is a short brief, and the owner has decided these readings of it.
 
@@ -18,7 +12,8 @@ SPEC.md is a short brief, and the owner has decided these readings of it.
    planner reads live is what the shift's report says later, unless a failed save or a crash loses a
    report.
 3. **Is a circle of blocked stations a gridlock if one of them has another exit?** Yes, unless that
-   station says that it's waiting for the other exit, as in `BLOCKED etch-2`.
+   station says that it's waiting for the other exit, as in `BLOCKED etch-2`, and that one isn't in
+   maintenance.
 4. **When does silence become lost contact?** When the contact timeout runs out, and not back at
    the last report. A closed connection is lost contact at once.
 5. **What should happen when the machine's clock is wrong?** The server keeps its own time and warns
@@ -33,6 +28,11 @@ SPEC.md is a short brief, and the owner has decided these readings of it.
    changes at every report can add about 200 MB a minute.
 9. **If `time_zone` is changed, which zone is a finished shift shown in?** Its area reports keep the
    zone that it was finished in, and plain `SHIFT` follows the file.
+10. **What is idle time charged to when all of a station's feeders, or all its exits, are in
+    maintenance?** It's `outside`, as for a station that has none. So a report doesn't show what it cost
+    to service a tool that has no spare.
+11. **What does a station wait on if the neighbor that it names is in maintenance?** On all its other
+    feeders or exits, as if it had named none, even if that makes a gridlock.
 
 ## Rules that must always hold
 1. Each station's busy, broken, starved, blocked, unknown and maintenance times add up exactly to the
