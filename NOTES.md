@@ -93,8 +93,9 @@ SPEC.md is a short brief, and the owner has decided these readings of it.
   meanwhile waits, and its lines are timed when they're read.
 - After a crash, the stations are unknown from the server's last save, which is normally at most
   five seconds earlier. The first shift is unknown up to the server's first start.
-- A shutdown saves the server's time, and waits a second at most for that. After a crash, a start with
-  the clock behind goes on from the last save, which may be before the last time that `NOW` showed.
+- A shutdown saves the hang-ups and the server's time, and waits a second at most for that. If the disk
+  is too slow, the stations are unknown from the last save. After that or a crash, a start with the clock
+  behind goes on from the last save, which may be before the last time that `NOW` showed.
 - If the counting runs out of memory it's tried again. After twelve such turns in a row the server
   exits, and the next start counts what was waiting before it serves anyone.
 - A station that's added in mid-shift is unknown until then. One that's removed stays in that
