@@ -31,6 +31,14 @@ pub type Inbox {
   outcomes: Map<Ticket, Outcome> = Map(),
   links: Map<StationId, Link> = Map(),  // each station's newest connection, while it's open
 }
+  // A connection that has been replaced is never heard again, since no ticket is given out twice.
+  claim every method {
+    @last_ticket >= old @last_ticket and every session: Session {
+      if @is_heard(session) {
+        (old self).is_heard(session) or session.number > old @last_ticket
+      }
+    }
+  }
 
 pub fn Inbox.new() -> Inbox { Inbox {} }
 
@@ -42,7 +50,7 @@ pub fn Inbox.is_heard(self, session: Session) -> Bool {
 
 // A station that connects again has lost its earlier connection, even if that still looks open.
 pub fn Inbox.sign_in(edit self, station: StationId, now: Moment) -> Session {
-  claim result.station == station
+  claim result.station == station and old @last_ticket < result.number <= @last_ticket
   claim every other: Session {
     @is_heard(other)
       == if other.station == station { other == result } else { (old self).is_heard(other) }
