@@ -1,4 +1,5 @@
-// These tests run the real main on a simulated network, disk and clock.
+// These tests run the real main on a simulated network, disk and clock. A test begins at 17:00 on
+// 1 March 2027, by the factory's clocks.
 import net
 import random
 import sim
@@ -7,19 +8,11 @@ import time
 import server/scenarios {
   checkpoint, kill, move_clock, power_loss, send_sigterm, set_disk_fault, start, wait, write_bytes,
 }
+import ./scenes/helpers/factories {
+  example_factory, FactoryFile, furnace_factory, plain_factory, spare_factory, Station,
+}
 
 with scenarios
-
-// A robot takes boxes from the stocker to the etcher, and from there to the washer. A test begins
-// at 17:00 on 1 March 2027, by this factory's clocks.
-const factory_file = """
-  \{"time_zone": "Asia/Taipei", "shift_changes": ["06:00", "14:00", "22:00"], "stations": [
-    \{"name": "stocker", "exits": ["robot"]},
-    \{"name": "robot", "exits": ["etch", "wash"]},
-    \{"name": "etch", "exits": ["robot"]},
-    \{"name": "wash"}
-  ]}
-  """
 
 const station_token = "test-token-for-stations"
 const planner_token = "test-token-for-planners"
@@ -31,7 +24,12 @@ const tokens: [Str] = [
 ]
 
 fn with_server(scenario: fn()) {
-  scenarios.run(main, settings: flags + tokens, files: [("factory.json", factory_file)], scenario)
+  scenarios.run(
+    main,
+    settings: flags + tokens,
+    files: [("factory.json", plain_factory.text())],
+    scenario,
+  )
 }
 
 // Sends a line on the named connection, which stays open, and returns the reply. It takes about
@@ -138,7 +136,7 @@ fn main_with_public_clients() -> u8 {
 }
 
 test "after 30 wrong tokens, a public address is told to try later unless its token is long" {
-  files: [(Str, [u8])] = [("factory.json", factory_file)]
+  files: [(Str, [u8])] = [("factory.json", plain_factory.text())]
   scenarios.run(main_with_public_clients, settings: flags + tokens, files: files, () => {
     replies = List.filled_by(40, n => send("guesser-{n}", "PLANNER guess"))
     expect replies[..30].all(reply => reply == "ERR bad_token") and replies[39] == "ERR try_later"
@@ -301,17 +299,25 @@ test "times are shown by the factory's clocks" {
   })
 }
 
+// The plain factory, with this station in place of wash.
+fn replace_wash(station: Station) -> FactoryFile {
+  FactoryFile { stations: plain_factory.stations[..3] + [station] }
+}
+
 test "a factory file that makes no sense stops the start, and the log says why" {
-  (right, wrong, why) = each(
-    ("Asia/Taipei", "Asia/Hsinchu", "no time zone"),
-    (`"06:00", "14:00", "22:00"`, "", "shift_changes is empty"),
-    ("22:00", "25:00", "shift_changes must be a time of day"),
-    (`"name": "wash"`, `"name": "dry"`, "isn't a station"),
-    (`"name": "wash"`, `"name": "wash 2"`, "must be 1 to 64 letters"),
-    (`"name": "wash"`, `"name": "wash", "area": ""`, "must be 1 to 64 letters"),
-    (`"name": "wash"`, `"name": "wash", "area": "wet bench"`, "must be 1 to 64 letters"),
+  (file, why) = each(
+    (FactoryFile { ..plain_factory, time_zone: "Asia/Hsinchu" }, "no time zone"),
+    (FactoryFile { ..plain_factory, shift_changes: [] }, "shift_changes is empty"),
+    (
+      FactoryFile { ..plain_factory, shift_changes: ["06:00", "14:00", "25:00"] },
+      "shift_changes must be a time of day",
+    ),
+    (replace_wash(Station { name: "dry" }), "isn't a station"),
+    (replace_wash(Station { name: "wash 2" }), "must be 1 to 64 letters"),
+    (replace_wash(Station { name: "wash", area: "" }), "must be 1 to 64 letters"),
+    (replace_wash(Station { name: "wash", area: "wet bench" }), "must be 1 to 64 letters"),
   )
-  files: [(Str, [u8])] = [("factory.json", factory_file.replace(right, wrong))]
+  files: [(Str, [u8])] = [("factory.json", file.text())]
   scenarios.run(main, autostart: false, settings: tokens, files: files, () => {
     outcome = scenarios.run_command(flags.join(" "))
     expect outcome.exit_code == 2 and outcome.stderr.contains(why)
@@ -602,7 +608,7 @@ fn main_that_compacts() -> u8 {
 }
 
 fn with_compacting_server(scenario: fn()) {
-  files: [(Str, [u8])] = [("factory.json", factory_file)]
+  files: [(Str, [u8])] = [("factory.json", plain_factory.text())]
   scenarios.run(main_that_compacts, settings: flags + tokens, files: files, scenario)
 }
 
@@ -772,11 +778,8 @@ test "however the disk comes and goes, a station is known just while it's in con
 // Restarts with this many more stations and a contact timeout of 600 s, and returns their names.
 fn add_stations(count: Size) -> List<Text> {
   names = List.filled_by(count, n => "s{n}")
-  entries = names.map(name => "\{\"name\": \"{name}\"},").join("")
-  restart_with(
-    factory_file.replace(`"stations": [`, `"contact_timeout_seconds": 600, "stations": [` + entries)
-  )
-
+  stations = names.map(name => Station { name }) + plain_factory.stations
+  restart_with(FactoryFile { contact_timeout_seconds: 600, stations })
   names
 }
 
@@ -873,9 +876,11 @@ test "a stream of hang-ups doesn't hold up another station's report" {
 
 // ## A changed factory file
 
-fn restart_with(file: Str) {
+fn write_factory(file: FactoryFile) { scenarios.write_file("factory.json", file.text()) }
+
+fn restart_with(file: FactoryFile) {
   send_sigterm()
-  scenarios.write_file("factory.json", file)
+  write_factory(file)
   start([])
 }
 
@@ -885,12 +890,9 @@ test "stations keep their times when others are added, removed or moved in mid-s
     report("wash", "BROKEN")
     report("etch", "BUSY")
     wait(3s)
-    restart_with("""
-      \{"time_zone": "Asia/Taipei", "shift_changes": ["06:00", "14:00", "22:00"], "stations": [
-        \{"name": "etch", "exits": ["oven"]},
-        \{"name": "oven"}
-      ]}
-      """)
+    restart_with(FactoryFile {
+      stations: [Station { name: "etch", exits: ["oven"] }, Station { name: "oven" }],
+    })
 
     expect send("washer", "STATION wash {station_token}") == "ERR no_such_station"
     expect send("etcher", "STATION etch {station_token}") == "OK"
@@ -922,7 +924,7 @@ test "every moment so far is in a shift, whose start and end don't depend on whe
     var rng = random.new(u64(seed))
     began = checkpoint().at
     if rng.below(2) == 0 {
-      restart_with(factory_file.replace(`"06:00", "14:00", "22:00"`, `"07:00", "19:00"`))
+      restart_with(FactoryFile { ..plain_factory, shift_changes: ["07:00", "19:00"] })
     }
 
     // The server follows a jump of a day at most, so it's shown this one in three parts.
@@ -950,12 +952,12 @@ test "a gridlock keeps its stations' names when they're moved or removed in mid-
     }
 
     wait(1s)
-    restart_with("""
-      \{"time_zone": "Asia/Taipei", "shift_changes": ["06:00", "14:00", "22:00"], "stations": [
-        \{"name": "oven", "exits": ["etch"]},
-        \{"name": "etch", "exits": ["oven"]}
-      ]}
-      """)
+    restart_with(FactoryFile {
+      stations: [
+        Station { name: "oven", exits: ["etch"] },
+        Station { name: "etch", exits: ["oven"] },
+      ],
+    })
 
     for station in ["oven", "etch"] {
       expect send("new-{station}", "STATION {station} {station_token}\nBLOCKED") == "OK\nOK"
@@ -969,7 +971,7 @@ test "a gridlock keeps its stations' names when they're moved or removed in mid-
 
 test "a new schedule begins when the running shift ends" {
   with_server(() => {
-    restart_with(factory_file.replace(`"06:00", "14:00", "22:00"`, `"07:00", "19:00"`))
+    restart_with(FactoryFile { ..plain_factory, shift_changes: ["07:00", "19:00"] })
     finish_first_shift()
     expect_whole_shift(ask(first_shift))
     expect in_whole_seconds(ask("SHIFT")[0])
@@ -1049,7 +1051,7 @@ test "a clock that was briefly a year ahead leaves no trace, even after a restar
     move_clock(-24h * 365)
     expect not has_warning(ask("NOW"))
     scenarios.close("etch")
-    restart_with(factory_file)
+    restart_with(plain_factory)
     restarted = wash_before_etch()
     expect is_about(spell(restarted, "wash"), 15s) and is_about(spell(restarted, "etch"), 10s)
   })
@@ -1147,7 +1149,7 @@ test "a clock that's over a day ahead is ignored until a restart, and then the g
     expect in_whole_seconds(ask("NOW")[0]) == "now 2027-03-01T17:01:00"
     expect live_lines()[0] == "clock_warning machine=2027-03-02T18:01:00"
 
-    restart_with(factory_file)
+    restart_with(plain_factory)
     expect in_whole_seconds(ask("NOW")[0]) == "now 2027-03-02T18:01:00"
     expect not has_warning(ask("NOW"))
     wait(6s)
@@ -1174,7 +1176,7 @@ test "a shift ends by the server's time, and stays as it was if the clock is set
     expect is_about(field(lines, "station etch", "unknown"), 28_790s)
 
     move_clock(-1h)
-    restart_with(factory_file)
+    restart_with(plain_factory)
     wait(6s)
     expect ask(first_shift) == lines
   })
@@ -1288,17 +1290,6 @@ test "a station whose timeout is lengthened is still told of an error, and can't
 
 // ## Areas
 
-const areas_file = """
-  \{"time_zone": "Asia/Taipei", "shift_changes": ["06:00", "14:00", "22:00"],
-   "contact_timeout_seconds": 600, "stations": [
-    \{"name": "stocker", "exits": ["robot"]},
-    \{"name": "robot", "exits": ["etch", "wash"], "area": "transport"},
-    \{"name": "etch", "exits": ["robot"], "area": "wet"},
-    \{"name": "wash", "area": "wet"},
-    \{"name": "furnace", "area": "diffusion"}
-  ]}
-  """
-
 // The server's clocks only tick once a second, so its figures leave out the time that sending
 // takes.
 data WholeSeconds {}
@@ -1315,7 +1306,7 @@ fn main_in_whole_seconds() -> u8 {
 }
 
 fn with_areas(scenario: fn()) {
-  files: [(Str, [u8])] = [("factory.json", areas_file)]
+  files: [(Str, [u8])] = [("factory.json", furnace_factory.text())]
   scenarios.run(main_in_whole_seconds, settings: flags + tokens, files: files, scenario)
 }
 
@@ -1425,26 +1416,30 @@ test "a question about an area is refused if it makes no sense, or comes from a 
 
 test "an area can be called after its main tool" {
   with_areas(() => {
-    restart_with(areas_file.replace(`"wet"`, `"etch"`))
+    var renamed = copy furnace_factory
+    for edit station in renamed.stations {
+      if station.area == "wet" { station.area = "etch" }
+    }
+
+    restart_with(renamed)
     expect ask("AREA etch NOW")[1..] == ["station etch unknown", "station wash unknown"]
   })
 }
 
-// The usual factory, with more stations that are dealt out among this many areas.
-fn file_with_areas(area_count: Size, added_stations: Size) -> Text {
-  entries =
-    List.filled_by(added_stations, n => "\{\"name\": \"s{n}\", \"area\": \"a{n % area_count}\"},")
-  factory_file.replace(`"stations": [`, `"stations": [` + entries.join(""))
+// The plain factory, with more stations that are dealt out among this many areas.
+fn factory_with_areas(area_count: Size, added_stations: Size) -> FactoryFile {
+  added = List.filled_by(added_stations, n => Station { name: "s{n}", area: "a{n % area_count}" })
+  FactoryFile { stations: added + plain_factory.stations }
 }
 
 test "a factory of 5,000 stations starts with 100 areas, but not with 101" {
   with_server(() => {
-    restart_with(file_with_areas(100, 4_996))
+    restart_with(factory_with_areas(100, 4_996))
     expect ask("NOW").filter(line => line.starts_with("area "))
       == List.filled_by(100, n => "area a{n} no_bottleneck")
 
     send_sigterm()
-    scenarios.write_file("factory.json", file_with_areas(101, 4_996))
+    write_factory(factory_with_areas(101, 4_996))
     outcome = scenarios.run_command(flags.join(" "))
     expect outcome.exit_code == 2 and outcome.stderr.contains("100 areas at most")
   })
@@ -1600,7 +1595,7 @@ fn expect_area_adds_up(lines: [Text]) {
 
 test "an area's report of several pages is as of when it was asked for, and lists each line once" {
   with_compacting_server(() => {
-    restart_with(areas_file)
+    restart_with(furnace_factory)
     finish_first_shift()
     connect_all(["robot", "etch"])
     report("robot", "BLOCKED etch")
@@ -1688,10 +1683,10 @@ test "a move shows live at once and in reports from the next shift, and a new st
 
     wait_for("22:01:00")
     kill()
-    changed = areas_file
-      .replace(`"wash", "area": "wet"`, `"wash", "area": "clean"`)
-      .replace(`"furnace", "area": "diffusion"`, `"oven", "area": "bake"`)
-    scenarios.write_file("factory.json", changed)
+    var changed = copy furnace_factory
+    changed.stations[3] = Station { name: "wash", area: "clean" }
+    changed.stations[4] = Station { name: "oven", area: "bake" }  // in place of the furnace
+    write_factory(changed)
     start([])
     connect_all(["wash", "oven"])
     report_at("22:02:00", [("wash", "BUSY"), ("oven", "BUSY")])
@@ -1730,9 +1725,9 @@ test "a finished shift's area reports stay the same, whatever is done to the fil
     finish_first_shift()
     finished = first_area_reports()
     for file in [
-      factory_file,
-      areas_file.replace(`"06:00", "14:00", "22:00"`, `"07:00", "19:00"`),
-      areas_file.replace("Asia/Taipei", "Asia/Tokyo"),
+      plain_factory,
+      FactoryFile { ..furnace_factory, shift_changes: ["07:00", "19:00"] },
+      FactoryFile { ..furnace_factory, time_zone: "Asia/Tokyo" },
     ] {
       restart_with(file)
       expect first_area_reports() == finished
@@ -1747,12 +1742,12 @@ test "an area keeps its gridlocks and who held it up, when stations are reordere
     play_breakdown()
     lock_robot_and_etch()
     hang_up_at("17:01:10", ["robot", "etch", "wash", "furnace"])
-    restart_with("""
-      \{"time_zone": "Asia/Taipei", "shift_changes": ["06:00", "14:00", "22:00"], "stations": [
-        \{"name": "etch", "area": "diffusion"},
-        \{"name": "furnace", "area": "wet"}
-      ]}
-      """)
+    restart_with(FactoryFile {
+      stations: [
+        Station { name: "etch", area: "diffusion" },
+        Station { name: "furnace", area: "wet" },
+      ],
+    })
 
     wet = brief("AREA wet SHIFT")
     expect stations_in(wet) == ["etch", "wash"]
@@ -1767,15 +1762,13 @@ test "an area keeps its gridlocks and who held it up, when stations are reordere
 }
 
 // A factory of these stations and areas, in which each station passes boxes to the next.
-fn ring_file(entries: [(Text, Text?)]) -> Text {
+fn ring_factory(entries: [(Text, Text?)]) -> FactoryFile {
   stations = List.filled_by(entries.size, at => {
     (name, area) = entries[at]
-    next = entries[(at + 1) % entries.size].0
-    value = area.map(it => "\"{it}\"") else "null"
-    "\{\"name\": \"{name}\", \"exits\": [\"{next}\"], \"area\": {value}}"
+    Station { name, exits: [entries[(at + 1) % entries.size].0], area: some(area) }
   })
 
-  "{areas_file.cut_text(`"stations"`).0} \"stations\": [{stations.join(",")}]}"
+  FactoryFile { ..example_factory, stations }
 }
 
 test "however the file changes in a shift, each area keeps its stations and adds up" (seed: u32) {
@@ -1788,7 +1781,7 @@ test "however the file changes in a shift, each area keeps its stations and adds
       rng.shuffle(edit names)
       names.truncate(2 + rng.below(3))
       entries = names.map(name => (name, choices[rng.below(choices.size)]))
-      restart_with(ring_file(entries))
+      restart_with(ring_factory(entries))
       for (name, area) in entries {
         _ = entered_with.get_or_insert(name, area)
         connect(name)
@@ -1814,13 +1807,14 @@ test "however the file changes in a shift, each area keeps its stations and adds
   })
 }
 
-// The last version without areas wrote these in a simulated run, with the stations of `areas_file`.
-// It was killed at 22:01:21, just after etch had been busy for 5 s and before that was all counted.
+// The last version without areas wrote these in a simulated run, with the stations of
+// `furnace_factory`. It was killed at 22:01:21, just after etch had been busy for 5 s and before
+// that was all counted.
 const old_data: [(Str, [u8])] = embed "../test/before_areas/data/"
 const old_report: Str = embed "../test/before_areas/first_shift.txt"
 
 test "data from before there were areas opens, with its stations in none for the shifts that it has" {
-  files: [(Str, [u8])] = [("factory.json", areas_file)]
+  files: [(Str, [u8])] = [("factory.json", furnace_factory.text())]
   scenarios.run(main, autostart: false, settings: flags + tokens, files: files, () => {
     for (name, contents) in old_data { scenarios.write_file("data/{name}", contents) }
     move_clock(5h + 2m)
@@ -1841,19 +1835,8 @@ test "data from before there were areas opens, with its stations in none for the
 
 // ## Planned maintenance
 
-const spare_file = """
-  \{"time_zone": "Asia/Taipei", "shift_changes": ["06:00", "14:00", "22:00"],
-   "contact_timeout_seconds": 600, "stations": [
-    \{"name": "stocker", "exits": ["robot"]},
-    \{"name": "robot", "exits": ["etch", "spare"], "area": "transport"},
-    \{"name": "etch", "exits": ["wash"], "area": "wet"},
-    \{"name": "spare", "exits": ["wash"], "area": "wet"},
-    \{"name": "wash", "area": "wet"}
-  ]}
-  """
-
 fn with_spare(scenario: fn()) {
-  files: [(Str, [u8])] = [("factory.json", spare_file)]
+  files: [(Str, [u8])] = [("factory.json", spare_factory.text())]
   scenarios.run(main_in_whole_seconds, settings: flags + tokens, files: files, scenario)
 }
 
@@ -1990,13 +1973,13 @@ test "MAINTENANCE is refused with anything after it, in lower case, or from a pl
   })
 }
 
-// The last version without maintenance wrote these in a simulated run of `spare_file`. It was
+// The last version without maintenance wrote these in a simulated run of `spare_factory`. It was
 // killed at 22:01:13, just after etch had been busy for 12 s and before that was all counted.
 const data_before_maintenance: [(Str, [u8])] = embed "../test/before_maintenance/data/"
 const reports_before_maintenance: Str = embed "../test/before_maintenance/first_shift.txt"
 
 test "data from before there was maintenance opens, and its running shift can have some" {
-  files: [(Str, [u8])] = [("factory.json", spare_file)]
+  files: [(Str, [u8])] = [("factory.json", spare_factory.text())]
   scenarios.run(
     main_in_whole_seconds,
     autostart: false,
@@ -2021,13 +2004,13 @@ test "data from before there was maintenance opens, and its running shift can ha
   )
 }
 
-// The last version that didn't save its schedule wrote these in a simulated run of `areas_file`. It
-// was killed at 22:01:04, with four confirmed reports that it hadn't counted.
+// The last version that didn't save its schedule wrote these in a simulated run of
+// `furnace_factory`. It was killed at 22:01:04, with four confirmed reports that it hadn't counted.
 const data_before_schedule: [(Str, [u8])] = embed "../test/before_schedule/data/"
 const reports_before_schedule: Str = embed "../test/before_schedule/first_shift.txt"
 
 test "data with no saved schedule opens, and the reports that it left waiting are counted once" {
-  files: [(Str, [u8])] = [("factory.json", areas_file)]
+  files: [(Str, [u8])] = [("factory.json", furnace_factory.text())]
   scenarios.run(main, autostart: false, settings: flags + tokens, files: files, () => {
     for (name, contents) in data_before_schedule { scenarios.write_file("data/{name}", contents) }
     move_clock(5h + 2m)
@@ -2047,19 +2030,8 @@ test "data with no saved schedule opens, and the reports that it left waiting ar
 
 // ## A stalled disk
 
-// This is examples/factory.json, with a longer contact timeout.
-const example_file = """
-  \{"time_zone": "Asia/Taipei", "shift_changes": ["06:00", "14:00", "22:00"],
-   "contact_timeout_seconds": 600, "stations": [
-    \{"name": "stocker", "exits": ["robot"]},
-    \{"name": "robot", "exits": ["etch", "wash"], "area": "transport"},
-    \{"name": "etch", "exits": ["robot"], "area": "wet"},
-    \{"name": "wash", "area": "wet"}
-  ]}
-  """
-
 fn with_example(scenario: fn()) {
-  files: [(Str, [u8])] = [("factory.json", example_file)]
+  files: [(Str, [u8])] = [("factory.json", example_factory.text())]
   scenarios.run(main_in_whole_seconds, settings: flags + tokens, files: files, scenario)
 }
 
@@ -2348,7 +2320,7 @@ fn main_with_small_buffers() -> u8 {
 }
 
 test "an old connection that has no room for its next OK, or for the error, is closed too" {
-  files: [(Str, [u8])] = [("factory.json", example_file)]
+  files: [(Str, [u8])] = [("factory.json", example_factory.text())]
   scenarios.run(main_with_small_buffers, settings: flags + tokens, files: files, () => {
     expect send("old", "STATION etch {station_token}") == "OK"
     for _ in 0..9 { report("old", "BUSY") }
@@ -2375,10 +2347,9 @@ test "a sign-in that can't be saved still replaces the old connection" {
 
 // ## Starts
 
-const wrong_file = """
-  \{"time_zone": "Asia/Taipei", "shift_changes": ["06:00", "14:00", "22:00"],
-   "stations": [\{"name": "other", "area": "far"}, \{"name": "etch", "area": "far"}]}
-  """
+const wrong_factory: FactoryFile = FactoryFile {
+  stations: [Station { name: "other", area: "far" }, Station { name: "etch", area: "far" }],
+}
 
 // Another program has port 8091.
 data TakenPort {}
@@ -2403,12 +2374,12 @@ fn main_beside_taken_port() -> u8 {
 }
 
 fn with_taken_port(scenario: fn()) {
-  files: [(Str, [u8])] = [("factory.json", example_file)]
+  files: [(Str, [u8])] = [("factory.json", example_factory.text())]
   scenarios.run(main_beside_taken_port, settings: flags + tokens, files: files, scenario)
 }
 
-fn start_on_taken_port(file: Str) {
-  scenarios.write_file("wrong.json", file)
+fn start_on_taken_port(file: FactoryFile) {
+  scenarios.write_file("wrong.json", file.text())
   outcome = scenarios.run_command("--listen 127.0.0.1:8091 --factory wrong.json")
   expect outcome.exit_code == 1 and outcome.stderr.contains("8091")
 }
@@ -2418,7 +2389,7 @@ test "a start with the wrong file whose port is taken changes neither shift" {
     wait_for("21:59:58")
     send_sigterm()
     wait_for("22:00:01")
-    start_on_taken_port(wrong_file)
+    start_on_taken_port(wrong_factory)
     wait_for("22:00:05")
     start([])
     wait(6s)
@@ -2460,18 +2431,14 @@ test "whenever a start can't listen, and whatever its file says, it's as if it w
     move_clock(each(-1h, 3s, 24h * 30))
     start_on_taken_port(
       each(
-        example_file,
-        wrong_file,
-        example_file.replace(`"06:00", "14:00", "22:00"`, `"07:00", "19:00"`),
-        example_file.replace("Asia/Taipei", "Asia/Tokyo"),
+        example_factory,
+        wrong_factory,
+        FactoryFile { ..example_factory, shift_changes: ["07:00", "19:00"] },
+        FactoryFile { ..example_factory, time_zone: "Asia/Tokyo" },
       )
     )
     expect later_answers("data") == later_answers("copy")
   })
-}
-
-fn file_with_changes(changes: [Text]) -> Text {
-  example_file.replace(`"06:00", "14:00", "22:00"`, changes.map(it => "\"{it}\"").join(", "))
 }
 
 // The local start and end of the shift that includes a time of day on 1 March.
@@ -2481,7 +2448,7 @@ fn hours_of_shift(time_of_day: Str) -> Text {
 }
 
 fn with_example_from(time_of_day: Str, scenario: fn()) {
-  files: [(Str, [u8])] = [("factory.json", example_file)]
+  files: [(Str, [u8])] = [("factory.json", example_factory.text())]
   scenarios.run(main, autostart: false, settings: flags + tokens, files: files, () => {
     move_clock(on_first_day(time_of_day) - machine_time())
     start([])
@@ -2495,7 +2462,7 @@ test "a shift that has just begun keeps its end, and a new schedule applies afte
     report_at("13:59:58", [("etch", "BUSY")])
     report_at("14:00:01", [("etch", "BROKEN")])
     if each(false, true) { kill() } else { send_sigterm() }
-    scenarios.write_file("factory.json", file_with_changes(["02:00", "14:00"]))
+    write_factory(FactoryFile { ..example_factory, shift_changes: ["02:00", "14:00"] })
     start([])
     expect hours_of_shift("14:00:01") == "14:00 to 22:00"
 
@@ -2511,17 +2478,17 @@ test "a shift that begins while the server is stopped follows the new schedule" 
     report_at("13:59:58", [("etch", "BUSY")])
     wait_for("13:59:59")
     send_sigterm()
-    scenarios.write_file("factory.json", file_with_changes(["02:00", "14:00"]))
+    write_factory(FactoryFile { ..example_factory, shift_changes: ["02:00", "14:00"] })
     wait_for("14:00:02")
     start([])
     expect hours_of_shift("14:00:01") == "14:00 to 02:00"
   })
 }
 
-fn draw_schedule_file(edit rng: random.Rng) -> Text {
-  hours = List.filled_by(1 + rng.below(5), _ => "{rng.below(24).zero_pad(2)}:00")
+fn draw_schedule(edit rng: random.Rng) -> FactoryFile {
+  shift_changes = List.filled_by(1 + rng.below(5), _ => "{rng.below(24).zero_pad(2)}:00")
   zones = ["Asia/Taipei", "Asia/Kolkata", "America/New_York"]
-  file_with_changes(hours).replace("Asia/Taipei", zones[rng.below(zones.size)])
+  FactoryFile { ..example_factory, shift_changes, time_zone: zones[rng.below(zones.size)] }
 }
 
 test "however the schedule is changed, no start moves a shift that had begun by the last save" (
@@ -2549,7 +2516,7 @@ test "however the schedule is changed, no start moves a shift that had begun by 
       }
 
       scenarios.close("etch")
-      scenarios.write_file("factory.json", draw_schedule_file(edit rng))
+      write_factory(draw_schedule(edit rng))
       move_clock(1h * rng.below(3))
       start([])
       for moment, span in spans { expect span_of(ask("SHIFT {moment}")) == span }
