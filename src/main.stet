@@ -67,7 +67,9 @@ fn count_and_listen(address: net.Address, factory: Factory, access: Access) {
 
 // The exit code is 2 for a bad setting, 3 if the data is in use, 4 if it's damaged, and 1 for any
 // other failure.
-fn main() {
+fn main() { run(saved_state.Options {}) }
+
+fn run(store_options: saved_state.Options) {
   system.private_file_modes()  // so that this machine's other users can't read what it saves
   options = cli.read<Options>("bottlenecks")
   loaded = factory.load(options.factory.path())
@@ -77,7 +79,7 @@ fn main() {
   }
 
   data: Path = options.data?.path() else "data"
-  with saved_state.Store = saved_state_disk.open_in(database, data) {
+  with saved_state.Store = saved_state_disk.open_in(database, data, store_options) {
     database.upkeep().run(() => serve(options.listen, loaded, access))
   }
 }

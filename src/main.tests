@@ -580,31 +580,11 @@ test "a report with several pages of bottlenecks lists each once" {
   })
 }
 
-// The store rewrites its files as they grow, and every few hours. This has it do so every 20 s.
+// The store rewrites its files as they grow, and every third of `erase_within`. That's normally
+// eight hours, and here it's 20 s.
 fn main_that_compacts() -> u8 {
-  {
-    options = cli.read<Options>("bottlenecks")
-    loaded = factory.load(options.factory.path())
-    access = Access {
-      stations: config.tokens_from_env("STATION_TOKENS"),
-      planners: config.tokens_from_env("PLANNER_TOKENS"),
-    }
-
-    with saved_state.Store = saved_state_disk.open_in(database, "data") {
-      database.upkeep().run(
-        () => tasks.cancel_when(
-          () => serve(options.listen, loaded, access),
-          () => {
-            while tasks.sleep(20s) is :woke { database.erase_removed_data() }
-          },
-        )
-      )
-    }
-
-    0
-  } catch _ {
-    1
-  }
+  run(saved_state.Options { erase_within: 1m }) catch _ { return 1 }
+  0
 }
 
 fn with_compacting_server(scenario: fn()) {
