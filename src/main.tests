@@ -16,20 +16,58 @@ with scenarios
 
 const station_token = "test-token-for-stations"
 const planner_token = "test-token-for-planners"
-const flags: [Str] = ["--listen", "127.0.0.1:8090", "--factory", "factory.json"]
+const flags: [Text] = ["--listen", "127.0.0.1:8090", "--factory", "factory.json"]
 
-const tokens: [Str] = [
-  "STATION_TOKENS=floor:test-token-for-stations",
-  "PLANNER_TOKENS=ann:test-token-for-planners",
+const tokens: [Text] = [
+  "STATION_TOKENS=floor:{station_token}",
+  "PLANNER_TOKENS=ann:{planner_token}",
 ]
 
-fn with_server(scenario: fn()) {
+// Runs a scene on a fresh server. Without `autostart`, the scene has to start it.
+fn with_server(
+  file: FactoryFile,
+  program: concurrent fn() -> u8 = main,
+  autostart: Bool = true,
+  scene: fn(),
+) {
+  settings = flags + tokens
   scenarios.run(
-    main,
-    settings: flags + tokens,
-    files: [("factory.json", plain_factory.text())],
-    scenario,
+    program,
+    autostart,
+    settings.map(it => it[..]),
+    [("factory.json", file.text())],
+    scene,
   )
+}
+
+fn write_factory(file: FactoryFile) { scenarios.write_file("factory.json", file.text()) }
+
+fn restart_with(file: FactoryFile) {
+  send_sigterm()
+  write_factory(file)
+  start([])
+}
+
+// The server's clocks only tick once a second, so its figures leave out the time that sending
+// takes.
+data WholeSeconds {}
+
+WholeSeconds is Clock {
+  forward monotonic
+
+  fn now(self) -> Moment { Clock.now().round_down(1s) }
+  fn monotonic_micros(self) -> Int { Clock.monotonic_micros() / 1_000_000 * 1_000_000 }
+}
+
+fn main_in_whole_seconds() -> u8 {
+  with Clock = WholeSeconds {} { main() }
+}
+
+// The store rewrites its files as they grow, and every third of `erase_within`. That's normally
+// eight hours, and here it's 20 s.
+fn main_that_compacts() -> u8 {
+  run(saved_state.Options { erase_within: 1m }) catch _ { return 1 }
+  0
 }
 
 // Sends a line on the named connection, which stays open, and returns the reply. It takes about
@@ -70,7 +108,7 @@ fn in_whole_seconds(line: Str) -> Text { line.split(' ').map(word => word.cut('.
 fn live_lines() -> List<Text> { ask("NOW")[1..].map(line => in_whole_seconds(line)) }
 
 test "a station reports each condition, and may name the neighbor that it waits on" {
-  with_server(() => {
+  with_server(plain_factory, () => {
     connect("robot")
     for line in ["BUSY", "BROKEN\r", "STARVED", "BLOCKED", "STARVED stocker", "BLOCKED wash"] {
       report("robot", line)
@@ -79,7 +117,7 @@ test "a station reports each condition, and may name the neighbor that it waits 
 }
 
 test "a line that's refused closes the connection, and the lines after it aren't run" {
-  with_server(() => {
+  with_server(plain_factory, () => {
     for (lines, expected) in [
       ("BUSY", "ERR bad_command"),
       ("PLANNER {planner_token}", "OK\nERR bad_command"),
@@ -101,7 +139,7 @@ test "a line that's refused closes the connection, and the lines after it aren't
 }
 
 test "a client needs a token of its own kind, and without one can't displace a station" {
-  with_server(() => {
+  with_server(plain_factory, () => {
     connect("etch")
     for greeting in [
       "STATION etch guess",
@@ -136,8 +174,7 @@ fn main_with_public_clients() -> u8 {
 }
 
 test "after 30 wrong tokens, a public address is told to try later unless its token is long" {
-  files: [(Str, [u8])] = [("factory.json", plain_factory.text())]
-  scenarios.run(main_with_public_clients, settings: flags + tokens, files: files, () => {
+  with_server(plain_factory, main_with_public_clients, () => {
     replies = List.filled_by(40, n => send("guesser-{n}", "PLANNER guess"))
     expect replies[..30].all(reply => reply == "ERR bad_token") and replies[39] == "ERR try_later"
     expect send("station", "STATION etch guess") == "ERR try_later"
@@ -147,7 +184,7 @@ test "after 30 wrong tokens, a public address is told to try later unless its to
 }
 
 test "a local address is never told to try later" {
-  with_server(() => {
+  with_server(plain_factory, () => {
     for n in 0..40 {
       expect send("guesser-{n}", "PLANNER guess") == "ERR bad_token"
     }
@@ -155,7 +192,7 @@ test "a local address is never told to try later" {
 }
 
 test "no token is logged or saved, even one that's sent in the wrong place" {
-  with_server(() => {
+  with_server(plain_factory, () => {
     since = checkpoint()
     connect("etch")
     _ = ask("NOW")
@@ -170,7 +207,7 @@ test "no token is logged or saved, even one that's sent in the wrong place" {
 }
 
 test "a report that can't be saved doesn't get OK" {
-  with_server(() => {
+  with_server(plain_factory, () => {
     connect("etch")
     set_disk_fault(:full)
     expect send("etch", "BUSY") == "ERR down"
@@ -178,7 +215,7 @@ test "a report that can't be saved doesn't get OK" {
 }
 
 test "a shutdown doesn't wait for an idle station" {
-  with_server(() => {
+  with_server(plain_factory, () => {
     connect("etch")
     since = checkpoint()
     send_sigterm()
@@ -188,7 +225,7 @@ test "a shutdown doesn't wait for an idle station" {
 }
 
 test "a planner sees each station's condition, and which has the longest spell" {
-  with_server(() => {
+  with_server(plain_factory, () => {
     for station in ["robot", "etch", "wash"] { connect(station) }
     report("etch", "BUSY")
     wait(5s)
@@ -210,7 +247,7 @@ test "a planner sees each station's condition, and which has the longest spell" 
 }
 
 test "a station that's silent for 30 s is unknown, and one that repeats its report isn't" {
-  with_server(() => {
+  with_server(plain_factory, () => {
     for station in ["etch", "wash"] {
       connect(station)
       report(station, "BUSY")
@@ -227,7 +264,7 @@ test "a station that's silent for 30 s is unknown, and one that repeats its repo
 }
 
 test "a station is unknown as soon as its connection ends" {
-  with_server(() => {
+  with_server(plain_factory, () => {
     for station in ["etch", "wash"] {
       connect(station)
       report(station, "BUSY")
@@ -240,7 +277,7 @@ test "a station is unknown as soon as its connection ends" {
 }
 
 test "a station's new connection replaces its old one, whose end then changes nothing" {
-  with_server(() => {
+  with_server(plain_factory, () => {
     connect("etch")
     report("etch", "BUSY")
     expect send("rebooted", "STATION etch {station_token}") == "OK"
@@ -253,7 +290,7 @@ test "a station's new connection replaces its old one, whose end then changes no
 }
 
 test "of several connections that claim one station at once, exactly one is heard" {
-  with_server(() => {
+  with_server(plain_factory, () => {
     replies = simulate(only: [], () => {
       tasks.map_index(3, i => send("etch-{i}", "STATION etch {station_token}"))
     })
@@ -265,7 +302,7 @@ test "of several connections that claim one station at once, exactly one is hear
 }
 
 test "a circle of blocked stations is shown as gridlock" {
-  with_server(() => {
+  with_server(plain_factory, () => {
     for station in ["stocker", "robot", "etch"] {
       connect(station)
       report(station, "BLOCKED")
@@ -285,7 +322,7 @@ test "a circle of blocked stations is shown as gridlock" {
 }
 
 test "a station that waits at the factory's edge is shown as waiting on the outside" {
-  with_server(() => {
+  with_server(plain_factory, () => {
     connect("stocker")
     report("stocker", "STARVED")
     expect live_lines().has("station stocker starved cause=outside")
@@ -293,7 +330,7 @@ test "a station that waits at the factory's edge is shown as waiting on the outs
 }
 
 test "times are shown by the factory's clocks" {
-  with_server(() => {
+  with_server(plain_factory, () => {
     expect ask("NOW")[0].cut('.').0 == "now 2027-03-01T17:00:00"
     expect ask("NOW")[0].ends_with("+08:00")
   })
@@ -317,8 +354,7 @@ test "a factory file that makes no sense stops the start, and the log says why" 
     (replace_wash(Station { name: "wash", area: "" }), "must be 1 to 64 letters"),
     (replace_wash(Station { name: "wash", area: "wet bench" }), "must be 1 to 64 letters"),
   )
-  files: [(Str, [u8])] = [("factory.json", file.text())]
-  scenarios.run(main, autostart: false, settings: tokens, files: files, () => {
+  with_server(file, autostart: false, () => {
     outcome = scenarios.run_command(flags.join(" "))
     expect outcome.exit_code == 2 and outcome.stderr.contains(why)
   })
@@ -379,7 +415,7 @@ fn expect_equal_totals(lines: [Text]) {
 fn etch_seconds(name: Str) -> Int { field(ask(first_shift), "station etch", name) / 1000 }
 
 test "a finished shift has its bottlenecks, its gridlocks and each station's times" {
-  with_server(() => {
+  with_server(plain_factory, () => {
     for station in ["robot", "etch"] { connect(station) }
     report("etch", "BUSY")
     report("robot", "BLOCKED etch")
@@ -413,7 +449,7 @@ test "a finished shift has its bottlenecks, its gridlocks and each station's tim
 }
 
 test "a shift is found by any moment in it, and the running one says how far it's counted" {
-  with_server(() => {
+  with_server(plain_factory, () => {
     finish_first_shift()
     expect ask("SHIFT 2027-03-01T06:00:00Z") == ask("SHIFT 2027-03-01T21:59:59.999+08:00")
     for query in ["SHIFT", "SHIFT 2027-03-01T22:00:00+08:00"] {
@@ -431,7 +467,7 @@ test "a shift is found by any moment in it, and the running one says how far it'
 }
 
 test "a shift that has begun is found before any of it has been counted" {
-  with_server(() => {
+  with_server(plain_factory, () => {
     move_clock(5h + 1s)
     lines = ask("SHIFT 2027-03-01T22:00:00+08:00")
     expect in_whole_seconds(lines[0])
@@ -445,7 +481,7 @@ test "a shift that has begun is found before any of it has been counted" {
 }
 
 test "the time that the server is down is unknown, and confirmed reports are kept" {
-  with_server(() => {
+  with_server(plain_factory, () => {
     connect("etch")
     report("etch", "BUSY")
     wait(7s)
@@ -466,7 +502,7 @@ test "the time that the server is down is unknown, and confirmed reports are kep
 }
 
 test "the shifts that the server missed are unknown throughout" {
-  with_server(() => {
+  with_server(plain_factory, () => {
     send_sigterm()
     move_clock(24h * 10)
     start([])
@@ -479,7 +515,7 @@ test "the shifts that the server missed are unknown throughout" {
 }
 
 test "a station that's cut off by a failing disk is unknown from then on" {
-  with_server(() => {
+  with_server(plain_factory, () => {
     connect("etch")
     report("etch", "BUSY")
     wait(2s)
@@ -500,7 +536,7 @@ test "a station that's cut off by a failing disk is unknown from then on" {
 }
 
 test "stations that come back at once after a disk fault are each counted from their own times" {
-  with_server(() => {
+  with_server(plain_factory, () => {
     stations = ["robot", "etch", "wash"]
     for station in stations {
       connect(station)
@@ -530,7 +566,7 @@ test "stations that come back at once after a disk fault are each counted from t
 }
 
 test "no time is counted twice if the clock is set back" {
-  with_server(() => {
+  with_server(plain_factory, () => {
     connect("etch")
     report("etch", "BUSY")
     wait(8s)
@@ -547,7 +583,7 @@ test "no time is counted twice if the clock is set back" {
 }
 
 test "a report with several pages of gridlocks lists each once" {
-  with_server(() => {
+  with_server(plain_factory, () => {
     for station in ["robot", "etch"] { connect(station) }
     report("robot", "BLOCKED")
     for _ in 0..40 {
@@ -566,7 +602,7 @@ test "a report with several pages of gridlocks lists each once" {
 }
 
 test "a report with several pages of bottlenecks lists each once" {
-  with_server(() => {
+  with_server(plain_factory, () => {
     connect("etch")
     for _ in 0..520 {
       report("etch", "BUSY")
@@ -578,18 +614,6 @@ test "a report with several pages of bottlenecks lists each once" {
     expect_whole_shift(lines)
     expect lines.count(line => line.starts_with("bottleneck ")) == 520
   })
-}
-
-// The store rewrites its files as they grow, and every third of `erase_within`. That's normally
-// eight hours, and here it's 20 s.
-fn main_that_compacts() -> u8 {
-  run(saved_state.Options { erase_within: 1m }) catch _ { return 1 }
-  0
-}
-
-fn with_compacting_server(scenario: fn()) {
-  files: [(Str, [u8])] = [("factory.json", plain_factory.text())]
-  scenarios.run(main_that_compacts, settings: flags + tokens, files: files, scenario)
 }
 
 // Like `ask`, but it reads nothing until after the pause. The server waits once 64 KB is unread.
@@ -604,7 +628,7 @@ fn ask_slowly(query: Str, pause: fn()) -> List<Text> {
 }
 
 test "a planner that pauses in a long report gets all of it" {
-  with_compacting_server(() => {
+  with_server(plain_factory, main_that_compacts, () => {
     connect("etch")
     for _ in 0..520 {
       report("etch", "BUSY")
@@ -617,7 +641,7 @@ test "a planner that pauses in a long report gets all of it" {
 }
 
 test "a report is as of when it was asked for, whatever happens while it's being read" {
-  with_compacting_server(() => {
+  with_server(plain_factory, main_that_compacts, () => {
     for station in ["robot", "etch"] { connect(station) }
     for _ in 0..400 {
       for line in ["BUSY", "BLOCKED"] { report("etch", line) }
@@ -645,7 +669,7 @@ test "a report is as of when it was asked for, whatever happens while it's being
 }
 
 test "a planner's reports add up while several stations are reporting at once" {
-  with_server(() => {
+  with_server(plain_factory, () => {
     stations = ["stocker", "robot", "etch", "wash"]
     for station in stations { connect(station) }
     simulate(only: [], () => {
@@ -666,7 +690,7 @@ test "a planner's reports add up while several stations are reporting at once" {
 // This runs many times, each with a different fault inside `simulate`: a crash, a power loss, a
 // full disk or a failed sync, at each write and sync in turn.
 test "whatever fails while a shift is being finished, its confirmed reports are counted once" {
-  with_server(() => {
+  with_server(plain_factory, () => {
     move_clock(5h - 4s)
     connect("etch")
     report("etch", "BUSY")
@@ -683,7 +707,7 @@ test "whatever fails while a shift is being finished, its confirmed reports are 
 }
 
 test "whatever fails while a report is being saved, a confirmed one is kept" {
-  with_server(() => {
+  with_server(plain_factory, () => {
     began = checkpoint().at
     connect("etch")
     report("etch", "BUSY")
@@ -716,7 +740,7 @@ fn Line.hang_up(edit self) {
 }
 
 test "however the disk comes and goes, a station is known just while it's in contact" (seed: u32) {
-  with_server(() => {
+  with_server(plain_factory, () => {
     var rng = random.new(u64(seed))
     var lines = [Line { station: "robot" }, Line { station: "etch" }, Line { station: "wash" }]
     for _ in 0..12 {
@@ -800,14 +824,17 @@ fn expect_each_cut_off_at_its_hang_up(count: Size, apart: Duration) {
 // Their ends are saved 100 at a time.
 test "however many stations a full disk cuts off, each is unknown from its own hang-up" {
   set_time_limit(120s)
-  with_server(() => expect_each_cut_off_at_its_hang_up(each(1, 100, 101, 150, 301), each(50ms, 0s)))
+  with_server(
+    plain_factory,
+    () => expect_each_cut_off_at_its_hang_up(each(1, 100, 101, 150, 301), each(50ms, 0s)),
+  )
 }
 
 test "however many are cut off, in whatever way and on whatever disk, none waits for the rest" (
   seed: u32,
 ) {
   set_time_limit(120s)
-  with_server(() => {
+  with_server(plain_factory, () => {
     var rng = random.new(u64(seed))
     names = add_stations(1 + rng.below(60))
     plans = names.map(name => (name, 1s + 1ms * rng.below(1_000), rng.below(2) == 0))
@@ -840,7 +867,7 @@ test "however many are cut off, in whatever way and on whatever disk, none waits
 }
 
 test "a stream of hang-ups doesn't hold up another station's report" {
-  with_server(() => {
+  with_server(plain_factory, () => {
     names = add_stations(100)
     _ = tasks.map(names + ["etch"], name => connect(name))
     set_disk_fault(:slow(200ms))
@@ -856,16 +883,8 @@ test "a stream of hang-ups doesn't hold up another station's report" {
 
 // ## A changed factory file
 
-fn write_factory(file: FactoryFile) { scenarios.write_file("factory.json", file.text()) }
-
-fn restart_with(file: FactoryFile) {
-  send_sigterm()
-  write_factory(file)
-  start([])
-}
-
 test "stations keep their times when others are added, removed or moved in mid-shift" {
-  with_server(() => {
+  with_server(plain_factory, () => {
     for station in ["etch", "wash"] { connect(station) }
     report("wash", "BROKEN")
     report("etch", "BUSY")
@@ -900,7 +919,7 @@ test "every moment so far is in a shift, whose start and end don't depend on whe
   minutes: u16,
   seed: u32,
 ) {
-  with_server(() => {
+  with_server(plain_factory, () => {
     var rng = random.new(u64(seed))
     began = checkpoint().at
     if rng.below(2) == 0 {
@@ -925,7 +944,7 @@ test "every moment so far is in a shift, whose start and end don't depend on whe
 }
 
 test "a gridlock keeps its stations' names when they're moved or removed in mid-shift" {
-  with_server(() => {
+  with_server(plain_factory, () => {
     for station in ["robot", "etch"] {
       connect(station)
       report(station, "BLOCKED")
@@ -950,7 +969,7 @@ test "a gridlock keeps its stations' names when they're moved or removed in mid-
 }
 
 test "a new schedule begins when the running shift ends" {
-  with_server(() => {
+  with_server(plain_factory, () => {
     restart_with(FactoryFile { ..plain_factory, shift_changes: ["07:00", "19:00"] })
     finish_first_shift()
     expect_whole_shift(ask(first_shift))
@@ -1009,14 +1028,14 @@ fn expect_wash_counted_slowly() {
 }
 
 test "after the clock is set back, the server goes on counting at 99% of real speed" {
-  with_server(() => {
+  with_server(plain_factory, () => {
     move_clock(-1h)
     expect_wash_counted_slowly()
   })
 }
 
 test "a clock that was briefly a year ahead leaves no trace, even after a restart" {
-  with_server(() => {
+  with_server(plain_factory, () => {
     connect("etch")
     began = checkpoint()
     report("etch", "BUSY")
@@ -1050,7 +1069,7 @@ fn draw_clock_error(edit rng: random.Rng, largest: Duration) -> Duration {
 }
 
 test "whatever the clock does, the server's time moves on, and the spells with it" (seed: u32) {
-  with_server(() => {
+  with_server(plain_factory, () => {
     var rng = random.new(u64(seed))
     for station in ["wash", "etch"] { connect(station) }
     for _ in 0..8 {
@@ -1078,7 +1097,7 @@ test "whatever the clock does, the server's time moves on, and the spells with i
 }
 
 test "whatever the clock does between restarts, shifts finish, add up and stay so" (seed: u32) {
-  with_server(() => {
+  with_server(plain_factory, () => {
     var rng = random.new(u64(seed))
     var finished = Map<Text, List<Text>>()
     move_clock(5h - 3s)
@@ -1107,7 +1126,7 @@ test "whatever the clock does between restarts, shifts finish, add up and stay s
 }
 
 test "the server jumps to a clock that's up to a day ahead, and the gap is unknown" {
-  with_server(() => {
+  with_server(plain_factory, () => {
     (jump, expected) = each((23h, "now 2027-03-02T16:00:00"), (24h, "now 2027-03-02T17:00:00"))
     move_clock(jump)
     expect in_whole_seconds(ask("NOW")[0]) == expected
@@ -1123,7 +1142,7 @@ test "the server jumps to a clock that's up to a day ahead, and the gap is unkno
 }
 
 test "a clock that's over a day ahead is ignored until a restart, and then the gap is unknown" {
-  with_server(() => {
+  with_server(plain_factory, () => {
     move_clock(25h)
     wait(1m)
     expect in_whole_seconds(ask("NOW")[0]) == "now 2027-03-01T17:01:00"
@@ -1141,7 +1160,7 @@ test "a clock that's over a day ahead is ignored until a restart, and then the g
 }
 
 test "a shift ends by the server's time, and stays as it was if the clock is set back again" {
-  with_server(() => {
+  with_server(plain_factory, () => {
     connect("etch")
     move_clock(span_of(ask("SHIFT")).1 - 10s - machine_time())
     began = checkpoint()
@@ -1168,7 +1187,7 @@ fn logged_warnings(since: scenarios.Checkpoint) -> List<Int> {
 }
 
 test "ten seconds are worked off in 1,000, and the warning ends halfway" {
-  with_server(() => {
+  with_server(plain_factory, () => {
     connect("etch")
     began = checkpoint()
     report("etch", "BUSY")
@@ -1191,7 +1210,7 @@ test "ten seconds are worked off in 1,000, and the warning ends halfway" {
 }
 
 test "each warning is logged in time, even with no clients and a disk that has stalled" {
-  with_server(() => {
+  with_server(plain_factory, () => {
     began = checkpoint()
     set_disk_fault(each(:ok, :full, :slow(45s)))
     for done, error in [-1h, 25h] {
@@ -1206,14 +1225,14 @@ test "each warning is logged in time, even with no clients and a disk that has s
 }
 
 test "the server goes on when the clock is decades behind, or centuries ahead" {
-  with_server(() => {
+  with_server(plain_factory, () => {
     move_clock(24h * 365 * each(-57, 230))
     expect has_warning(wash_before_etch())
   })
 }
 
 test "if the clock is set back while the server is stopped, its time goes on from where it stopped" {
-  with_server(() => {
+  with_server(plain_factory, () => {
     wait(each(0s, 4s))
     stopped = machine_time()
     send_sigterm()
@@ -1227,7 +1246,7 @@ test "if the clock is set back while the server is stopped, its time goes on fro
 
 // On a stalled disk, the server waits 1 s for the save, and then the store waits 5 s as it closes.
 test "a shutdown is clean even if the time can't be saved" {
-  with_server(() => {
+  with_server(plain_factory, () => {
     set_disk_fault(each(:full, :error, :slow(45s)))
     began = checkpoint()
     send_sigterm()
@@ -1237,7 +1256,7 @@ test "a shutdown is clean even if the time can't be saved" {
 
 // At 99%, the timeout of 30 s lasts 30.303 real seconds.
 test "a silent station keeps its spell and its connection for the timeout, by the server's time" {
-  with_server(() => {
+  with_server(plain_factory, () => {
     (error, timeout) = each((0s, 30s), (25h, 30s), (-1h, 30.303s))
     connect("etch")
     began = checkpoint()
@@ -1256,7 +1275,7 @@ test "a silent station keeps its spell and its connection for the timeout, by th
 }
 
 test "a station whose timeout is lengthened is still told of an error, and can't stall in mid-line" {
-  with_server(() => {
+  with_server(plain_factory, () => {
     move_clock(-1h)
     connect("wash")
     _ = write_bytes("wash", "BU", 0s)
@@ -1270,29 +1289,11 @@ test "a station whose timeout is lengthened is still told of an error, and can't
 
 // ## Areas
 
-// The server's clocks only tick once a second, so its figures leave out the time that sending
-// takes.
-data WholeSeconds {}
-
-WholeSeconds is Clock {
-  forward monotonic
-
-  fn now(self) -> Moment { Clock.now().round_down(1s) }
-  fn monotonic_micros(self) -> Int { Clock.monotonic_micros() / 1_000_000 * 1_000_000 }
-}
-
-fn main_in_whole_seconds() -> u8 {
-  with Clock = WholeSeconds {} { main() }
-}
-
-fn with_areas(scenario: fn()) {
-  files: [(Str, [u8])] = [("factory.json", furnace_factory.text())]
-  scenarios.run(main_in_whole_seconds, settings: flags + tokens, files: files, scenario)
-}
-
 fn on_first_day(time_of_day: Str) -> Moment {
   time.parse("2027-03-01T{time_of_day}+08:00") else panic("not a time: {time_of_day}")
 }
+
+fn set_clock(time_of_day: Str) { move_clock(on_first_day(time_of_day) - machine_time()) }
 
 // Goes on to a time of day on 1 March. Any whole minutes are skipped.
 fn wait_for(time_of_day: Str) {
@@ -1328,7 +1329,7 @@ fn break_etch_beside_furnace() {
 }
 
 test "NOW names each area's bottleneck, and an area's live view has just its own stations" {
-  with_areas(() => {
+  with_server(furnace_factory, main_in_whole_seconds, () => {
     break_etch_beside_furnace()
     wait_for("17:00:20")
     expect ask("AREA wet NOW") == [
@@ -1358,7 +1359,7 @@ fn lock_robot_and_etch() {
 }
 
 test "a gridlock is shown whole in the live view of each area that it reaches" {
-  with_areas(() => {
+  with_server(furnace_factory, main_in_whole_seconds, () => {
     lock_robot_and_etch()
     for area in ["wet", "transport"] { expect ask("AREA {area} NOW")[1] == "gridlock robot etch" }
     expect ask("AREA diffusion NOW")[1..] == ["station furnace starved cause=outside"]
@@ -1367,14 +1368,14 @@ test "a gridlock is shown whole in the live view of each area that it reaches" {
 }
 
 test "an area's live view has the clock warning" {
-  with_areas(() => {
+  with_server(furnace_factory, main_in_whole_seconds, () => {
     move_clock(-1h)
     expect ask("AREA wet NOW")[1].starts_with("clock_warning machine=2027-03-01T16:00:")
   })
 }
 
 test "a question about an area is refused if it makes no sense, or comes from a station" {
-  with_areas(() => {
+  with_server(furnace_factory, main_in_whole_seconds, () => {
     for (query, expected) in [
       ("AREA", "bad_command"),
       ("AREA wet", "bad_command"),
@@ -1395,7 +1396,7 @@ test "a question about an area is refused if it makes no sense, or comes from a 
 }
 
 test "an area can be called after its main tool" {
-  with_areas(() => {
+  with_server(furnace_factory, main_in_whole_seconds, () => {
     var renamed = copy furnace_factory
     for edit station in renamed.stations {
       if station.area == "wet" { station.area = "etch" }
@@ -1413,7 +1414,7 @@ fn factory_with_areas(area_count: Size, added_stations: Size) -> FactoryFile {
 }
 
 test "a factory of 5,000 stations starts with 100 areas, but not with 101" {
-  with_server(() => {
+  with_server(plain_factory, () => {
     restart_with(factory_with_areas(100, 4_996))
     expect ask("NOW").filter(line => line.starts_with("area "))
       == List.filled_by(100, n => "area a{n} no_bottleneck")
@@ -1465,7 +1466,7 @@ fn play_change_of_shift() {
 }
 
 test "an area's report has its own bottlenecks, and the stations that held it up" {
-  with_areas(() => {
+  with_server(furnace_factory, main_in_whole_seconds, () => {
     play_breakdown()
     expect ask("AREA wet SHIFT")[0] == ask("SHIFT")[0]
     running = brief("AREA wet SHIFT")
@@ -1500,7 +1501,7 @@ test "an area's report has its own bottlenecks, and the stations that held it up
 }
 
 test "a gridlock is listed whole in the report of each area that it reaches" {
-  with_areas(() => {
+  with_server(furnace_factory, main_in_whole_seconds, () => {
     play_breakdown()
     play_gridlock()
     for area in ["wet", "transport"] {
@@ -1520,7 +1521,7 @@ test "a gridlock is listed whole in the report of each area that it reaches" {
 }
 
 test "an area's period that spans a change of shift is listed in both, each with its own part" {
-  with_areas(() => {
+  with_server(furnace_factory, main_in_whole_seconds, () => {
     play_breakdown()
     play_gridlock()
     play_change_of_shift()
@@ -1535,7 +1536,7 @@ test "an area's period that spans a change of shift is listed in both, each with
 }
 
 test "an area's report has only zeros for a shift that the counting hasn't reached" {
-  with_areas(() => {
+  with_server(furnace_factory, main_in_whole_seconds, () => {
     play_breakdown()
     move_clock(5h)
     expect brief("AREA transport SHIFT 2027-03-01T22:00:00+08:00") == [
@@ -1574,8 +1575,7 @@ fn expect_area_adds_up(lines: [Text]) {
 }
 
 test "an area's report of several pages is as of when it was asked for, and lists each line once" {
-  with_compacting_server(() => {
-    restart_with(furnace_factory)
+  with_server(furnace_factory, main_that_compacts, () => {
     finish_first_shift()
     connect_all(["robot", "etch"])
     report("robot", "BLOCKED etch")
@@ -1602,7 +1602,7 @@ test "an area's report of several pages is as of when it was asked for, and list
 }
 
 test "the areas' reports add up while their planners and stations are all at work" {
-  with_areas(() => {
+  with_server(furnace_factory, main_in_whole_seconds, () => {
     stations = ["robot", "etch", "wash"]
     connect_all(stations)
     simulate(only: [], () => {
@@ -1625,7 +1625,7 @@ test "the areas' reports add up while their planners and stations are all at wor
 
 test "whatever fails while a shift is being finished, its areas are counted once" {
   set_time_limit(120s)
-  with_areas(() => {
+  with_server(furnace_factory, main_in_whole_seconds, () => {
     wait_for("21:59:55")
     connect_all(["robot", "etch"])
     report_at("21:59:56", [("robot", "BUSY"), ("etch", "STARVED")])
@@ -1655,7 +1655,7 @@ fn first_area_reports() -> List<List<Text>> {
 }
 
 test "a move shows live at once and in reports from the next shift, and a new station joins at once" {
-  with_areas(() => {
+  with_server(furnace_factory, main_in_whole_seconds, () => {
     play_breakdown()
     play_gridlock()
     play_change_of_shift()
@@ -1699,7 +1699,7 @@ test "a move shows live at once and in reports from the next shift, and a new st
 }
 
 test "a finished shift's area reports stay the same, whatever is done to the file" {
-  with_areas(() => {
+  with_server(furnace_factory, main_in_whole_seconds, () => {
     play_breakdown()
     play_gridlock()
     finish_first_shift()
@@ -1718,7 +1718,7 @@ test "a finished shift's area reports stay the same, whatever is done to the fil
 }
 
 test "an area keeps its gridlocks and who held it up, when stations are reordered or removed" {
-  with_areas(() => {
+  with_server(furnace_factory, main_in_whole_seconds, () => {
     play_breakdown()
     lock_robot_and_etch()
     hang_up_at("17:01:10", ["robot", "etch", "wash", "furnace"])
@@ -1752,7 +1752,7 @@ fn ring_factory(entries: [(Text, Text?)]) -> FactoryFile {
 }
 
 test "however the file changes in a shift, each area keeps its stations and adds up" (seed: u32) {
-  with_server(() => {
+  with_server(plain_factory, () => {
     var rng = random.new(u64(seed))
     var entered_with = Map<Text, Text?>()
     choices: [Text?] = [none, "wet", "wet", "dry"]
@@ -1794,8 +1794,7 @@ const old_data: [(Str, [u8])] = embed "../test/before_areas/data/"
 const old_report: Str = embed "../test/before_areas/first_shift.txt"
 
 test "data from before there were areas opens, with its stations in none for the shifts that it has" {
-  files: [(Str, [u8])] = [("factory.json", furnace_factory.text())]
-  scenarios.run(main, autostart: false, settings: flags + tokens, files: files, () => {
+  with_server(furnace_factory, autostart: false, () => {
     for (name, contents) in old_data { scenarios.write_file("data/{name}", contents) }
     move_clock(5h + 2m)
     start([])
@@ -1815,11 +1814,6 @@ test "data from before there were areas opens, with its stations in none for the
 
 // ## Planned maintenance
 
-fn with_spare(scenario: fn()) {
-  files: [(Str, [u8])] = [("factory.json", spare_factory.text())]
-  scenarios.run(main_in_whole_seconds, settings: flags + tokens, files: files, scenario)
-}
-
 fn take_spare_out() {
   expect send("spare", "STATION spare {station_token}\nBROKEN") == "OK\nOK"
   connect_all(["stocker", "robot", "etch", "wash"])
@@ -1837,7 +1831,7 @@ fn spare_maintenance(query: Str) -> Duration {
 }
 
 test "the live views pass over a station in maintenance, and its next spell starts afresh" {
-  with_spare(() => {
+  with_server(spare_factory, main_in_whole_seconds, () => {
     take_spare_out()
     wait_for("17:00:30")
     wet: List<Text> = [
@@ -1865,7 +1859,7 @@ test "the live views pass over a station in maintenance, and its next spell star
 }
 
 test "a shift's reports have a station's maintenance, through hang-ups, silence and a crash" {
-  with_spare(() => {
+  with_server(spare_factory, main_in_whole_seconds, () => {
     take_spare_out()
     report_at("17:00:50", [("spare", "BUSY")])
     hang_up_at("17:01:00", ["stocker", "robot", "etch", "spare", "wash"])
@@ -1926,7 +1920,7 @@ test "a shift's reports have a station's maintenance, through hang-ups, silence 
 }
 
 test "maintenance goes on for as long as it's repeated" {
-  with_spare(() => {
+  with_server(spare_factory, main_in_whole_seconds, () => {
     connect("spare")
     for at in ["17:00:01", "17:09:01", "17:18:01"] { report_at(at, [("spare", "MAINTENANCE")]) }
     hang_up_at("17:20:01", ["spare"])
@@ -1935,7 +1929,7 @@ test "maintenance goes on for as long as it's repeated" {
 }
 
 test "a station may name a neighbor that's in maintenance, and waits on it once it's back" {
-  with_spare(() => {
+  with_server(spare_factory, main_in_whole_seconds, () => {
     take_spare_out()
     report_at("17:00:30", [("robot", "BLOCKED spare"), ("wash", "STARVED spare")])
     expect ask("NOW").count(line => line.ends_with(" cause=station:etch")) == 3
@@ -1946,7 +1940,7 @@ test "a station may name a neighbor that's in maintenance, and waits on it once 
 }
 
 test "MAINTENANCE is refused with anything after it, in lower case, or from a planner" {
-  with_spare(() => {
+  with_server(spare_factory, main_in_whole_seconds, () => {
     connect("spare")
     expect send("spare", each("MAINTENANCE wash", "maintenance")) == "ERR bad_command"
     expect refusal("MAINTENANCE") == "bad_command"
@@ -1959,29 +1953,22 @@ const data_before_maintenance: [(Str, [u8])] = embed "../test/before_maintenance
 const reports_before_maintenance: Str = embed "../test/before_maintenance/first_shift.txt"
 
 test "data from before there was maintenance opens, and its running shift can have some" {
-  files: [(Str, [u8])] = [("factory.json", spare_factory.text())]
-  scenarios.run(
-    main_in_whole_seconds,
-    autostart: false,
-    settings: flags + tokens,
-    files: files,
-    () => {
-      for (name, contents) in data_before_maintenance {
-        scenarios.write_file("data/{name}", contents)
-      }
+  with_server(spare_factory, main_in_whole_seconds, autostart: false, () => {
+    for (name, contents) in data_before_maintenance {
+      scenarios.write_file("data/{name}", contents)
+    }
 
-      move_clock(5h + 2m)
-      start([])
-      connect("spare")
-      report_at("22:02:10", [("spare", "MAINTENANCE")])
-      hang_up_at("22:02:20", ["spare"])
-      expect spare_maintenance("SHIFT") == 10s and spare_maintenance("AREA wet SHIFT") == 10s
-      expect field(ask("SHIFT"), "station etch", "busy") == 12_000
+    move_clock(5h + 2m)
+    start([])
+    connect("spare")
+    report_at("22:02:10", [("spare", "MAINTENANCE")])
+    hang_up_at("22:02:20", ["spare"])
+    expect spare_maintenance("SHIFT") == 10s and spare_maintenance("AREA wet SHIFT") == 10s
+    expect field(ask("SHIFT"), "station etch", "busy") == 12_000
 
-      lines = ["", "AREA transport ", "AREA wet "].flat_map(prefix => ask("{prefix}{first_shift}"))
-      expect lines.join("\n") + "\n" == reports_before_maintenance
-    },
-  )
+    lines = ["", "AREA transport ", "AREA wet "].flat_map(prefix => ask("{prefix}{first_shift}"))
+    expect lines.join("\n") + "\n" == reports_before_maintenance
+  })
 }
 
 // The last version that didn't save its schedule wrote these in a simulated run of
@@ -1990,8 +1977,7 @@ const data_before_schedule: [(Str, [u8])] = embed "../test/before_schedule/data/
 const reports_before_schedule: Str = embed "../test/before_schedule/first_shift.txt"
 
 test "data with no saved schedule opens, and the reports that it left waiting are counted once" {
-  files: [(Str, [u8])] = [("factory.json", furnace_factory.text())]
-  scenarios.run(main, autostart: false, settings: flags + tokens, files: files, () => {
+  with_server(furnace_factory, autostart: false, () => {
     for (name, contents) in data_before_schedule { scenarios.write_file("data/{name}", contents) }
     move_clock(5h + 2m)
     for _ in 0..2 {
@@ -2009,11 +1995,6 @@ test "data with no saved schedule opens, and the reports that it left waiting ar
 }
 
 // ## A stalled disk
-
-fn with_example(scenario: fn()) {
-  files: [(Str, [u8])] = [("factory.json", example_factory.text())]
-  scenarios.run(main_in_whole_seconds, settings: flags + tokens, files: files, scenario)
-}
 
 // Sends a line whose reply has to wait for the disk.
 fn send_unanswered(connection: Str, line: Str) {
@@ -2036,7 +2017,7 @@ fn begin_with(reports: [(Str, Str)]) {
 }
 
 test "the live views show a report that's waiting for the disk, as the shift's report does later" {
-  with_example(() => {
+  with_server(example_factory, main_in_whole_seconds, () => {
     begin_with([("etch", "BUSY"), ("robot", "BLOCKED etch")])
     wait_for("17:00:10")
     set_disk_fault(:slow(5s))
@@ -2065,7 +2046,7 @@ test "the live views show a report that's waiting for the disk, as the shift's r
 }
 
 test "other stations' hang-ups in a stall don't make a report late" {
-  with_example(() => {
+  with_server(example_factory, main_in_whole_seconds, () => {
     begin_with([("etch", "BUSY"), ("robot", "BLOCKED etch"), ("stocker", "BLOCKED")])
     wait_for("17:00:10")
     set_disk_fault(:slow(8s))
@@ -2101,7 +2082,7 @@ test "other stations' hang-ups in a stall don't make a report late" {
 }
 
 test "a station that has waited longer than the contact timeout for its OK has as long again to report" {
-  with_server(() => {
+  with_server(plain_factory, () => {
     connect("etch")
     set_disk_fault(:slow(40s))
     send_unanswered("etch", "BUSY")
@@ -2175,7 +2156,7 @@ test "however slow the disk, what a station does is shown and counted from when 
   seed: u32,
 ) {
   set_time_limit(120s)
-  with_example(() => {
+  with_server(example_factory, main_in_whole_seconds, () => {
     var rng = random.new(u64(seed))
     var diaries = ["stocker", "robot", "etch", "wash"].map(station => Diary { station })
     began = checkpoint()
@@ -2217,7 +2198,7 @@ fn expect_replaced(connection: Str) {
 }
 
 test "a station's old connection is told that it's replaced, and closed, without sending anything" {
-  with_example(() => {
+  with_server(example_factory, main_in_whole_seconds, () => {
     expect send("first", "STATION etch {station_token}\nBUSY") == "OK\nOK"
     wait_for("17:00:05")
     expect send("second", "STATION etch guess") == "ERR bad_token"
@@ -2258,7 +2239,7 @@ fn replace_etch_at(time_of_day: Str, old_sends: Str = "") -> Text {
 }
 
 test "whatever the disk and the old connection are doing, it's closed and the new one is unharmed" {
-  with_example(() => {
+  with_server(example_factory, main_in_whole_seconds, () => {
     greeting = "STATION etch {station_token}\n"
     (answered, unanswered) = each(
       ("", greeting),
@@ -2300,8 +2281,7 @@ fn main_with_small_buffers() -> u8 {
 }
 
 test "an old connection that has no room for its next OK, or for the error, is closed too" {
-  files: [(Str, [u8])] = [("factory.json", example_factory.text())]
-  scenarios.run(main_with_small_buffers, settings: flags + tokens, files: files, () => {
+  with_server(example_factory, main_with_small_buffers, () => {
     expect send("old", "STATION etch {station_token}") == "OK"
     for _ in 0..9 { report("old", "BUSY") }
     if each(false, true) { send_unanswered("old", "BUSY") }
@@ -2310,7 +2290,7 @@ test "an old connection that has no room for its next OK, or for the error, is c
 }
 
 test "a sign-in that can't be saved still replaces the old connection" {
-  with_example(() => {
+  with_server(example_factory, main_in_whole_seconds, () => {
     expect send("old", "STATION etch {station_token}\nBUSY") == "OK\nOK"
     wait_for("17:00:02")
     set_disk_fault(each(:full, :error))
@@ -2353,11 +2333,6 @@ fn main_beside_taken_port() -> u8 {
   with Net = TakenPort {} { main_in_whole_seconds() }
 }
 
-fn with_taken_port(scenario: fn()) {
-  files: [(Str, [u8])] = [("factory.json", example_factory.text())]
-  scenarios.run(main_beside_taken_port, settings: flags + tokens, files: files, scenario)
-}
-
 fn start_on_taken_port(file: FactoryFile) {
   scenarios.write_file("wrong.json", file.text())
   outcome = scenarios.run_command("--listen 127.0.0.1:8091 --factory wrong.json")
@@ -2365,7 +2340,7 @@ fn start_on_taken_port(file: FactoryFile) {
 }
 
 test "a start with the wrong file whose port is taken changes neither shift" {
-  with_taken_port(() => {
+  with_server(example_factory, main_beside_taken_port, () => {
     wait_for("21:59:58")
     send_sigterm()
     wait_for("22:00:01")
@@ -2385,8 +2360,8 @@ test "a start with the wrong file whose port is taken changes neither shift" {
 // Everything that a planner can read of the first two shifts, once the data in this folder has been
 // started on at 22:00:10 and both have finished.
 fn later_answers(folder: Str) -> List<Text> {
-  move_clock(on_first_day("22:00:10") - machine_time())
-  start((flags + ["--data", folder]).map(word => Text(word)))
+  set_clock("22:00:10")
+  start(flags + ["--data", folder])
   var answers = ask("NOW")
   move_clock(8h)
   wait(6s)
@@ -2399,7 +2374,7 @@ fn later_answers(folder: Str) -> List<Text> {
 }
 
 test "whenever a start can't listen, and whatever its file says, it's as if it was never tried" {
-  with_taken_port(() => {
+  with_server(example_factory, main_beside_taken_port, () => {
     wait_for("21:59:57")
     expect send("etch", "STATION etch {station_token}\nBUSY") == "OK\nOK"
     report_at(each("21:59:58", "22:00:01"), [("etch", "BROKEN")])
@@ -2427,17 +2402,10 @@ fn hours_of_shift(time_of_day: Str) -> Text {
   "{words[1][11..16]} to {words[2][11..16]}"
 }
 
-fn with_example_from(time_of_day: Str, scenario: fn()) {
-  files: [(Str, [u8])] = [("factory.json", example_factory.text())]
-  scenarios.run(main, autostart: false, settings: flags + tokens, files: files, () => {
-    move_clock(on_first_day(time_of_day) - machine_time())
-    start([])
-    scenario()
-  })
-}
-
 test "a shift that has just begun keeps its end, and a new schedule applies after it" {
-  with_example_from("13:59:57", () => {
+  with_server(example_factory, autostart: false, () => {
+    set_clock("13:59:57")
+    start([])
     connect("etch")
     report_at("13:59:58", [("etch", "BUSY")])
     report_at("14:00:01", [("etch", "BROKEN")])
@@ -2453,7 +2421,9 @@ test "a shift that has just begun keeps its end, and a new schedule applies afte
 }
 
 test "a shift that begins while the server is stopped follows the new schedule" {
-  with_example_from("13:59:57", () => {
+  with_server(example_factory, autostart: false, () => {
+    set_clock("13:59:57")
+    start([])
     connect("etch")
     report_at("13:59:58", [("etch", "BUSY")])
     wait_for("13:59:59")
@@ -2475,7 +2445,7 @@ test "however the schedule is changed, no start moves a shift that had begun by 
   seed: u32,
 ) {
   set_time_limit(120s)
-  with_example(() => {
+  with_server(example_factory, main_in_whole_seconds, () => {
     var rng = random.new(u64(seed))
     var spans = Map<Moment, (Moment, Moment)>()
     for _ in 0..4 {
