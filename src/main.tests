@@ -377,20 +377,22 @@ fn field(lines: [Text], prefix: Str, name: Str) -> Int {
   value?.replace(".", "").to_int() else panic("no {name} in {line}")
 }
 
-fn expect_whole_shift(lines: [Text]) {
-  expect lines[0].ends_with(" finished")
-
-  // The periods follow each other from the shift's start to its end.
+// The periods follow each other from the shift's start to as far as it has been counted.
+fn expect_periods_cover(lines: [Text]) {
   heading = lines[0].words().list()
   var reached = heading[1]
   for line in lines {
-    words = line.words().list()
-    if words[0] is not "bottleneck" | "no_bottleneck" { continue }
-    expect words[1] == reached
-    reached = words[2]
+    ["bottleneck" | "no_bottleneck", from, to, ..] = line.words().list() else continue
+    expect from == reached
+    reached = to
   }
 
-  expect reached == heading[2]
+  expect reached == (heading[3].strip_prefix("counted_until=") else heading[2])
+}
+
+fn expect_whole_shift(lines: [Text]) {
+  expect lines[0].ends_with(" finished")
+  expect_periods_cover(lines)
   expect_equal_totals(lines)
   expect total_time(lines, "etch") == 8h.ms()
 }
@@ -400,10 +402,12 @@ fn span_of(lines: [Text]) -> (Moment, Moment) {
   (times[0], times[1])
 }
 
+// The sum of a station's six times. Its line only has `maintenance` if there was any.
 fn total_time(lines: [Text], station: Str) -> Int {
-  ["busy", "broken", "starved", "blocked", "unknown"].sum(
-    name => field(lines, "station {station}", name)
-  )
+  prefix = "station {station}"
+  has_maintenance = starting(lines, "{prefix} ").any(line => line.contains(" maintenance="))
+  ["busy", "broken", "starved", "blocked", "unknown"].sum(name => field(lines, prefix, name))
+    + if has_maintenance { field(lines, prefix, "maintenance") } else { 0 }
 }
 
 fn expect_equal_totals(lines: [Text]) {
@@ -1549,18 +1553,13 @@ test "an area's report has only zeros for a shift that the counting hasn't reach
 // The periods cover as much of the shift as has been counted, and the totals agree with them and
 // with each other.
 fn expect_area_adds_up(lines: [Text]) {
-  heading = lines[0].words().list()
-  var reached = heading[1], named_for = Map<Text, Int>()
-  for line in lines {
-    words = line.words().list()
-    if words[0] is not "bottleneck" | "no_bottleneck" { continue }
-    expect words[1] == reached
-    reached = words[2]
-    (from, to) = span_of([line])
-    if words[0] == "bottleneck" { named_for.get_or_insert(words[3], 0) += (to - from).ms() }
-  }
+  expect_periods_cover(lines)
 
-  expect reached == (heading[3].strip_prefix("counted_until=") else heading[2])
+  var named_for = Map<Text, Int>()
+  for line in starting(lines, "bottleneck ") {
+    (from, to) = span_of([line])
+    named_for.get_or_insert(line.words().list()[3], 0) += (to - from).ms()
+  }
 
   var idle = 0
   for line in starting(lines, "station ") {
