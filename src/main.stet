@@ -67,7 +67,7 @@ fn count_and_listen(address: net.Address, factory: Factory, access: Access) {
 
 // The exit code is 2 for a bad setting, 3 if the data is in use, 4 if it's damaged, and 1 for any
 // other failure.
-fn main() { run(saved_state.Options {}) }
+pub fn main() { run(saved_state.Options {}) }
 
 fn run(store_options: saved_state.Options) {
   system.private_file_modes()  // so that this machine's other users can't read what it saves

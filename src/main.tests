@@ -1,22 +1,36 @@
-// These tests run the real main on a simulated network, disk and clock. A test begins at 17:00 on
-// 1 March 2027, by the factory's clocks.
+// These tests run the real main on a simulated network, disk and clock.
 import net
 import random
 import sim
 import tasks
-import time
 import server/scenarios {
   checkpoint, kill, move_clock, power_loss, send_sigterm, set_disk_fault, start, wait, write_bytes,
+}
+import ./scenes/helpers/answers {
+  expect_area_adds_up, expect_equal_totals, expect_whole_shift, field, in_whole_seconds, shown_time,
+  span_of, spell, starting, stations_in, total_time,
+}
+import ./scenes/helpers/clients {
+  ask, brief, connect, connect_all, etch_seconds, hang_up_at, heard, live_lines, refusal, report,
+  report_at, send, send_unanswered,
+}
+import ./scenes/helpers/clocks {
+  finish_first_shift, first_shift, is_about, machine_time, on_first_day, set_clock, time_since,
+  wait_for, wait_until,
 }
 import ./scenes/helpers/factories {
   example_factory, FactoryFile, furnace_factory, plain_factory, spare_factory, Station,
 }
+import ./scenes/helpers/furnace {
+  break_etch_beside_furnace, first_area_reports, lock_robot_and_etch, play_breakdown,
+  play_change_of_shift, play_gridlock,
+}
 
 with scenarios
 
-const station_token = "test-token-for-stations"
-const planner_token = "test-token-for-planners"
-const flags: [Text] = ["--listen", "127.0.0.1:8090", "--factory", "factory.json"]
+pub const station_token = "test-token-for-stations"
+pub const planner_token = "test-token-for-planners"
+pub const flags: [Text] = ["--listen", "127.0.0.1:8090", "--factory", "factory.json"]
 
 const tokens: [Text] = [
   "STATION_TOKENS=floor:{station_token}",
@@ -24,7 +38,7 @@ const tokens: [Text] = [
 ]
 
 // Runs a scene on a fresh server. Without `autostart`, the scene has to start it.
-fn with_server(
+pub fn with_server(
   file: FactoryFile,
   program: concurrent fn() -> u8 = main,
   autostart: Bool = true,
@@ -40,9 +54,9 @@ fn with_server(
   )
 }
 
-fn write_factory(file: FactoryFile) { scenarios.write_file("factory.json", file.text()) }
+pub fn write_factory(file: FactoryFile) { scenarios.write_file("factory.json", file.text()) }
 
-fn restart_with(file: FactoryFile) {
+pub fn restart_with(file: FactoryFile) {
   send_sigterm()
   write_factory(file)
   start([])
@@ -59,26 +73,15 @@ WholeSeconds is Clock {
   fn monotonic_micros(self) -> Int { Clock.monotonic_micros() / 1_000_000 * 1_000_000 }
 }
 
-fn main_in_whole_seconds() -> u8 {
+pub fn main_in_whole_seconds() -> u8 {
   with Clock = WholeSeconds {} { main() }
 }
 
 // The store rewrites its files as they grow, and every third of `erase_within`. That's normally
 // eight hours, and here it's 20 s.
-fn main_that_compacts() -> u8 {
+pub fn main_that_compacts() -> u8 {
   run(saved_state.Options { erase_within: 1m }) catch _ { return 1 }
   0
-}
-
-// Sends a line on the named connection, which stays open, and returns the reply. It takes about
-// 110 ms.
-fn send(connection: Str, line: Str) -> Text {
-  write_bytes(connection, "{line}\n", 10s).bytes().utf8_lossy().trim_end()
-}
-
-// Connects a station, on a connection of the same name.
-fn connect(station: Str) {
-  expect send(station, "STATION {station} {station_token}") == "OK"
 }
 
 // The store takes a moment to notice that a disk works again.
@@ -89,23 +92,6 @@ fn connect_when_possible(station: Str) {
     false
   })
 }
-
-fn report(station: Str, line: Str) { expect send(station, line) == "OK" }
-
-// Asks a planner's question on a new connection, and returns the lines before the closing OK.
-fn ask(query: Str) -> List<Text> {
-  lines = send("planner", "PLANNER {planner_token}\n{query}").lines().map(line => Text(line))
-  scenarios.close("planner")
-  expect lines.size >= 2 and lines.first() == "OK" and lines.last() == "OK"
-  copy lines[1..lines.size - 1]
-}
-
-// Drops the fraction from each duration and time, since that only shows how long the test's sends
-// took.
-fn in_whole_seconds(line: Str) -> Text { line.split(' ').map(word => word.cut('.').0).join(" ") }
-
-// The live view, without its first line, which is the time.
-fn live_lines() -> List<Text> { ask("NOW")[1..].map(line => in_whole_seconds(line)) }
 
 test "a station reports each condition, and may name the neighbor that it waits on" {
   with_server(plain_factory, () => {
@@ -361,62 +347,6 @@ test "a factory file that makes no sense stops the start, and the log says why" 
 }
 
 // ## Shifts
-
-const first_shift = "SHIFT 2027-03-01T17:00:00+08:00"
-
-// Moves to just after 22:00, when the first shift has been counted to its end.
-fn finish_first_shift() {
-  move_clock(5h)
-  wait(6s)
-}
-
-// The milliseconds in one field of the line that begins with `prefix`.
-fn field(lines: [Text], prefix: Str, name: Str) -> Int {
-  line = lines.first_where(it => it.starts_with("{prefix} ")) else panic("no line for {prefix}")
-  value = line.words().filter_map(word => word.strip_prefix("{name}=")).first()
-  value?.replace(".", "").to_int() else panic("no {name} in {line}")
-}
-
-// The periods follow each other from the shift's start to as far as it has been counted.
-fn expect_periods_cover(lines: [Text]) {
-  heading = lines[0].words().list()
-  var reached = heading[1]
-  for line in lines {
-    ["bottleneck" | "no_bottleneck", from, to, ..] = line.words().list() else continue
-    expect from == reached
-    reached = to
-  }
-
-  expect reached == (heading[3].strip_prefix("counted_until=") else heading[2])
-}
-
-fn expect_whole_shift(lines: [Text]) {
-  expect lines[0].ends_with(" finished")
-  expect_periods_cover(lines)
-  expect_equal_totals(lines)
-  expect total_time(lines, "etch") == 8h.ms()
-}
-
-fn span_of(lines: [Text]) -> (Moment, Moment) {
-  times = lines[0].words().filter_map(word => time.parse(word))
-  (times[0], times[1])
-}
-
-// The sum of a station's six times. Its line only has `maintenance` if there was any.
-fn total_time(lines: [Text], station: Str) -> Int {
-  prefix = "station {station}"
-  has_maintenance = starting(lines, "{prefix} ").any(line => line.contains(" maintenance="))
-  ["busy", "broken", "starved", "blocked", "unknown"].sum(name => field(lines, prefix, name))
-    + if has_maintenance { field(lines, prefix, "maintenance") } else { 0 }
-}
-
-fn expect_equal_totals(lines: [Text]) {
-  for station in ["stocker", "robot", "wash"] {
-    expect total_time(lines, station) == total_time(lines, "etch")
-  }
-}
-
-fn etch_seconds(name: Str) -> Int { field(ask(first_shift), "station etch", name) / 1000 }
 
 test "a finished shift has its bottlenecks, its gridlocks and each station's times" {
   with_server(plain_factory, () => {
@@ -984,17 +914,6 @@ test "a new schedule begins when the running shift ends" {
 
 // ## A wrong clock
 
-// The real time that has passed, which `move_clock` doesn't affect.
-fn time_since(began: scenarios.Checkpoint) -> Duration { 1ms * (checkpoint().since - began.since) }
-
-// This lets a test leave out the time that its sends take.
-fn wait_until(began: scenarios.Checkpoint, elapsed: Duration) { wait(elapsed - time_since(began)) }
-
-// A line takes up to 10 ms to reach the server.
-fn is_about(ms: Int, expected: Duration) -> Bool { (1ms * ms - expected).abs() <= 10ms }
-
-fn spell(live: [Text], station: Str) -> Int { field(live, "station {station}", "spell") }
-
 fn has_warning(live: [Text]) -> Bool { live.any(line => line.starts_with("clock_warning ")) }
 
 // Wash works for 15 real seconds, and for the last 10 of them etch works and the robot is blocked.
@@ -1059,12 +978,6 @@ test "a clock that was briefly a year ahead leaves no trace, even after a restar
     expect is_about(spell(restarted, "wash"), 15s) and is_about(spell(restarted, "etch"), 10s)
   })
 }
-
-fn shown_time(live: [Text]) -> Moment {
-  time.parse(live[0].trim_prefix("now ")) else panic("no time in {live[0]}")
-}
-
-fn machine_time() -> Moment { Moment.from_ms(checkpoint().at) }
 
 // An error either way, or none. Each is well clear of the limits of 5 s, 30 s and 24 hours.
 fn draw_clock_error(edit rng: random.Rng, largest: Duration) -> Duration {
@@ -1293,45 +1206,6 @@ test "a station whose timeout is lengthened is still told of an error, and can't
 
 // ## Areas
 
-fn on_first_day(time_of_day: Str) -> Moment {
-  time.parse("2027-03-01T{time_of_day}+08:00") else panic("not a time: {time_of_day}")
-}
-
-fn set_clock(time_of_day: Str) { move_clock(on_first_day(time_of_day) - machine_time()) }
-
-// Goes on to a time of day on 1 March. Any whole minutes are skipped.
-fn wait_for(time_of_day: Str) {
-  goal = on_first_day(time_of_day)
-  move_clock(1m * ((goal - machine_time()).seconds() / 60))
-  wait(goal - machine_time())
-}
-
-fn report_at(time_of_day: Str, reports: [(Str, Str)]) {
-  wait_for(time_of_day)
-  _ = tasks.map(reports, ((station, line)) => report(station, line))
-}
-
-fn connect_all(stations: [Str]) { _ = tasks.map(stations, station => connect(station)) }
-
-// Returns the error that a planner's question gets.
-fn refusal(query: Str) -> Text {
-  reply = send("planner", "PLANNER {planner_token}\n{query}")
-  scenarios.close("planner")
-  reply.strip_prefix("OK\nERR ") else panic("{query} got {reply}")
-}
-
-// A furnace has the longest spell, and a broken etcher holds up everything else.
-fn break_etch_beside_furnace() {
-  expect send("furnace", "STATION furnace {station_token}\nBUSY") == "OK\nOK"
-  connect_all(["stocker", "robot", "etch", "wash"])
-  report_at("17:00:10", [
-    ("etch", "BROKEN"),
-    ("robot", "BLOCKED etch"),
-    ("stocker", "BLOCKED"),
-    ("wash", "STARVED"),
-  ])
-}
-
 test "NOW names each area's bottleneck, and an area's live view has just its own stations" {
   with_server(furnace_factory, main_in_whole_seconds, () => {
     break_etch_beside_furnace()
@@ -1355,11 +1229,6 @@ test "NOW names each area's bottleneck, and an area's live view has just its own
       "station furnace busy spell=20",
     ]
   })
-}
-
-fn lock_robot_and_etch() {
-  connect_all(["robot", "etch", "wash", "furnace"])
-  report_at("17:01:00", [("robot", "BLOCKED etch"), ("etch", "BLOCKED"), ("furnace", "STARVED")])
 }
 
 test "a gridlock is shown whole in the live view of each area that it reaches" {
@@ -1431,43 +1300,6 @@ test "a factory of 5,000 stations starts with 100 areas, but not with 101" {
 }
 
 // ## An area's shifts
-
-fn hang_up_at(time_of_day: Str, stations: [Str]) {
-  wait_for(time_of_day)
-  _ = tasks.map(stations, station => scenarios.close(station))
-  wait(6s)  // for the counting
-}
-
-// A report without its heading. The date of 1 March, the offset and a fraction of 0 are left out.
-fn brief(query: Str) -> List<Text> {
-  ask(query)[1..]
-    .map(line => line.replace("2027-03-01T", "").replace("+08:00", "").replace(".000", ""))
-}
-
-fn starting(lines: [Text], prefix: Str) -> List<Text> {
-  lines.filter(line => line.starts_with(prefix))
-}
-
-fn play_breakdown() {
-  break_etch_beside_furnace()
-  report_at("17:00:30", [("robot", "BUSY"), ("etch", "STARVED")])
-  report_at("17:00:35", [("wash", "BUSY")])
-  hang_up_at("17:00:45", ["stocker", "robot", "etch", "wash", "furnace"])
-}
-
-fn play_gridlock() {
-  lock_robot_and_etch()
-  report_at("17:01:10", [("etch", "BUSY"), ("wash", "STARVED")])
-  hang_up_at("17:01:15", ["robot", "etch", "wash", "furnace"])
-}
-
-fn play_change_of_shift() {
-  wait_for("21:59:30")
-  connect_all(["furnace", "wash"])
-  report_at("21:59:40", [("furnace", "BUSY")])
-  report_at("21:59:50", [("wash", "BUSY")])
-  hang_up_at("22:00:20", ["furnace", "wash"])
-}
 
 test "an area's report has its own bottlenecks, and the stations that held it up" {
   with_server(furnace_factory, main_in_whole_seconds, () => {
@@ -1550,29 +1382,6 @@ test "an area's report has only zeros for a shift that the counting hasn't reach
   })
 }
 
-// The periods cover as much of the shift as has been counted, and the totals agree with them and
-// with each other.
-fn expect_area_adds_up(lines: [Text]) {
-  expect_periods_cover(lines)
-
-  var named_for = Map<Text, Int>()
-  for line in starting(lines, "bottleneck ") {
-    (from, to) = span_of([line])
-    named_for.get_or_insert(line.words().list()[3], 0) += (to - from).ms()
-  }
-
-  var idle = 0
-  for line in starting(lines, "station ") {
-    expect field([line], "station", "as_bottleneck")
-      == (named_for.get(line.words().list()[1]) else 0)
-    idle += field([line], "station", "starved") + field([line], "station", "blocked")
-  }
-
-  held_up = starting(lines, "held_up_by ").sum(line => field([line], "held_up_by", "idle"))
-  other = ["gridlock", "unknown", "outside", "circle"].sum(name => field(lines, "other_idle", name))
-  expect held_up + other == idle
-}
-
 test "an area's report of several pages is as of when it was asked for, and lists each line once" {
   with_server(furnace_factory, main_that_compacts, () => {
     finish_first_shift()
@@ -1644,14 +1453,6 @@ test "whatever fails while a shift is being finished, its areas are counted once
 }
 
 // ## Areas, when the factory file changes
-
-fn stations_in(lines: [Text]) -> List<Text> {
-  starting(lines, "station ").map(line => Text(line.words().list()[1]))
-}
-
-fn first_area_reports() -> List<List<Text>> {
-  ["transport", "wet", "diffusion"].map(area => ask("AREA {area} {first_shift}"))
-}
 
 test "a move shows live at once and in reports from the next shift, and a new station joins at once" {
   with_server(furnace_factory, main_in_whole_seconds, () => {
@@ -1994,16 +1795,6 @@ test "data with no saved schedule opens, and the reports that it left waiting ar
 }
 
 // ## A stalled disk
-
-// Sends a line whose reply has to wait for the disk.
-fn send_unanswered(connection: Str, line: Str) {
-  expect write_bytes(connection, "{line}\n", 50ms).bytes().is_empty()
-}
-
-// What has arrived on a connection, or is the first to in this time.
-fn heard(connection: Str, timeout: Duration = 10ms) -> Text {
-  write_bytes(connection, "", timeout).bytes().utf8_lossy()
-}
 
 // The stations report at 17:00:00, and wash is busy from a second later.
 fn begin_with(reports: [(Str, Str)]) {
