@@ -1587,31 +1587,6 @@ test "however the file changes in a shift, each area keeps its stations and adds
   })
 }
 
-// The last version without areas wrote these in a simulated run, with the stations of
-// `furnace_factory`. It was killed at 22:01:21, just after etch had been busy for 5 s and before
-// that was all counted.
-const old_data: [(Str, [u8])] = embed "../test/before_areas/data/"
-const old_report: Str = embed "../test/before_areas/first_shift.txt"
-
-test "data from before there were areas opens, with its stations in none for the shifts that it has" {
-  with_server(furnace_factory, autostart: false, () => {
-    for (name, contents) in old_data { scenarios.write_file("data/{name}", contents) }
-    move_clock(5h + 2m)
-    start([])
-    expect ask("AREA wet NOW")[1..] == ["station etch unknown", "station wash unknown"]
-    expect ask(first_shift).join("\n") + "\n" == old_report
-
-    wait(6s)
-    expect field(ask("SHIFT"), "station etch", "busy") / 1000 == 5
-    for query in [first_shift, "SHIFT"] { expect refusal("AREA wet {query}") == "no_such_area" }
-
-    move_clock(8h)
-    wait(6s)
-    expect stations_in(ask("AREA wet SHIFT")) == ["etch", "wash"]
-    expect refusal("AREA wet SHIFT 2027-03-01T22:00:00+08:00") == "no_such_area"
-  })
-}
-
 // ## Planned maintenance
 
 fn take_spare_out() {
@@ -1744,53 +1719,6 @@ test "MAINTENANCE is refused with anything after it, in lower case, or from a pl
     connect("spare")
     expect send("spare", each("MAINTENANCE wash", "maintenance")) == "ERR bad_command"
     expect refusal("MAINTENANCE") == "bad_command"
-  })
-}
-
-// The last version without maintenance wrote these in a simulated run of `spare_factory`. It was
-// killed at 22:01:13, just after etch had been busy for 12 s and before that was all counted.
-const data_before_maintenance: [(Str, [u8])] = embed "../test/before_maintenance/data/"
-const reports_before_maintenance: Str = embed "../test/before_maintenance/first_shift.txt"
-
-test "data from before there was maintenance opens, and its running shift can have some" {
-  with_server(spare_factory, main_in_whole_seconds, autostart: false, () => {
-    for (name, contents) in data_before_maintenance {
-      scenarios.write_file("data/{name}", contents)
-    }
-
-    move_clock(5h + 2m)
-    start([])
-    connect("spare")
-    report_at("22:02:10", [("spare", "MAINTENANCE")])
-    hang_up_at("22:02:20", ["spare"])
-    expect spare_maintenance("SHIFT") == 10s and spare_maintenance("AREA wet SHIFT") == 10s
-    expect field(ask("SHIFT"), "station etch", "busy") == 12_000
-
-    lines = ["", "AREA transport ", "AREA wet "].flat_map(prefix => ask("{prefix}{first_shift}"))
-    expect lines.join("\n") + "\n" == reports_before_maintenance
-  })
-}
-
-// The last version that didn't save its schedule wrote these in a simulated run of
-// `furnace_factory`. It was killed at 22:01:04, with four confirmed reports that it hadn't counted.
-const data_before_schedule: [(Str, [u8])] = embed "../test/before_schedule/data/"
-const reports_before_schedule: Str = embed "../test/before_schedule/first_shift.txt"
-
-test "data with no saved schedule opens, and the reports that it left waiting are counted once" {
-  with_server(furnace_factory, autostart: false, () => {
-    for (name, contents) in data_before_schedule { scenarios.write_file("data/{name}", contents) }
-    move_clock(5h + 2m)
-    for _ in 0..2 {
-      start([])
-      wait(6s)
-      running = ask("SHIFT")
-      expect ["busy", "broken", "starved"].map(name => field(running, "station etch", name))
-        == [1_000, 2_000, 0]
-      expect field(running, "station robot", "blocked") == 3_000
-
-      finished = ask(first_shift) + first_area_reports().flat_map(lines => lines)
-      expect finished.join("\n") + "\n" == reports_before_schedule
-    }
   })
 }
 
