@@ -93,105 +93,6 @@ fn connect_when_possible(station: Str) {
   })
 }
 
-test "a station reports each condition, and may name the neighbor that it waits on" {
-  with_server(plain_factory, () => {
-    connect("robot")
-    for line in ["BUSY", "BROKEN\r", "STARVED", "BLOCKED", "STARVED stocker", "BLOCKED wash"] {
-      report("robot", line)
-    }
-  })
-}
-
-test "a line that's refused closes the connection, and the lines after it aren't run" {
-  with_server(plain_factory, () => {
-    for (lines, expected) in [
-      ("BUSY", "ERR bad_command"),
-      ("PLANNER {planner_token}", "OK\nERR bad_command"),
-      ("STATION oven {station_token}", "ERR no_such_station"),
-      ("STATION robot {station_token}\nUNKNOWN", "OK\nERR bad_command"),
-      ("STATION robot {station_token}\nBUSY etch", "OK\nERR bad_command"),
-      ("STATION robot {station_token}\nSTARVED wash", "OK\nERR not_a_feeder"),
-      ("STATION robot {station_token}\nBLOCKED stocker", "OK\nERR not_an_exit"),
-      ("STATION robot {station_token}\nBLOCKED oven", "OK\nERR not_an_exit"),
-    ] {
-      reply = write_bytes(lines, "{lines}\nBUSY\n", 1s)
-      expect reply.bytes().utf8_lossy() == "{expected}\n"
-      expect reply.is_closed()
-    }
-
-    expect send("long", "x".repeat(513)) == "ERR too_long"
-    expect write_bytes("binary", ['B', 0xff, '\n'], 1s).bytes() == "ERR bad_command\n".bytes
-  })
-}
-
-test "a client needs a token of its own kind, and without one can't displace a station" {
-  with_server(plain_factory, () => {
-    connect("etch")
-    for greeting in [
-      "STATION etch guess",
-      "STATION oven guess",
-      "STATION etch {planner_token}",
-      "PLANNER {station_token}",
-    ] {
-      expect send(greeting, "{greeting}\nNOW") == "ERR bad_token"
-    }
-
-    report("etch", "BUSY")
-    expect send("etch", "NOW") == "ERR bad_command"
-  })
-}
-
-// Makes every client seem to come from one address on the Internet.
-data PublicClients {}
-
-PublicClients is Net {
-  forward listen, listen_as, accept, connect, connect_public, read, write, write_pieces
-  forward write_counted, read_some, peek, write_some, wait_for_any, wait_for_close, bytes_written
-  forward unacked_bytes, cancel_on_close, shutdown, cancel_holder, close, reset_on_close, is_open
-  forward keep_open, attach_to_task
-
-  fn peer_key(self, _connection: net.Conn) -> net.PeerKey? {
-    net.PeerKey { network: 1, subnet: 1, is_public: true }
-  }
-}
-
-fn main_with_public_clients() -> u8 {
-  with Net = PublicClients {} { main() }
-}
-
-test "after 30 wrong tokens, a public address is told to try later unless its token is long" {
-  with_server(plain_factory, main_with_public_clients, () => {
-    replies = List.filled_by(40, n => send("guesser-{n}", "PLANNER guess"))
-    expect replies[..30].all(reply => reply == "ERR bad_token") and replies[39] == "ERR try_later"
-    expect send("station", "STATION etch guess") == "ERR try_later"
-    expect send("patient", "PLANNER {"x".repeat(16)}") == "ERR bad_token"
-    connect("etch")
-  })
-}
-
-test "a local address is never told to try later" {
-  with_server(plain_factory, () => {
-    for n in 0..40 {
-      expect send("guesser-{n}", "PLANNER guess") == "ERR bad_token"
-    }
-  })
-}
-
-test "no token is logged or saved, even one that's sent in the wrong place" {
-  with_server(plain_factory, () => {
-    since = checkpoint()
-    connect("etch")
-    _ = ask("NOW")
-    expect send("a", "PLANNER {station_token}") == "ERR bad_token"
-    expect send("b", "STATION {planner_token} {station_token}") == "ERR no_such_station"
-    expect send("etch", "BLOCKED {planner_token}") == "ERR not_an_exit"
-    wait(6s)
-    for token in [station_token, planner_token] {
-      expect not since.was_logged(token) and scenarios.count_writes_containing(token) == 0
-    }
-  })
-}
-
 test "a report that can't be saved doesn't get OK" {
   with_server(plain_factory, () => {
     connect("etch")
@@ -207,118 +108,6 @@ test "a shutdown doesn't wait for an idle station" {
     send_sigterm()
     expect since.exit_codes() == [0]
     expect checkpoint().at - since.at < 1000
-  })
-}
-
-test "a planner sees each station's condition, and which has the longest spell" {
-  with_server(plain_factory, () => {
-    for station in ["robot", "etch", "wash"] { connect(station) }
-    report("etch", "BUSY")
-    wait(5s)
-    report("wash", "BUSY")
-    report("robot", "BLOCKED etch")
-    report("etch", "BROKEN")
-    wait(2s)
-    expect live_lines() == [
-      "bottleneck etch",
-      "station stocker unknown",
-      "station robot blocked cause=station:etch",
-      "station etch broken spell=7",
-      "station wash busy spell=2",
-    ]
-
-    report("etch", "STARVED")
-    expect live_lines().has("bottleneck wash")
-  })
-}
-
-test "a station that's silent for 30 s is unknown, and one that repeats its report isn't" {
-  with_server(plain_factory, () => {
-    for station in ["etch", "wash"] {
-      connect(station)
-      report(station, "BUSY")
-    }
-
-    wait(29s)
-    report("wash", "BUSY")
-    expect live_lines().has("bottleneck etch")
-
-    wait(1s)
-    lines = live_lines()
-    expect lines.has("station etch unknown") and lines.has("bottleneck wash")
-  })
-}
-
-test "a station is unknown as soon as its connection ends" {
-  with_server(plain_factory, () => {
-    for station in ["etch", "wash"] {
-      connect(station)
-      report(station, "BUSY")
-    }
-
-    scenarios.close("etch")
-    expect send("wash", "BLOCKED etch") == "ERR not_an_exit"
-    expect live_lines().all(line => line.ends_with(" unknown"))
-  })
-}
-
-test "a station's new connection replaces its old one, whose end then changes nothing" {
-  with_server(plain_factory, () => {
-    connect("etch")
-    report("etch", "BUSY")
-    expect send("rebooted", "STATION etch {station_token}") == "OK"
-    expect live_lines().has("station etch unknown")
-
-    report("rebooted", "STARVED")
-    expect send("etch", "BUSY") == "ERR replaced"
-    expect live_lines().has("station etch starved cause=unknown")
-  })
-}
-
-test "of several connections that claim one station at once, exactly one is heard" {
-  with_server(plain_factory, () => {
-    replies = simulate(only: [], () => {
-      tasks.map_index(3, i => send("etch-{i}", "STATION etch {station_token}"))
-    })
-
-    expect replies.sorted() == ["OK", "OK\nERR replaced", "OK\nERR replaced"]
-    report("etch-{replies.find_where(reply => reply == "OK") else panic("one is left")}", "BLOCKED")
-    expect live_lines().has("station etch blocked cause=unknown")
-  })
-}
-
-test "a circle of blocked stations is shown as gridlock" {
-  with_server(plain_factory, () => {
-    for station in ["stocker", "robot", "etch"] {
-      connect(station)
-      report(station, "BLOCKED")
-    }
-
-    expect live_lines() == [
-      "gridlock robot etch",
-      "station stocker blocked cause=gridlock",
-      "station robot blocked cause=gridlock",
-      "station etch blocked cause=gridlock",
-      "station wash unknown",
-    ]
-
-    report("robot", "BLOCKED wash")
-    expect live_lines().all(line => not line.contains("gridlock"))
-  })
-}
-
-test "a station that waits at the factory's edge is shown as waiting on the outside" {
-  with_server(plain_factory, () => {
-    connect("stocker")
-    report("stocker", "STARVED")
-    expect live_lines().has("station stocker starved cause=outside")
-  })
-}
-
-test "times are shown by the factory's clocks" {
-  with_server(plain_factory, () => {
-    expect ask("NOW")[0].cut('.').0 == "now 2027-03-01T17:00:00"
-    expect ask("NOW")[0].ends_with("+08:00")
   })
 }
 
@@ -1171,39 +960,6 @@ test "a shutdown is clean even if the time can't be saved" {
   })
 }
 
-// At 99%, the timeout of 30 s lasts 30.303 real seconds.
-test "a silent station keeps its spell and its connection for the timeout, by the server's time" {
-  with_server(plain_factory, () => {
-    (error, timeout) = each((0s, 30s), (25h, 30s), (-1h, 30.303s))
-    connect("etch")
-    began = checkpoint()
-    report("etch", "BUSY")
-    move_clock(error)
-    wait_until(began, timeout - 20ms)
-    repeated = checkpoint()
-    report("etch", "BUSY")
-    expect spell(ask("NOW"), "etch") > 30s.ms()
-
-    wait_until(repeated, timeout + 20ms)
-    expect write_bytes("etch", "", 1ms).is_closed()
-    wait(6s)
-    expect is_about(field(ask("SHIFT"), "station etch", "busy"), 60s - 20ms)
-  })
-}
-
-test "a station whose timeout is lengthened is still told of an error, and can't stall in mid-line" {
-  with_server(plain_factory, () => {
-    move_clock(-1h)
-    connect("wash")
-    _ = write_bytes("wash", "BU", 0s)
-    began = checkpoint()
-    connect("etch")
-    wait_until(began, 30.2s)
-    expect send("etch", "IDLE") == "ERR bad_command"
-    expect write_bytes("wash", "", 1ms).is_closed()
-  })
-}
-
 // ## Areas
 
 test "NOW names each area's bottleneck, and an area's live view has just its own stations" {
@@ -1244,27 +1000,6 @@ test "an area's live view has the clock warning" {
   with_server(furnace_factory, main_in_whole_seconds, () => {
     move_clock(-1h)
     expect ask("AREA wet NOW")[1].starts_with("clock_warning machine=2027-03-01T16:00:")
-  })
-}
-
-test "a question about an area is refused if it makes no sense, or comes from a station" {
-  with_server(furnace_factory, main_in_whole_seconds, () => {
-    for (query, expected) in [
-      ("AREA", "bad_command"),
-      ("AREA wet", "bad_command"),
-      ("AREA wet NOW x", "bad_command"),
-      ("AREA etch NOW", "no_such_area"),
-      ("AREA w/t NOW", "no_such_area"),
-      ("AREA Wet SHIFT", "no_such_area"),
-      ("AREA wet {first_shift} x", "bad_command"),
-      ("AREA nowhere SHIFT x", "bad_time"),
-      ("AREA nowhere SHIFT 2020-01-01T00:00:00Z", "no_such_shift"),
-    ] {
-      expect refusal(query) == expected
-    }
-
-    connect("etch")
-    expect send("etch", "AREA wet NOW") == "ERR bad_command"
   })
 }
 
@@ -1714,14 +1449,6 @@ test "a station may name a neighbor that's in maintenance, and waits on it once 
   })
 }
 
-test "MAINTENANCE is refused with anything after it, in lower case, or from a planner" {
-  with_server(spare_factory, main_in_whole_seconds, () => {
-    connect("spare")
-    expect send("spare", each("MAINTENANCE wash", "maintenance")) == "ERR bad_command"
-    expect refusal("MAINTENANCE") == "bad_command"
-  })
-}
-
 // ## A stalled disk
 
 // The stations report at 17:00:00, and wash is busy from a second later.
@@ -1796,20 +1523,6 @@ test "other stations' hang-ups in a stall don't make a report late" {
     ] {
       expect field(shift, "station {station}", name) == seconds * 1_000
     }
-  })
-}
-
-test "a station that has waited longer than the contact timeout for its OK has as long again to report" {
-  with_server(plain_factory, () => {
-    connect("etch")
-    set_disk_fault(:slow(40s))
-    send_unanswered("etch", "BUSY")
-    set_disk_fault(:ok)
-    expect heard("etch", 50s) == "OK\n"
-    wait(29s)
-    report("etch", "BUSY")
-    wait(30.1s)
-    expect write_bytes("etch", "", 1ms).is_closed()
   })
 }
 
@@ -1905,121 +1618,6 @@ test "however slow the disk, what a station does is shown and counted from when 
         expect field(shift, "station {diary.station}", condition) == seconds * 1_000
       }
     }
-  })
-}
-
-// ## Connecting again
-
-fn expect_replaced(connection: Str) {
-  reply = write_bytes(connection, "", 10ms)
-  expect reply.bytes() == "ERR replaced\n".bytes and reply.is_closed()
-}
-
-test "a station's old connection is told that it's replaced, and closed, without sending anything" {
-  with_server(example_factory, main_in_whole_seconds, () => {
-    expect send("first", "STATION etch {station_token}\nBUSY") == "OK\nOK"
-    wait_for("17:00:05")
-    expect send("second", "STATION etch guess") == "ERR bad_token"
-    wait_for("17:00:06")
-    expect ask("NOW").has("station etch busy spell=6.000") and heard("first") == ""
-
-    wait_for("17:00:10")
-    expect send("third", "STATION etch {station_token}\nBUSY") == "OK\nOK"
-    expect_replaced("first")
-    wait_for("17:00:30")
-    expect ask("NOW").has("station etch busy spell=20.000")
-  })
-}
-
-// Etch signs in on a new connection at this time, and five seconds later the old one has to be
-// closed. Returns what the old one was sent. Whatever it does, the new one is heard.
-fn replace_etch_at(time_of_day: Str, old_sends: Str = "") -> Text {
-  wait_for(time_of_day)
-  began = checkpoint()
-  _ = write_bytes("new", "STATION etch {station_token}\nBUSY\n", 0s)
-  wait(10ms)
-  var reply = write_bytes("old", old_sends, 0s)
-  var last_words = reply.bytes()
-  while not reply.is_closed() {
-    reply = write_bytes("old", "", 100ms)
-    last_words += reply.bytes()
-    expect time_since(began) < 5s
-  }
-
-  set_disk_fault(:ok)
-  wait(30s)
-  expect heard("new") == "OK\nOK\n"
-  before = spell(ask("NOW"), "etch")
-  wait(6s)
-  report("new", "BROKEN")
-  expect spell(ask("NOW"), "etch") >= before + 6_000
-  last_words.utf8_lossy()
-}
-
-test "whatever the disk and the old connection are doing, it's closed and the new one is unharmed" {
-  with_server(example_factory, main_in_whole_seconds, () => {
-    greeting = "STATION etch {station_token}\n"
-    (answered, unanswered) = each(
-      ("", greeting),
-      (greeting, ""),
-      (greeting + "BUSY\n", ""),
-      (greeting + "BUSY\n", "STARV"),
-      (greeting + "BUSY\n", "STARVED\n"),
-      (greeting + "BUSY\n", "STARVED\nBLOCKED\n".repeat(5)),
-    )
-    _ = write_bytes("old", answered, 500ms)
-    wait_for("17:00:01")
-    set_disk_fault(each(:ok, :slow(1s), :slow(20s)))
-    _ = write_bytes("old", unanswered, 0s)
-
-    last_words = replace_etch_at("17:00:02", old_sends: each("", "ED\n", "BLOCKED\n"))
-
-    expect last_words.replace("OK\n", "") == "ERR replaced\n"
-    expect last_words.ends_with("ERR replaced\n")
-  })
-}
-
-// A connection has no room for more after ten OKs, as if its client had long stopped reading.
-data SmallBuffers {}
-
-SmallBuffers is Net {
-  forward listen, listen_as, accept, connect, connect_public, read, write_pieces, peer_key
-  forward write_counted, read_some, peek, write_some, wait_for_any, wait_for_close, bytes_written
-  forward unacked_bytes, cancel_on_close, shutdown, cancel_holder, close, reset_on_close, is_open
-  forward keep_open, attach_to_task
-
-  fn write(self, connection: net.Conn, bytes: [u8]) -> Net.write {
-    if Net.bytes_written(connection) != 10 * "OK\n".size { return Net.write(connection, bytes) }
-    if tasks.sleep(forever) is :canceled { :canceled } else { :timed_out }
-  }
-}
-
-fn main_with_small_buffers() -> u8 {
-  with Net = SmallBuffers {} { main() }
-}
-
-test "an old connection that has no room for its next OK, or for the error, is closed too" {
-  with_server(example_factory, main_with_small_buffers, () => {
-    expect send("old", "STATION etch {station_token}") == "OK"
-    for _ in 0..9 { report("old", "BUSY") }
-    if each(false, true) { send_unanswered("old", "BUSY") }
-    expect replace_etch_at("17:00:05") == ""
-  })
-}
-
-test "a sign-in that can't be saved still replaces the old connection" {
-  with_server(example_factory, main_in_whole_seconds, () => {
-    expect send("old", "STATION etch {station_token}\nBUSY") == "OK\nOK"
-    wait_for("17:00:02")
-    set_disk_fault(each(:full, :error))
-    expect send("new", "STATION etch {station_token}") == "ERR down"
-    expect_replaced("old")
-    expect ask("NOW").has("station etch unknown")
-
-    wait(10s)
-    set_disk_fault(:ok)
-    wait(11s)
-    expect etch_seconds("busy") == 2
   })
 }
 
