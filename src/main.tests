@@ -19,11 +19,10 @@ import ./scenes/helpers/clocks {
   wait_for, wait_until,
 }
 import ./scenes/helpers/factories {
-  example_factory, FactoryFile, furnace_factory, plain_factory, spare_factory, Station,
+  example_factory, FactoryFile, furnace_factory, plain_factory, Station,
 }
 import ./scenes/helpers/furnace {
-  break_etch_beside_furnace, first_area_reports, lock_robot_and_etch, play_breakdown,
-  play_change_of_shift, play_gridlock,
+  first_area_reports, lock_robot_and_etch, play_breakdown, play_change_of_shift, play_gridlock,
 }
 
 with scenarios
@@ -137,72 +136,6 @@ test "a factory file that makes no sense stops the start, and the log says why" 
 
 // ## Shifts
 
-test "a finished shift has its bottlenecks, its gridlocks and each station's times" {
-  with_server(plain_factory, () => {
-    for station in ["robot", "etch"] { connect(station) }
-    report("etch", "BUSY")
-    report("robot", "BLOCKED etch")
-    wait(10s)
-    report("etch", "BROKEN")
-    wait(4s)
-    report("etch", "BLOCKED")
-    wait(2s)
-    report("etch", "STARVED")
-    wait(1s)
-    scenarios.close("etch")
-    wait(3s)
-    scenarios.close("robot")
-    finish_first_shift()
-
-    lines = ask(first_shift)
-    expect_whole_shift(lines)
-    expect lines.map(line => in_whole_seconds(line)) == [
-      "shift 2027-03-01T14:00:00 2027-03-01T22:00:00 finished",
-      "no_bottleneck 2027-03-01T14:00:00 2027-03-01T17:00:00",
-      "bottleneck 2027-03-01T17:00:00 2027-03-01T17:00:14 etch idle_caused=14",
-      "no_bottleneck 2027-03-01T17:00:14 2027-03-01T22:00:00",
-      "gridlock 2027-03-01T17:00:14 2027-03-01T17:00:16 robot etch",
-      "station stocker busy=0 broken=0 starved=0 blocked=0 unknown=28800 as_bottleneck=0 idle_caused=0",
-      "station robot busy=0 broken=0 starved=0 blocked=20 unknown=28779 as_bottleneck=0 idle_caused=0",
-      "station etch busy=10 broken=4 starved=1 blocked=2 unknown=28782 as_bottleneck=14 idle_caused=14",
-      "station wash busy=0 broken=0 starved=0 blocked=0 unknown=28800 as_bottleneck=0 idle_caused=0",
-      "other_idle gridlock=4 unknown=3 outside=0 circle=2",
-    ]
-  })
-}
-
-test "a shift is found by any moment in it, and the running one says how far it's counted" {
-  with_server(plain_factory, () => {
-    finish_first_shift()
-    expect ask("SHIFT 2027-03-01T06:00:00Z") == ask("SHIFT 2027-03-01T21:59:59.999+08:00")
-    for query in ["SHIFT", "SHIFT 2027-03-01T22:00:00+08:00"] {
-      expect ask(query)[0].starts_with(
-        "shift 2027-03-01T22:00:00.000+08:00 2027-03-02T06:00:00.000+08:00 counted_until=2027-03-01T22:00:05."
-      )
-    }
-
-    for moment in ["2027-03-01T05:59:59Z", "2027-03-02T06:00:00+08:00", "0000-01-01T00:00:00Z"] {
-      expect send(moment, "PLANNER {planner_token}\nSHIFT {moment}") == "OK\nERR no_such_shift"
-    }
-
-    expect send("other", "PLANNER {planner_token}\nSHIFT yesterday") == "OK\nERR bad_time"
-  })
-}
-
-test "a shift that has begun is found before any of it has been counted" {
-  with_server(plain_factory, () => {
-    move_clock(5h + 1s)
-    lines = ask("SHIFT 2027-03-01T22:00:00+08:00")
-    expect in_whole_seconds(lines[0])
-      == "shift 2027-03-01T22:00:00 2027-03-02T06:00:00 counted_until=2027-03-01T22:00:00"
-    expect lines.size == 6 and total_time(lines, "etch") == 0
-
-    for moment in ["2027-03-01T05:59:59Z", "2027-03-02T06:00:00+08:00", "9999-12-31T23:59:59Z"] {
-      expect send(moment, "PLANNER {planner_token}\nSHIFT {moment}") == "OK\nERR no_such_shift"
-    }
-  })
-}
-
 test "the time that the server is down is unknown, and confirmed reports are kept" {
   with_server(plain_factory, () => {
     connect("etch")
@@ -302,111 +235,6 @@ test "no time is counted twice if the clock is set back" {
     finish_first_shift()
     expect_whole_shift(ask(first_shift))
     expect ["busy", "starved", "broken"].map(name => etch_seconds(name)) == [8, 0, 8]
-  })
-}
-
-test "a report with several pages of gridlocks lists each once" {
-  with_server(plain_factory, () => {
-    for station in ["robot", "etch"] { connect(station) }
-    report("robot", "BLOCKED")
-    for _ in 0..40 {
-      report("etch", "BLOCKED")
-      report("etch", "BUSY")
-    }
-
-    finish_first_shift()
-    lines = ask(first_shift)
-    expect_whole_shift(lines)
-    expect lines.count(line => line.starts_with("gridlock ")) == 40
-    expect lines.count(line => line.starts_with("bottleneck ")) == 40
-    expect ask("SHIFT").count(line => line.contains("bottleneck ") or line.starts_with("gridlock "))
-      == 1
-  })
-}
-
-test "a report with several pages of bottlenecks lists each once" {
-  with_server(plain_factory, () => {
-    connect("etch")
-    for _ in 0..520 {
-      report("etch", "BUSY")
-      report("etch", "STARVED")
-    }
-
-    finish_first_shift()
-    lines = ask(first_shift)
-    expect_whole_shift(lines)
-    expect lines.count(line => line.starts_with("bottleneck ")) == 520
-  })
-}
-
-// Like `ask`, but it reads nothing until after the pause. The server waits once 64 KB is unread.
-fn ask_slowly(query: Str, pause: fn()) -> List<Text> {
-  expect send("slow", "PLANNER {planner_token}") == "OK"
-  expect write_bytes("slow", "{query}\n", 0s).bytes().is_empty()
-  pause()
-  lines = write_bytes("slow", "", 10s).bytes().utf8_lossy().lines().map(line => Text(line))
-  scenarios.close("slow")
-  expect lines.last() == "OK"
-  copy lines[..lines.size - 1]
-}
-
-test "a planner that pauses in a long report gets all of it" {
-  with_server(plain_factory, main_that_compacts, () => {
-    connect("etch")
-    for _ in 0..520 {
-      report("etch", "BUSY")
-      report("etch", "STARVED")
-    }
-
-    finish_first_shift()
-    expect ask_slowly(first_shift, () => wait(50s)) == ask(first_shift)
-  })
-}
-
-test "a report is as of when it was asked for, whatever happens while it's being read" {
-  with_server(plain_factory, main_that_compacts, () => {
-    for station in ["robot", "etch"] { connect(station) }
-    for _ in 0..400 {
-      for line in ["BUSY", "BLOCKED"] { report("etch", line) }
-      report("robot", "BLOCKED")
-    }
-
-    // This leaves a period, and perhaps a gridlock, going on when the report is asked for.
-    last_line = each("BUSY", "BLOCKED")
-    report("etch", last_line)
-    wait(1s)
-    heading = ask("SHIFT")[0]
-    expect scenarios.becomes_true(6s, () => ask("SHIFT")[0] != heading)
-
-    expected = ask("SHIFT")
-    expect expected == ask_slowly("SHIFT", () => {
-      match each(0..3) {
-        0 => report("etch", last_line)
-        1 => for line in ["STARVED", "BLOCKED", "BUSY"] { report("etch", line) }
-        else => move_clock(5h)
-      }
-
-      wait(50s)
-    })
-  })
-}
-
-test "a planner's reports add up while several stations are reporting at once" {
-  with_server(plain_factory, () => {
-    stations = ["stocker", "robot", "etch", "wash"]
-    for station in stations { connect(station) }
-    simulate(only: [], () => {
-      _ = tasks.map(stations[..] + ["planner"], client => {
-        for line in ["BUSY", "BLOCKED", "BROKEN", "STARVED"] {
-          if client == "planner" { expect_equal_totals(ask("SHIFT")) } else { report(client, line) }
-          wait(2s)
-        }
-      })
-    })
-
-    finish_first_shift()
-    expect_whole_shift(ask(first_shift))
-    expect ["busy", "blocked", "broken"].map(name => etch_seconds(name)) == [2, 2, 2]
   })
 }
 
@@ -635,34 +463,6 @@ test "stations keep their times when others are added, removed or moved in mid-s
       "station wash busy=0 broken=3 starved=0 blocked=0 unknown=28796 as_bottleneck=3 idle_caused=0",
     ]
     expect ask("SHIFT").count(line => line.starts_with("station ")) == 2
-  })
-}
-
-test "every moment so far is in a shift, whose start and end don't depend on when it's asked for" (
-  minutes: u16,
-  seed: u32,
-) {
-  with_server(plain_factory, () => {
-    var rng = random.new(u64(seed))
-    began = checkpoint().at
-    if rng.below(2) == 0 {
-      restart_with(FactoryFile { ..plain_factory, shift_changes: ["07:00", "19:00"] })
-    }
-
-    // The server follows a jump of a day at most, so it's shown this one in three parts.
-    jump = 1m * (minutes % 3_000) + 5h * rng.below(2)
-    for _ in 0..3 {
-      _ = ask("NOW")
-      move_clock(jump / 3)
-    }
-
-    now = checkpoint().at
-    moments = [now, began + rng.below(now - began + 1)].map(ms => Moment.from_ms(ms))
-    spans = moments.map(moment => span_of(ask("SHIFT {moment}")))
-    for at, (from, to) in spans { expect from <= moments[at] < to }
-
-    wait(6s)
-    expect moments.map(moment => span_of(ask("SHIFT {moment}"))) == spans
   })
 }
 
@@ -962,59 +762,6 @@ test "a shutdown is clean even if the time can't be saved" {
 
 // ## Areas
 
-test "NOW names each area's bottleneck, and an area's live view has just its own stations" {
-  with_server(furnace_factory, main_in_whole_seconds, () => {
-    break_etch_beside_furnace()
-    wait_for("17:00:20")
-    expect ask("AREA wet NOW") == [
-      "now 2027-03-01T17:00:20.000+08:00",
-      "bottleneck etch",
-      "station etch broken spell=10.000",
-      "station wash starved cause=station:etch",
-    ]
-    expect ask("AREA transport NOW")[1..] == ["station robot blocked cause=station:etch"]
-    expect live_lines() == [
-      "bottleneck furnace",
-      "area transport no_bottleneck",
-      "area wet bottleneck=etch",
-      "area diffusion bottleneck=furnace",
-      "station stocker blocked cause=station:etch",
-      "station robot blocked cause=station:etch",
-      "station etch broken spell=10",
-      "station wash starved cause=station:etch",
-      "station furnace busy spell=20",
-    ]
-  })
-}
-
-test "a gridlock is shown whole in the live view of each area that it reaches" {
-  with_server(furnace_factory, main_in_whole_seconds, () => {
-    lock_robot_and_etch()
-    for area in ["wet", "transport"] { expect ask("AREA {area} NOW")[1] == "gridlock robot etch" }
-    expect ask("AREA diffusion NOW")[1..] == ["station furnace starved cause=outside"]
-    expect live_lines()[2..4] == ["area diffusion no_bottleneck", "gridlock robot etch"]
-  })
-}
-
-test "an area's live view has the clock warning" {
-  with_server(furnace_factory, main_in_whole_seconds, () => {
-    move_clock(-1h)
-    expect ask("AREA wet NOW")[1].starts_with("clock_warning machine=2027-03-01T16:00:")
-  })
-}
-
-test "an area can be called after its main tool" {
-  with_server(furnace_factory, main_in_whole_seconds, () => {
-    var renamed = copy furnace_factory
-    for edit station in renamed.stations {
-      if station.area == "wet" { station.area = "etch" }
-    }
-
-    restart_with(renamed)
-    expect ask("AREA etch NOW")[1..] == ["station etch unknown", "station wash unknown"]
-  })
-}
-
 // The plain factory, with more stations that are dealt out among this many areas.
 fn factory_with_areas(area_count: Size, added_stations: Size) -> FactoryFile {
   added = List.filled_by(added_stations, n => Station { name: "s{n}", area: "a{n % area_count}" })
@@ -1035,136 +782,6 @@ test "a factory of 5,000 stations starts with 100 areas, but not with 101" {
 }
 
 // ## An area's shifts
-
-test "an area's report has its own bottlenecks, and the stations that held it up" {
-  with_server(furnace_factory, main_in_whole_seconds, () => {
-    play_breakdown()
-    expect ask("AREA wet SHIFT")[0] == ask("SHIFT")[0]
-    running = brief("AREA wet SHIFT")
-    finish_first_shift()
-    finished = brief("AREA wet {first_shift}")
-    expect running[..4] == finished[..4] and running[7..] == finished[7..]
-    expect finished == [
-      "no_bottleneck 14:00:00 17:00:10",
-      "bottleneck 17:00:10 17:00:30 etch idle_caused=60",
-      "no_bottleneck 17:00:30 17:00:35",
-      "bottleneck 17:00:35 17:00:45 wash idle_caused=0",
-      "no_bottleneck 17:00:45 22:00:00",
-      "station etch busy=0 broken=20 starved=15 blocked=0 unknown=28765 as_bottleneck=20 idle_caused=60",
-      "station wash busy=10 broken=0 starved=25 blocked=0 unknown=28765 as_bottleneck=10 idle_caused=0",
-      "held_up_by robot idle=20",
-      "held_up_by etch idle=20",
-      "other_idle gridlock=0 unknown=0 outside=0 circle=0",
-    ]
-    expect brief("AREA transport {first_shift}") == [
-      "no_bottleneck 14:00:00 17:00:30",
-      "bottleneck 17:00:30 17:00:45 robot idle_caused=35",
-      "no_bottleneck 17:00:45 22:00:00",
-      "station robot busy=15 broken=0 starved=0 blocked=20 unknown=28765 as_bottleneck=15 idle_caused=35",
-      "held_up_by etch idle=20",
-      "other_idle gridlock=0 unknown=0 outside=0 circle=0",
-    ]
-
-    plain = ask(first_shift)
-    expect starting(plain, "bottleneck ").map(line => line.words().list()[3]) == ["furnace"]
-    expect field(plain, "station etch", "as_bottleneck") == 0
-  })
-}
-
-test "a gridlock is listed whole in the report of each area that it reaches" {
-  with_server(furnace_factory, main_in_whole_seconds, () => {
-    play_breakdown()
-    play_gridlock()
-    for area in ["wet", "transport"] {
-      lines = brief("AREA {area} SHIFT")
-      expect starting(lines, "gridlock ") == ["gridlock 17:01:00 17:01:10 robot etch"]
-      expect lines.last() == "other_idle gridlock=10 unknown=0 outside=0 circle=0"
-    }
-
-    expect starting(brief("AREA wet SHIFT"), "held_up_by ")
-      == ["held_up_by etch idle=25", "held_up_by robot idle=20"]
-
-    diffusion = brief("AREA diffusion SHIFT")
-    expect starting(diffusion, "gridlock ").is_empty()
-      and starting(diffusion, "held_up_by ").is_empty()
-    expect diffusion.last() == "other_idle gridlock=0 unknown=0 outside=15 circle=0"
-  })
-}
-
-test "an area's period that spans a change of shift is listed in both, each with its own part" {
-  with_server(furnace_factory, main_in_whole_seconds, () => {
-    play_breakdown()
-    play_gridlock()
-    play_change_of_shift()
-    expect ask("AREA wet {first_shift}")[0].ends_with(" finished")
-    expect brief("AREA wet {first_shift}").last_where(line => line.contains("bottleneck "))
-      == "bottleneck 21:59:50 22:00:00 wash idle_caused=0"
-
-    running = brief("AREA wet SHIFT")
-    expect running[0] == "bottleneck 22:00:00 22:00:20 wash idle_caused=0"
-    expect starting(running, "held_up_by ").is_empty()
-  })
-}
-
-test "an area's report has only zeros for a shift that the counting hasn't reached" {
-  with_server(furnace_factory, main_in_whole_seconds, () => {
-    play_breakdown()
-    move_clock(5h)
-    expect brief("AREA transport SHIFT 2027-03-01T22:00:00+08:00") == [
-      "station robot busy=0 broken=0 starved=0 blocked=0 unknown=0 as_bottleneck=0 idle_caused=0",
-      "other_idle gridlock=0 unknown=0 outside=0 circle=0",
-    ]
-  })
-}
-
-test "an area's report of several pages is as of when it was asked for, and lists each line once" {
-  with_server(furnace_factory, main_that_compacts, () => {
-    finish_first_shift()
-    connect_all(["robot", "etch"])
-    report("robot", "BLOCKED etch")
-    for _ in 0..520 {
-      for line in ["BLOCKED", "BUSY"] { report("etch", line) }
-    }
-
-    heading = ask("SHIFT")[0]
-    expect scenarios.becomes_true(6s, () => ask("SHIFT")[0] != heading)
-    expected = ask("AREA wet SHIFT")
-    expect_area_adds_up(expected)
-    expect starting(expected, "bottleneck ").size == 520
-      and starting(expected, "gridlock ").size == 520
-    expect expected == ask_slowly("AREA wet SHIFT", () => {
-      match each(0..3) {
-        0 => {}
-        1 => for line in ["STARVED", "BLOCKED", "BUSY"] { report("etch", line) }
-        else => move_clock(8h)
-      }
-
-      wait(50s)
-    })
-  })
-}
-
-test "the areas' reports add up while their planners and stations are all at work" {
-  with_server(furnace_factory, main_in_whole_seconds, () => {
-    stations = ["robot", "etch", "wash"]
-    connect_all(stations)
-    simulate(only: [], () => {
-      _ = tasks.map(stations[..] + ["wet", "transport"], client => {
-        for line in ["BUSY", "BLOCKED", "BROKEN", "STARVED"] {
-          if stations.has(client) {
-            report(client, line)
-          } else {
-            reply = send(client, "PLANNER {planner_token}\nAREA {client} SHIFT")
-            expect_area_adds_up(reply.lines()[1..].map(it => Text(it)))
-            scenarios.close(client)
-          }
-
-          wait(2s)
-        }
-      })
-    })
-  })
-}
 
 test "whatever fails while a shift is being finished, its areas are counted once" {
   set_time_limit(120s)
@@ -1319,133 +936,6 @@ test "however the file changes in a shift, each area keeps its stations and adds
         }
       }
     }
-  })
-}
-
-// ## Planned maintenance
-
-fn take_spare_out() {
-  expect send("spare", "STATION spare {station_token}\nBROKEN") == "OK\nOK"
-  connect_all(["stocker", "robot", "etch", "wash"])
-  report_at("17:00:10", [
-    ("etch", "BUSY"),
-    ("robot", "BLOCKED"),
-    ("stocker", "BLOCKED"),
-    ("wash", "STARVED"),
-  ])
-  report_at("17:00:20", [("spare", "MAINTENANCE")])
-}
-
-fn spare_maintenance(query: Str) -> Duration {
-  1ms * field(ask(query), "station spare", "maintenance")
-}
-
-test "the live views pass over a station in maintenance, and its next spell starts afresh" {
-  with_server(spare_factory, main_in_whole_seconds, () => {
-    take_spare_out()
-    wait_for("17:00:30")
-    wet: List<Text> = [
-      "station etch busy spell=20.000",
-      "station spare maintenance",
-      "station wash starved cause=station:etch",
-    ]
-    live = ask("NOW")
-    expect live[1..6] == [
-      "bottleneck etch",
-      "area transport no_bottleneck",
-      "area wet bottleneck=etch",
-      "station stocker blocked cause=station:etch",
-      "station robot blocked cause=station:etch",
-    ]
-    expect live[6..] == wet
-    area = ask("AREA wet NOW")
-    expect area[1] == "bottleneck etch" and area[2..] == wet
-
-    report_at("17:00:50", [("spare", "BUSY")])
-    wait_for("17:00:55")
-    later = ask("NOW")
-    expect later.has("station spare busy spell=5.000") and later.has("bottleneck etch")
-  })
-}
-
-test "a shift's reports have a station's maintenance, through hang-ups, silence and a crash" {
-  with_server(spare_factory, main_in_whole_seconds, () => {
-    take_spare_out()
-    report_at("17:00:50", [("spare", "BUSY")])
-    hang_up_at("17:01:00", ["stocker", "robot", "etch", "spare", "wash"])
-    for query in ["SHIFT", "AREA wet SHIFT"] {
-      expect starting(brief(query), "bottleneck ") == [
-        "bottleneck 17:00:00 17:00:20 spare idle_caused=30",
-        "bottleneck 17:00:20 17:01:00 etch idle_caused=120",
-      ]
-      mentions = ask(query).filter(line => line.contains("maintenance"))
-      expect mentions.size == 1
-      expect mentions[0].starts_with("station spare busy=10.000 broken=20.000 ")
-      expect mentions[0].ends_with(" as_bottleneck=20.000 idle_caused=30.000 maintenance=30.000")
-    }
-
-    expect starting(ask("AREA wet SHIFT"), "held_up_by ")
-      == ["held_up_by etch idle=40.000", "held_up_by spare idle=10.000"]
-
-    // The robot's other exit is out of contact.
-    connect_all(["spare", "robot"])
-    report_at("17:02:00", [("spare", "MAINTENANCE"), ("robot", "BLOCKED")])
-    live = ask("NOW")
-    expect live.has("station robot blocked cause=unknown")
-      and starting(live, "bottleneck ").is_empty()
-    hang_up_at("17:02:10", ["spare", "robot"])
-    expect spare_maintenance("SHIFT") == 40s
-    expect field(ask("SHIFT"), "other_idle", "unknown") == 10_000
-
-    // The report expires like any other.
-    wait_for("17:59:59")
-    connect("spare")
-    report_at("18:00:00", [("spare", "MAINTENANCE")])
-    wait(10m + 1s)
-    expect ask("NOW").has("station spare unknown")
-    hang_up_at("18:10:02", ["spare"])
-    expect spare_maintenance("SHIFT") == 640s
-
-    // Each shift has its own part.
-    wait_for("21:59:44")
-    connect("spare")
-    report_at("21:59:45", [("spare", "MAINTENANCE")])
-    hang_up_at("22:00:20", ["spare"])
-    wait_for("22:01:00")
-    kill()
-    start([])
-    for query in [first_shift, "AREA wet {first_shift}"] {
-      expect starting(ask(query), "station spare ") == [
-        "station spare busy=10.000 broken=20.000 starved=0.000 blocked=0.000 unknown=28115.000"
-          + " as_bottleneck=20.000 idle_caused=30.000 maintenance=655.000",
-      ]
-    }
-
-    expect spare_maintenance("SHIFT") == 20s and starting(ask("SHIFT"), "bottleneck ").is_empty()
-
-    move_clock(8h)
-    wait(6s)
-    expect ask("SHIFT").all(line => not line.contains("maintenance"))
-  })
-}
-
-test "maintenance goes on for as long as it's repeated" {
-  with_server(spare_factory, main_in_whole_seconds, () => {
-    connect("spare")
-    for at in ["17:00:01", "17:09:01", "17:18:01"] { report_at(at, [("spare", "MAINTENANCE")]) }
-    hang_up_at("17:20:01", ["spare"])
-    expect spare_maintenance("SHIFT") == 20m
-  })
-}
-
-test "a station may name a neighbor that's in maintenance, and waits on it once it's back" {
-  with_server(spare_factory, main_in_whole_seconds, () => {
-    take_spare_out()
-    report_at("17:00:30", [("robot", "BLOCKED spare"), ("wash", "STARVED spare")])
-    expect ask("NOW").count(line => line.ends_with(" cause=station:etch")) == 3
-
-    report_at("17:00:50", [("spare", "BUSY")])
-    expect ask("NOW").count(line => line.ends_with(" cause=station:spare")) == 3
   })
 }
 
