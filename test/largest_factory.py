@@ -2,50 +2,31 @@
 """Runs the built server on the largest factory that it allows.
 
 Every station connects and reports as fast as it can, across a change of shift, and then the server
-is killed and started again. The runner sets PROGRAM and PORT. LOAD_SECONDS makes a longer run.
+is killed and started again. LOAD_SECONDS makes a longer run.
 """
 import asyncio
-import json
 import os
 import random
-import resource
-import subprocess
 import time
 from datetime import datetime, timedelta, timezone
 
+from built_server import HOST, PLANNER_TOKEN, PORT, STATION_TOKEN, running_server, write_factory
+
 STATIONS, EXITS_EACH = 5_000, 10
-PORT = int(os.environ["PORT"])
 LOAD_SECONDS = int(os.environ.get("LOAD_SECONDS", 8))
-STATION_TOKEN, PLANNER_TOKEN = os.urandom(16).hex(), os.urandom(16).hex()
 NAMES = [f"station-{number}-".ljust(64, "x") for number in range(STATIONS)]
 AREAS = [f"area-{number}-".ljust(64, "x") for number in range(100)]
 CONDITIONS = ["busy", "broken", "starved", "blocked", "unknown"]
 REPORTS = ["BUSY", "BROKEN", "STARVED", "BLOCKED", "BLOCKED", "MAINTENANCE"]
 
 
-def write_factory(shift_change):
+def draw_stations():
     stations = []
     for number, name in enumerate(NAMES):
         exits = [other for other in random.sample(NAMES, EXITS_EACH + 1) if other != name]
         area = AREAS[number % len(AREAS)]
         stations.append({"name": name, "exits": exits[:EXITS_EACH], "area": area})
-    changes = [f"{shift_change:%H:%M:%S}"]
-    with open("factory.json", "w") as file:
-        json.dump({"time_zone": "UTC", "shift_changes": changes, "stations": stations}, file)
-
-
-def start_server():
-    server = subprocess.Popen(
-        [os.environ["PROGRAM"], "--listen", f"127.0.0.1:{PORT}", "--factory", "factory.json"],
-        env={
-            **os.environ,
-            "STATION_TOKENS": f"floor:{STATION_TOKEN}",
-            "PLANNER_TOKENS": f"ann:{PLANNER_TOKEN}",
-        },
-        stdout=subprocess.PIPE,
-    )
-    assert server.stdout.readline().startswith(b"listening"), "the server didn't start"
-    return server
+    return stations
 
 
 async def request(client, line):
@@ -60,7 +41,7 @@ async def request(client, line):
 
 
 async def connect(greeting):
-    client = await asyncio.open_connection("127.0.0.1", PORT, limit=1 << 20)
+    client = await asyncio.open_connection(HOST, PORT, limit=1 << 20)
     await request(client, greeting)
     return client
 
@@ -154,20 +135,15 @@ async def read_after_restart(shift):
     assert all(words[2] == "unknown" for words in live[len(AREAS) :])
 
 
-_, most_files = resource.getrlimit(resource.RLIMIT_NOFILE)
-resource.setrlimit(resource.RLIMIT_NOFILE, (most_files, most_files))
 random.seed(1)
 SHIFT_CHANGE = datetime.now(timezone.utc).replace(microsecond=0) + timedelta(seconds=10)
 FINISHED_SHIFT = f"SHIFT {(SHIFT_CHANGE - timedelta(seconds=1)).isoformat()}"
-write_factory(SHIFT_CHANGE)
+write_factory(draw_stations(), shift_changes=[f"{SHIFT_CHANGE:%H:%M:%S}"])
 
-server = start_server()
-try:
+with running_server() as server:
     shift = asyncio.run(asyncio.wait_for(run_stations(server), 10 * LOAD_SECONDS + 100))
-    server.wait()
-    server = start_server()
+
+with running_server() as server:
     asyncio.run(asyncio.wait_for(read_after_restart(shift), 60))
     server.terminate()
     assert server.wait(30) == 0, "the server didn't stop cleanly"
-finally:
-    server.kill()

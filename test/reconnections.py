@@ -1,26 +1,21 @@
 #!/usr/bin/env python3
 """Has 500 stations connect again and again, with room for about 700 connections.
 
-The old connections are never read, written or closed, as after a network fault. The runner sets
-PROGRAM and PORT.
+The old connections are never read, written or closed, as after a network fault.
 """
-import json
-import os
-import resource
 import socket
-import subprocess
 import time
 
+from built_server import HOST, PLANNER_TOKEN, PORT, STATION_TOKEN, running_server, write_factory
+
 MOST_FILES = 1_024
-PORT = int(os.environ["PORT"])
-STATION_TOKEN, PLANNER_TOKEN = os.urandom(16).hex(), os.urandom(16).hex()
 NAMES = [f"s{number}" for number in range(500)]
 connections = []
 
 
 def try_to_connect(greeting, request):
     """Returns the lines of the reply to `request`, or None if the server is full."""
-    client = socket.create_connection(("127.0.0.1", PORT), timeout=30)
+    client = socket.create_connection((HOST, PORT), timeout=30)
     client.sendall(f"{greeting}\n".encode())
     with client.makefile() as replies:
         if (reply := replies.readline()) != "OK\n":
@@ -52,26 +47,7 @@ def connect_everyone():
         time.sleep(1)
 
 
-with open("factory.json", "w") as file:
-    factory = {"time_zone": "UTC", "shift_changes": ["06:00"], "contact_timeout_seconds": 600}
-    json.dump({**factory, "stations": [{"name": name} for name in NAMES]}, file)
-
-_, own_limit = resource.getrlimit(resource.RLIMIT_NOFILE)
-resource.setrlimit(resource.RLIMIT_NOFILE, (own_limit, own_limit))
-server = subprocess.Popen(
-    [os.environ["PROGRAM"], "--listen", f"127.0.0.1:{PORT}", "--factory", "factory.json"],
-    env={
-        **os.environ,
-        "STATION_TOKENS": f"floor:{STATION_TOKEN}",
-        "PLANNER_TOKENS": f"ann:{PLANNER_TOKEN}",
-    },
-    stdout=subprocess.PIPE,
-    preexec_fn=lambda: resource.setrlimit(resource.RLIMIT_NOFILE, (MOST_FILES, MOST_FILES)),
-)
-try:
-    assert server.stdout.readline().startswith(b"listening"), "the server didn't start"
+write_factory([{"name": name} for name in NAMES], contact_timeout_seconds=600)
+with running_server(MOST_FILES):
     for _ in range(4):
         connect_everyone()
-finally:
-    server.kill()
-    server.wait()

@@ -1,18 +1,11 @@
 #!/usr/bin/env python3
-"""Gives the built server few file descriptors, and connects planners until it's full.
-
-The runner sets PROGRAM and PORT.
-"""
-import json
-import os
-import resource
+"""Gives the built server few file descriptors, and connects planners until it's full."""
 import socket
-import subprocess
 import time
 
+from built_server import HOST, PLANNER_TOKEN, PORT, STATION_TOKEN, running_server, write_factory
+
 MOST_FILES = 256
-PORT = int(os.environ["PORT"])
-STATION_TOKEN, PLANNER_TOKEN = os.urandom(16).hex(), os.urandom(16).hex()
 
 
 def request(client, line):
@@ -22,7 +15,7 @@ def request(client, line):
 
 
 def connect(greeting):
-    client = socket.create_connection(("127.0.0.1", PORT), timeout=30)
+    client = socket.create_connection((HOST, PORT), timeout=30)
     return client, request(client, greeting)
 
 
@@ -47,21 +40,8 @@ def wait_for_room():
     raise AssertionError("a closed connection made no room")
 
 
-with open("factory.json", "w") as file:
-    json.dump({"time_zone": "UTC", "shift_changes": ["06:00"], "stations": [{"name": "etch"}]}, file)
-
-server = subprocess.Popen(
-    [os.environ["PROGRAM"], "--listen", f"127.0.0.1:{PORT}", "--factory", "factory.json"],
-    env={
-        **os.environ,
-        "STATION_TOKENS": f"floor:{STATION_TOKEN}",
-        "PLANNER_TOKENS": f"ann:{PLANNER_TOKEN}",
-    },
-    stdout=subprocess.PIPE,
-    preexec_fn=lambda: resource.setrlimit(resource.RLIMIT_NOFILE, (MOST_FILES, MOST_FILES)),
-)
-try:
-    assert server.stdout.readline().startswith(b"listening"), "the server didn't start"
+write_factory([{"name": "etch"}])
+with running_server(MOST_FILES):
     station, reply = connect(f"STATION etch {STATION_TOKEN}")
     assert reply == "OK\n", reply
 
@@ -72,6 +52,3 @@ try:
 
     planners.pop().close()
     wait_for_room()
-finally:
-    server.kill()
-    server.wait()
