@@ -122,6 +122,39 @@ test "a move shows live at once and in reports from the next shift, and a new st
   })
 }
 
+test "after a stop across a change of shift, a new name is in both shifts and a move in the second" {
+  with_server(example_factory, main_in_whole_seconds, () => {
+    wait_for("21:59:39")
+    connect("wash")
+    report_at("21:59:40", [("wash", "BUSY")])
+    wait_for("21:59:50")
+    send_sigterm()
+
+    var changed = copy example_factory
+    changed.stations[0] = Station { name: "store", exits: ["robot"] }  // in place of the stocker
+    changed.stations[3] = Station { name: "wash", area: "clean" }
+    write_factory(changed)
+    wait_for("22:00:10")
+    start([])
+    wait(6s)
+
+    finished = ask(first_shift)
+    expect_whole_shift(finished)
+    expect stations_in(finished) == ["store", "robot", "etch", "wash", "stocker"]
+    for name in ["store", "stocker"] {
+      expect field(finished, "station {name}", "unknown") == 8h.ms()
+    }
+
+    wet = ask("AREA wet {first_shift}")
+    expect stations_in(wet) == ["etch", "wash"] and field(wet, "station wash", "busy") == 10_000
+    expect refusal("AREA clean {first_shift}") == "no_such_area"
+
+    expect stations_in(ask("SHIFT")) == ["store", "robot", "etch", "wash"]
+    expect stations_in(ask("AREA wet SHIFT")) == ["etch"]
+    expect stations_in(ask("AREA clean SHIFT")) == ["wash"]
+  })
+}
+
 test "a finished shift's area reports stay the same, whatever is done to the file" {
   with_server(furnace_factory, main_in_whole_seconds, () => {
     play_breakdown()

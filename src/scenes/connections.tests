@@ -2,12 +2,12 @@
 import net
 import tasks
 import server/scenarios { checkpoint, move_clock, set_disk_fault, wait, write_bytes }
-import ../main { main_in_whole_seconds, station_token, with_server }
-import ./helpers/answers { field, spell }
+import ../main { main_in_whole_seconds, planner_token, station_token, with_server }
+import ./helpers/answers { field, spell, starting }
 import ./helpers/clients {
-  ask, connect, etch_seconds, heard, live_lines, report, send, send_unanswered,
+  ask, brief, connect, etch_seconds, heard, live_lines, report, send, send_unanswered,
 }
-import ./helpers/clocks { is_about, time_since, wait_for, wait_until }
+import ./helpers/clocks { is_about, machine_time, on_first_day, time_since, wait_for, wait_until }
 import ./helpers/factories { example_factory, plain_factory }
 
 with scenarios
@@ -91,6 +91,21 @@ test "a station that has waited longer than the contact timeout for its OK has a
   })
 }
 
+test "a planner's connection is closed after an hour of silence, with no error" {
+  with_server(example_factory, () => {
+    expect send("ann", "PLANNER {planner_token}") == "OK"
+    wait(59m)
+    live = send("ann", "NOW")
+    expect live.starts_with("now 2027-03-01T17:59:") and live.ends_with("\nOK")
+
+    for (pause, is_closed) in [(59m, false), (2m, true)] {
+      wait(pause)
+      reply = write_bytes("ann", "", 10ms)
+      expect reply.bytes().is_empty() and reply.is_closed() == is_closed
+    }
+  })
+}
+
 // ## Connecting again
 
 test "a station's new connection replaces its old one, whose end then changes nothing" {
@@ -152,6 +167,30 @@ test "a sign-in that can't be saved still replaces the old connection" {
     set_disk_fault(:ok)
     wait(11s)
     expect etch_seconds("busy") == 2
+  })
+}
+
+test "a report that's being saved as its connection is replaced is counted, and may still get OK" {
+  with_server(example_factory, main_in_whole_seconds, () => {
+    (save_time, last_words) = each((2s, "OK\nERR replaced\n"), (10s, "ERR replaced\n"))
+    expect send("old", "STATION etch {station_token}\nBUSY") == "OK\nOK"
+    wait_for("17:00:11")
+    set_disk_fault(:slow(save_time))
+    send_unanswered("old", "BROKEN")
+    set_disk_fault(:ok)
+
+    wait_for("17:00:12")
+    send_unanswered("new", "STATION etch {station_token}")
+    time_left = on_first_day("17:00:17") - machine_time()
+    reply = scenarios.write_bytes_until("old", "", time_left, it => it.is_closed())
+    expect reply.bytes().utf8_lossy() == last_words and reply.is_closed()
+    expect heard("new", 10s) == "OK\n"
+
+    wait(6s)
+    shift = ask("SHIFT")
+    expect ["busy", "broken"].map(name => field(shift, "station etch", name)) == [11_000, 1_000]
+    expect starting(brief("SHIFT"), "bottleneck ")
+      == ["bottleneck 17:00:00 17:00:12 etch idle_caused=0"]
   })
 }
 

@@ -1,10 +1,10 @@
 // Planned maintenance, in the live views and the shift reports.
 import server/scenarios { kill, move_clock, start, wait }
 import ../main { main_in_whole_seconds, station_token, with_server }
-import ./helpers/answers { field, starting }
+import ./helpers/answers { expect_whole_shift, field, starting }
 import ./helpers/clients { ask, brief, connect, connect_all, hang_up_at, report_at, send }
-import ./helpers/clocks { first_shift, wait_for }
-import ./helpers/factories { spare_factory }
+import ./helpers/clocks { finish_first_shift, first_shift, wait_for }
+import ./helpers/factories { example_factory, spare_factory }
 
 with scenarios
 
@@ -130,5 +130,34 @@ test "a station may name a neighbor that's in maintenance, and waits on it once 
 
     report_at("17:00:50", [("spare", "BUSY")])
     expect ask("NOW").count(line => line.ends_with(" cause=station:spare")) == 3
+  })
+}
+
+test "once a station with no spare is in maintenance, the time that it costs is outside" {
+  with_server(example_factory, main_in_whole_seconds, () => {
+    stations = ["stocker", "robot", "etch", "wash"]
+    connect_all(stations)
+    report_at("17:00:10", [
+      ("robot", "BROKEN"),
+      ("stocker", "BLOCKED"),
+      ("etch", "STARVED robot"),
+      ("wash", "STARVED"),
+    ])
+    report_at("17:00:20", [("robot", "MAINTENANCE")])
+    hang_up_at("17:00:50", stations)
+    finish_first_shift()
+
+    expect_whole_shift(ask(first_shift))
+    shift = brief(first_shift)
+    expect starting(shift, "bottleneck ") == ["bottleneck 17:00:10 17:00:20 robot idle_caused=30"]
+    expect starting(shift, "station robot ") == [
+      "station robot busy=0 broken=10 starved=0 blocked=0 unknown=28760"
+        + " as_bottleneck=10 idle_caused=30 maintenance=30",
+    ]
+    expect shift.last() == "other_idle gridlock=0 unknown=0 outside=90 circle=0"
+
+    wet = ask("AREA wet {first_shift}")
+    expect starting(wet, "held_up_by ") == ["held_up_by robot idle=20.000"]
+    expect wet.last() == "other_idle gridlock=0.000 unknown=0.000 outside=60.000 circle=0.000"
   })
 }

@@ -4,7 +4,7 @@ import server/scenarios { checkpoint, wait, write_bytes }
 import ../main { main_in_whole_seconds, planner_token, station_token, with_server }
 import ./helpers/clients { ask, connect, refusal, report, send }
 import ./helpers/clocks { first_shift }
-import ./helpers/factories { furnace_factory, plain_factory, spare_factory }
+import ./helpers/factories { example_factory, furnace_factory, plain_factory, spare_factory }
 
 with scenarios
 
@@ -36,6 +36,16 @@ test "a line that's refused closes the connection, and the lines after it aren't
 
     expect send("long", "x".repeat(513)) == "ERR too_long"
     expect write_bytes("binary", ['B', 0xff, '\n'], 1s).bytes() == "ERR bad_command\n".bytes
+  })
+}
+
+test "a line of 512 bytes is taken, and a longer one ends the station's contact" {
+  with_server(example_factory, () => {
+    connect("etch")
+    report("etch", "BUSY".pad_end(512))
+    reply = write_bytes("etch", "BUSY".pad_end(513) + "\n", 1s)
+    expect reply.bytes() == "ERR too_long\n".bytes and reply.is_closed()
+    expect ask("NOW").has("station etch unknown")
   })
 }
 

@@ -73,6 +73,11 @@ test "the shifts that the server missed are unknown throughout" {
 
 // ## A bad factory file
 
+fn expect_bad_setting(why: Str) {
+  outcome = scenarios.run_command(flags.join(" "))
+  expect outcome.exit_code == 2 and outcome.stderr.contains(why)
+}
+
 // The plain factory, with this station in place of wash.
 fn replace_wash(station: Station) -> FactoryFile {
   FactoryFile { stations: plain_factory.stations[..3] + [station] }
@@ -91,9 +96,24 @@ test "a factory file that makes no sense stops the start, and the log says why" 
     (replace_wash(Station { name: "wash", area: "" }), "must be 1 to 64 letters"),
     (replace_wash(Station { name: "wash", area: "wet bench" }), "must be 1 to 64 letters"),
   )
-  with_server(file, autostart: false, () => {
-    outcome = scenarios.run_command(flags.join(" "))
-    expect outcome.exit_code == 2 and outcome.stderr.contains(why)
+  with_server(file, autostart: false, () => expect_bad_setting(why))
+}
+
+test "the contact timeout may be from a second to a day" {
+  (allowed, refused) = each((1, 0), (86_400, 86_401))
+  with_server(FactoryFile { ..example_factory, contact_timeout_seconds: allowed }, () => {
+    connect("etch")
+    send_sigterm()
+    write_factory(FactoryFile { ..example_factory, contact_timeout_seconds: refused })
+    expect_bad_setting("contact_timeout_seconds must be 1 to 86400")
+  })
+}
+
+test "a misspelled key in the factory file stops the start" {
+  with_server(example_factory, autostart: false, () => {
+    misspelled = example_factory.text().replace("contact_timeout_seconds", "contact_timeout")
+    scenarios.write_file("factory.json", misspelled)
+    expect_bad_setting("contact_timeout")
   })
 }
 
@@ -111,8 +131,7 @@ test "a factory of 5,000 stations starts with 100 areas, but not with 101" {
 
     send_sigterm()
     write_factory(factory_with_areas(101, 4_996))
-    outcome = scenarios.run_command(flags.join(" "))
-    expect outcome.exit_code == 2 and outcome.stderr.contains("100 areas at most")
+    expect_bad_setting("100 areas at most")
   })
 }
 
@@ -204,5 +223,16 @@ test "whenever a start can't listen, and whatever its file says, it's as if it w
       )
     )
     expect later_answers("data") == later_answers("copy")
+  })
+}
+
+test "a second server on the same data exits with 3, and the first goes on unharmed" {
+  with_server(example_factory, main_in_whole_seconds, () => {
+    connect("etch")
+    report_at("17:00:01", [("etch", "BUSY")])
+    expect scenarios.run_command("--listen 127.0.0.1:8091 --factory factory.json").exit_code == 3
+
+    report_at("17:01:00", [("etch", "BROKEN")])
+    expect ask("NOW").has("station etch broken spell=59.000")
   })
 }
