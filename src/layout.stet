@@ -157,6 +157,7 @@ spec fn are_named(ids: [StationId], names: [Name], entries: [Entry]) -> Bool {
 }
 
 pub fn Layout.find(self, name: Str) -> StationId? { @ids.get(name) }
+pub fn Layout.find_area(self, name: Str) -> AreaId? { @areas.find_where(it => it == name) }
 
 fn is_name(text: Str) -> Bool {
   1 <= text.size <= 64

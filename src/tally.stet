@@ -112,6 +112,8 @@ pub spec fn Tally.numbers_of(self, ids: [StationId]) -> [StationNumber] {
   ids.map(id => @stations.get(id)?.number else 0)
 }
 
+pub fn Tally.find_area(self, name: Str) -> AreaId? { @areas.find_where(it => it == name) }
+
 pub fn Tally.names_by_number(self) -> List<Name> {
   @stations.sorted_by(totals => totals.number).map(totals => totals.name)
 }
