@@ -50,9 +50,11 @@ pub fn Contact.is_replaced(self) -> Bool { not Unsaved.is_heard(@session) }
 // This is woken whenever the station signs in.
 pub fn Contact.replacement(self) -> tasks.Notify { signed_in.derive(@session.station) }
 
-pub fn Contact.report(self, report: Report, timeout: Duration) {
-  ticket = Unsaved.report(@session, report, timekeeping.now(), timeout) else fail Refusal.replaced
+// Returns true once the report is on disk, or false at once if the connection has been replaced.
+pub fn Contact.report(self, report: Report, timeout: Duration) -> Bool {
+  ticket = Unsaved.report(@session, report, timekeeping.now(), timeout) else return false
   if not wait_for_save(ticket) { fail Refusal.down }
+  true
 }
 
 fn hang_up(session: Session) {

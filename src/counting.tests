@@ -193,7 +193,7 @@ test "a connection that ends while the queue is full is counted once there's roo
       start(pair_factory())
       began = Clock.now()
       var contact: contacts.Contact? = contacts.Contact(0)
-      if contact is some(it) { it.report(Report { condition: :busy }, 30s) }
+      if contact is some(it) { expect it.report(Report { condition: :busy }, 30s) }
       fill_queue()
       _ = tasks.sleep(2s)
       contact = none
@@ -220,7 +220,7 @@ test "a turn of counting that's stopped doesn't end the server, and loses nothin
     database.upkeep().run(() => while_saving(() => {
       start(pair_factory())
       contact = contacts.Contact(0)
-      contact.report(Report { condition: :busy }, 3s)
+      expect contact.report(Report { condition: :busy }, 3s)
 
       wrong = Factory { ..pair_factory(), layout: Layout([Entry { name: "a" }]) }
       _ = tasks.within(interval + 1s, () => keep_counting(wrong))

@@ -11,7 +11,6 @@ pub type Refusal =
   | no_such_station
   | not_a_feeder
   | not_an_exit
-  | replaced
   | bad_time
   | no_such_shift
   | no_such_area

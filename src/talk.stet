@@ -36,7 +36,6 @@ pub data Access { stations: config.Tokens, planners: config.Tokens }
 pub fn handle_connection(edit connection: listener.Connection, factory: Factory, access: Access) {
   serve(edit connection, factory, access) catch e {
     match e {
-      Refusal(:replaced) => dismiss(edit connection)
       Refusal(reason) => connection.send("ERR {reason.name}\n")
       error.Error(failure) => {
         Log.line("the store failed: {failure}")
@@ -45,16 +44,6 @@ pub fn handle_connection(edit connection: listener.Connection, factory: Factory,
       listener.EndReason(reason) => fail reason
     }
   }
-}
-
-// This ends by failing, since otherwise the listener would keep the connection's place for up to
-// eight seconds while its client went on sending.
-fn dismiss(edit connection: listener.Connection) {
-  connection.write_timeout = dismissal_timeout
-  connection.send("ERR replaced\n")
-  connection.flush()
-  connection.mark_idle()
-  fail listener.EndReason.closed
 }
 
 pub fn send_goodbye(socket: net.Conn, reason: listener.EndReason) {
@@ -107,31 +96,85 @@ fn check_token(socket: net.Conn, token: Str, tokens: config.Tokens) {
   }
 }
 
-// Once the station has signed in again, this connection has a short while to answer a line that it
-// has already read. After that it stops waiting, for the disk or for a client that doesn't read.
+fn next_line(edit connection: listener.Connection) -> List<u8> {
+  connection.mark_idle()  // A shutdown doesn't wait for a connection that is between requests.
+  connection.read_line(max_line_size)
+}
+
+// ## Stations
+
+// Once the station has signed in again, this connection is no longer heard. It has a short while to
+// answer a line that it had already read, and then stops waiting, for the disk or for a client that
+// doesn't read. However its reports end from then on, it's dismissed.
 fn serve_station(edit connection: listener.Connection, factory: Factory, station: StationId) {
   contact = Contact(station)
   tasks.cancel_when(
-    () => take_reports(edit connection, factory, contact),
+    () => take_reports_until_replaced(edit connection, factory, contact),
     () => {
       _ = contact.replacement().wait_until(forever, () => contact.is_replaced())
       _ = tasks.sleep(last_reply_timeout)
     },
   ) catch e {
-    if contact.is_replaced() { fail Refusal.replaced }
-    fail e
+    if not contact.is_replaced() { fail e }
   }
+
+  dismiss(edit connection)
 }
 
-fn take_reports(edit connection: listener.Connection, factory: Factory, contact: Contact) {
+// This ends by failing, since otherwise the listener would keep the connection's place for up to
+// eight seconds while its client went on sending.
+fn dismiss(edit connection: listener.Connection) {
+  connection.write_timeout = dismissal_timeout
+  connection.send("ERR replaced\n")
+  connection.flush()
+  connection.mark_idle()
+  fail listener.EndReason.closed
+}
+
+fn take_reports_until_replaced(
+  edit connection: listener.Connection,
+  factory: Factory,
+  contact: Contact,
+) {
   contact.save_sign_in()
   loop {
     connection.send("OK\n")
-    line = next_station_line(edit connection, contact, factory.contact_timeout)
+    line = next_station_line(edit connection, contact, factory.contact_timeout) else return
     report = protocol.parse_report(line, factory.layout, contact.station())
-    contact.report(report, factory.contact_timeout)
+    was_heard = contact.report(report, factory.contact_timeout)
+    if not was_heard { return }
   }
 }
+
+// Returns none if the connection is replaced meanwhile.
+//
+// The listener's timeout is in real time, so it can run out before this much of the server's has
+// passed. Closing then would end a spell whose report hasn't expired.
+fn next_station_line(
+  edit connection: listener.Connection,
+  contact: Contact,
+  timeout: Duration,
+) -> List<u8>? {
+  deadline = timekeeping.now() + timeout
+  connection.idle_timeout = timeout
+  connection.read_timeout = timeout
+  loop {
+    connection.mark_idle()
+    return connection.read_line_or(
+      max_line_size,
+      contact.replacement(),
+      () => contact.is_replaced(),
+    ) catch :idle {
+      left = deadline - timekeeping.now()
+      is_mid_line = connection.buffered_size() > 0
+      if left <= 0s or is_mid_line { fail listener.EndReason.idle }
+      connection.idle_timeout = left
+      continue
+    }
+  }
+}
+
+// ## Planners
 
 fn serve_planner(edit connection: listener.Connection, factory: Factory) {
   connection.idle_timeout = planner_idle_timeout
@@ -148,37 +191,4 @@ fn live_view(factory: Factory, area_name: Str?) -> Text {
   area = area_name.map(name => factory.layout.find_area(name) else fail Refusal.no_such_area)
   floor = contacts.latest_floor()
   replies.live_view(factory.layout, floor, area, ServerClock.read(), factory.schedule.zone)
-}
-
-fn next_line(edit connection: listener.Connection) -> List<u8> {
-  connection.mark_idle()  // A shutdown doesn't wait for a connection that is between requests.
-  connection.read_line(max_line_size)
-}
-
-// The listener's timeout is in real time, so it can run out before this much of the server's has
-// passed. Closing then would end a spell whose report hasn't expired.
-fn next_station_line(
-  edit connection: listener.Connection,
-  contact: Contact,
-  timeout: Duration,
-) -> List<u8> {
-  deadline = timekeeping.now() + timeout
-  connection.idle_timeout = timeout
-  connection.read_timeout = timeout
-  loop {
-    connection.mark_idle()
-    line = connection.read_line_or(
-      max_line_size,
-      contact.replacement(),
-      () => contact.is_replaced(),
-    ) catch :idle {
-      left = deadline - timekeeping.now()
-      is_mid_line = connection.buffered_size() > 0
-      if left <= 0s or is_mid_line { fail listener.EndReason.idle }
-      connection.idle_timeout = left
-      continue
-    }
-
-    return line else fail Refusal.replaced
-  }
 }
