@@ -41,7 +41,7 @@ pub fn Contact.new(station: StationId) -> Contact {
 }
 
 pub fn Contact.save_sign_in(self) {
-  if not wait_for_save(@session.number) { fail Refusal.down }
+  if not wait_for_save(@session.ticket) { fail Refusal.down }
 }
 
 pub fn Contact.station(self) -> StationId { @session.station }

@@ -8,34 +8,58 @@ import ./layout { StationId }
 const max_items_per_save = 10_000  // enough for every station at once
 const max_overdue_per_save = 100   // The store only finds room for a small change when it's full.
 
-// One connection of a station. Its number is the ticket of its sign-in.
-pub data Session { station: StationId, number: Ticket }
+// One connection of a station, known by the ticket of its sign-in.
+pub data Session { station: StationId, ticket: Ticket }
 
 // Stands for something whose outcome a task is waiting for.
 pub type Ticket = Int
 pub type Outcome = waiting | saved | refused
 
-// An item with no event only saves the time, and one with no ticket can't be refused.
-data Item { at: Moment, event: Event?, ticket: Ticket? }
+type Item =
+  | line(Event, Ticket)   // A sign-in or a report.
+  | hang_up(Event)        // The end of a connection, which nobody waits for.
+  | time(Moment, Ticket)  // This only moves the saved time on.
+
+fn Item.at(self) -> Moment {
+  match self {
+    :line(event, _) | :hang_up(event) => event.at
+    :time(at, _) => at
+  }
+}
+
+fn Item.event(self) -> Event? {
+  match self {
+    :line(event, _) | :hang_up(event) => event
+    :time(_, _) => none
+  }
+}
 
 // The oldest items, to be saved in one change. They're overdue if an earlier try has failed.
 pub data Save { size: Size, events: List<Event>, until: Moment, is_overdue: Bool }
 
-data Link { number: Ticket, has_reported: Bool = false }
+type Saving =
+  | normal
+  | paused                   // A save has failed, and the next try waits for a new item.
+  | retrying(overdue: Size)  // This many of the first items are left from a save that failed.
+
+fn Saving.with_overdue(count: Int) -> Saving {
+  if count > 0 { :retrying(count) } else { :normal }
+}
+
+data OpenSession { ticket: Ticket, has_reported: Bool = false }
 
 pub type Inbox {
   items: List<Item> = [],
-  overdue: Size = 0,         // how many of the first items are left from a save that failed
-  has_failed: Bool = false,  // whether nothing has been added since then
+  saving: Saving = :normal,
   last_ticket: Ticket = 0,
   outcomes: Map<Ticket, Outcome> = Map(),
-  links: Map<StationId, Link> = Map(),  // each station's newest connection, while it's open
+  heard: Map<StationId, OpenSession> = Map(),  // each station's newest connection, while it's open
 }
   // A connection that has been replaced is never heard again, since no ticket is given out twice.
   claim every method {
     @last_ticket >= old @last_ticket and every session: Session {
       if @is_heard(session) {
-        (old self).is_heard(session) or session.number > old @last_ticket
+        (old self).is_heard(session) or session.ticket > old @last_ticket
       }
     }
   }
@@ -45,21 +69,22 @@ pub fn Inbox.new() -> Inbox { Inbox {} }
 // ## The stations
 
 pub fn Inbox.is_heard(self, session: Session) -> Bool {
-  @links.get(session.station)?.number == session.number
+  @heard.get(session.station)?.ticket == session.ticket
 }
 
 // A station that connects again has lost its earlier connection, even if that still looks open.
 pub fn Inbox.sign_in(edit self, station: StationId, now: Moment) -> Session {
-  claim result.station == station and old @last_ticket < result.number <= @last_ticket
+  claim result.station == station and old @last_ticket < result.ticket <= @last_ticket
   claim every other: Session {
     @is_heard(other)
       == if other.station == station { other == result } else { (old self).is_heard(other) }
   }
 
-  @unlink(station, now)
-  number = @add_refusable(now, Event.lost_contact(now, station))
-  @links[station] = Link { number }
-  Session { station, number }
+  @end_session(station, now)
+  ticket = @new_ticket()
+  @add(:line(Event.lost_contact(now, station), ticket))
+  @heard[station] = OpenSession { ticket }
+  Session { station, ticket }
 }
 
 // Returns none if the station has connected again.
@@ -71,36 +96,43 @@ pub fn Inbox.report(
   timeout: Duration,
 ) -> Ticket? {
   claim (result is not none) == (old self).is_heard(session)
-  claim if result is none {
-    identical(self, old self)
-  } else {
-    event = Event { at: now, station: session.station, report, expires: now + timeout }
-    @items == old @items + [Item { at: now, event, ticket: result }]
+  claim match result {
+    none => identical(self, old self)
+    some(ticket) => {
+      event = Event { at: now, station: session.station, report, expires: now + timeout }
+      @items == old @items + [Item.line(event, ticket)]
+    }
   }
 
   if not @is_heard(session) { return none }
-  @links[session.station] = Link { number: session.number, has_reported: true }
-  @add_refusable(now, Event { at: now, station: session.station, report, expires: now + timeout })
+  @heard[session.station] = OpenSession { ticket: session.ticket, has_reported: true }
+  ticket = @new_ticket()
+  @add(:line(Event { at: now, station: session.station, report, expires: now + timeout }, ticket))
+  ticket
 }
 
 pub fn Inbox.hang_up(edit self, session: Session, now: Moment) {
   // **The end of a connection that has been replaced changes nothing.**
   claim if not (old self).is_heard(session) { identical(self, old self) }
 
-  if @is_heard(session) { @unlink(session.station, now) }
+  if @is_heard(session) { @end_session(session.station, now) }
 }
 
 // A station that hasn't reported is unknown already. So however long the disk fails, each station
 // leaves one item at most.
-fn Inbox.unlink(edit self, station: StationId, now: Moment) {
-  if @links.swap_remove(station) is some(link) and link.has_reported {
-    @add(Item { at: now, event: Event.lost_contact(now, station), ticket: none })
+fn Inbox.end_session(edit self, station: StationId, now: Moment) {
+  if @heard.swap_remove(station) is some(session) and session.has_reported {
+    @add(:hang_up(Event.lost_contact(now, station)))
   }
 }
 
-pub fn Inbox.note_time(edit self, now: Moment) -> Ticket { @add_refusable(now, none) }
+pub fn Inbox.note_time(edit self, now: Moment) -> Ticket {
+  ticket = @new_ticket()
+  @add(:time(now, ticket))
+  ticket
+}
 
-pub fn Inbox.events(self) -> List<Event> { @items.filter_map(item => item.event) }
+pub fn Inbox.events(self) -> List<Event> { @items.filter_map(item => item.event()) }
 
 pub fn Inbox.is_waiting(self, ticket: Ticket) -> Bool { @outcomes.get(ticket) is some(:waiting) }
 
@@ -109,51 +141,53 @@ pub fn Inbox.redeem(edit self, ticket: Ticket) -> Bool {
   @outcomes.swap_remove(ticket) is some(:saved)
 }
 
-fn Inbox.add_refusable(edit self, at: Moment, event: Event?) -> Ticket {
+fn Inbox.new_ticket(edit self) -> Ticket {
   @last_ticket += 1
   @outcomes[@last_ticket] = :waiting
-  @add(Item { at, event, ticket: @last_ticket })
   @last_ticket
 }
 
 fn Inbox.add(edit self, item: Item) {
+  if @saving is :paused { @saving = Saving.with_overdue(@items.size) }
   @items.push(item)
-  @has_failed = false
 }
 
 // ## Saving
 
-// After a failure, the next try waits for something new.
 pub fn Inbox.next_save(self) -> Save? {
-  if @has_failed { return none }
-  is_overdue = @overdue > 0
-  limit = if is_overdue { min(@overdue, max_overdue_per_save) } else { max_items_per_save }
+  limit = match @saving {
+    :normal => max_items_per_save
+    :paused => return none
+    :retrying(overdue) => min(overdue, max_overdue_per_save)
+  }
+
   oldest = @items.first_items(limit)
   Save {
     size: oldest.size,
-    events: oldest.filter_map(item => item.event),
-    until: (try oldest.last()).at,
-    is_overdue,
+    events: oldest.filter_map(item => item.event()),
+    until: (try oldest.last()).at(),
+    is_overdue: @saving is :retrying(_),
   }
 }
 
 pub fn Inbox.mark_saved(edit self, count: Size) {
   settle(edit @outcomes, @items[..count], :saved)
   @items.remove_range(0, count)
-  @overdue = max(@overdue - count, 0)
+  if @saving is :retrying(overdue) { @saving = Saving.with_overdue(overdue - count) }
 }
 
 // A failure takes a while, so it counts for all that's waiting. If each tried in turn, a whole
 // factory would take minutes to be told.
 pub fn Inbox.mark_failed(edit self) {
   settle(edit @outcomes, @items, :refused)
-  @items.retain(item => item.ticket is none)
-  @overdue = @items.size
-  @has_failed = true
+  @items.retain(item => item is :hang_up(_))
+  @saving = :paused
 }
 
 fn settle(edit outcomes: Map<Ticket, Outcome>, items: [Item], outcome: Outcome) {
   for item in items {
-    if item.ticket is some(ticket) and outcomes.has(ticket) { outcomes[ticket] = outcome }
+    if item is :line(_, ticket) | :time(_, ticket) and outcomes.has(ticket) {
+      outcomes[ticket] = outcome
+    }
   }
 }

@@ -26,7 +26,7 @@ test "a failed save refuses the lines that were waiting, and keeps the hang-ups"
   inbox.mark_failed()
 
   expect not inbox.is_waiting(ticket) and not inbox.redeem(ticket)
-  expect not inbox.is_waiting(replacement.number) and not inbox.redeem(replacement.number)
+  expect not inbox.is_waiting(replacement.ticket) and not inbox.redeem(replacement.ticket)
   expect inbox.events() == [Event.lost_contact(moment(2), 1), Event.lost_contact(moment(3), 2)]
   expect inbox.next_save() is none
 }
@@ -37,7 +37,7 @@ test "overdue hang-ups are saved first, in small changes that have no line in th
   for session in sessions { inbox.hang_up(session, moment(1)) }
   inbox.mark_failed()
 
-  ticket = inbox.sign_in(0, moment(2)).number
+  ticket = inbox.sign_in(0, moment(2)).ticket
   for (size, is_overdue, until) in [(100, true, 1), (1, true, 1), (1, false, 2)] {
     expect inbox.is_waiting(ticket)
     save = inbox.next_save() else panic("there's more to save")
@@ -53,7 +53,7 @@ test "a station that keeps trying a failing disk leaves only its first hang-up b
   for ms in 1..100 {
     session = inbox.sign_in(0, moment(ms))
     inbox.mark_failed()
-    expect not inbox.redeem(session.number)
+    expect not inbox.redeem(session.ticket)
     inbox.hang_up(session, moment(ms))
   }
 
