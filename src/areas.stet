@@ -3,9 +3,9 @@
 part proofs/areas
 
 import server/store
-import ./books { extend_period, is_succession, Period }
 import ./floor { Event, Floor, looks_alike }
 import ./layout { AreaId, Name }
+import ./periods { extend_period, is_succession, Period }
 import ./tally { idle_time, is_in, OtherIdle, StationNumber, StationTotals, Tally }
 import ./waits { Activity, Cause, Diagnosis }
 

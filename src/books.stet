@@ -5,6 +5,7 @@ import server/store
 import ./areas { AreaPeriod, AreaTally }
 import ./floor { are_in_order, Event, Floor, looks_alike }
 import ./layout { Layout, Name }
+import ./periods { extend_period, is_succession, Period }
 import ./schedule { Schedule }
 import ./tally { StationNumber, Stretch, Tally }
 import ./waits { Diagnosis }
@@ -13,10 +14,6 @@ import ./waits { Diagnosis }
 // its gridlocks list this many stations. Its last step and those still going on may add 5,100 rows.
 const max_rows_per_batch = 4_000
 const max_listed_per_batch = 500_000
-
-// A stretch of one shift that had one bottleneck throughout, or had none. `idle_caused` is the
-// milliseconds of idle time that were traced to it meanwhile.
-pub data Period { from: Moment, to: Moment, bottleneck: Name?, idle_caused: Size = 0 }
 
 // A stretch of one shift in which just these stations made up a gridlock. They aren't given by
 // name, since a gridlock of thousands may change at every report.
@@ -285,13 +282,6 @@ spec fn Books.outset(self, events: [Event]) -> areas.Outset {
 // Where the periods that have ended reach to.
 pub spec fn Books.open_since(self) -> Moment { @period?.from else @tally.start }
 
-pub spec fn is_succession(periods: [Period], from: Moment, to: Moment) -> Bool {
-  (periods.last()?.to else from) == to and every at, period in periods {
-    from <= period.from < period.to <= to
-      and period.from == if at == 0 { from } else { periods[at - 1].to }
-  }
-}
-
 spec fn covers(stretches: [Stretch], from: Moment, to: Moment) -> Bool {
   (stretches.last()?.to else from) == to and every at, stretch in stretches {
     from <= stretch.from < stretch.to <= to
@@ -462,17 +452,6 @@ fn Books.step(edit self, layout: Layout, limit: Moment) -> Ended {
 // The idle time that the bottleneck has caused so far in this shift.
 fn idle_caused(tally: Tally, diagnosis: Diagnosis) -> Size {
   tally.stations[diagnosis.bottleneck else return 0].idle_caused
-}
-
-// Returns the period that `latest` ends, if it has a different bottleneck.
-pub fn extend_period(edit current: Period?, take latest: Period) -> Period? {
-  if edit current is some(period) and period.bottleneck == latest.bottleneck {
-    period.to = latest.to
-    period.idle_caused += latest.idle_caused
-    return none
-  }
-
-  replace(edit current, latest)
 }
 
 // Returns the gridlocks that have ended, which are those that aren't among `circles`.

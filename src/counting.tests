@@ -9,10 +9,11 @@ import server/saved_state
 import server/saved_state_disk
 import server/store
 import ./areas { AreaTally }
-import ./books { Gridlock, Period }
+import ./books { Gridlock }
 import ./floor { Condition, Event, Report }
 import ./inbox { Inbox }
 import ./layout { Entry, StationId }
+import ./periods { Period }
 import ./tally { Tally }
 import ./timekeeping { ServerClock }
 

@@ -1,9 +1,10 @@
 // The lines that planners read. README.md describes them.
 import zone { Zone }
 import ./areas { AreaTally }
-import ./books { Gridlock, Period }
+import ./books { Gridlock }
 import ./floor { Floor }
 import ./layout { AreaId, Layout, Name, StationId }
+import ./periods { Period }
 import ./tally { OtherIdle, StationTotals, Tally }
 import ./timekeeping { Reading }
 import ./waits { Activity, Cause }

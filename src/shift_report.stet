@@ -6,9 +6,9 @@ import tzdata
 import zone { Zone }
 import server/listener
 import server/store
-import ./books { Period }
 import ./factory { Factory }
 import ./layout { AreaId, Name }
+import ./periods { Period }
 import ./protocol { Refusal }
 import ./replies
 import ./state { database, GridlockKey, State }

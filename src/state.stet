@@ -4,9 +4,10 @@ import server/saved_state
 import server/store
 import ./areas { AreaTally }
 import ./backlog { Backlog, Count, Progress }
-import ./books { Books, Gridlock, Period }
+import ./books { Books, Gridlock }
 import ./floor { are_in_order, Event, Floor }
 import ./layout { AreaId, Layout }
+import ./periods { Period }
 import ./schedule { SavedSchedule, Schedule }
 import ./tally { StationNumber, Tally }
 
