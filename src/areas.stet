@@ -4,9 +4,9 @@ part proofs/areas
 
 import server/store
 import ./floor { Event, Floor, looks_alike }
-import ./layout { AreaId, Name }
+import ./layout { Name }
 import ./periods { extend_period, is_succession, Period }
-import ./tally { idle_time, is_in, OtherIdle, StationNumber, StationTotals, Tally }
+import ./tally { AreaNumber, idle_time, is_in, OtherIdle, StationNumber, StationTotals, Tally }
 import ./waits { Activity, Cause, Diagnosis }
 
 // One area in one shift. The times are in milliseconds.
@@ -24,7 +24,7 @@ pub type AreaTally {
 
 pub AreaTally is store.Row
 
-pub data AreaPeriod { area: AreaId, period: Period }
+pub data AreaPeriod { area: AreaNumber, period: Period }
 
 // An area that's new in mid-shift has had no bottleneck until now.
 pub fn AreaTally.new(shift: Tally) -> AreaTally {

@@ -1,6 +1,6 @@
 // What the stations are doing, by their latest reports, and which of them is the bottleneck.
 import server/store
-import ./layout { AreaId, StationId }
+import ./layout { StationId }
 
 pub type Condition = busy | broken | starved | blocked | unknown | maintenance
 
@@ -133,11 +133,12 @@ pub fn Floor.bottleneck(self, now: Moment) -> StationId? {
   longest
 }
 
-// Returns each area's bottleneck, given the area that each station is in.
+// Returns each area's bottleneck, given the area that each station is in. The live views give
+// AreaIds, and the counting gives AreaNumbers.
 pub fn Floor.area_bottlenecks(
   self,
   now: Moment,
-  area_of: [AreaId?],
+  area_of: [Size?],
   area_count: Size,
 ) -> List<StationId?> {
   require area_of.size >= @statuses.size
@@ -179,7 +180,7 @@ pub spec fn Floor.has_bottleneck(self, now: Moment, bottleneck: StationId?) -> B
 pub spec fn Floor.has_area_bottleneck(
   self,
   now: Moment,
-  area_of: [AreaId?],
+  area_of: [Size?],
   area: Int,
   bottleneck: StationId?,
 ) -> Bool {
@@ -198,7 +199,7 @@ pub spec fn Floor.has_area_bottleneck(
     }
 }
 
-spec fn is_in_area(area_of: [AreaId?], id: Int, area: Int) -> Bool {
+spec fn is_in_area(area_of: [Size?], id: Int, area: Int) -> Bool {
   0 <= id < area_of.size and area_of[id] is some(it) and it == area
 }
 

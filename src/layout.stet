@@ -13,7 +13,7 @@ pub type Name = Text
 // A station's position in the layout.
 pub type StationId = Size
 
-// An area's position among the layout's areas, or among a shift's.
+// An area's position among the layout's areas.
 pub type AreaId = Size
 
 // A station as the factory file gives it. Its exits are the stations that it passes boxes to.

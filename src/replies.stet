@@ -5,7 +5,7 @@ import ./books { Gridlock }
 import ./floor { Floor }
 import ./layout { AreaId, Layout, Name, StationId }
 import ./periods { Period }
-import ./tally { OtherIdle, StationTotals, Tally }
+import ./tally { AreaNumber, OtherIdle, StationTotals, Tally }
 import ./timekeeping { Reading }
 import ./waits { Activity, Cause }
 
@@ -45,8 +45,8 @@ pub fn live_view(
   out
 }
 
-// A reply that isn't about one area shows every station.
-pub fn is_shown(station_area: AreaId?, chosen: AreaId?) -> Bool {
+// A reply that isn't about one area shows every station. These are two AreaIds, or two AreaNumbers.
+pub fn is_shown(station_area: Size?, chosen: Size?) -> Bool {
   chosen is none or station_area == chosen
 }
 
@@ -101,10 +101,10 @@ pub fn shift_totals(tally: Tally) -> Text {
   out
 }
 
-pub fn area_totals(tally: Tally, id: AreaId, area: AreaTally) -> Text {
+pub fn area_totals(tally: Tally, number: AreaNumber, area: AreaTally) -> Text {
   var out = ""
   for it in tally.stations {
-    if it.area == id {
+    if it.area == number {
       add_station_line(edit out, it, area.time_as_bottleneck(it.number))
     }
   }

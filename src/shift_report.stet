@@ -7,11 +7,12 @@ import zone { Zone }
 import server/listener
 import server/store
 import ./factory { Factory }
-import ./layout { AreaId, Name }
+import ./layout { Name }
 import ./periods { Period }
 import ./protocol { Refusal }
 import ./replies
 import ./state { database, GridlockKey, State }
+import ./tally { AreaNumber }
 import ./timekeeping
 
 const periods_per_page = 1_000
@@ -22,7 +23,7 @@ const gridlocks_per_page = 16  // One can list every station.
 data Outline {
   start: Moment,
   counted_until: Moment,
-  area: AreaId?,
+  area: AreaNumber?,
   time_zone: Zone,
   heading: Text,
   last_period: Period?,
@@ -61,13 +62,13 @@ fn read_outline(
   var time_zone = copy factory.schedule.zone
   (last_period, totals) = match area {
     none => (saved.last_period(tally), replies.shift_totals(tally))
-    some(id) => {
-      own = saved.area_tally(tally, id)
+    some(number) => {
+      own = saved.area_tally(tally, number)
       if own.time_zone is some(name) {
         time_zone = tzdata.load(name) else panic("a time zone keeps its name")
       }
 
-      (own.period, replies.area_totals(tally, id, own))
+      (own.period, replies.area_totals(tally, number, own))
     }
   }
 
@@ -90,7 +91,8 @@ fn send_periods(edit connection: listener.Connection, outline: Outline) {
   var from = outline.start
   loop {
     periods = store.read_state(database.state(), it => match outline.area {
-      some(id) => it.area_periods_between(outline.start, id, from, last.from, periods_per_page)
+      some(number) =>
+        it.area_periods_between(outline.start, number, from, last.from, periods_per_page)
       none => it.periods_between(from, last.from, periods_per_page)
     })
 

@@ -6,10 +6,10 @@ import ./areas { AreaTally }
 import ./backlog { Backlog, Count, Progress }
 import ./books { Books, Gridlock }
 import ./floor { are_in_order, Event, Floor }
-import ./layout { AreaId, Layout }
+import ./layout { Layout }
 import ./periods { Period }
 import ./schedule { SavedSchedule, Schedule }
-import ./tally { StationNumber, Tally }
+import ./tally { AreaNumber, StationNumber, Tally }
 
 const max_waiting_events = 1_000_000
 
@@ -35,8 +35,8 @@ pub type State {
   gridlocks: store.Table<GridlockKey, Gridlock, store.OnDisk> = store.Table(),
 
   // These keys begin with the shift's start. An area's latest period is only in its AreaTally.
-  area_shifts: store.Table<(Moment, AreaId), AreaTally, store.OnDisk> = store.Table(),
-  area_periods: store.Table<(Moment, AreaId, Moment), Period, store.OnDisk> = store.Table(),
+  area_shifts: store.Table<(Moment, AreaNumber), AreaTally, store.OnDisk> = store.Table(),
+  area_periods: store.Table<(Moment, AreaNumber, Moment), Period, store.OnDisk> = store.Table(),
 }
 
 pub State is store.Tables { removed = ["sessions"] }
@@ -345,7 +345,7 @@ pub fn State.periods_between(self, from: Moment, to: Moment, limit: Size) -> Lis
 }
 
 // The shift has to have been read from this version of the state.
-pub fn State.area_tally(self, shift: Tally, area: AreaId) -> AreaTally {
+pub fn State.area_tally(self, shift: Tally, area: AreaNumber) -> AreaTally {
   if shift.is_finished() {
     return @area_shifts.get((shift.start, area)) else panic("a shift is saved along with its areas")
   }
@@ -359,7 +359,7 @@ pub fn State.area_tally(self, shift: Tally, area: AreaId) -> AreaTally {
 pub fn State.area_periods_between(
   self,
   shift_start: Moment,
-  area: AreaId,
+  area: AreaNumber,
   from: Moment,
   to: Moment,
   limit: Size,

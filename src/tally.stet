@@ -1,11 +1,15 @@
 // One shift's totals, which are all in milliseconds.
 import server/store
-import ./layout { AreaId, Layout, Name, StationId }
+import ./layout { Layout, Name, StationId }
 import ./waits { Activity, Cause, Diagnosis }
 
 // Stands for a station within one shift. Unlike a StationId, it stays the same if the layout is
 // changed. The numbers count from 0.
 pub type StationNumber = Size
+
+// An area's position among one shift's areas. Unlike an AreaId, it stays the same if the layout is
+// changed.
+pub type AreaNumber = Size
 
 pub data StationTotals {
   name: Name,
@@ -19,8 +23,8 @@ pub data StationTotals {
   as_bottleneck: Size = 0,
   // The other stations' starved and blocked time that was traced to this one.
   idle_caused: Size = 0,
-  // The one that it had on entering the shift, among the Tally's areas and not the layout's.
-  area: AreaId? = none,
+  // The one that it had on entering the shift.
+  area: AreaNumber? = none,
 }
 
 // The idle time that wasn't traced to an active station, by its cause.
@@ -34,7 +38,7 @@ pub type Tally {
   pub readonly counted_until: Moment,
   pub readonly stations: List<StationTotals>,
   pub readonly other_idle: OtherIdle = OtherIdle {},
-  pub readonly areas: List<Name> = [],  // These keep their positions if the layout is changed.
+  pub readonly areas: List<Name> = [],  // by number
 }
   claim @start <= @counted_until <= @end
 
@@ -112,14 +116,14 @@ pub spec fn Tally.numbers_of(self, ids: [StationId]) -> [StationNumber] {
   ids.map(id => @stations.get(id)?.number else 0)
 }
 
-pub fn Tally.find_area(self, name: Str) -> AreaId? { @areas.find_where(it => it == name) }
+pub fn Tally.find_area(self, name: Str) -> AreaNumber? { @areas.find_where(it => it == name) }
 
 pub fn Tally.names_by_number(self) -> List<Name> {
   @stations.sorted_by(totals => totals.number).map(totals => totals.name)
 }
 
-pub fn Tally.areas_by_number(self) -> List<AreaId?> {
-  var areas = List<AreaId?>.filled(@stations.size, none)
+pub fn Tally.areas_by_number(self) -> List<AreaNumber?> {
+  var areas = List<AreaNumber?>.filled(@stations.size, none)
   for totals in @stations { areas[totals.number] = totals.area }
   areas
 }
@@ -147,8 +151,8 @@ pub fn Tally.change_layout(edit self, layout: Layout) {
   @stations.sort_by_int(totals => layout.find(totals.name) else layout.stations.size)
 }
 
-fn find_or_add(edit areas: List<Name>, name: Name) -> AreaId {
-  if areas.find(name) is some(id) { return id }
+fn find_or_add(edit areas: List<Name>, name: Name) -> AreaNumber {
+  if areas.find(name) is some(number) { return number }
   areas.push(name)
   areas.size - 1
 }
