@@ -124,10 +124,7 @@ fn AreaTally.charge(edit self, cause: Cause, stations: [StationTotals], elapsed:
       @held_up_by.grow_to(number + 1, 0)
       @held_up_by[number] += elapsed
     }
-    :gridlock => @other_idle.gridlock += elapsed
-    :unknown => @other_idle.unknown += elapsed
-    :outside => @other_idle.outside += elapsed
-    :circle => @other_idle.circle += elapsed
+    else => @other_idle.charge(cause, elapsed)
   }
 }
 

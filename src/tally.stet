@@ -30,6 +30,16 @@ pub data StationTotals {
 // The idle time that wasn't traced to an active station, by its cause.
 pub data OtherIdle { gridlock: Size = 0, unknown: Size = 0, outside: Size = 0, circle: Size = 0 }
 
+pub fn OtherIdle.charge(edit self, cause: Cause, elapsed: Size) {
+  match cause {
+    :gridlock => @gridlock += elapsed
+    :unknown => @unknown += elapsed
+    :outside => @outside += elapsed
+    :circle => @circle += elapsed
+    :station(_) => panic("a station is charged in its own totals")
+  }
+}
+
 // The stations are in the order of the layout. After those come any that were taken out of the
 // layout during this shift.
 pub type Tally {
@@ -331,10 +341,7 @@ fn charge_idle_time(
 
     match activity.cause() else continue {
       :station(culprit) => stations[culprit].idle_caused += elapsed
-      :gridlock => other.gridlock += elapsed
-      :unknown => other.unknown += elapsed
-      :outside => other.outside += elapsed
-      :circle => other.circle += elapsed
+      cause => other.charge(cause, elapsed)
     }
   }
 }
