@@ -32,9 +32,7 @@ pub fn AreaTally.new(shift: Tally) -> AreaTally {
   AreaTally { period: if so_far.from < so_far.to { so_far } else { none } }
 }
 
-pub fn AreaTally.finished_in(self, time_zone: Text?) -> AreaTally {
-  AreaTally { ..self, time_zone }
-}
+pub fn AreaTally.finished_in(self, time_zone: Text) -> AreaTally { AreaTally { ..self, time_zone } }
 
 pub fn AreaTally.time_as_bottleneck(self, station: StationNumber) -> Size {
   @as_bottleneck.get(station) else 0

@@ -23,7 +23,7 @@ pub type Count {
   pub readonly since: Progress,
   pub readonly books: Books,
   pub readonly batch: Batch,
-  pub readonly time_zone: Text?,
+  pub readonly time_zone: Text,
 }
   claim @books.tally.start >= @since.shift_start and @batch.is_in_shift(@since.shift_start)
 
@@ -36,6 +36,6 @@ pub fn Backlog.count(self, layout: Layout, schedule: Schedule) -> Count {
     since: Progress.of(@books, @events_counted),
     books,
     batch,
-    time_zone: schedule.zone.name(),
+    time_zone: schedule.zone_name(),
   }
 }

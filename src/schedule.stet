@@ -11,13 +11,20 @@ pub data Schedule { zone: Zone, changes: List<time.TimeOfDay> } where changes.si
 pub data SavedSchedule { time_zone: Text, changes: List<time.TimeOfDay> }
 
 pub fn Schedule.to_saved(self) -> SavedSchedule {
-  time_zone = @zone.name() else panic("a factory's time zone has a name")
-  SavedSchedule { time_zone, changes: @changes }
+  SavedSchedule { time_zone: @zone_name(), changes: @changes }
 }
 
 pub fn SavedSchedule.load(self) -> Schedule {
-  zone = tzdata.load(@time_zone) else panic("a time zone keeps its name")
-  Schedule { zone, changes: @changes }
+  Schedule { zone: load_saved_zone(@time_zone), changes: @changes }
+}
+
+// A time zone is always saved as this name, which `load_saved_zone` takes.
+pub fn Schedule.zone_name(self) -> Text {
+  @zone.name() else panic("a factory's time zone has a name")
+}
+
+pub fn load_saved_zone(name: Str) -> Zone {
+  tzdata.load(name) else panic("a time zone keeps its name")
 }
 
 // Returns when the shift that includes this moment began.

@@ -2,7 +2,6 @@
 //
 // A report can be of any length, so it's read and sent in pages. A planner may take longer over
 // them than the store keeps one version, so each is read afresh, up to where the totals end.
-import tzdata
 import zone { Zone }
 import server/listener
 import server/store
@@ -11,6 +10,7 @@ import ./layout { Name }
 import ./periods { Period }
 import ./protocol { Refusal }
 import ./replies
+import ./schedule
 import ./state { database, GridlockKey, State }
 import ./tally { AreaNumber }
 import ./timekeeping
@@ -64,10 +64,7 @@ fn read_outline(
     none => (saved.last_period(tally), replies.shift_totals(tally))
     some(number) => {
       own = saved.area_tally(tally, number)
-      if own.time_zone is some(name) {
-        time_zone = tzdata.load(name) else panic("a time zone keeps its name")
-      }
-
+      if own.time_zone is some(name) { time_zone = schedule.load_saved_zone(name) }
       (own.period, replies.area_totals(tally, number, own))
     }
   }
