@@ -47,7 +47,6 @@ pub fn Floor.is_in_maintenance(self, id: StationId, now: Moment) -> Bool {
   @statuses[id].condition_at(now) is :maintenance
 }
 
-// Tracing asks this first, since looking up every station's neighbors makes it a tenth slower.
 pub fn Floor.has_maintenance(self, now: Moment) -> Bool {
   @statuses.any(status => status.condition_at(now) is :maintenance)
 }

@@ -2,7 +2,7 @@
 part proofs/waits
 
 import ./floor { Condition, Floor, looks_alike, Report }
-import ./layout { Layout, Station, StationId }
+import ./layout { Layout, StationId }
 import ./paths { are_the_circles, leads_to, Link, links_from, share_circle }
 
 // Where an idle station's waits end. If they end in several places, the first case here is taken,
@@ -74,12 +74,12 @@ pub fn diagnose(layout: Layout, floor: Floor, now: Moment) -> Diagnosis {
   claim result.describes(layout, floor, now)
 
   conditions = floor.statuses.map(status => status.condition_at(now))
-  blockages = list_waits(layout, floor, now, conditions.map(condition => condition is :blocked))
+  is_blocked = conditions.map(condition => condition is :blocked)
+  blockages = list_waits(layout, floor, now, is_blocked).links
   proof waits_begin_at_idle_stations(layout, floor, now)
   prove blockages == blockages_at(layout, floor, now)
   gridlocks = paths.circles(conditions.size, blockages)
-  ends = ranked_ends(layout, floor, now, gridlocks)
-  causes = trace_causes(layout, floor, now, ends)
+  causes = trace_causes(layout, floor, now, gridlocks)
   activities = List.filled_by(conditions.size, id => activity_of(conditions[id], causes[id]))
   prove every stations in gridlocks {
     every id in stations {
@@ -113,63 +113,86 @@ fn activity_of(condition: Condition, cause: Cause) -> Activity {
 }
 
 // Returns a cause for each station, which only has a meaning if it's idle.
-fn trace_causes(layout: Layout, floor: Floor, now: Moment, ends: [End]) -> List<Cause> {
+fn trace_causes(
+  layout: Layout,
+  floor: Floor,
+  now: Moment,
+  gridlocks: [List<StationId>],
+) -> List<Cause> {
   require floor.statuses.size == layout.stations.size
-  proved require are_the_ends(layout, floor, now, ends) and is_ranked(ends, floor)
+  proved require are_the_circles(gridlocks, floor.statuses.size, blockages_at(layout, floor, now))
   claim result.size == floor.statuses.size
   claim every id, cause in result { is_cause_of(layout, floor, now, id, cause) }
 
   // No cause is preferred to a gridlock, so the waits that lead on from one needn't be followed.
   // In a large jam, that's most of them.
   var is_followed = List.filled(floor.statuses.size, true)
-  for end in ends {
-    if end.cause is not :gridlock { break }
-    is_followed[end.station] = false
+  for stations in gridlocks {
+    for id in stations { is_followed[id] = false }
+  }
+
+  prove every id, flag in is_followed { flag or not is_at_edge(layout, floor, now, id) } by {
+    circles_are_blocked(layout, floor, now, id)
   }
 
   waits = list_waits(layout, floor, now, is_followed)
+  ends = ranked_ends(layout, floor, now, gridlocks, waits.at_edge)
   goals = ends.map(end => end.station)
-  firsts = paths.first_goals(floor.statuses.size, waits, goals)
+  firsts = paths.first_goals(floor.statuses.size, waits.links, goals)
   causes = firsts.map(first => ends.get(first)?.cause else Cause.circle)
   prove every id, cause in causes { is_cause_of(layout, floor, now, id, cause) } by {
-    first_end_is_cause(layout, floor, now, ends, is_followed, waits, id, firsts[id])
+    first_end_is_cause(layout, floor, now, ends, is_followed, waits.links, id, firsts[id])
   }
 
   causes
 }
 
-// Lists the waits of the chosen stations.
-fn list_waits(layout: Layout, floor: Floor, now: Moment, is_chosen: [Bool]) -> List<Link> {
-  require floor.statuses.size == layout.stations.size and is_chosen.size == layout.stations.size
-  claim result == links_from(waits_at(layout, floor, now), is_chosen)
+// A link leads from an idle station to a neighbor that it waits on. An idle station that has no
+// such neighbor is at the factory's edge.
+data Waits { links: List<Link>, at_edge: List<StationId> }
 
+// Lists the waits of the chosen stations.
+fn list_waits(layout: Layout, floor: Floor, now: Moment, is_chosen: [Bool]) -> Waits {
+  require floor.statuses.size == layout.stations.size and is_chosen.size == layout.stations.size
+  claim result.links == links_from(waits_at(layout, floor, now), is_chosen)
+  claim every id in result.at_edge { id < is_chosen.size and is_at_edge(layout, floor, now, id) }
+  claim every id, chosen in is_chosen {
+    if chosen and is_at_edge(layout, floor, now, id) { result.at_edge.has(id) }
+  }
+
+  // This is only for speed. Looking up every neighbor would make tracing a tenth slower.
   has_maintenance = floor.has_maintenance(now)
-  var waits = List<Link>()
+
+  var links = List<Link>(), at_edge = List<StationId>()
   for id, status in floor.statuses {
-    invariant waits
+    invariant links
       == links_from(range_list(0, id).flat_map(it => waits_of(layout, floor, now, it)), is_chosen)
 
     spec own = waits_of(layout, floor, now, id)
-    spec before = waits
+    spec before = links
     prove links_from(own, is_chosen) == if is_chosen[id] { own } else { [] }
     if not is_chosen[id] { continue }
     condition = status.condition_at(now)
     if condition is not :starved | :blocked { continue }
     if named_neighbor(floor, now, status.report) is some(neighbor) {
-      waits.push((id, neighbor))
-    } else {
-      station = layout.stations[id]
-      neighbors = if condition is :starved { station.feeders } else { station.exits }
-      for done, neighbor in neighbors {
-        invariant waits == before + waits_among(floor, now, id, neighbors[..done])
-
-        if has_maintenance and floor.is_in_maintenance(neighbor, now) { continue }
-        waits.push((id, neighbor))
-      }
+      links.push((id, neighbor))
+      continue
     }
+
+    station = layout.stations[id]
+    neighbors = if condition is :starved { station.feeders } else { station.exits }
+    size_before = links.size
+    for done, neighbor in neighbors {
+      invariant links == before + waits_among(floor, now, id, neighbors[..done])
+
+      if has_maintenance and floor.is_in_maintenance(neighbor, now) { continue }
+      links.push((id, neighbor))
+    }
+
+    if links.size == size_before { at_edge.push(id) }
   }
 
-  waits
+  Waits { links, at_edge }
 }
 
 // Boxes are routed around a station in maintenance, so naming one is like naming none.
@@ -187,14 +210,15 @@ fn ranked_ends(
   floor: Floor,
   now: Moment,
   gridlocks: [List<StationId>],
+  at_edge: [StationId],
 ) -> List<End> {
   require floor.statuses.size == layout.stations.size
   proved require are_the_circles(gridlocks, floor.statuses.size, blockages_at(layout, floor, now))
+  proved require are_at_edge(layout, floor, now, at_edge)
   claim are_the_ends(layout, floor, now, result)
   claim is_ranked(result, floor)
 
-  has_maintenance = floor.has_maintenance(now)
-  var active = List<End>(), unknown = List<End>(), outside = List<End>()
+  var active = List<End>(), unknown = List<End>()
   for station, status in floor.statuses {
     invariant every at, end in active {
       end.station < station
@@ -209,35 +233,18 @@ fn ranked_ends(
         and end_at(layout, floor, now, end.station) == end.cause
     }
 
-    invariant every end in outside {
-      end.station < station
-        and end.cause is :outside
-        and end_at(layout, floor, now, end.station) == end.cause
-    }
-
     invariant every id in 0..station {
       match end_at(layout, floor, now, id) {
         some(:station(_)) => has_end_at(active, id)
         some(:unknown) => has_end_at(unknown, id)
-        some(:outside) => has_end_at(outside, id)
         else => true
       }
     }
 
-    proof circles_are_blocked(layout, floor, now, station)
     match status.condition_at(now) {
       :busy | :broken => active.push(End { station, cause: :station(station) })
       :unknown => unknown.push(End { station, cause: :unknown })
-      :starved | :blocked => if is_at_edge(
-        floor,
-        now,
-        layout.stations[station],
-        status.report,
-        has_maintenance,
-      ) {
-        outside.push(End { station, cause: :outside })
-      }
-      :maintenance => {}
+      :starved | :blocked | :maintenance => {}
     }
   }
 
@@ -254,9 +261,12 @@ fn ranked_ends(
     if end_at(layout, floor, now, id) is some(:station(_)) { has_end_at(active, id) }
   }
 
-  gridlocked = gridlock_ends(gridlocks)
+  outside = at_edge.map(station => End { station, cause: :outside })
+  prove every end in outside { end_at(layout, floor, now, end.station) is some(:outside) } by {
+    circles_are_blocked(layout, floor, now, end.station)
+  }
 
-  gridlocked + active + unknown + outside
+  gridlock_ends(gridlocks) + active + unknown + outside
 }
 
 fn gridlock_ends(gridlocks: [List<StationId>]) -> List<End> {
@@ -269,19 +279,6 @@ fn gridlock_ends(gridlocks: [List<StationId>]) -> List<End> {
   }
 
   gridlocks.flat_map(stations => stations.map(station => End { station, cause: :gridlock }))
-}
-
-// Whether an idle station has no neighbor to wait on.
-fn is_at_edge(
-  floor: Floor,
-  now: Moment,
-  station: Station,
-  report: Report,
-  has_maintenance: Bool,
-) -> Bool {
-  neighbors = if report.condition is :starved { station.feeders } else { station.exits }
-  named_neighbor(floor, now, report) is none
-    and neighbors.all(id => has_maintenance and floor.is_in_maintenance(id, now))
 }
 
 // ## The rules, as README.md gives them

@@ -27,6 +27,18 @@ proof fn gridlock_is_own_cause(
   paths.leads_to_itself(waits_at(layout, floor, now), id)
 }
 
+spec fn is_at_edge(layout: Layout, floor: Floor, now: Moment, id: Int) -> Bool {
+  floor.condition_of(now, id) is :starved | :blocked and waits_of(layout, floor, now, id).is_empty()
+}
+
+// Whether these are all the stations that are at the factory's edge, and no others.
+spec fn are_at_edge(layout: Layout, floor: Floor, now: Moment, ids: [StationId]) -> Bool {
+  (every id in ids {
+    id < floor.statuses.size and is_at_edge(layout, floor, now, id)
+  })
+    and every id in 0..floor.statuses.size { ids.has(id) or not is_at_edge(layout, floor, now, id) }
+}
+
 spec fn has_end_at(ends: [End], id: Int) -> Bool {
   any end in ends { end.station == id }
 }
