@@ -54,21 +54,8 @@ pub fn Floor.has_maintenance(self, now: Moment) -> Bool {
 pub fn Floor.apply(edit self, event: Event) {
   require event.station < @statuses.size
 
-  claim @statuses[event.station].report == event.report
-  claim @statuses[event.station].expires == event.expires
-
-  // A spell goes on through a breakdown or a repeated report. A wait, maintenance or a gap in
-  // contact ends it.
-  spec before = (old @statuses)[event.station]
-  spec is_unbroken = before.report.condition is :busy | :broken and event.at <= before.expires
-
-  claim @statuses[event.station].spell_start
-    == if is_unbroken { before.spell_start } else { event.at }
-
-  // No other station is affected.
-  claim @statuses.size == old @statuses.size
-  claim every id in 0..@statuses.size { id == event.station or @statuses[id] == old @statuses[id] }
-
+  // The station gets the event's report and expiry, and no other is affected. A spell goes on
+  // through a breakdown or a repeated report. A wait, maintenance or a gap in contact ends it.
   claim self == (old self).after(event)
 
   edit status = @statuses[event.station]
@@ -109,19 +96,9 @@ pub fn Floor.steady_until(self, now: Moment, limit: Moment) -> Moment {
 }
 
 pub fn Floor.bottleneck(self, now: Moment) -> StationId? {
-  // **The bottleneck is never starved, blocked, in maintenance or out of contact.**
-  claim if result is some(id) {
-    id < @statuses.size and is_working_or_broken(@statuses[id], now)
-  }
-
-  // **If any station is active there's a bottleneck, and no station's spell is longer.**
-  claim every status in @statuses {
-    if is_working_or_broken(status, now) {
-      result is some(id) and @statuses[id].spell_start <= status.spell_start
-    }
-  }
-
-  // Of spells that began in the same millisecond, the first in the layout wins.
+  // **The bottleneck is never starved, blocked, in maintenance or out of contact. If any station is
+  // active there's a bottleneck, and no station's spell is longer.** Of spells that began in the
+  // same millisecond, the first in the layout wins.
   claim @has_bottleneck(now, result)
 
   var longest: StationId? = none

@@ -174,21 +174,10 @@ pub fn Tally.count(edit self, diagnosis: Diagnosis, until: Moment) {
   claim @counted_until == until and @start == old @start and @end == old @end
   claim @stations.size == old @stations.size
 
-  // Each station's time goes to what it was doing.
-  spec ms = until.ms() - (old @counted_until).ms()
-
-  claim every id, activity in diagnosis.activities {
-    time_spent(@stations[id], activity) == time_spent((old @stations)[id], activity) + ms
-  }
-
-  // A station that's waiting, unknown or in maintenance is charged with no idle time.
-  claim every id, activity in diagnosis.activities {
-    activity is :busy | :broken or @stations[id].idle_caused == (old @stations)[id].idle_caused
-  }
-
-  // **Each idle station's time goes to its diagnosed cause, and only the bottleneck gains time as
-  // the bottleneck.** A station that was taken out of the layout is unknown.
-  claim @has_gained_from(old self, diagnosis, ms)
+  // **Each station's time goes to what it was doing, and its idle time to its diagnosed cause,**
+  // which is never a station that's waiting, unknown or in maintenance. **Only the bottleneck gains
+  // time as the bottleneck.** A station that was taken out of the layout is unknown.
+  claim @has_gained_from(old self, diagnosis, until.ms() - (old @counted_until).ms())
 
   elapsed = until.ms() - @counted_until.ms()
   removed_count = @stations.size - diagnosis.activities.size
@@ -392,17 +381,6 @@ spec fn has_gained(
 
 spec fn time_if(condition: Bool, ms: Int) -> Int {
   if condition { ms } else { 0 }
-}
-
-spec fn time_spent(totals: StationTotals, activity: Activity) -> Int {
-  match activity {
-    :busy => totals.busy
-    :broken => totals.broken
-    :starved(_) => totals.starved
-    :blocked(_) => totals.blocked
-    :unknown => totals.unknown
-    :maintenance => totals.maintenance
-  }
 }
 
 fn StationTotals.add(edit self, activity: Activity, elapsed: Size, is_bottleneck: Bool) {
