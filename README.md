@@ -1,63 +1,139 @@
 # Moving Bottleneck Finder
 
-A chip factory's stations tell this server over TCP when they become busy, broken, starved or
-blocked, or go out for planned maintenance. At each moment it names the bottleneck, which is the
-station that has been busy or broken for longest without a break. It traces each idle station's wait
-to its cause, and finds gridlocks. Planners can see all that live, or read it for any shift, for the
-whole factory or for one area.
+In a chip factory, robots and conveyors carry boxes of wafers between stations, and the holdup keeps
+moving. This server tells the factory's planners which station is the holdup at each moment, and how
+much idle time it causes elsewhere.
 
-## Running it
-In bash:
+Each station reports over TCP whenever it becomes busy, broken, starved of work or blocked by a full
+exit, or goes out for planned maintenance. A busy or broken station is *active*, and a starved or blocked
+one is *idle*. A station's *spell* is how long it has been active without a break, and the *bottleneck*
+is the station with the longest spell. The server also traces each idle station's wait to its cause, and
+reports any circle of blocked stations as a *gridlock*. Planners can see all of that live, or read it for
+any shift, for the whole factory or for one area.
+
+## Trying it
+Run this in bash, from the project's top folder. In [the example factory](examples/factory.json), a
+robot takes boxes from a stocker to an etcher, and then to a washer.
 
     stet build
     STATION_TOKEN=$(od -An -N16 -tx1 /dev/urandom | tr -d ' ')
     PLANNER_TOKEN=$(od -An -N16 -tx1 /dev/urandom | tr -d ' ')
-    STATION_TOKENS=floor:$STATION_TOKEN PLANNER_TOKENS=ann:$PLANNER_TOKEN \
-      tmp/main --listen 127.0.0.1:7000 --factory examples/factory.json --data data &
+    STATION_TOKENS=tools:$STATION_TOKEN PLANNER_TOKENS=ann:$PLANNER_TOKEN \
+      tmp/main --listen 127.0.0.1:7000 --factory examples/factory.json --data "$(mktemp -d)" &
     sleep 2
 
     # The etcher breaks down, the robot waits for it, and a planner takes a look.
     exec 3<>/dev/tcp/127.0.0.1/7000 4<>/dev/tcp/127.0.0.1/7000 5<>/dev/tcp/127.0.0.1/7000
     printf 'STATION etch %s\nBROKEN\n' $STATION_TOKEN >&3
+    sleep 1
     printf 'STATION robot %s\nBLOCKED etch\n' $STATION_TOKEN >&4
-    sleep 6
-    printf 'PLANNER %s\nNOW\nSHIFT\nAREA transport SHIFT\n' $PLANNER_TOKEN >&5
+    sleep 8
+    printf 'PLANNER %s\nNOW\nSHIFT\n' $PLANNER_TOKEN >&5
     timeout 1 cat <&5
     kill $!
 
-Each variable lists `name:token` pairs, with commas between them. Before you rely on it:
+The server prints a few lines as it starts, which are explained below. Then the planner reads this,
+though your times will differ:
 
+    OK
+    now 2027-01-08T15:49:54.605+08:00
+    bottleneck etch
+    area transport no_bottleneck
+    area wet bottleneck=etch
+    station stocker unknown
+    station robot blocked cause=station:etch
+    station etch broken spell=9.002
+    station wash unknown
+    OK
+    shift 2027-01-08T14:00:00.000+08:00 2027-01-08T22:00:00.000+08:00 counted_until=2027-01-08T15:49:53.612+08:00
+    no_bottleneck 2027-01-08T14:00:00.000+08:00 2027-01-08T15:49:45.603+08:00
+    bottleneck 2027-01-08T15:49:45.603+08:00 2027-01-08T15:49:53.612+08:00 etch idle_caused=7.008
+    station stocker busy=0.000 broken=0.000 starved=0.000 blocked=0.000 unknown=6593.612 as_bottleneck=0.000 idle_caused=0.000
+    station robot busy=0.000 broken=0.000 starved=0.000 blocked=7.008 unknown=6586.604 as_bottleneck=0.000 idle_caused=0.000
+    station etch busy=0.000 broken=8.009 starved=0.000 blocked=0.000 unknown=6585.603 as_bottleneck=8.009 idle_caused=7.008
+    station wash busy=0.000 broken=0.000 starved=0.000 blocked=0.000 unknown=6593.612 as_bottleneck=0.000 idle_caused=0.000
+    other_idle gridlock=0.000 unknown=0.000 outside=0.000 circle=0.000
+    OK
+
+The first `OK` accepts the planner's token. The answer to `NOW` says that etch is the bottleneck, and
+that the robot is waiting for it. The answer to `SHIFT` gives the running shift's bottlenecks so far, and
+each station's times in seconds. The robot's blocked time is charged to etch, as its `idle_caused`. Any
+time when a station wasn't in contact is `unknown`.
+
+## Running it in a factory
+| Setting | Meaning |
+|-|-|
+| `--listen HOST:PORT` | Where stations and planners connect |
+| `--factory FILE` | The file that describes the factory |
+| `--data DIR` | The folder that holds the history, which is `data` by default |
+| `STATION_TOKENS`, `PLANNER_TOKENS` | Who may report, and who may read. Each variable lists `name:token` pairs, with commas between them |
+
+### The factory file
+This JSON file is read at each start, and may be changed between starts.
+A shift that had begun by the server's last save keeps its end, and a new schedule or time zone applies
+after that.
+
+| Field | Meaning |
+|-|-|
+| `time_zone` | An IANA name, such as `Asia/Taipei` |
+| `shift_changes` | The local times at which shifts change, every day |
+| `contact_timeout_seconds` | How long a report is believed: from 1 to 86400, and 30 by default |
+| `stations` | Each has a `name`, the `exits` that it passes boxes to, and perhaps an `area`. Robots and conveyors are stations too |
+
+A station's or an area's name has 1 to 64 letters, digits, dots, dashes or underscores. There may be
+5,000 stations, 50,000 exits in all, and 100 areas. A field that isn't listed here stops the start.
+
+### Starting and stopping
+The server prints `listening on HOST:PORT` when it's ready, and SIGTERM or Ctrl-C stops it. A first
+start also says that it has made an empty store, and prints two warnings, neither of which stops it:
+
+- The line about `DATA_THERE` says that the data folder had no history. Set `DATA_THERE=1` for all later
+  starts. The server then refuses a mistyped or missing folder, where it would begin an empty history.
+- The line about `BACKUP_SENT` says that the server knows of no backup on another machine, and it's
+  repeated at each start. If you use Stet's backup tool, set `BACKUP_SENT` to the folder where that
+  leaves its receipt. If you copy the data yourself, set `BACKUP_SENT=none` to silence the line.
+
+| Exit code | Meaning |
+|-|-|
+| 0 | The server was stopped, and shut down cleanly |
+| 1 | It couldn't listen, in which case no report has changed, or it failed in some other way |
+| 2 | A setting or the factory file is wrong, or this build can't keep the data that's in the folder |
+| 3 | Another server is using the data folder, or the folder is older than its last backup |
+| 4 | The data is damaged |
+| 101, 102 | The server met a bug, or ran out of memory |
+| 143 | It was stopped in the middle of a save |
+
+### Before you rely on it
 - **Keep the server on a trusted network.** Nothing is encrypted, and any station token can report as
   any station.
+- **Take regular backups,** since damaged history can stop the counting, even while reports still get
+  `OK`, and then stop the next start. One way is to stop the server and copy the whole data folder.
+- **The history in `--data` is kept forever,** so watch the disk. It grows little in ordinary use, but
+  a large gridlock that changes at every report can add about 200 MB a minute.
 - **A stalled disk can make a station's next line late.** That line, or its hang-up, isn't read or
   timed until the same station's last one is on disk. So a stall of four seconds can make it four
   seconds late. What other stations do never delays it.
 - **The live views don't wait for the disk.** They show each report, sign-in and hang-up from when it's
   read. If a report is then lost to a failed save or a crash, `SHIFT` may differ from what they showed.
   Only `OK` means that it's on disk.
-- **The history in `--data` is kept forever,** so watch the disk. It grows little in ordinary use, but
-  a large gridlock that changes at every report can add about 200 MB a minute.
-
-The [factory file](examples/factory.json) is read at each start, and may be changed between starts.
-A shift that had begun by the server's last save keeps its end, and a new schedule or time zone applies
-after that. A start that can't listen exits with 1, and changes no report.
-
-| Field | Meaning |
-|-|-|
-| `time_zone` | An IANA name, such as `Asia/Taipei` |
-| `shift_changes` | The local times at which shifts change, every day |
-| `contact_timeout_seconds` | How long a report is believed: 30 by default, and a day at most |
-| `stations` | Each has a `name`, the `exits` that it passes boxes to, and perhaps an `area`. Robots and conveyors are stations too |
-
-A station's or an area's name has 1 to 64 letters, digits, dots, dashes or underscores. There may be
-5,000 stations, 50,000 exits in all, and 100 areas.
-
-Data from older servers still opens, but they can't read it afterward, so keep a copy if you may need to
-go back. They didn't save their schedule, so don't change it in the same start as you upgrade.
+- **Check the machine's clock before any start.** A first start believes a clock that's far behind, and
+  any start believes one that's far ahead. "When the machine's clock is wrong" has the cures.
+- **The time zones are built in,** so a new rule for your factory's clocks needs a new build, with a
+  version of Stet that has the rule. Updating the machine's zones changes nothing.
+- **A start counts the reports that were waiting before it serves anyone.** In a large factory that can
+  take over a minute. Clients wait meanwhile, and every station is unknown.
+- **Whether the counting keeps up with 1,000 changes a second depends on the machine.** With the largest
+  factory, one machine with four cores did, and another kept up with 300 but not with 1,000. Shift reports
+  lag while the counting is behind, and once a million reports are waiting, the next gets `ERR down`.
+- **Give the largest factory 256 MB of memory or more,** and another 3 MB for each planner who may be
+  reading a shift at the same moment.
+- **Keep a copy of the data before an upgrade.** Data from older servers still opens, but they may not be
+  able to read it afterward. Some of them didn't save their schedule, so don't change it in the same
+  start as you upgrade.
 
 ## The protocol
-A request is one line of up to 512 bytes, and its reply ends with the line `OK`. After `ERR reason`
-the server closes the connection.
+A request is one line of up to 512 bytes before its newline, and its reply ends with the line `OK`. After
+`ERR reason` the server closes the connection.
 
 **A station** begins with `STATION name token`, and then sends one of these whenever it changes:
 
@@ -83,8 +159,8 @@ connection open and repeat its report within the contact timeout, or it becomes 
 counted every five seconds.
 
     shift START END finished                        (or counted_until=TIME)
-    bottleneck FROM TO NAME idle_caused=…           (these two kinds follow each other
-    no_bottleneck FROM TO                            through the whole shift)
+    bottleneck FROM TO NAME idle_caused=…           (these two kinds are the periods, which
+    no_bottleneck FROM TO                            follow each other through the shift)
     gridlock FROM TO NAME NAME …
     station NAME busy=… broken=… starved=… blocked=… unknown=… as_bottleneck=… idle_caused=…
     other_idle gridlock=… unknown=… outside=… circle=…
@@ -192,87 +268,80 @@ right, and keep these limits in mind:
   good. So check the clock before any start, and have the server start only after the machine has
   synchronized it. Short of waiting, the only cure is to restore a copy of `--data` from before that
   start, or to begin with an empty folder. If a clock that's being ignored is right, restart the server.
+- **A first start also believes a clock that's far behind,** since it has no saved time. Once the clock is
+  put right and the server is restarted, it saves every shift in between as unknown, which may be decades
+  of them. The cure is an empty data folder.
 
-## What's proved
-Reports are saved in a queue, and then counted in batches. The proofs cover the figures that the server
-works out. Joining the batches into a shift and printing the replies are only tested, and so is that the
-code doesn't panic or loop forever.
+## What's proved, and what's only tested
+Stet's prover shows that a rule holds for every possible input, where a test only tries some. To check
+both, run `stet prove --thorough` and then `stet test --thorough --scripts`.
 
-**At any moment,** for any layout and reports:
-- A station is as it last reported, or unknown once that report has expired.
-- The bottleneck is never starved, blocked, in maintenance or unknown, and no active station has a
-  longer spell. If any station is active, there's a bottleneck.
-- An area's bottleneck is its active station with the longest spell, and it has none only if none of
-  its stations is active.
-- A breakdown or a repeated report keeps a spell going. A wait, maintenance or a gap in contact ends it.
-- A station is in a gridlock exactly if it's on a circle of blocked stations, each waiting on the next.
-  Circles that share a station are one gridlock.
-- An idle station's cause is the first that its waits lead to, in the order under "How idle time is
-  traced". Waits pass over a station in maintenance, so it's never a cause.
+The server saves each report as it arrives, and every few seconds it counts a *batch* of the saved reports
+into the shift. The proofs cover what it works out for any one moment, and for any one batch. That the
+batches join up into the right shift, and that the figures are printed rightly, is only tested.
 
-**For each batch of reports that's counted:**
-- Each moment is counted once, as the reports up to that moment have it. A station's time goes to
-  its condition, its idle time to its cause, and only the bottleneck gains `as_bottleneck`.
+### Proved
+**What the stations are doing.** A station is as it last reported, or unknown once that report has
+expired. A breakdown or a repeated report keeps its spell going, and a wait, maintenance or a gap in
+contact ends it.
+
+**The bottleneck.** The bottleneck of the factory, or of an area, is its active station with the longest
+spell. So it's never starved, blocked, in maintenance or unknown, and there's always one if any of those
+stations is active.
+
+**Gridlocks and causes.** A station is in a gridlock exactly if it's on a circle of blocked stations, each
+waiting on the next, and circles that share a station are one gridlock. An idle station's cause is the
+first that its waits lead to, in the order under "How idle time is traced", and is never a station in
+maintenance.
+
+**The counting of each batch.**
+- Each moment is counted once, as the reports up to that moment have it. A station's time goes to what it
+  was doing, its idle time goes to its cause, and only the bottleneck gains `as_bottleneck` in the plain
+  report.
 - Each station's six times add up exactly to the shift, or to as much of it as has been counted.
-  The idle time that's charged to causes equals the stations' starved and blocked time.
-- While a station is in maintenance, its `as_bottleneck` in the plain report and its `idle_caused` stay
-  as they were.
-- The periods, which are a report's `bottleneck` and `no_bottleneck` lines, cover the counted time with
-  no gap or overlap. Each names the bottleneck of every moment in it, and has the idle time that this
-  station caused. The next shift starts where this one ends.
-- A listed gridlock was one throughout, and all of each moment's gridlocks are listed.
-- An area's `held_up_by` and `other_idle` add up exactly to its stations' starved and blocked time.
-- An area's periods also follow each other with no gap or overlap. Each names the area's bottleneck of
-  every moment in it, or nobody if it had none.
-- A station keeps its area in a shift's reports. When the factory file is changed, that's proved for the
-  time that it already has, and only tested for the rest of the shift.
+- The idle time that's charged to causes equals the stations' starved and blocked time, both for the
+  factory and for each area.
+- The periods of the factory, and of each area, cover the counted time with no gap or overlap. Each names
+  the bottleneck of every moment in it, and each of the factory's has the idle time that this station
+  caused. The next shift starts where this one ends.
+- Every gridlock is listed, for just the time that it lasted.
+- A station keeps its area, and a changed factory file alters nothing that has been counted for it.
 
-**While the server runs,** if the system's timer of real time doesn't go back:
-- The server's time follows the table above, to the microsecond. Whatever the machine's clock says, it
-  moves on by at least 99% of the real time that has passed, and no one jump is over 24 hours. Several
-  jumps, or a restart, can skip more.
-- While the machine's clock is left alone, reading it more often makes no difference.
+**The saved history,** provided that Stet's store works as it says. A finished shift's figures, and those
+of its areas, are never changed or removed. The saved time never goes back. Reports wait in order of time,
+and those that are saved in order keep their times, unless the saved time is already later. A batch takes
+the oldest. It's only saved if the counting still stands where it began, and then just the reports that it
+used stop waiting.
 
-**For every change to the saved data,** if Stet's store works as it says:
-- The saved time never goes back, and reports wait to be counted in order of time.
-- Reports that are saved in order keep the times that they were given, unless the saved time is later.
-- A finished shift's totals, end, periods and gridlocks are never changed, added to or removed, and
-  nor are its areas' totals and periods.
-- A batch takes the oldest waiting reports. It's only saved if the counting still stands where the
-  batch began, and then just the reports that it used are removed.
+**The server's time,** provided that the system's timer of real time doesn't go back. While the server
+runs, its time follows the table above to the microsecond. It moves on by at least 99% of the real time
+that has passed, and no one jump is over 24 hours, though several jumps or a restart can skip more. While
+the machine's clock is left alone, it makes no difference how often the server reads it.
 
-**On a connection,** no report or query is taken until a token of that kind has been accepted. Only a
+**Who is heard.** No report or question is taken until a token of the right kind has been accepted. Only a
 station's newest connection can report, and the end of an older one changes nothing.
 
-## What's checked as it runs
+### Checked as the server runs
 Each save checks that the counting hasn't passed a waiting report or the saved time.
 
-## What's only tested
-- Reading the factory file and the clients' lines, when shifts change, and the printed replies,
-  including finding the floor and the rows that they show.
-- That each batch is counted with the right reports, layout and schedule, that batches join up into a
-  whole shift, and that their gridlocks and areas are saved. The counting is compared with a plain
-  model, and the saved history has to be the same however the batches are cut.
-- Which cause each part of an area's idle time goes to, and an area's `as_bottleneck` and its periods'
-  `idle_caused`. These are compared with the model too.
-- That each station's totals follow it when the factory file is changed in mid-shift, and that a new
-  station joins its area.
-- That a finished area report prints the same whatever the file says, and that older data opens.
-- That the answers are as they were before there was maintenance, if no station reports it.
-- That a closed connection is lost contact, even if hundreds can't be saved at once, and that
-  confirmed reports survive crashes and disk faults, on a simulated server.
-- That on a slow disk, each report, sign-in and hang-up is shown live and counted from when it's read.
-- That a replaced connection is closed in time. test/reconnections.py has 500 stations come back at once.
-- That a start that can't listen changes no later answer, and that none moves the end of a shift that
-  had begun.
-- That a batch is small enough to save, and that a shift's report is as of one moment even if the
-  planner pauses while reading it.
-- That reports, queries and starts all use the server's time, and that a shutdown saves it.
-- The clock warning, and its lines in the log.
-- The errors, and that no token is logged or saved.
+### Only tested
+Most of the tests run the whole server on a simulated network, disk and clock.
 
-test/largest_factory.py runs the real server with 5,000 stations, 50,000 exits and 100 areas. At that
-size, on four cores, counting kept up with 1,000 changes a second. With no areas, the server took 25,000
-to 50,000 a second from clients that sent several at a time, while the counting fell behind. If a
-million are waiting, it answers `ERR down`. Give it 256 MB of memory or more at that size, and another
-3 MB for each planner who may be reading a shift at the same moment.
+- **Input and output.** Tests cover reading the factory file and the clients' lines, working out when
+  shifts change, and looking up and printing each answer, error and clock warning. They check that a long
+  report is as of one moment even if the planner pauses in it, and that no token is logged or saved.
+- **Whole shifts.** The counting is compared with a separate, simple version of the rules, and has to give
+  the same history however the batches are cut. That's also the check on which cause each part of an
+  area's idle time goes to, and on an area's `as_bottleneck` and its periods' `idle_caused`. Tests check
+  that each batch gets the right reports and factory, is small enough to save, and has its gridlocks and
+  areas saved.
+- **Crashes, disk faults and lost connections.** Tests check that a report that got `OK` survives them, and
+  that a closed connection is lost contact even if hundreds can't be saved at once. They check that on a
+  slow disk each line is shown and counted from when it's read, and a replaced connection closes in time.
+- **Restarts.** Tests check that after a change to the factory file, each station keeps its totals and its
+  area for the rest of the shift, a new one joins its area, and a finished area report prints the same.
+  They check that a start that can't listen changes no later answer, that no start moves the end of a shift
+  that had begun, that the server's time carries on across a restart, and that older data opens.
+- **Size and speed.** Scripts run the real server with 5,000 stations, 50,000 exits and 100 areas, with
+  more clients than it has room for, and with 500 stations connecting again. Nothing proves that the server
+  never crashes or hangs.
