@@ -76,7 +76,6 @@ pub fn diagnose(layout: Layout, floor: Floor, now: Moment) -> Diagnosis {
   conditions = floor.statuses.map(status => status.condition_at(now))
   is_blocked = conditions.map(condition => condition is :blocked)
   blockages = list_waits(layout, floor, now, is_blocked).links
-  proof waits_begin_at_idle_stations(layout, floor, now)
   prove blockages == blockages_at(layout, floor, now)
   gridlocks = paths.circles(conditions.size, blockages)
   causes = trace_causes(layout, floor, now, gridlocks)

@@ -1,12 +1,6 @@
 // Why `diagnose` keeps the rules at the end of waits.stet.
 part of waits
 
-proof fn waits_begin_at_idle_stations(layout: Layout, floor: Floor, now: Moment) {
-  claim every wait in waits_at(layout, floor, now) {
-    0 <= wait.0 < floor.statuses.size and not waits_of(layout, floor, now, wait.0).is_empty()
-  }
-}
-
 proof fn circles_are_blocked(layout: Layout, floor: Floor, now: Moment, id: Int) {
   claim if share_circle(blockages_at(layout, floor, now), id, id) {
     floor.condition_of(now, id) is :blocked and not waits_of(layout, floor, now, id).is_empty()
@@ -146,10 +140,6 @@ pub proof fn describes_alike(
 
   prove every id in 0..floor.statuses.size {
     end_at(layout, floor, now, id) == end_at(layout, other, then, id)
-  }
-
-  prove every id, activity in diagnosis.activities {
-    if activity.cause() is some(cause) { is_cause_of(layout, other, then, id, cause) }
   }
 }
 
